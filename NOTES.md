@@ -1,0 +1,15 @@
+# Notes
+
+## Open questions
+- SPEC.md asks for totally ordered keys, but a map's keys are floats, and NaN has no place in their
+  order. We refuse to build over a NaN key, and a NaN edge selects nothing, as it would in a scan.
+  Should such records be kept instead, and found only where that key is unbounded?
+
+## Rules that always hold
+1. A listing has every record that a full scan would select, once each, and no other. Records with
+   equal keys, and records on an edge, are no exception.
+2. A count equals the length of the listing for the same rectangle.
+3. A count takes logarithmic time, however the keys cluster and however many records match. A
+   listing adds only time in proportion to its length.
+4. Building takes n log n time and space, whatever the keys are.
+5. A tree never changes once it's built, so the same query always gets the same answer.
