@@ -1,0 +1,8 @@
+// The ranks or positions from `start` up to `end`, which is left out.
+pub data Span { start: Size, end: Size } where start <= end
+
+pub fn Span.size(self) -> Size { @end - @start }
+
+pub fn Span.is_empty(self) -> Bool { @start == @end }
+
+pub fn Span.has(self, n: Int) -> Bool { @start <= n < @end }
