@@ -68,11 +68,61 @@ pub simd fn Layers.count(self, x: Span, y: Span) -> Size {
 }
 
 inline fn Layers.count_in_leaf(self, leaf: Node, limit: Size) -> Size {
-  @leaves[leaf.entries.start..leaf.entries.end].count(rank => rank < limit)
+  leaf.run_in(@leaves).count(rank => rank < limit)
+}
+
+// Calls `visit` with the x rank of each point in a rectangle.
+pub fn Layers.each<E>(self, x: Span, y: Span, visit: fn(Size) fails E) fails E {
+  @each_run(x, y, (run, is_all_inside) => {
+    for rank in run {
+      if is_all_inside or x.has(rank) { visit(rank) }
+    }
+  })
+}
+
+// Follows the same two paths as `count`, and passes on the entries of each node that hangs between
+// them. Those are all inside the rectangle. Only the leaves where the paths end may have others.
+fn Layers.each_run<E>(self, x: Span, y: Span, visit: fn([u32], Bool) fails E) fails E {
+  if x.is_empty() or y.is_empty() { return }
+
+  var first = @root(y), last = @root(y)
+  for depth, layer in @branches {
+    have_parted = first.start != last.start
+    child_ranks = if depth + 1 < @branches.size {
+      @branches[depth + 1].ranks[..]
+    } else {
+      @leaves[..]
+    }
+
+    (first_left, first_right) = first.children(layer.bridges)
+    if x.start >= first_right.start {
+      first = first_right
+    } else {
+      first = first_left
+      if have_parted { visit(first_right.run_in(child_ranks), true) }
+    }
+
+    (last_left, last_right) = last.children(layer.bridges)
+    if x.end <= last_right.start {
+      last = last_left
+    } else {
+      last = last_right
+      if have_parted { visit(last_left.run_in(child_ranks), true) }
+    }
+  }
+
+  visit(first.run_in(@leaves), false)
+  if last.start != first.start { visit(last.run_in(@leaves), false) }
 }
 
 inline fn Layers.root(self, y: Span) -> Node {
   Node { start: 0, height: @leaf_height + @branches.size, entries: y }
+}
+
+inline fn Node.run_in(self, ranks: [u32]) -> [u32] {
+  from ranks
+
+  ranks[@entries.start..@entries.end]
 }
 
 // Moves to the child that has an x rank, and returns how many entries that leaves to its left.

@@ -23,6 +23,10 @@ fn random_span(edit rng: random.Rng, size: Size) -> Span {
 fn expect_same_as_scan(layers: Layers, x_ranks: [u32], x: Span, y: Span) {
   scanned = x_ranks[y.start..y.end].filter(rank => x.start <= rank < x.end)
   expect layers.count(x, y) == scanned.size
+
+  var listed = List<u32>()
+  layers.each(x, y, rank => listed.push(u32(rank)))
+  expect listed.sorted() == scanned.sorted()
 }
 
 // Small leaves give these few points up to four layers of branches.
@@ -58,4 +62,23 @@ test "a tree has one entry for each point in each of about log n layers" {
   layers = Layers.new(shuffled_ranks(size, 1))
   expect layers.branches.size == branch_count
   expect layers.leaves.size == size and layers.branches.all(layer => layer.ranks.size == size)
+}
+
+test "a listing reads at most two runs a layer, and two leaves of points that it doesn't list" {
+  size = 5000
+  shuffled = shuffled_ranks(size, 1)
+  layers = Layers.new(each(shuffled, shuffled.sorted(), shuffled.sorted().reversed()))
+
+  var rng = random.new(2)
+  for _ in 0..200 {
+    (x, y) = (random_span(edit rng, size), random_span(edit rng, size))
+    var runs = 0, entries = 0
+    layers.each_run(x, y, (run, _) => {
+      runs += 1
+      entries += run.size
+    })
+
+    expect runs <= 2 * layers.branches.size
+    expect entries <= layers.count(x, y) + 2 * 64
+  }
 }
