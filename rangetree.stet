@@ -1,4 +1,87 @@
-// A frozen index over records with two ordered keys, which counts or lists those inside a
-// rectangle.
+// A frozen index over records with two ordered keys, x and y, which counts or lists those inside a
+// rectangle. It's a layered range tree with fractional cascading.
+//
+// For n records, building takes O(n log n) time and space, a count takes O(log n) time, and listing
+// k records takes O(log n + k). Those are worst cases, whatever the keys are.
 
 pub module
+
+import ./core/axis { Axis }
+import ./core/interval
+import ./core/layers { Layers }
+
+// One end of an interval: `:inclusive(key)`, `:exclusive(key)` or `:unbounded`.
+pub type Edge<K> = interval.Edge<K>
+
+// The values of one key that a query asks for. Write `Interval { low, high }` with any two edges,
+// or use `all`, `between`, `half_open`, `exactly`, `at_least`, `greater_than`, `at_most` or
+// `less_than`.
+pub type Interval<K> = interval.Interval<K>
+
+// The records are in order of x, so a record's x rank is its index.
+pub type RangeTree<Record, X: Owned, Y: Owned> {
+  records: List<Record>,
+  x_axis: Axis<X>,
+  y_axis: Axis<Y>,
+  layers: Layers,
+}
+
+// Builds a tree whose keys are compared by `<`. It calls `x` and `y` once for each record.
+pub fn RangeTree.new<Record, X: Ordered + Owned, Y: Ordered + Owned>(
+  take records: List<Record>,
+  x: fn(Record) -> X,
+  y: fn(Record) -> Y,
+) -> RangeTree<Record, X, Y> {
+  (x_axis, x_order) = Axis.new(records.map(x), ascending)
+  (y_axis, y_order) = Axis.new(records.map(y), ascending)
+
+  var x_ranks = List.filled(records.size, u32(0))
+  for rank, index in x_order { x_ranks[index] = u32(rank) }
+  layers = Layers.new(y_order.map(index => x_ranks[index]))
+
+  RangeTree { records: reordered(records, x_order), x_axis, y_axis, layers }
+}
+
+fn ascending<K: Ordered>(a: K, b: K) -> Bool { a < b }
+
+// Moves the items, since a record may be costly or impossible to copy.
+fn reordered<T>(take items: List<T>, order: [u32]) -> List<T> {
+  var slots = List<T?>()
+  for item in take items { slots.push(some(item)) }
+
+  var moved = List<T>()
+  for index in order {
+    moved.push(slots[index].take() else panic("the order has an index twice"))
+  }
+
+  moved
+}
+
+// The number of records in the tree.
+pub fn RangeTree.size(self) -> Size { @records.size }
+
+// Counts the records whose keys are inside both intervals, without visiting them.
+pub fn RangeTree.count(self, x: Interval<X>, y: Interval<Y>) -> Size {
+  @layers.count(@x_axis.ranks(x), @y_axis.ranks(y))
+}
+
+// Lists the records whose keys are inside both intervals. It borrows them from the tree, and copies
+// none. They aren't sorted, but the same query always gives the same order.
+pub fn RangeTree.list(self, x: Interval<X>, y: Interval<Y>) -> List<read Record> {
+  from self
+
+  var found = List<read Record>()
+  @layers.each(@x_axis.ranks(x), @y_axis.ranks(y), rank => found.push(@records[rank]))
+  found
+}
+
+// Visits the records that `list` would return, in the same order, without making a list. To stop
+// early, have `visit` fail.
+pub fn RangeTree.each<Record, X: Owned, Y: Owned, E>(
+  self,
+  x: Interval<X>,
+  y: Interval<Y>,
+  visit: fn(Record) fails E,
+) fails E {
+  @layers.each(@x_axis.ranks(x), @y_axis.ranks(y), rank => visit(@records[rank]))
+}
