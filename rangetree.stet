@@ -32,8 +32,21 @@ pub fn RangeTree.new<Record, X: Ordered + Owned, Y: Ordered + Owned>(
   x: fn(Record) -> X,
   y: fn(Record) -> Y,
 ) -> RangeTree<Record, X, Y> {
-  (x_axis, x_order) = Axis.new(records.map(x), ascending)
-  (y_axis, y_order) = Axis.new(records.map(y), ascending)
+  RangeTree.with_order(records, x, ascending, y, ascending)
+}
+
+// Builds a tree whose keys are compared by named functions of yours. `x_before(a, b)` says whether
+// a comes strictly before b, and keys count as equal if neither comes first. Each must be a
+// consistent order on all the keys and edges that it's given, or the answers mean nothing.
+pub fn RangeTree.with_order(
+  take records: List<Record>,
+  x: fn(Record) -> X,
+  take x_before: fn(X, X) -> Bool,
+  y: fn(Record) -> Y,
+  take y_before: fn(Y, Y) -> Bool,
+) -> RangeTree<Record, X, Y> {
+  (x_axis, x_order) = Axis.new(records.map(x), x_before)
+  (y_axis, y_order) = Axis.new(records.map(y), y_before)
 
   var x_ranks = List.filled(records.size, u32(0))
   for rank, index in x_order { x_ranks[index] = u32(rank) }
@@ -42,7 +55,8 @@ pub fn RangeTree.new<Record, X: Ordered + Owned, Y: Ordered + Owned>(
   RangeTree { records: reordered(records, x_order), x_axis, y_axis, layers }
 }
 
-fn ascending<K: Ordered>(a: K, b: K) -> Bool { a < b }
+// The order that `new` uses. Pass it to `with_order` for a key that needs no order of its own.
+pub fn ascending<K: Ordered>(a: K, b: K) -> Bool { a < b }
 
 // Moves the items, since a record may be costly or impossible to copy.
 fn reordered<T>(take items: List<T>, order: [u32]) -> List<T> {

@@ -1,5 +1,5 @@
 // Uses the package as a caller would.
-import rangetree { Interval, RangeTree }
+import rangetree { Interval, RangeTree, ascending }
 
 data Letter { year: Int, surname: Text }
 
@@ -75,4 +75,42 @@ test "a visit that fails ends the listing" {
   }) fails Enough {}
 
   expect stopped and visits == 2
+}
+
+fn before_in_any_case(a: Text, b: Text) -> Bool { a.lower_ascii() < b.lower_ascii() }
+
+test "keys that the caller's order doesn't tell apart are equal" {
+  names: List<Text> = ["de Morgan", "Darwin", "DE MORGAN", "Eliot", "bronte"]
+  tree = RangeTree.with_order(names, name => name, before_in_any_case, name => name.size, ascending)
+  expect tree.count(Interval.exactly("De Morgan"), Interval.all()) == 2
+  expect tree.count(Interval.greater_than("De Morgan"), Interval.all()) == 1
+  expect tree.list(Interval.half_open("B", "e"), Interval.at_most(6))
+      .map(name => copy name)
+      .sorted()
+    == ["Darwin", "bronte"]
+}
+
+// This has no `<`.
+type Medal = gold | silver | bronze
+
+fn placed_before(a: Medal, b: Medal, ranking: [Medal]) -> Bool {
+  (ranking.find(a) else panic("unranked")) < (ranking.find(b) else panic("unranked"))
+}
+
+fn descending(a: Int, b: Int) -> Bool { a > b }
+
+test "an interval runs from low to high in the caller's order" {
+  wins: List<(Int, Medal)> = [(2012, :gold), (2016, :bronze), (2020, :silver), (2024, :gold)]
+  worst_first: List<Medal> = [:bronze, :silver, :gold]
+  tree = RangeTree.with_order(
+    wins,
+    x: win => win.0,
+    x_before: descending,
+    y: win => win.1,
+    y_before: placed_before(_, _, worst_first),
+  )
+
+  found = tree.list(Interval.between(2020, 2012), Interval.at_least(:silver))
+  expect found.map(win => win.0).sorted() == [2012, 2020]
+  expect tree.count(Interval.between(2012, 2020), Interval.all()) == 0
 }
