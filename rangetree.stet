@@ -15,8 +15,26 @@ pub type Edge<K> = interval.Edge<K>
 
 // The values of one key that a query asks for. Write `Interval { low, high }` with any two edges,
 // or use `all`, `between`, `half_open`, `exactly`, `at_least`, `greater_than`, `at_most` or
-// `less_than`.
+// `less_than`. An interval is empty if its edges are the wrong way round, or if one has a NaN.
 pub type Interval<K> = interval.Interval<K>
+
+// Ranks are stored in 32 bits, which halves a tree's memory. A full tree would need over 400 GB.
+pub const max_records = 1 << 32
+
+// An unordered key is one that has no place in its order, such as NaN. Sorting it would scramble
+// the answers for other records too. The number is the index of the first record that has one.
+pub type BuildError = unordered_x(Int) | unordered_y(Int) | too_many_records
+
+BuildError is Shown {
+  fn text(self) -> Text {
+    cause = "it has a NaN, or the order says that it comes before itself"
+    match self {
+      :unordered_x(index) => "can't order the x key of the record at index {index}: {cause}"
+      :unordered_y(index) => "can't order the y key of the record at index {index}: {cause}"
+      :too_many_records => "a range tree holds at most {max_records} records"
+    }
+  }
+}
 
 // The records are in order of x, so a record's x rank is its index.
 pub type RangeTree<Record, X: Owned, Y: Owned> {
@@ -31,7 +49,7 @@ pub fn RangeTree.new<Record, X: Ordered + Owned, Y: Ordered + Owned>(
   take records: List<Record>,
   x: fn(Record) -> X,
   y: fn(Record) -> Y,
-) -> RangeTree<Record, X, Y> {
+) -> RangeTree<Record, X, Y> fails BuildError {
   RangeTree.with_order(records, x, ascending, y, ascending)
 }
 
@@ -44,9 +62,10 @@ pub fn RangeTree.with_order(
   take x_before: fn(X, X) -> Bool,
   y: fn(Record) -> Y,
   take y_before: fn(Y, Y) -> Bool,
-) -> RangeTree<Record, X, Y> {
-  (x_axis, x_order) = Axis.new(records.map(x), x_before)
-  (y_axis, y_order) = Axis.new(records.map(y), y_before)
+) -> RangeTree<Record, X, Y> fails BuildError {
+  if records.size > max_records { fail :too_many_records }
+  (x_axis, x_order) = Axis.new(records.map(x), x_before) catch e { fail :unordered_x(e.index) }
+  (y_axis, y_order) = Axis.new(records.map(y), y_before) catch e { fail :unordered_y(e.index) }
 
   var x_ranks = List.filled(records.size, u32(0))
   for rank, index in x_order { x_ranks[index] = u32(rank) }
@@ -56,7 +75,10 @@ pub fn RangeTree.with_order(
 }
 
 // The order that `new` uses. Pass it to `with_order` for a key that needs no order of its own.
-pub fn ascending<K: Ordered>(a: K, b: K) -> Bool { a < b }
+pub fn ascending<K: Ordered>(a: K, b: K) -> Bool {
+  // This is `a < b`, except that a NaN comes before itself, which is how an axis notices one.
+  not (b <= a)
+}
 
 // Moves the items, since a record may be costly or impossible to copy.
 fn reordered<T>(take items: List<T>, order: [u32]) -> List<T> {

@@ -1,0 +1,42 @@
+// Floats, and other ways for a key to have no place in its order.
+import rangetree { BuildError, Edge, Interval, RangeTree, ascending }
+
+const nan = 0.0 / 0.0
+
+fn tree_of(points: [(F64, F64)]) -> RangeTree<(F64, F64), F64, F64> {
+  RangeTree.new(copy points, x: point => point.0, y: point => point.1)
+}
+
+test "a NaN key is refused, and its record is named" {
+  expect tree_of([(3.0, 1.0), (nan, 2.0), (nan, 0.0)]) fails :unordered_x(1)
+  expect tree_of([(3.0, 1.0), (2.0, 2.0), (1.0, nan)]) fails :unordered_y(2)
+  expect "{BuildError.unordered_y(2)}".starts_with("can't order the y key of the record at index 2")
+}
+
+test "a NaN inside a key is refused too" {
+  expect RangeTree.new([1.0, nan], x: n => (0, n), y: _ => 0) fails :unordered_x(1)
+}
+
+fn not_after(a: Int, b: Int) -> Bool { a <= b }
+
+test "an order that isn't strict is refused" {
+  expect RangeTree.with_order([1, 2], n => n, ascending, n => n, not_after) fails :unordered_y(0)
+}
+
+test "a NaN edge selects nothing" {
+  tree = tree_of([(1.0, 1.0), (2.0, 2.0)])
+  edge = each(Edge.inclusive(nan), Edge.exclusive(nan))
+  interval = each(Interval { low: edge }, Interval { high: edge })
+  expect tree.count(interval, Interval.all()) == 0
+    and tree.list(interval, Interval.all()).is_empty()
+  expect tree.count(Interval.all(), interval) == 0
+    and tree.list(Interval.all(), interval).is_empty()
+}
+
+test "the two zeros are equal, and the infinities are keys like any other" {
+  infinity = F64.infinity()
+  tree = tree_of([(0.0, infinity), (-0.0, -infinity), (0.0, 1.0)])
+  expect tree.count(Interval.exactly(-0.0), Interval.all()) == 3
+  expect tree.count(Interval.greater_than(-0.0), Interval.all()) == 0
+  expect tree.count(Interval.all(), Interval.half_open(-infinity, infinity)) == 2
+}
