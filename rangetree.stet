@@ -106,8 +106,10 @@ pub fn RangeTree.count(self, x: Interval<X>, y: Interval<Y>) -> Size {
 pub fn RangeTree.list(self, x: Interval<X>, y: Interval<Y>) -> List<read Record> {
   from self
 
+  (x_ranks, y_ranks) = (@x_axis.ranks(x), @y_axis.ranks(y))
   var found = List<read Record>()
-  @layers.each(@x_axis.ranks(x), @y_axis.ranks(y), rank => found.push(@records[rank]))
+  found.reserve(@layers.count(x_ranks, y_ranks))
+  @layers.each(x_ranks, y_ranks, rank => found.push(@records[rank]))
   found
 }
 

@@ -30,17 +30,11 @@ pub fn Axis.new(take keys: List<K>, take before: fn(K, K) -> Bool) -> (Axis<K>, 
 pub fn Axis.ranks(self, interval: Interval<K>) -> Span {
   if @is_unordered(interval.low) or @is_unordered(interval.high) { return Span.empty() }
 
-  start = match interval.low {
-    :inclusive(low) => @count_below(low)
-    :exclusive(low) => @count_up_to(low)
-    :unbounded => 0
-  }
-
-  end = match interval.high {
-    :inclusive(high) => @count_up_to(high)
-    :exclusive(high) => @count_below(high)
-    :unbounded => @sorted_keys.size
-  }
+  (start, end) = two_partition_points(
+    @sorted_keys,
+    key => @is_too_low(key, interval.low),
+    key => not @is_too_high(key, interval.high),
+  )
 
   if start < end { Span { start, end } } else { Span.empty() }
 }
@@ -53,10 +47,40 @@ fn Axis.is_unordered(self, edge: Edge<K>) -> Bool {
   }
 }
 
-fn Axis.count_below(self, limit: K) -> Size {
-  @sorted_keys.partition_point(key => @before(key, limit))
+inline fn Axis.is_too_low(self, key: K, low: Edge<K>) -> Bool {
+  match low {
+    :inclusive(limit) => @before(key, limit)
+    :exclusive(limit) => not @before(limit, key)
+    :unbounded => false
+  }
 }
 
-fn Axis.count_up_to(self, limit: K) -> Size {
-  @sorted_keys.partition_point(key => not @before(limit, key))
+inline fn Axis.is_too_high(self, key: K, high: Edge<K>) -> Bool {
+  match high {
+    :inclusive(limit) => @before(limit, key)
+    :exclusive(limit) => not @before(key, limit)
+    :unbounded => false
+  }
+}
+
+// Does what two calls of `partition_point` would. A search of a large list mostly waits for memory,
+// so these two go in step and wait together, and each asks early for both keys that it may need
+// next.
+inline fn two_partition_points<K>(keys: [K], f: fn(K) -> Bool, g: fn(K) -> Bool) -> (Size, Size) {
+  if keys.is_empty() { return (0, 0) }
+
+  var f_start = 0, g_start = 0, size = keys.size
+  while size > 1 {
+    half = size / 2
+    size -= half
+    for start in [f_start, g_start] {
+      keys.prefetch(start + size / 2)
+      keys.prefetch(start + half + size / 2)
+    }
+
+    f_start += half * Int(f(keys[f_start + half]))
+    g_start += half * Int(g(keys[g_start + half]))
+  }
+
+  (f_start + Int(f(keys[f_start])), g_start + Int(g(keys[g_start])))
 }

@@ -45,3 +45,27 @@ test "a span has the ranks of just the keys inside its interval" (
     expect open.has(rank) == (low < keys[index] < high)
   }
 }
+
+test "the two searches find any pair of points, each in a logarithmic number of comparisons" {
+  size = each(0..=20)
+  keys = List.filled_by(size, key => key)
+  for first in 0..=size {
+    for second in 0..=size {
+      var first_calls = 0, second_calls = 0
+      found = two_partition_points(
+        keys,
+        key => {
+          first_calls += 1
+          key < first
+        },
+        key => {
+          second_calls += 1
+          key < second
+        },
+      )
+
+      expect found == (first, second)
+      expect max(first_calls, second_calls) <= size.bit_width() + 1
+    }
+  }
+}
