@@ -31,6 +31,10 @@ pub fn Layers.new(take x_ranks: List<u32>, leaf_height: Int = default_leaf_heigh
     branches.push(Layer { ranks: replace(edit ranks, children), bridges })
   }
 
+  // A listing only reads nodes that hang between its two paths, and the highest that can is a
+  // grandchild of the root. So the top two layers need only their bridges.
+  for edit layer in branches.first_items(2) { layer.ranks = [] }
+
   Layers { branches, leaves: ranks, leaf_height }
 }
 

@@ -57,11 +57,14 @@ test "trees whose size is near a power of two agree with a scan" {
   }
 }
 
-test "a tree has one entry for each point in each of about log n layers" {
+test "a tree has at most one entry for each point in each of about log n layers" {
   (size, branch_count) = each((0, 0), (64, 0), (65, 1), (1024, 4), (1025, 5), (10_000, 8))
   layers = Layers.new(shuffled_ranks(size, 1))
   expect layers.branches.size == branch_count
-  expect layers.leaves.size == size and layers.branches.all(layer => layer.ranks.size == size)
+  expect layers.leaves.size == size
+  for depth, layer in layers.branches {
+    expect layer.ranks.size == if depth < 2 { 0 } else { size }
+  }
 }
 
 test "a listing reads at most two runs a layer, and two leaves of points that it doesn't list" {
