@@ -1,0 +1,53 @@
+// Counts the landmarks in a map's viewport, and finds letters in an archive by date and surname.
+import rangetree { Interval, RangeTree, ascending }
+import time { Date }
+
+data Landmark { name: Text, longitude: F64, latitude: F64 }
+
+fn show_map() {
+  landmarks: List<Landmark> = [
+    Landmark { name: "Big Ben", longitude: -0.12, latitude: 51.50 },
+    Landmark { name: "Eiffel Tower", longitude: 2.29, latitude: 48.86 },
+    Landmark { name: "Colosseum", longitude: 12.49, latitude: 41.89 },
+    Landmark { name: "Taj Mahal", longitude: 78.04, latitude: 27.18 },
+  ]
+
+  map = RangeTree.new(landmarks, x: place => place.longitude, y: place => place.latitude)
+  in_view = map.count(Interval.between(-10.0, 20.0), Interval.between(45.0, 60.0))
+  Console.print("{in_view} of {map.size()} landmarks are in view.")
+}
+
+data Letter { sent: Date, surname: Text }
+
+fn before_in_any_case(a: Text, b: Text) -> Bool { a.lower_ascii() < b.lower_ascii() }
+
+fn new_year(year: time.Year) -> Date { Date { year, month: 1, day: 1 } }
+
+fn show_archive() {
+  letters: List<Letter> = [
+    Letter { sent: Date { year: 1847, month: 10, day: 19 }, surname: "Bronte" },
+    Letter { sent: Date { year: 1859, month: 11, day: 24 }, surname: "Darwin" },
+    Letter { sent: Date { year: 1851, month: 3, day: 2 }, surname: "de Morgan" },
+    Letter { sent: Date { year: 1853, month: 6, day: 11 }, surname: "Gaskell" },
+    Letter { sent: Date { year: 1871, month: 12, day: 1 }, surname: "Eliot" },
+  ]
+
+  archive = RangeTree.with_order(
+    letters,
+    x: letter => letter.sent,
+    x_before: ascending,
+    y: letter => letter.surname,
+    y_before: before_in_any_case,
+  )
+
+  Console.print("Letters of the 1850s, from A to F:")
+  fifties = Interval.half_open(new_year(1850), new_year(1860))
+  var found = archive.list(fifties, Interval.less_than("G"))
+  found.sort_by(letter => letter.sent)
+  for letter in found { Console.print("  {letter.sent} {letter.surname}") }
+}
+
+fn main() {
+  show_map()
+  show_archive()
+}
