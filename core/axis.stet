@@ -67,10 +67,30 @@ inline fn Axis.is_too_high(self, key: K, high: Edge<K>) -> Bool {
 // so these two go in step and wait together, and each asks early for both keys that it may need
 // next.
 inline fn two_partition_points<K>(keys: [K], f: fn(K) -> Bool, g: fn(K) -> Bool) -> (Size, Size) {
+  claim result.0 <= keys.size and result.1 <= keys.size
+  claim if keys.is_partitioned(f) {
+    every i, key in keys { f(key) == (i < result.0) }
+  }
+
+  claim if keys.is_partitioned(g) {
+    every i, key in keys { g(key) == (i < result.1) }
+  }
+
   if keys.is_empty() { return (0, 0) }
 
   var f_start = 0, g_start = 0, size = keys.size
   while size > 1 {
+    invariant size >= 1 and 0 <= f_start <= keys.size - size and 0 <= g_start <= keys.size - size
+    invariant if keys.is_partitioned(f) {
+      (f_start == 0 or f(keys[f_start]))
+        and (f_start + size == keys.size or not f(keys[f_start + size]))
+    }
+
+    invariant if keys.is_partitioned(g) {
+      (g_start == 0 or g(keys[g_start]))
+        and (g_start + size == keys.size or not g(keys[g_start + size]))
+    }
+
     half = size / 2
     size -= half
     for start in [f_start, g_start] {

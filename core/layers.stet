@@ -58,6 +58,9 @@ fn split_nodes(ranks: [u32], child_height: Int) -> List<u32> {
 
 // Counts the points in a rectangle, by following one path down each of its sides.
 pub simd fn Layers.count(self, x: Span, y: Span) -> Size {
+  claim never allocates
+  claim terminates
+
   if x.is_empty() or y.is_empty() { return 0 }
 
   var first = @root(y), last = @root(y), left_of_first = 0, left_of_last = 0
