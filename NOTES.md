@@ -13,3 +13,9 @@
    listing adds only time in proportion to its length.
 4. Building takes n log n time and space, whatever the keys are.
 5. A tree never changes once it's built, so the same query always gets the same answer.
+
+## Other rules
+- Each key is extracted once for each record, while the tree is built.
+- `list` and `each` give the same order. Callers may rely on it repeating, but not on what it is.
+- If several records have unordered keys, the error names the first with a bad x, or else the first
+  with a bad y.
