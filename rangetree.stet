@@ -6,6 +6,7 @@
 
 pub module
 
+import ./core/arrange { move_to_places }
 import ./core/axis { Axis }
 import ./core/interval
 import ./core/layers { Layers }
@@ -18,7 +19,7 @@ pub type Edge<K> = interval.Edge<K>
 // `less_than`. An interval is empty if its edges are the wrong way round, or if one has a NaN.
 pub type Interval<K> = interval.Interval<K>
 
-// Ranks are stored in 32 bits, which halves a tree's memory. A full tree would need over 400 GB.
+// Ranks are stored in 32 bits, which halves the memory for them.
 pub const max_records = 1 << 32
 
 // An unordered key is one that has no place in its order, such as NaN. Sorting it would scramble
@@ -36,7 +37,7 @@ BuildError is Shown {
   }
 }
 
-// The records are in order of x, so a record's x rank is its index.
+// The records are in the order that the layers chose for them.
 pub type RangeTree<Record, X: Owned, Y: Owned> {
   records: List<Record>,
   x_axis: Axis<X>,
@@ -69,28 +70,18 @@ pub fn RangeTree.with_order(
 
   var x_ranks = List.filled(records.size, u32(0))
   for rank, index in x_order { x_ranks[index] = u32(rank) }
-  layers = Layers.new(y_order.map(index => x_ranks[index]))
+  (layers, places) = Layers.new(y_order.map(index => x_ranks[index]))
 
-  RangeTree { records: reordered(records, x_order), x_axis, y_axis, layers }
+  var arranged = take records
+  for edit rank in x_ranks { rank = places[rank] }
+  move_to_places(edit arranged, x_ranks)
+  RangeTree { records: arranged, x_axis, y_axis, layers }
 }
 
 // The order that `new` uses. Pass it to `with_order` for a key that needs no order of its own.
 pub fn ascending<K: Ordered>(a: K, b: K) -> Bool {
   // This is `a < b`, except that a NaN comes before itself, which is how an axis notices one.
   not (b <= a)
-}
-
-// Moves the items, since a record may be costly or impossible to copy.
-fn reordered<T>(take items: List<T>, order: [u32]) -> List<T> {
-  var slots = List<T?>()
-  for item in take items { slots.push(some(item)) }
-
-  var moved = List<T>()
-  for index in order {
-    moved.push(slots[index].take() else panic("the order has an index twice"))
-  }
-
-  moved
 }
 
 // The number of records in the tree.
@@ -108,8 +99,12 @@ pub fn RangeTree.list(self, x: Interval<X>, y: Interval<Y>) -> List<read Record>
 
   (x_ranks, y_ranks) = (@x_axis.ranks(x), @y_axis.ranks(y))
   var found = List<read Record>()
-  found.reserve(@layers.count(x_ranks, y_ranks))
-  @layers.each(x_ranks, y_ranks, rank => found.push(@records[rank]))
+  found.reserve_exact(@layers.count(x_ranks, y_ranks))
+  @layers.each(x_ranks, y_ranks, place => {
+    @records.prefetch(place)
+    found.push(@records[place])
+  })
+
   found
 }
 
@@ -121,5 +116,5 @@ pub fn RangeTree.each<Record, X: Owned, Y: Owned, E>(
   y: Interval<Y>,
   visit: fn(Record) fails E,
 ) fails E {
-  @layers.each(@x_axis.ranks(x), @y_axis.ranks(y), rank => visit(@records[rank]))
+  @layers.each(@x_axis.ranks(x), @y_axis.ranks(y), place => visit(@records[place]))
 }

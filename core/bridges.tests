@@ -1,19 +1,30 @@
 import random
 
-fn expect_right_counts(ranks: [u32], bit: Int) {
-  bridges = Bridges.new(ranks, bit)
-  for position in 0..=ranks.size {
-    expect bridges.rights_before(position)
-      == ranks[..position].count(rank => (rank >> bit) % 2 == 1)
+fn expect_right_counts(size: Size, child_count: Size, digit_at: fn(Size) -> u8) {
+  digits = padded_digits(size, digit_at)
+  bridges = Bridges.new(digits, child_count)
+  for digit in [0, child_count / 2, child_count - 1] {
+    var less = 0, equal = 0
+    for position in 0..=size {
+      // This tries every position near each end, and enough of the others.
+      if position < 600 or position > size - 600 or position % 97 == 0 {
+        expect bridges.count_before(digits, position, u8(digit)) == (less, equal)
+      }
+
+      less += Int(digits[position] < digit)
+      equal += Int(digits[position] == digit)
+    }
   }
 }
 
 test "every position is counted, whether or not the last block is full" {
   var rng = random.new(1)
-  size = each(0, 1, 31, 32, 33, 64, 100)
-  expect_right_counts(List.filled_by(size, _ => u32.wrap(rng.next())), each(0, 7, 31))
+  size = each(0, 1, 63, 64, 65, 127, 128, 129, 255, 256, 257, 512, 600)
+  child_count = each(1, 2, 77, 256)
+  expect_right_counts(size, child_count, _ => u8(rng.below(child_count)))
 }
 
-test "all the entries may go the same way" {
-  expect_right_counts(List.filled(96, u32(each(0, 1))), 0)
+test "all the entries may go the same way, even for more than a section" {
+  digit = each(u8(0), u8(255))
+  expect_right_counts(each(96, 65_535, 65_536, 66_000), 256, _ => digit)
 }

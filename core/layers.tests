@@ -20,23 +20,31 @@ fn random_span(edit rng: random.Rng, size: Size) -> Span {
   Span { start: min(a, b), end: max(a, b) }
 }
 
-fn expect_same_as_scan(layers: Layers, x_ranks: [u32], x: Span, y: Span) {
-  scanned = x_ranks[y.start..y.end].filter(rank => x.start <= rank < x.end)
-  expect layers.count(x, y) == scanned.size
+// The layers over some points, and what a test needs to check their answers.
+type Sample { x_ranks: List<u32>, layers: Layers, places: List<u32> }
 
-  var listed = List<u32>()
-  layers.each(x, y, rank => listed.push(u32(rank)))
-  expect listed.sorted() == scanned.sorted()
+fn Sample.new(x_ranks: [u32], digit_bits: DigitBits = 8) -> Sample {
+  (layers, places) = Layers.new(copy x_ranks, digit_bits)
+  expect places.sorted() == x_ranks.sorted()
+  Sample { x_ranks: copy x_ranks, layers, places }
 }
 
-// Small leaves give these few points up to four layers of branches.
+fn Sample.expect_same_as_scan(self, x: Span, y: Span) {
+  scanned = @x_ranks[y.start..y.end].filter(rank => x.start <= rank < x.end)
+  expect @layers.count(x, y) == scanned.size
+
+  var listed = List<u32>()
+  @layers.each(x, y, place => listed.push(u32(place)))
+  expect listed.sorted() == scanned.map(rank => @places[rank]).sorted()
+}
+
+// Short digits give these few points up to four layers.
 test "every rectangle of a small tree agrees with a scan" {
   size = each(0..=13)
-  x_ranks = shuffled_ranks(size, size)
-  layers = Layers.new(x_ranks, each(0, 1, 2))
+  sample = Sample.new(shuffled_ranks(size, size), each(1, 2, 3))
   spans = all_spans(size)
   for x in spans {
-    for y in spans { expect_same_as_scan(layers, x_ranks, x, y) }
+    for y in spans { sample.expect_same_as_scan(x, y) }
   }
 }
 
@@ -44,44 +52,60 @@ test "trees whose size is near a power of two agree with a scan" {
   size = each(32, 64, 128, 192, 256, 1024) + each(-1, 0, 1)
   shuffled = shuffled_ranks(size, size)
   x_ranks = each(shuffled, shuffled.sorted(), shuffled.sorted().reversed())
-  layers = Layers.new(x_ranks)
+  sample = Sample.new(x_ranks, each(3, 8))
 
   var rng = random.new(size)
   whole = Span { start: 0, end: size }
-  expect_same_as_scan(layers, x_ranks, whole, whole)
+  sample.expect_same_as_scan(whole, whole)
   for _ in 0..50 {
     (x, y) = (random_span(edit rng, size), random_span(edit rng, size))
-    expect_same_as_scan(layers, x_ranks, x, y)
-    expect_same_as_scan(layers, x_ranks, x, whole)
-    expect_same_as_scan(layers, x_ranks, whole, y)
+    sample.expect_same_as_scan(x, y)
+    sample.expect_same_as_scan(x, whole)
+    sample.expect_same_as_scan(whole, y)
+  }
+}
+
+test "a tree with two layers of full-sized branches agrees with a scan" {
+  size = each(65_536, 65_537, 70_000)
+  sample = Sample.new(shuffled_ranks(size, size))
+
+  var rng = random.new(size)
+  whole = Span { start: 0, end: size }
+  expect sample.layers.count(whole, whole) == size
+  for _ in 0..20 {
+    (wide, start) = (random_span(edit rng, size), rng.below(size - 300))
+    narrow = Span { start, end: start + rng.below(300) }
+    sample.expect_same_as_scan(wide, narrow)
+    sample.expect_same_as_scan(narrow, wide)
+    sample.expect_same_as_scan(whole, narrow)
   }
 }
 
 test "a tree has at most one entry for each point in each of about log n layers" {
-  (size, branch_count) = each((0, 0), (64, 0), (65, 1), (1024, 4), (1025, 5), (10_000, 8))
-  layers = Layers.new(shuffled_ranks(size, 1))
-  expect layers.branches.size == branch_count
-  expect layers.leaves.size == size
-  for depth, layer in layers.branches {
-    expect layer.ranks.size == if depth < 2 { 0 } else { size }
+  (size, layer_count) = each((0, 1), (256, 1), (257, 2), (10_000, 2), (65_536, 2), (65_537, 3))
+  (tree, _) = Layers.new(shuffled_ranks(size, 1))
+  expect tree.layers.size == layer_count
+  for depth, layer in tree.layers {
+    expect size < layer.digits.size <= size + 256
+    expect layer.places.size == if depth == 0 and layer_count > 2 { 0 } else { size }
   }
 }
 
-test "a listing reads at most two runs a layer, and two leaves of points that it doesn't list" {
-  size = 5000
+test "in each layer, a listing reads a limited number of runs, and of points that it doesn't list" {
+  (size, digit_bits) = (5000, each(2, 8))
   shuffled = shuffled_ranks(size, 1)
-  layers = Layers.new(each(shuffled, shuffled.sorted(), shuffled.sorted().reversed()))
+  (tree, _) =
+    Layers.new(each(shuffled, shuffled.sorted(), shuffled.sorted().reversed()), digit_bits)
 
   var rng = random.new(2)
   for _ in 0..200 {
     (x, y) = (random_span(edit rng, size), random_span(edit rng, size))
-    var runs = 0, entries = 0
-    layers.each_run(x, y, (run, _) => {
-      runs += 1
-      entries += run.size
-    })
+    runs = tree.runs(x, y)
+    children = 2 * tree.bridges.size * (1 << digit_bits)
+    expect runs.size <= children
+    expect runs.sum(run => run.entries.size()) <= tree.count(x, y) + children * 64
 
-    expect runs <= 2 * layers.branches.size
-    expect entries <= layers.count(x, y) + 2 * 64
+    // Only a node on one of the two paths can have points that are left out.
+    expect runs.count(run => run.digits.size() < 1 << digit_bits) <= 2 * tree.layers.size - 1
   }
 }

@@ -1,0 +1,70 @@
+// Moves items into a new order by swapping them, since they may be costly or impossible to copy,
+// and a second list would double their memory.
+
+// A list of this many records is still in the cache by the time that all of them have been moved.
+const nearby_bits = 12
+
+// Moves each item to its place. `places` must have each index of `items` once.
+pub fn move_to_places<T>(edit items: [T], take places: List<u32>) {
+  require places.size == items.size
+
+  var tags = take places
+  move_within(edit items, edit tags, 0)
+}
+
+// The places are those from `first` on. A long list is dealt into parts first, because following
+// the cycles of a long list would wait for memory at every step.
+fn move_within<T>(edit items: [T], edit places: [u32], first: Size) {
+  require places.size == items.size
+
+  if items.size <= 1 << nearby_bits {
+    for at in 0..items.size {
+      while places[at] != first + at {
+        to = places[at] - first
+        items.swap(at, to)
+        places.swap(at, to)
+      }
+    }
+
+    return
+  }
+
+  shift = max((items.size - 1).bit_width() - 6, nearby_bits)
+  bounds =
+    List.filled_by(items.size.ceil_div(1 << shift) + 1, part => min(part << shift, items.size))
+  deal(edit items, edit places, bounds, place => (place - first) >> shift)
+  for part in 1..bounds.size {
+    (start, end) = (bounds[part - 1], bounds[part])
+    move_within(edit items[start..end], edit places[start..end], first + start)
+  }
+}
+
+// Moves each item, with its tag, to the part that the tag names. Part k goes from `bounds[k]` up to
+// `bounds[k + 1]`, which must be just enough for its items.
+pub inline fn deal<T, Tag: Plain>(
+  edit items: [T],
+  edit tags: [Tag],
+  bounds: [Int],
+  part_of: fn(Tag) -> Int,
+) {
+  require tags.size == items.size
+
+  // Each swap settles one item. The item that it displaces is left for a later sweep, so that no
+  // swap has to wait for the one before it.
+  var next = copy bounds[..bounds.size - 1], unsettled = items.size
+  while unsettled > 0 {
+    for part in 0..next.size {
+      (start, end) = (next[part], bounds[part + 1])
+      for at in start..end {
+        edit to = next[part_of(tags[at])]
+        items.swap(at, to)
+        tags.swap(at, to)
+        items.prefetch(to + 4)
+        tags.prefetch(to + 32)
+        to += 1
+      }
+
+      unsettled -= end - start
+    }
+  }
+}
