@@ -10,6 +10,7 @@ import ./core/arrange { move_to_places }
 import ./core/axis { Axis }
 import ./core/interval
 import ./core/layers { Layers }
+import ./core/span { Span }
 
 // One end of an interval: `:inclusive(key)`, `:exclusive(key)` or `:unbounded`.
 pub type Edge<K> = interval.Edge<K>
@@ -89,7 +90,8 @@ pub fn RangeTree.size(self) -> Size { @records.size }
 
 // Counts the records whose keys are inside both intervals, without visiting them.
 pub fn RangeTree.count(self, x: Interval<X>, y: Interval<Y>) -> Size {
-  @layers.count(@x_axis.ranks(x), @y_axis.ranks(y))
+  (x_ranks, y_ranks) = @ranks(x, y)
+  @layers.count(x_ranks, y_ranks)
 }
 
 // Lists the records whose keys are inside both intervals. It borrows them from the tree, and copies
@@ -97,7 +99,7 @@ pub fn RangeTree.count(self, x: Interval<X>, y: Interval<Y>) -> Size {
 pub fn RangeTree.list(self, x: Interval<X>, y: Interval<Y>) -> List<read Record> {
   from self
 
-  (x_ranks, y_ranks) = (@x_axis.ranks(x), @y_axis.ranks(y))
+  (x_ranks, y_ranks) = @ranks(x, y)
   var found = List<read Record>()
   found.reserve_exact(@layers.count(x_ranks, y_ranks))
   @layers.each(x_ranks, y_ranks, place => {
@@ -116,5 +118,10 @@ pub fn RangeTree.each<Record, X: Owned, Y: Owned, E>(
   y: Interval<Y>,
   visit: fn(Record) fails E,
 ) fails E {
-  @layers.each(@x_axis.ranks(x), @y_axis.ranks(y), place => visit(@records[place]))
+  (x_ranks, y_ranks) = @ranks(x, y)
+  @layers.each(x_ranks, y_ranks, place => visit(@records[place]))
+}
+
+fn RangeTree.ranks(self, x: Interval<X>, y: Interval<Y>) -> (Span, Span) {
+  axis.ranks(@x_axis, x, @y_axis, y)
 }

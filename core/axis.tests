@@ -5,10 +5,13 @@ type SmallKey = Int where 0 <= it < 6
 
 fn rising(a: Int, b: Int) -> Bool { a < b }
 
+fn Axis.ranks(self, interval: Interval<K>) -> Span { ranks(self, interval, self, interval).0 }
+
 fn keys_in(interval: Interval<Int>) -> List<Int> {
-  (axis, _) = Axis.new([30, 20, 10, 20, 40], rising)
+  keys: List<Int> = [30, 20, 10, 20, 40]
+  (axis, _) = Axis.new(keys, rising)
   span = axis.ranks(interval)
-  copy axis.sorted_keys[span.start..span.end]
+  copy keys.sorted()[span.start..span.end]
 }
 
 test keys_in {
@@ -43,29 +46,5 @@ test "a span has the ranks of just the keys inside its interval" (
   for rank, index in indexes {
     expect closed.has(rank) == (low <= keys[index] <= high)
     expect open.has(rank) == (low < keys[index] < high)
-  }
-}
-
-test "the two searches find any pair of points, each in a logarithmic number of comparisons" {
-  size = each(0..=20)
-  keys = List.filled_by(size, key => key)
-  for first in 0..=size {
-    for second in 0..=size {
-      var first_calls = 0, second_calls = 0
-      found = two_partition_points(
-        keys,
-        key => {
-          first_calls += 1
-          key < first
-        },
-        key => {
-          second_calls += 1
-          key < second
-        },
-      )
-
-      expect found == (first, second)
-      expect max(first_calls, second_calls) <= size.bit_width() + 1
-    }
   }
 }

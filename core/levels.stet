@@ -1,0 +1,85 @@
+// Sorted keys, laid out as a B-tree so that a search seldom waits for memory.
+//
+// Every 16th key is lifted out of the bottom level, every 16th of those out of the next, and so on.
+// The 15 keys that are left between two lifted ones make a node. So if n keys of the higher levels
+// come before an edge, the search for it goes on in node n.
+
+const fan_bits = 4
+const fan_out = 1 << fan_bits
+const node_size = fan_out - 1
+
+// The levels go from the bottom up.
+pub type Levels<K: Owned> { levels: List<List<K>>, size: Size }
+
+// How far the search for two edges has come: the number of keys before each, in the levels so far.
+pub data Search { low: Size = 0, high: Size = 0 }
+
+// Makes room for the given number of keys, which must then be pushed in order.
+pub fn Levels.new(capacity: Size) -> Levels<K> {
+  var levels = List.filled_by(capacity.bit_width().ceil_div(fan_bits), _ => List<K>())
+  for height, edit level in levels {
+    not_below = capacity >> (height * fan_bits)
+    level.reserve_exact(not_below - not_below / fan_out)
+  }
+
+  Levels { levels, size: 0 }
+}
+
+pub inline fn Levels.push(edit self, take key: K) {
+  @size += 1
+  @levels[@size.trailing_zeros() / fan_bits].push(key)
+}
+
+pub fn Levels.height(self) -> Size { @levels.size }
+
+// Takes a search through one level. Begin with a new Search, and pass each height from the top
+// down. `is_low` and `is_not_high` must each hold for all the keys up to some point. The search
+// ends with those two points, except that `high` is never less than `low`.
+pub inline fn Levels.narrow(
+  self,
+  edit search: Search,
+  height: Size,
+  is_low: fn(K) -> Bool,
+  is_not_high: fn(K) -> Bool,
+) {
+  if height >= @levels.size { return }
+
+  keys = @levels[height]
+  low_node = node(keys, search.low)
+  low = leading_count(low_node, is_low)
+
+  // While both edges are in one node, a single comparison often shows that they stay together.
+  stay_together =
+    search.low == search.high and (low == low_node.size or not is_not_high(low_node[low]))
+  high = if stay_together { low } else { leading_count(node(keys, search.high), is_not_high) }
+  search = Search { low: search.low * fan_out + low, high: search.high * fan_out + high }
+
+  if 0 < height <= 2 {
+    below = @levels[height - 1]
+    for at in 0..node_size by 2 { below.prefetch(search.low * node_size + at) }
+    if not stay_together {
+      for at in 0..node_size by 2 { below.prefetch(search.high * node_size + at) }
+    }
+  }
+}
+
+inline fn node<K>(keys: [K], number: Size) -> [K] {
+  keys[number * node_size..].first_items(node_size)
+}
+
+// Does what `partition_point` would, with no branch that depends on a comparison.
+inline fn leading_count<K>(keys: [K], f: fn(K) -> Bool) -> Size {
+  require keys.size <= node_size
+  tested claim result <= keys.size
+  tested claim if keys.is_partitioned(f) {
+    every i, key in keys { f(key) == (i < result) }
+  }
+
+  var count = 0
+  for bit in reverse 0..fan_bits {
+    step = 1 << bit
+    if count + step <= keys.size { count += step * Int(f(keys[count + step - 1])) }
+  }
+
+  count
+}
