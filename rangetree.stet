@@ -6,7 +6,7 @@
 
 pub module
 
-import ./core/arrange { move_to_places }
+import ./core/arrange { gathered, move_to_places, scattered }
 import ./core/axis { Axis }
 import ./core/interval
 import ./core/layers { Layers }
@@ -66,16 +66,13 @@ pub fn RangeTree.with_order(
   take y_before: fn(Y, Y) -> Bool,
 ) -> RangeTree<Record, X, Y> fails BuildError {
   if records.size > max_records { fail :too_many_records }
-  (x_axis, x_order) = Axis.new(records.map(x), x_before) catch e { fail :unordered_x(e.index) }
-  (y_axis, y_order) = Axis.new(records.map(y), y_before) catch e { fail :unordered_y(e.index) }
+  (x_axis, x_ranks) = Axis.new(records, x, x_before) catch e { fail :unordered_x(e.index) }
+  (y_axis, y_ranks) = Axis.new(records, y, y_before) catch e { fail :unordered_y(e.index) }
 
-  var x_ranks = List.filled(records.size, u32(0))
-  for rank, index in x_order { x_ranks[index] = u32(rank) }
-  (layers, places) = Layers.new(y_order.map(index => x_ranks[index]))
+  (layers, places) = Layers.new(scattered(x_ranks, y_ranks))
 
   var arranged = take records
-  for edit rank in x_ranks { rank = places[rank] }
-  move_to_places(edit arranged, x_ranks)
+  move_to_places(edit arranged, gathered(places, x_ranks))
   RangeTree { records: arranged, x_axis, y_axis, layers }
 }
 

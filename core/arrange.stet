@@ -1,10 +1,35 @@
-// Moves items into a new order by swapping them, since they may be costly or impossible to copy,
-// and a second list would double their memory.
+// Puts long lists into a new order, without waiting for memory at each item.
+
+// A loop that jumps around a list asks for what it'll need this many steps early.
+pub const lookahead = 32
 
 // A list of this many records is still in the cache by the time that all of them have been moved.
 const nearby_bits = 12
 
-// Moves each item to its place. `places` must have each index of `items` once.
+// Returns a list that has each number at its place. `places` must have each index once.
+pub fn scattered(numbers: [u32], take places: List<u32>) -> List<u32> {
+  var moved = List.filled(numbers.size, u32(0))
+  for at, place in places {
+    if places.get(at + lookahead) is some(later) { moved.prefetch(later) }
+    moved[place] = numbers[at]
+  }
+
+  moved
+}
+
+// Replaces each index with the number that's there.
+pub fn gathered(numbers: [u32], take indexes: List<u32>) -> List<u32> {
+  var found = take indexes
+  for at in 0..found.size {
+    if found.get(at + lookahead) is some(later) { numbers.prefetch(later) }
+    found[at] = numbers[found[at]]
+  }
+
+  found
+}
+
+// Moves each item to its place. `places` must have each index of `items` once. It swaps the items,
+// since they may be costly or impossible to copy, and a second list would double their memory.
 pub fn move_to_places<T>(edit items: [T], take places: List<u32>) {
   require places.size == items.size
 

@@ -21,3 +21,6 @@ test "dealing keeps each item with its tag, and parts may be empty" (numbers: Li
   expect tags.is_sorted_by(n => n % 8) and tags.sorted() == numbers.sorted()
   expect items == tags.map(n => "{n}")
 }
+
+expect scattered([10, 20, 30], [2, 0, 1]) == [20, 30, 10]
+expect gathered([10, 20, 30], [2, 0, 1]) == [30, 10, 20]

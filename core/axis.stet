@@ -1,8 +1,10 @@
 // Turns one key into ranks. A record's rank is its place in that key's sorted order, and records
 // with equal keys get neighboring ranks. So an interval of keys is always a span of ranks, and the
 // tree never sees a key, a tie or a cluster.
+import ./arrange { lookahead }
 import ./interval { Edge, Interval }
 import ./levels { Levels, Search }
+import ./samplesort { Entry, sort }
 import ./span { Span }
 
 pub type Axis<K: Owned> { sorted_keys: Levels<K>, before: fn(K, K) -> Bool }
@@ -10,21 +12,31 @@ pub type Axis<K: Owned> { sorted_keys: Levels<K>, before: fn(K, K) -> Bool }
 // The key at this index comes before itself, so it has no place in the order.
 pub data UnorderedKey { index: Int }
 
-// Also returns, for each rank, where its key was in `keys`. Equal keys keep their order.
-pub fn Axis.new(take keys: List<K>, take before: fn(K, K) -> Bool) -> (Axis<K>, List<u32>) {
-  if keys.find_where(key => before(key, key)) is some(index) { fail UnorderedKey { index } }
-
-  var entries = List<(K, u32)>()
-  for index, key in take keys { entries.push((key, u32(index))) }
-  entries.sort_with((a, b) => before(a.0, b.0))
-
-  var sorted_keys = Levels<K>.new(entries.size), indexes = List<u32>()
-  for (key, index) in take entries {
-    sorted_keys.push(key)
-    indexes.push(index)
+// Also returns the rank of each record. It extracts each key once, in order.
+pub fn Axis.new<K: Owned, Record>(
+  records: [Record],
+  key_of: fn(Record) -> K,
+  take before: fn(K, K) -> Bool,
+) -> (Axis<K>, List<u32>) {
+  var entries = List<Entry<K>>()
+  entries.reserve_exact(records.size)
+  for index, record in records {
+    key = key_of(record)
+    if before(key, key) { fail UnorderedKey { index } }
+    entries.push(Entry { key, id: u32(index) })
   }
 
-  (Axis { sorted_keys, before }, indexes)
+  sort(edit entries, before)
+
+  var ranks = List.filled(entries.size, u32(0))
+  for rank, entry in entries {
+    if entries.get(rank + lookahead) is some(later) { ranks.prefetch(later.id) }
+    ranks[entry.id] = u32(rank)
+  }
+
+  var sorted_keys = Levels<K>.new(entries.size)
+  for entry in take entries { sorted_keys.push(entry.key) }
+  (Axis { sorted_keys, before }, ranks)
 }
 
 // Returns the ranks of the keys that are inside each of two intervals. The two searches take turns,

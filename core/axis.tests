@@ -9,7 +9,7 @@ fn Axis.ranks(self, interval: Interval<K>) -> Span { ranks(self, interval, self,
 
 fn keys_in(interval: Interval<Int>) -> List<Int> {
   keys: List<Int> = [30, 20, 10, 20, 40]
-  (axis, _) = Axis.new(keys, rising)
+  (axis, _) = Axis.new(keys, key => key, rising)
   span = axis.ranks(interval)
   copy keys.sorted()[span.start..span.end]
 }
@@ -30,9 +30,9 @@ test keys_in {
   Interval.less_than(20)     => [10]
 }
 
-test "equal keys are ranked in the order that they were given" {
-  (_, indexes) = Axis.new([30, 20, 10, 20, 40], rising)
-  expect indexes == [2, 1, 3, 0, 4]
+test "equal keys get neighboring ranks" {
+  (_, ranks) = Axis.new([30, 20, 10, 20, 40], key => key, rising)
+  expect ranks == [3, 1, 0, 2, 4]
 }
 
 test "a span has the ranks of just the keys inside its interval" (
@@ -40,10 +40,10 @@ test "a span has the ranks of just the keys inside its interval" (
   low: SmallKey,
   high: SmallKey,
 ) {
-  (axis, indexes) = Axis.new(keys.map(key => Int(key)), rising)
+  (axis, ranks) = Axis.new(keys, key => Int(key), rising)
   closed = axis.ranks(Interval.between(Int(low), Int(high)))
   open = axis.ranks(Interval { low: :exclusive(Int(low)), high: :exclusive(Int(high)) })
-  for rank, index in indexes {
+  for index, rank in ranks {
     expect closed.has(rank) == (low <= keys[index] <= high)
     expect open.has(rank) == (low < keys[index] < high)
   }
