@@ -1,13 +1,18 @@
 // Turns one key into ranks. A record's rank is its place in that key's sorted order, and records
 // with equal keys get neighboring ranks. So an interval of keys is always a span of ranks, and the
 // tree never sees a key, a tie or a cluster.
-import ./arrange { lookahead }
 import ./interval { Edge, Interval }
 import ./levels { Levels, Search }
-import ./samplesort { Entry, sort }
+import ./ranking { Ranking }
 import ./span { Span }
 
-pub type Axis<K: Owned> { sorted_keys: Levels<K>, before: fn(K, K) -> Bool }
+// `sorted_keys` and `starts` are those of a Ranking of `size` records.
+pub type Axis<K: Owned> {
+  sorted_keys: Levels<K>,
+  starts: List<u32>,
+  size: Size,
+  before: fn(K, K) -> Bool,
+}
 
 // The key at this index comes before itself, so it has no place in the order.
 pub data UnorderedKey { index: Int }
@@ -18,25 +23,13 @@ pub fn Axis.new<K: Owned, Record>(
   key_of: fn(Record) -> K,
   take before: fn(K, K) -> Bool,
 ) -> (Axis<K>, List<u32>) {
-  var entries = List<Entry<K>>()
-  entries.reserve_exact(records.size)
-  for index, record in records {
-    key = key_of(record)
+  Ranking { sorted_keys, starts, ranks } = Ranking.new(records.size, index => {
+    key = key_of(records[index])
     if before(key, key) { fail UnorderedKey { index } }
-    entries.push(Entry { key, id: u32(index) })
-  }
+    key
+  }, before)
 
-  sort(edit entries, before)
-
-  var ranks = List.filled(entries.size, u32(0))
-  for rank, entry in entries {
-    if entries.get(rank + lookahead) is some(later) { ranks.prefetch(later.id) }
-    ranks[entry.id] = u32(rank)
-  }
-
-  var sorted_keys = Levels<K>.new(entries.size)
-  for entry in take entries { sorted_keys.push(entry.key) }
-  (Axis { sorted_keys, before }, ranks)
+  (Axis { sorted_keys, starts, size: records.size, before }, ranks)
 }
 
 // Returns the ranks of the keys that are inside each of two intervals. The two searches take turns,
@@ -63,11 +56,30 @@ inline fn Axis.narrow(self, edit search: Search, height: Size, interval: Interva
     key => @is_too_low(key, interval.low),
     key => not @is_too_high(key, interval.high),
   )
+
+  if height == 1 {
+    for node in [search.low, search.high] {
+      @starts.prefetch(node * 16)
+      @starts.prefetch(node * 16 + 15)
+    }
+  }
 }
 
 inline fn Axis.span(self, search: Search, interval: Interval<K>) -> Span {
   if @is_unordered(interval.low) or @is_unordered(interval.high) { return Span.empty() }
-  if search.low < search.high { Span { start: search.low, end: search.high } } else { Span.empty() }
+  if search.low >= search.high { return Span.empty() }
+  Span { start: @rank_after(search.low), end: @rank_after(search.high) }
+}
+
+// Counts the records that have one of the first `key_count` sorted keys.
+inline fn Axis.rank_after(self, key_count: Size) -> Size {
+  if @starts.is_empty() {
+    key_count
+  } else if key_count < @starts.size {
+    @starts[key_count]
+  } else {
+    @size
+  }
 }
 
 // A scan would find no key on either side of a NaN.

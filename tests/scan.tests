@@ -108,3 +108,21 @@ test "skewed keys agree with a scan" (shape: Shape, seed: u32) {
     expect_same_as_scan(tree, points, random_interval(xs, edit rng), random_interval(ys, edit rng))
   }
 }
+
+// Whether equal keys are grouped depends on the first records, so the later ones may be unlike
+// them.
+test "keys that change their shape partway agree with a scan" {
+  (first, later, turn) =
+    (each(Shape.one_spot, :clusters, :scattered), each(Shape.all), each(50, 900))
+  var rng = random.new(turn)
+  points = List.filled_by(3000, id => {
+    (x, y) = if id < turn { first.keys(id, edit rng) } else { later.keys(id, edit rng) }
+    Point { id, x, y }
+  })
+
+  tree = tree_of(points)
+  (xs, ys) = (points.map(point => point.x), points.map(point => point.y))
+  for _ in 0..10 {
+    expect_same_as_scan(tree, points, random_interval(xs, edit rng), random_interval(ys, edit rng))
+  }
+}

@@ -13,6 +13,13 @@ test "a NaN key is refused, and its record is named" {
   expect "{BuildError.unordered_y(2)}".starts_with("can't order the y key of the record at index 2")
 }
 
+test "the first NaN is found anywhere in a long list, whether or not the other keys repeat" {
+  (kinds, bad) = (each(3, 5000), each(0, 77, 78, 312, 1250, 4998))
+  points =
+    List.filled_by(5000, at => (0.0, if at == bad or at == 4999 { nan } else { F64(at % kinds) }))
+  expect tree_of(points) fails :unordered_y(index) and index == bad
+}
+
 test "a NaN inside a key is refused too" {
   expect RangeTree.new([1.0, nan], x: n => (0, n), y: _ => 0) fails :unordered_x(1)
 }
