@@ -120,5 +120,5 @@ pub fn RangeTree.each<Record, X: Owned, Y: Owned, E>(
 }
 
 fn RangeTree.ranks(self, x: Interval<X>, y: Interval<Y>) -> (Span, Span) {
-  axis.ranks(@x_axis, x, @y_axis, y)
+  axis.ranks(@x_axis, x, @y_axis, y, (xs, ys) => @layers.prefetch(xs, ys))
 }

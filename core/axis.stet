@@ -33,20 +33,33 @@ pub fn Axis.new<K: Owned, Record>(
 }
 
 // Returns the ranks of the keys that are inside each of two intervals. The two searches take turns,
-// so that they wait for memory together.
+// so that they wait for memory together. `prefetch` is told roughly what the answer will be, while
+// there's still some work left to do.
 pub inline fn ranks<X: Owned, Y: Owned>(
   x_axis: Axis<X>,
   x: Interval<X>,
   y_axis: Axis<Y>,
   y: Interval<Y>,
+  prefetch: fn(Span, Span),
 ) -> (Span, Span) {
+  // Where a key stands for a group, a rough position among the keys says little about the rank.
+  can_estimate = x_axis.starts.is_empty() and y_axis.starts.is_empty()
+
   var x_search = Search {}, y_search = Search {}
   for height in reverse 0..max(x_axis.sorted_keys.height(), y_axis.sorted_keys.height()) {
+    if height == 0 and can_estimate { prefetch(x_search.next_nodes(), y_search.next_nodes()) }
     y_axis.narrow(edit y_search, height, y)
     x_axis.narrow(edit x_search, height, x)
   }
 
-  (x_axis.span(x_search, x), y_axis.span(y_search, y))
+  (x_ranks, y_ranks) = (x_axis.span(x_search), y_axis.span(y_search))
+  if not can_estimate { prefetch(x_ranks, y_ranks) }
+
+  has_nan = x_axis.is_unordered(x.low)
+    or x_axis.is_unordered(x.high)
+    or y_axis.is_unordered(y.low)
+    or y_axis.is_unordered(y.high)
+  if has_nan { (Span.empty(), Span.empty()) } else { (x_ranks, y_ranks) }
 }
 
 inline fn Axis.narrow(self, edit search: Search, height: Size, interval: Interval<K>) {
@@ -57,17 +70,13 @@ inline fn Axis.narrow(self, edit search: Search, height: Size, interval: Interva
     key => not @is_too_high(key, interval.high),
   )
 
-  if height == 1 {
-    for node in [search.low, search.high] {
-      @starts.prefetch(node * 16)
-      @starts.prefetch(node * 16 + 15)
-    }
+  if height == 1 and not @starts.is_empty() {
+    nodes = search.next_nodes()
+    for at in [nodes.start, nodes.end] { @starts.prefetch(at) }
   }
 }
 
-inline fn Axis.span(self, search: Search, interval: Interval<K>) -> Span {
-  if @is_unordered(interval.low) or @is_unordered(interval.high) { return Span.empty() }
-  if search.low >= search.high { return Span.empty() }
+inline fn Axis.span(self, search: Search) -> Span {
   Span { start: @rank_after(search.low), end: @rank_after(search.high) }
 }
 

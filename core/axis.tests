@@ -5,7 +5,9 @@ type SmallKey = Int where 0 <= it < 6
 
 fn rising(a: Int, b: Int) -> Bool { a < b }
 
-fn Axis.ranks(self, interval: Interval<K>) -> Span { ranks(self, interval, self, interval).0 }
+fn Axis.ranks(self, interval: Interval<K>) -> Span {
+  ranks(self, interval, self, interval, (_, _) => {}).0
+}
 
 fn keys_in(interval: Interval<Int>) -> List<Int> {
   keys: List<Int> = [30, 20, 10, 20, 40]

@@ -28,3 +28,11 @@ test "all the entries may go the same way, even for more than a section" {
   digit = each(u8(0), u8(255))
   expect_right_counts(each(96, 65_535, 65_536, 66_000), 256, _ => digit)
 }
+
+test "a guess is close for a digit that's spread evenly" {
+  digits = padded_digits(140_000, at => u8(at % 4))
+  bridges = Bridges.new(digits, 4)
+  expect bridges.guess_equal_before(100_000, 3) == 25_000
+  expect bridges.guess_equal_before(100_000, 4) is none
+  expect bridges.guess_equal_before(140_000, 3) is none
+}

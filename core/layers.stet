@@ -10,64 +10,78 @@
 // the bridges carry a span of those down to any node without another search.
 import masks
 import cpu/simd512
-import ./bridges { Bridges, first_bits, padded_digits }
+import ./bridges { Bridges, line_size, padded_digits }
 import ./span { Span }
 
 // Tests use fewer bits, to get many layers from a few points.
 type DigitBits = Int where 1 <= it <= 8
 
-// Records are stored in slabs of neighboring x ranks, and in order of y within a slab. So most of a
-// listing's records are near each other in memory, whether its rectangle is wide or tall.
-const slab_bits = 12
-
 // Scanning this many entries of a node costs about as much as crossing to one of its children.
 const entries_for_each_child = 64
 
-// A point's place is the index of its record. `digits` has the digit of its x rank that begins at
-// the bit `shift`.
-type Layer { shift: Int, digits: List<u8>, places: List<u32> }
+// A number of bits in a rank.
+type Bits = Int where 0 <= it <= 32
 
-// The layers go from the root down, and all but the last have bridges.
-pub type Layers { digit_bits: DigitBits, layers: List<Layer>, bridges: List<Bridges> }
+// A node has 2^`node_bits` points, and a child 2^`child_bits`. An entry's digit is the bits of its
+// x rank between those two.
+//
+// A point's place is its position in the leaves, which is where its record is kept. `places` has
+// each entry's, counted from the start of its node, in as few whole bytes as will hold it. The
+// leaves need no places or bridges.
+type Layer {
+  node_bits: Bits,
+  child_bits: Bits,
+  digits: List<u8>,
+  bridges: Bridges,
+  places: List<u8>,
+}
+
+// The layers go from the root down to the leaves.
+pub type Layers { layers: List<Layer> }
 
 // `entries` has the positions of the node's points that are inside the query's span of y.
 type Node { start: Size, entries: Span }
 
-// Part of a listing: those of a layer's `entries` whose digit is in `digits`.
+// Part of a listing: those of a node's `entries` whose digit is in `digits`.
 type Run { depth: Size, entries: Span, digits: Span }
 
 // Takes the x rank of each point, in order of y. It must have each number below its size once. Also
 // returns the place of each x rank.
 pub fn Layers.new(take x_ranks: List<u32>, digit_bits: DigitBits = 8) -> (Layers, List<u32>) {
   size = x_ranks.size
-  depth_count = max(max(size - 1, 0).bit_width().ceil_div(digit_bits), 1)
-  places = places_by_slab(x_ranks)
+  branch_count = max(max(size - 1, 0).bit_width().ceil_div(digit_bits) - 1, 0)
+  places = places_in_leaves(x_ranks, digit_bits)
 
-  var layers = List<Layer>(), bridges = List<Bridges>(), ranks = take x_ranks
-  for depth in 0..depth_count {
-    shift = (depth_count - 1 - depth) * digit_bits
-    digits = padded_digits(size, at => digit_of(ranks[at], shift, digit_bits))
-    var children = List<u32>()
-    if shift > 0 {
-      bridges.push(Bridges.new(digits, min(size.ceil_div(1 << shift), 1 << digit_bits)))
-      children = split_nodes(ranks, shift)
-    }
+  var layers = List<Layer>(), ranks = take x_ranks
+  for height in reverse 1..=branch_count {
+    (node_bits, child_bits) = ((height + 1) * digit_bits, height * digit_bits)
+    digits = padded_digits(size, at => digit_of(ranks[at], node_bits, child_bits))
+    bridges = Bridges.new(digits, min(size.ceil_div(1 << child_bits), 1 << digit_bits))
 
-    // The root of a large tree does without places, since it has few children for its size.
-    var entries = replace(edit ranks, children)
-    if depth == 0 and depth_count > 2 { entries = [] }
-    for edit entry in entries { entry = places[entry] }
-    layers.push(Layer { shift, digits, places: entries })
+    // The root of a large tree does without places, as it has few children for its size.
+    needs_places = not layers.is_empty() or height == 1
+    packed = if needs_places { packed_places(ranks, places, node_bits) } else { List<u8>() }
+    layers.push(Layer { node_bits, child_bits, digits, bridges, places: packed })
+    ranks = split_nodes(ranks, child_bits)
   }
 
-  (Layers { digit_bits, layers, bridges }, places)
+  digits = padded_digits(size, at => digit_of(ranks[at], digit_bits, 0))
+  layers.push(Layer {
+    node_bits: digit_bits,
+    child_bits: 0,
+    digits,
+    bridges: Bridges.for_leaves(),
+    places: [],
+  })
+
+  (Layers { layers }, places)
 }
 
-fn places_by_slab(x_ranks: [u32]) -> List<u32> {
-  var next = List.filled_by(x_ranks.size.ceil_div(1 << slab_bits), slab => slab << slab_bits)
+fn places_in_leaves(x_ranks: [u32], leaf_bits: Bits) -> List<u32> {
+  var next = List.filled_by(x_ranks.size.ceil_div(1 << leaf_bits), leaf => leaf << leaf_bits)
   var places = List.filled(x_ranks.size, u32(0))
   for rank in x_ranks {
-    edit place = next[rank >> slab_bits]
+    edit place = next[Int(rank) >> leaf_bits]
     places[rank] = u32(place)
     place += 1
   }
@@ -75,12 +89,21 @@ fn places_by_slab(x_ranks: [u32]) -> List<u32> {
   places
 }
 
+fn packed_places(ranks: [u32], places: [u32], node_bits: Bits) -> List<u8> {
+  width = node_bits.ceil_div(8)
+
+  // Each is written as four bytes, and the next one overwrites those that it doesn't need.
+  var packed = List.filled(ranks.size * width + 4, u8(0))
+  for at, rank in ranks { packed.store_le32(at * width, places[rank]) }
+  packed
+}
+
 // Returns the next layer, in which each node's points are dealt to its children in order.
-fn split_nodes(ranks: [u32], shift: Int) -> List<u32> {
-  var next = List.filled_by(ranks.size.ceil_div(1 << shift), child => child << shift)
+fn split_nodes(ranks: [u32], child_bits: Bits) -> List<u32> {
+  var next = List.filled_by(ranks.size.ceil_div(1 << child_bits), child => child << child_bits)
   var children = List.filled(ranks.size, u32(0))
   for rank in ranks {
-    edit position = next[Int(rank) >> shift]
+    edit position = next[Int(rank) >> child_bits]
     children[position] = rank
     position += 1
   }
@@ -88,9 +111,15 @@ fn split_nodes(ranks: [u32], shift: Int) -> List<u32> {
   children
 }
 
-inline fn digit_of(rank: Size, shift: Int, digit_bits: DigitBits) -> u8 {
-  u8((rank >> shift) & ((1 << digit_bits) - 1))
+inline fn digit_of(rank: Size, node_bits: Bits, child_bits: Bits) -> u8 {
+  u8((rank & ((1 << node_bits) - 1)) >> child_bits)
 }
+
+inline fn Layer.digit_of(self, rank: Size) -> u8 { digit_of(rank, @node_bits, @child_bits) }
+
+inline fn Layer.node_start(self, rank: Size) -> Size { rank >> @node_bits << @node_bits }
+
+inline fn Layer.all_digits(self) -> Span { Span { start: 0, end: 1 << (@node_bits - @child_bits) } }
 
 // Counts the points in a rectangle, by following one path down each of its sides.
 pub simd fn Layers.count(self, x: Span, y: Span) -> Size {
@@ -100,39 +129,72 @@ pub simd fn Layers.count(self, x: Span, y: Span) -> Size {
   simd512.enable()
   if x.is_empty() or y.is_empty() { return 0 }
 
-  leaves = @layers[@bridges.size]
-  for rank in [x.start, x.end - 1] {
-    for line in 0..4 { leaves.digits.prefetch(rank / 256 * 256 + 64 * line) }
-  }
-
+  leaves = @layers[@layers.size - 1]
   var first = Node { start: 0, entries: y }, last = first, total = 0
-  for depth in 0..@bridges.size {
-    shift = @layers[depth].shift
-    (first_child, left_of_first) = @child(depth, first, digit_of(x.start, shift, @digit_bits))
-    (last_child, left_of_last) = @child(depth, last, digit_of(x.end - 1, shift, @digit_bits))
+  for layer in @layers[..@layers.size - 1] {
+    (first_digit, last_digit) = (layer.digit_of(x.start), layer.digit_of(x.end - 1))
+    layer.prefetch_child(first, first_digit)
+    layer.prefetch_child(last, last_digit)
+
+    // Which leaves come next depends only on x, so they can be fetched with the layer above them.
+    if layer.child_bits == leaves.node_bits {
+      if not first.entries.is_empty() { leaves.prefetch_node(x.start) }
+      if not last.entries.is_empty() { leaves.prefetch_node(x.end - 1) }
+    }
+
+    (first_child, left_of_first) = layer.child(first, first_digit)
+    (last_child, left_of_last) = layer.child(last, last_digit)
     (first, last) = (first_child, last_child)
     total += left_of_last - left_of_first
   }
 
-  total
-    + leaves.count(last.entries, Span { start: 0, end: x.end - last.start })
-    - leaves.count(first.entries, Span { start: 0, end: x.start - first.start })
+  total += leaves.count(last.entries, Span { start: 0, end: x.end - last.start })
+  total - leaves.count(first.entries, Span { start: 0, end: x.start - first.start })
+}
+
+// Asks for what a query of about this rectangle will read in the root, and is likely to read in the
+// next layer. The spans may be out of range.
+pub fn Layers.prefetch(self, x: Span, y: Span) {
+  // A tree with fewer layers fits in the cache.
+  [root, next, _, ..] = @layers else return
+  sides = [x.start, max(x.end - 1, 0)]
+  for rank in sides {
+    root.prefetch_child(Node { start: 0, entries: y }, root.digit_of(rank))
+  }
+
+  for rank in sides {
+    for position in [y.start, y.end] {
+      if root.bridges.guess_equal_before(position, root.digit_of(rank)) is some(guess) {
+        next.bridges.prefetch(next.digits, next.node_start(rank) + guess, next.digit_of(rank))
+      }
+    }
+  }
 }
 
 // Crosses to one child of a node. Also counts the node's entries that go to earlier children.
-inline fn Layers.child(self, depth: Size, node: Node, digit: u8) -> (Node, Int) {
-  layer = @layers[depth]
-  bridges = @bridges[depth]
-  start = node.start + (Int(digit) << layer.shift)
+inline fn Layer.child(self, node: Node, digit: u8) -> (Node, Int) {
+  start = node.start + (Int(digit) << @child_bits)
   if node.entries.is_empty() { return (Node { start, entries: Span.empty() }, 0) }
 
-  (less_at_start, equal_at_start) = bridges.count_before(layer.digits, node.entries.start, digit)
-  (less_at_end, equal_at_end) = bridges.count_before(layer.digits, node.entries.end, digit)
+  (less_at_start, equal_at_start) = @bridges.count_before(@digits, node.entries.start, digit)
+  (less_at_end, equal_at_end) = @bridges.count_before(@digits, node.entries.end, digit)
 
   // The earlier nodes of the layer are all full, so each digit has an equal share of their points.
-  offset = start - (node.start >> @digit_bits)
+  offset = start - (node.start >> @node_bits << @child_bits)
   entries = Span { start: offset + equal_at_start, end: offset + equal_at_end }
   (Node { start, entries }, less_at_end - less_at_start)
+}
+
+inline fn Layer.prefetch_child(self, node: Node, digit: u8) {
+  if node.entries.is_empty() { return }
+
+  @bridges.prefetch(@digits, node.entries.start, digit)
+  @bridges.prefetch(@digits, node.entries.end, digit)
+}
+
+inline fn Layer.prefetch_node(self, rank: Size) {
+  start = @node_start(rank)
+  for at in start..start + (1 << @node_bits) by line_size { @digits.prefetch(at) }
 }
 
 inline fn Layer.count(self, entries: Span, digits: Span) -> Size {
@@ -141,15 +203,17 @@ inline fn Layer.count(self, entries: Span, digits: Span) -> Size {
   total
 }
 
-// Passes on the position of each group of 64 entries, and a mask of those that have these digits.
+// Passes on the position of each line of entries, and a mask of those that have these digits.
 inline fn Layer.scan<E>(self, entries: Span, digits: Span, visit: fn(Size, u64) fails E) fails E {
   if entries.is_empty() or digits.is_empty() { return }
 
   (lowest, highest) = (u8(digits.start), u8(digits.end - 1))
-  for number in entries.start / 64..entries.end.ceil_div(64) {
-    (start, group) = (number * 64, @digits.chunk(number, 64))
-    inside = first_bits(min(entries.end - start, 64)) & ~first_bits(max(entries.start - start, 0))
-    visit(start, inside & masks.bitmask_x64(k => group[k] -% lowest <= highest - lowest))
+  for number in entries.start / line_size..entries.end.ceil_div(line_size) {
+    (start, line) = (number * line_size, @digits.chunk(number, line_size))
+    from_start = ~u64(0) <<% max(entries.start - start, 0)
+    before_end = ~u64(0) >> max(start + line_size - entries.end, 0)
+    inside = from_start & before_end
+    visit(start, inside & masks.bitmask_x64(k => line[k] -% lowest <= highest - lowest))
   }
 }
 
@@ -158,24 +222,38 @@ pub simd fn Layers.each<E>(self, x: Span, y: Span, visit: fn(Size) fails E) fail
   simd512.enable()
   for run in @runs(x, y) {
     layer = @layers[run.depth]
-    if run.digits.size() == 1 << @digit_bits {
-      for place in layer.places[run.entries.start..run.entries.end] { visit(place) }
-      continue
+    if layer.places.is_empty() {
+      layer.each_position(run, visit)
+    } else {
+      (width, in_node) = (layer.node_bits.ceil_div(8), (1 << layer.node_bits) - 1)
+      node_start = layer.node_start(run.entries.start)
+      layer.each_position(
+        run,
+        at => visit(node_start + (layer.places.load_le32(at * width) & in_node)),
+      )
     }
-
-    layer.scan(run.entries, run.digits, (start, matches) => {
-      var left = matches
-      while left != 0 {
-        visit(layer.places[start + masks.first_set_bit(left)])
-        left = masks.clear_first_set_bit(left)
-      }
-    })
   }
+}
+
+inline fn Layer.each_position<E>(self, run: Run, visit: fn(Size) fails E) fails E {
+  if run.digits == @all_digits() {
+    for at in run.entries.start..run.entries.end { visit(at) }
+    return
+  }
+
+  @scan(run.entries, run.digits, (start, matches) => {
+    var left = matches
+    while left != 0 {
+      visit(start + masks.first_set_bit(left))
+      left = masks.clear_first_set_bit(left)
+    }
+  })
 }
 
 // Finds all the runs before any is read, so that their places can be fetched at the same time.
 fn Layers.runs(self, x: Span, y: Span) -> List<Run> {
   var runs = List<Run>()
+  runs.reserve(16)
   if not x.is_empty() { @add_runs(0, Node { start: 0, entries: y }, x, edit runs) }
   runs
 }
@@ -187,41 +265,52 @@ simd fn Layers.add_runs(self, depth: Size, node: Node, x: Span, edit runs: List<
 
   layer = @layers[depth]
   low = max(x.start - node.start, 0)
-  high = min(x.end - node.start, 1 << (layer.shift + @digit_bits))
+  high = min(x.end - node.start, 1 << layer.node_bits)
+  if depth + 1 == @layers.size {
+    runs.push(Run { depth, entries: node.entries, digits: Span { start: low, end: high } })
+    return
+  }
 
   // The children in `inner` are wholly inside x, and at most one on each side is partly inside.
-  touched = Span { start: low >> layer.shift, end: ((high - 1) >> layer.shift) + 1 }
-  inner_start = (low + (1 << layer.shift) - 1) >> layer.shift
-  inner = Span { start: inner_start, end: max(high >> layer.shift, inner_start) }
+  round_up = (1 << layer.child_bits) - 1
+  touched = Span { start: low >> layer.child_bits, end: (high + round_up) >> layer.child_bits }
+  inner_start = (low + round_up) >> layer.child_bits
+  inner = Span { start: inner_start, end: max(high >> layer.child_bits, inner_start) }
 
-  is_scan_quicker = layer.shift == 0 or node.entries.size() <= inner.size() * entries_for_each_child
-  if is_scan_quicker and not layer.places.is_empty() {
-    @add_run(Run { depth, entries: node.entries, digits: inner }, edit runs)
+  if not layer.places.is_empty() and node.entries.size() <= inner.size() * entries_for_each_child {
+    layer.prefetch_entries(node.entries, with_digits: true)
+    runs.push(Run { depth, entries: node.entries, digits: inner })
   } else {
+    below = @layers[depth + 1]
     for digit in inner.start..inner.end {
-      (child, _) = @child(depth, node, u8(digit))
-      digits = Span { start: 0, end: 1 << @digit_bits }
-      @add_run(Run { depth: depth + 1, entries: child.entries, digits }, edit runs)
+      entries = layer.child(node, u8(digit)).0.entries
+      if entries.is_empty() { continue }
+      below.prefetch_entries(entries, with_digits: false)
+      runs.push(Run { depth: depth + 1, entries, digits: below.all_digits() })
     }
   }
 
   if touched.start < inner.start {
-    @add_runs(depth + 1, @child(depth, node, u8(touched.start)).0, x, edit runs)
+    @add_runs(depth + 1, layer.child(node, u8(touched.start)).0, x, edit runs)
   }
 
   if inner.end < touched.end {
-    @add_runs(depth + 1, @child(depth, node, u8(inner.end)).0, x, edit runs)
+    @add_runs(depth + 1, layer.child(node, u8(inner.end)).0, x, edit runs)
   }
 }
 
-inline fn Layers.add_run(self, run: Run, edit runs: List<Run>) {
-  if run.entries.is_empty() { return }
+// Asks for the start of a run. The processor fetches the rest of a long one by itself.
+inline fn Layer.prefetch_entries(self, entries: Span, with_digits: Bool) {
+  if @places.is_empty() { return }
 
-  places = @layers[run.depth].places
-  for at in run.entries.start..min(run.entries.end, run.entries.start + 256) by 16 {
-    places.prefetch(at)
+  (width, end) = (@node_bits.ceil_div(8), min(entries.end, entries.start + 256))
+  for line in entries.start * width / line_size..(end * width).ceil_div(line_size) {
+    @places.prefetch(line * line_size)
   }
 
-  places.prefetch(run.entries.end - 1)
-  runs.push(run)
+  if with_digits {
+    for line in entries.start / line_size..end.ceil_div(line_size) {
+      @digits.prefetch(line * line_size)
+    }
+  }
 }

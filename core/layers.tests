@@ -86,8 +86,9 @@ test "a tree has at most one entry for each point in each of about log n layers"
   (tree, _) = Layers.new(shuffled_ranks(size, 1))
   expect tree.layers.size == layer_count
   for depth, layer in tree.layers {
-    expect size < layer.digits.size <= size + 256
-    expect layer.places.size == if depth == 0 and layer_count > 2 { 0 } else { size }
+    has_places = depth == layer_count - 2
+    expect size < layer.digits.size <= size + 128
+    expect layer.places.size == if has_places { 2 * size + 4 } else { 0 }
   }
 }
 
@@ -101,11 +102,24 @@ test "in each layer, a listing reads a limited number of runs, and of points tha
   for _ in 0..200 {
     (x, y) = (random_span(edit rng, size), random_span(edit rng, size))
     runs = tree.runs(x, y)
-    children = 2 * tree.bridges.size * (1 << digit_bits)
+    children = 2 * (tree.layers.size - 1) * (1 << digit_bits)
     expect runs.size <= children
     expect runs.sum(run => run.entries.size()) <= tree.count(x, y) + children * 64
 
     // Only a node on one of the two paths can have points that are left out.
     expect runs.count(run => run.digits.size() < 1 << digit_bits) <= 2 * tree.layers.size - 1
   }
+}
+
+test "a prefetch may be for any rectangle, even one that's out of range" {
+  size = each(65_537, 200_000)
+  (tree, _) = Layers.new(List.filled_by(size, rank => u32(rank)))
+  ends = [0, 1, 65_535, 65_536, size - 1, size, size + 8, 1 << 20, (1 << 32) + 8]
+  for x_end in ends {
+    for y_end in ends {
+      tree.prefetch(Span { start: 0, end: x_end }, Span { start: 0, end: y_end })
+    }
+  }
+
+  expect tree.count(Span { start: 0, end: size }, Span { start: 5, end: 9 }) == 4
 }

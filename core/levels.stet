@@ -3,6 +3,7 @@
 // Every 16th key is lifted out of the bottom level, every 16th of those out of the next, and so on.
 // The 15 keys that are left between two lifted ones make a node. So if n keys of the higher levels
 // come before an edge, the search for it goes on in node n.
+import ./span { Span }
 
 const fan_bits = 4
 const fan_out = 1 << fan_bits
@@ -13,6 +14,11 @@ pub type Levels<K: Owned> { levels: List<List<K>>, size: Size }
 
 // How far the search for two edges has come: the number of keys before each, in the levels so far.
 pub data Search { low: Size = 0, high: Size = 0 }
+
+// Given a search with one level to go, returns the middles of the two nodes where it will end.
+pub inline fn Search.next_nodes(self) -> Span {
+  Span { start: @low * fan_out + fan_out / 2, end: @high * fan_out + fan_out / 2 }
+}
 
 // Makes room for the given number of keys, which must then be pushed in order.
 pub fn Levels.new(capacity: Size) -> Levels<K> {
@@ -52,7 +58,10 @@ pub inline fn Levels.narrow(
   stay_together =
     search.low == search.high and (low == low_node.size or not is_not_high(low_node[low]))
   high = if stay_together { low } else { leading_count(node(keys, search.high), is_not_high) }
-  search = Search { low: search.low * fan_out + low, high: search.high * fan_out + high }
+  low_count = search.low * fan_out + low
+
+  // The second would be less only if the order were inconsistent, or an edge had a NaN.
+  search = Search { low: low_count, high: max(search.high * fan_out + high, low_count) }
 
   if 0 < height <= 2 {
     below = @levels[height - 1]
