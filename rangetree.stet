@@ -52,7 +52,10 @@ pub fn RangeTree.new<Record, X: Ordered + Owned, Y: Ordered + Owned>(
   x: fn(Record) -> X,
   y: fn(Record) -> Y,
 ) -> RangeTree<Record, X, Y> fails BuildError {
-  RangeTree.with_order(records, x, ascending, y, ascending)
+  if records.size > max_records { fail :too_many_records }
+  x_ranked = Axis.natural(records, x) catch e { fail :unordered_x(e.index) }
+  y_ranked = Axis.natural(records, y) catch e { fail :unordered_y(e.index) }
+  RangeTree.of_axes(records, x_ranked, y_ranked)
 }
 
 // Builds a tree whose keys are compared by named functions of yours. `x_before(a, b)` says whether
@@ -66,9 +69,19 @@ pub fn RangeTree.with_order(
   take y_before: fn(Y, Y) -> Bool,
 ) -> RangeTree<Record, X, Y> fails BuildError {
   if records.size > max_records { fail :too_many_records }
-  (x_axis, x_ranks) = Axis.new(records, x, x_before) catch e { fail :unordered_x(e.index) }
-  (y_axis, y_ranks) = Axis.new(records, y, y_before) catch e { fail :unordered_y(e.index) }
+  x_ranked = Axis.new(records, x, x_before) catch e { fail :unordered_x(e.index) }
+  y_ranked = Axis.new(records, y, y_before) catch e { fail :unordered_y(e.index) }
+  RangeTree.of_axes(records, x_ranked, y_ranked)
+}
 
+// Each axis comes with the rank of each record.
+fn RangeTree.of_axes(
+  take records: List<Record>,
+  take x: (Axis<X>, List<u32>),
+  take y: (Axis<Y>, List<u32>),
+) -> RangeTree<Record, X, Y> {
+  (x_axis, x_ranks) = take x
+  (y_axis, y_ranks) = take y
   (layers, places) = Layers.new(scattered(x_ranks, y_ranks))
 
   var arranged = take records
@@ -77,10 +90,7 @@ pub fn RangeTree.with_order(
 }
 
 // The order that `new` uses. Pass it to `with_order` for a key that needs no order of its own.
-pub fn ascending<K: Ordered>(a: K, b: K) -> Bool {
-  // This is `a < b`, except that a NaN comes before itself, which is how an axis notices one.
-  not (b <= a)
-}
+pub fn ascending<K: Ordered>(a: K, b: K) -> Bool { axis.ascending(a, b) }
 
 // The number of records in the tree.
 pub fn RangeTree.size(self) -> Size { @records.size }

@@ -12,6 +12,7 @@ pub type Axis<K: Owned> {
   starts: List<u32>,
   size: Size,
   before: fn(K, K) -> Bool,
+  is_natural: Bool,
 }
 
 // The key at this index comes before itself, so it has no place in the order.
@@ -23,13 +24,41 @@ pub fn Axis.new<K: Owned, Record>(
   key_of: fn(Record) -> K,
   take before: fn(K, K) -> Bool,
 ) -> (Axis<K>, List<u32>) {
-  Ranking { sorted_keys, starts, ranks } = Ranking.new(records.size, index => {
+  Axis.of(checked_ranking(records, key_of, before), before, is_natural: false)
+}
+
+// The same, in the keys' natural order, which is cheap to compare and can be inlined as it builds.
+pub fn Axis.natural<K: Ordered + Owned, Record>(
+  records: [Record],
+  key_of: fn(Record) -> K,
+) -> (Axis<K>, List<u32>) {
+  Axis.of(checked_ranking(records, key_of, ascending), ascending, is_natural: true)
+}
+
+pub fn ascending<K: Ordered>(a: K, b: K) -> Bool {
+  // This is `a < b`, except that a NaN comes before itself, which is how an axis notices one.
+  not (b <= a)
+}
+
+fn checked_ranking<K: Owned, Record>(
+  records: [Record],
+  key_of: fn(Record) -> K,
+  before: pure fn(K, K) -> Bool,
+) -> Ranking<K> {
+  Ranking.new(records.size, index => {
     key = key_of(records[index])
     if before(key, key) { fail UnorderedKey { index } }
     key
   }, before)
+}
 
-  (Axis { sorted_keys, starts, size: records.size, before }, ranks)
+fn Axis.of(
+  take ranking: Ranking<K>,
+  take before: fn(K, K) -> Bool,
+  is_natural: Bool,
+) -> (Axis<K>, List<u32>) {
+  Ranking { sorted_keys, starts, ranks } = take ranking
+  (Axis { sorted_keys, starts, size: ranks.size, before, is_natural }, ranks)
 }
 
 // Returns the ranks of the keys that are inside each of two intervals. The two searches take turns,
@@ -66,6 +95,7 @@ inline fn Axis.narrow(self, edit search: Search, height: Size, interval: Interva
   @sorted_keys.narrow(
     edit search,
     height,
+    is_cheap: @is_natural,
     key => @is_too_low(key, interval.low),
     key => not @is_too_high(key, interval.high),
   )

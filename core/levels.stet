@@ -40,24 +40,32 @@ pub fn Levels.height(self) -> Size { @levels.size }
 
 // Takes a search through one level. Begin with a new Search, and pass each height from the top
 // down. `is_low` and `is_not_high` must each hold for all the keys up to some point. The search
-// ends with those two points, except that `high` is never less than `low`.
+// ends with those two points, except that `high` is never less than `low`. If comparisons are
+// cheap, it makes half as many again in the lowest levels, to wait for memory less.
 pub inline fn Levels.narrow(
   self,
   edit search: Search,
   height: Size,
+  is_cheap: Bool,
   is_low: fn(K) -> Bool,
   is_not_high: fn(K) -> Bool,
 ) {
   if height >= @levels.size { return }
 
   keys = @levels[height]
+  by_quarters = is_cheap and height <= 1
   low_node = node(keys, search.low)
-  low = leading_count(low_node, is_low)
+  low = leading_count(low_node, by_quarters, is_low)
 
   // While both edges are in one node, a single comparison often shows that they stay together.
   stay_together =
     search.low == search.high and (low == low_node.size or not is_not_high(low_node[low]))
-  high = if stay_together { low } else { leading_count(node(keys, search.high), is_not_high) }
+  high = if stay_together {
+    low
+  } else {
+    leading_count(node(keys, search.high), by_quarters, is_not_high)
+  }
+
   low_count = search.low * fan_out + low
 
   // The second would be less only if the order were inconsistent, or an edge had a NaN.
@@ -77,11 +85,18 @@ inline fn node<K>(keys: [K], number: Size) -> [K] {
 }
 
 // Does what `partition_point` would, with no branch that depends on a comparison.
-inline fn leading_count<K>(keys: [K], f: fn(K) -> Bool) -> Size {
+inline fn leading_count<K>(keys: [K], by_quarters: Bool, f: fn(K) -> Bool) -> Size {
   require keys.size <= node_size
   tested claim result <= keys.size
   tested claim if keys.is_partitioned(f) {
     every i, key in keys { f(key) == (i < result) }
+  }
+
+  // Comparing a key such as a Text reads memory that can't be prefetched. Three at a time, a search
+  // waits for it twice and not four times.
+  if by_quarters and keys.size == node_size {
+    at = 4 * (Int(f(keys[3])) + Int(f(keys[7])) + Int(f(keys[11])))
+    return at + Int(f(keys[at])) + Int(f(keys[at + 1])) + Int(f(keys[at + 2]))
   }
 
   var count = 0
