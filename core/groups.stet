@@ -5,7 +5,7 @@
 import ./samplesort { Entry, sort }
 
 // The number of keys that are looked up side by side.
-const batch_size = 256
+const batch_size = 64
 
 // The distinct keys in order, the first rank of each, and the rank of each record.
 pub data Grouped<K: Owned> { keys: List<K>, starts: List<u32>, ranks: List<u32> }

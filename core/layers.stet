@@ -50,65 +50,71 @@ type Run { depth: Size, entries: Span, digits: Span }
 pub fn Layers.new(take x_ranks: List<u32>, digit_bits: DigitBits = 8) -> (Layers, List<u32>) {
   size = x_ranks.size
   branch_count = max(max(size - 1, 0).bit_width().ceil_div(digit_bits) - 1, 0)
-  places = places_in_leaves(x_ranks, digit_bits)
 
   var layers = List<Layer>(), ranks = take x_ranks
   for height in reverse 1..=branch_count {
-    (node_bits, child_bits) = ((height + 1) * digit_bits, height * digit_bits)
-    digits = padded_digits(size, at => digit_of(ranks[at], node_bits, child_bits))
-    bridges = Bridges.new(digits, min(size.ceil_div(1 << child_bits), 1 << digit_bits))
-
     // The root of a large tree does without places, as it has few children for its size.
-    needs_places = not layers.is_empty() or height == 1
-    packed = if needs_places { packed_places(ranks, places, node_bits) } else { List<u8>() }
-    layers.push(Layer { node_bits, child_bits, digits, bridges, places: packed })
-    ranks = split_nodes(ranks, child_bits)
+    has_places = height < branch_count or height == 1
+    layers.push(Layer.of_branches(ranks, height * digit_bits, digit_bits, has_places))
+    if height > 1 { ranks = split_nodes(ranks, height * digit_bits) }
   }
 
-  digits = padded_digits(size, at => digit_of(ranks[at], digit_bits, 0))
-  layers.push(Layer {
-    node_bits: digit_bits,
-    child_bits: 0,
-    digits,
-    bridges: Bridges.for_leaves(),
-    places: [],
-  })
+  leaves = Layer.of_leaves(ranks, digit_bits)
 
+  // The ranks aren't needed any more, so their list is used again.
+  var places = take ranks
+  for place, digit in leaves.digits[..size] {
+    places[leaves.node_start(place) + digit] = u32(place)
+  }
+
+  layers.push(leaves)
   (Layers { layers }, places)
 }
 
-fn places_in_leaves(x_ranks: [u32], leaf_bits: Bits) -> List<u32> {
-  var next = List.filled_by(x_ranks.size.ceil_div(1 << leaf_bits), leaf => leaf << leaf_bits)
-  var places = List.filled(x_ranks.size, u32(0))
-  for rank in x_ranks {
-    edit place = next[Int(rank) >> leaf_bits]
-    places[rank] = u32(place)
-    place += 1
+fn Layer.of_branches(
+  ranks: [u32],
+  child_bits: Bits,
+  digit_bits: DigitBits,
+  has_places: Bool,
+) -> Layer {
+  node_bits = child_bits + digit_bits
+  digits = padded_digits(ranks.size, at => digit_of(ranks[at], node_bits, child_bits))
+  bridges = Bridges.new(digits, min(ranks.size.ceil_div(1 << child_bits), 1 << digit_bits))
+
+  var places = List<u8>()
+  if has_places {
+    // Each is written as four bytes, and the next one overwrites those that it doesn't need.
+    width = node_bits.ceil_div(8)
+    places = List.filled(ranks.size * width + 4, u8(0))
+    deal_out(ranks, digit_bits, (at, place) => places.store_le32(at * width, u32(place)))
   }
 
-  places
+  Layer { node_bits, child_bits, digits, bridges, places }
 }
 
-fn packed_places(ranks: [u32], places: [u32], node_bits: Bits) -> List<u8> {
-  width = node_bits.ceil_div(8)
-
-  // Each is written as four bytes, and the next one overwrites those that it doesn't need.
-  var packed = List.filled(ranks.size * width + 4, u8(0))
-  for at, rank in ranks { packed.store_le32(at * width, places[rank]) }
-  packed
+// Takes the ranks of any higher layer.
+fn Layer.of_leaves(ranks: [u32], node_bits: DigitBits) -> Layer {
+  var digits = padded_digits(ranks.size, _ => 0)
+  deal_out(ranks, node_bits, (at, place) => digits[place] = digit_of(ranks[at], node_bits, 0))
+  Layer { node_bits, child_bits: 0, digits, bridges: Bridges.for_leaves(), places: [] }
 }
 
-// Returns the next layer, in which each node's points are dealt to its children in order.
+// Returns the ranks of the next layer.
 fn split_nodes(ranks: [u32], child_bits: Bits) -> List<u32> {
-  var next = List.filled_by(ranks.size.ceil_div(1 << child_bits), child => child << child_bits)
   var children = List.filled(ranks.size, u32(0))
-  for rank in ranks {
-    edit position = next[Int(rank) >> child_bits]
-    children[position] = rank
+  deal_out(ranks, child_bits, (at, position) => children[position] = ranks[at])
+  children
+}
+
+// Passes on each entry's position, and the one that it has in a lower layer, whose nodes have
+// 2^`node_bits` points. Each node gets its points in order.
+inline fn deal_out(ranks: [u32], node_bits: Bits, visit: fn(Size, Size)) {
+  var next = List.filled_by(ranks.size.ceil_div(1 << node_bits), node => node << node_bits)
+  for at, rank in ranks {
+    edit position = next[Int(rank) >> node_bits]
+    visit(at, position)
     position += 1
   }
-
-  children
 }
 
 inline fn digit_of(rank: Size, node_bits: Bits, child_bits: Bits) -> u8 {
