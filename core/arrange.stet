@@ -43,6 +43,7 @@ fn move_within<T>(edit items: [T], edit places: [u32], first: Size) {
   require places.size == items.size
 
   if items.size <= 1 << nearby_bits {
+    for at in 0..items.size { items.prefetch(at) }
     for at in 0..items.size {
       while places[at] != first + at {
         to = places[at] - first
@@ -81,11 +82,12 @@ pub inline fn deal<T, Tag: Plain>(
     for part in 0..next.size {
       (start, end) = (next[part], bounds[part + 1])
       for at in start..end {
+        items.prefetch(at + lookahead)
         edit to = next[part_of(tags[at])]
         items.swap(at, to)
         tags.swap(at, to)
         items.prefetch(to + 4)
-        tags.prefetch(to + 32)
+        tags.prefetch(to + lookahead)
         to += 1
       }
 

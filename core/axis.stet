@@ -1,6 +1,7 @@
 // Turns one key into ranks. A record's rank is its place in that key's sorted order, and records
 // with equal keys get neighboring ranks. So an interval of keys is always a span of ranks, and the
 // tree never sees a key, a tie or a cluster.
+import ./arrange { lookahead }
 import ./interval { Edge, Interval }
 import ./levels { Levels, Search }
 import ./ranking { Ranking }
@@ -46,6 +47,7 @@ fn checked_ranking<K: Owned, Record>(
   before: pure fn(K, K) -> Bool,
 ) -> Ranking<K> {
   Ranking.new(records.size, index => {
+    records.prefetch(index + lookahead)
     key = key_of(records[index])
     if before(key, key) { fail UnorderedKey { index } }
     key
