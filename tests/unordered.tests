@@ -47,3 +47,17 @@ test "the two zeros are equal, and the infinities are keys like any other" {
   expect tree.count(Interval.greater_than(-0.0), Interval.all()) == 0
   expect tree.count(Interval.all(), Interval.half_open(-infinity, infinity)) == 2
 }
+
+fn at_random(a: Int, b: Int) -> Bool { a != b and (a * 31 + b * 17) % 7 < 3 }
+
+test "an inconsistent order gives answers that mean nothing, but loses no record" {
+  kinds = each(9, 5000)
+  tree =
+    RangeTree.with_order(List.filled_by(5000, n => n), n => n % kinds, at_random, n => n, at_random)
+  expect tree.list(Interval.all(), Interval.all()).map(n => Int(n)).sorted()
+    == List.filled_by(5000, n => n)
+  for n in 0..50 {
+    (x, y) = (Interval.between(n, 3 * n), Interval.half_open(n + 1, n / 2))
+    expect tree.count(x, y) == tree.list(x, y).size
+  }
+}

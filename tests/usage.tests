@@ -114,3 +114,18 @@ test "an interval runs from low to high in the caller's order" {
   expect found.map(win => win.0).sorted() == [2012, 2020]
   expect tree.count(Interval.between(2012, 2020), Interval.all()) == 0
 }
+
+// This wouldn't compile if the package asked more of a key, such as a trait that gave its hash.
+fn diagonal_of<K: Ordered + Owned + Copy>(keys: [K]) -> RangeTree<K, K, K> {
+  RangeTree.new(copy keys, x: key => key, y: key => key)
+}
+
+// Nor would this, if records or keys were passed to other threads.
+shared type Desk { number: Int }
+
+Desk is Ordered
+
+test "a key needs nothing but an order, even in generic code or if it's tied to its thread" {
+  tree = diagonal_of([Desk { number: 2 }, Desk { number: 1 }])
+  expect tree.count(Interval.at_least(Desk { number: 2 }), Interval.all()) == 1
+}

@@ -1,0 +1,35 @@
+// Checks a tree of just over 2^24 records, which is the least that has three layers of branches.
+import random
+import rangetree { Interval, RangeTree }
+
+const size = (1 << 24) + 70_000
+
+data Mismatch { left: Int, right: Int, bottom: Int, top: Int }
+
+// A record is its own x. The prime doesn't divide the size, so no two have the same y.
+fn y_of(record: u32) -> u32 { u32(Int(record) * 7919 % size) }
+
+fn main() {
+  tree = RangeTree.new(List.filled_by(size, n => u32(n)), x: record => record, y: y_of)
+
+  var rng = random.new(1)
+  for n in 0..60 {
+    // The first few reach past the root's first child.
+    width = if n < 10 { size - rng.below(50_000) } else { rng.between(1, size >> rng.below(16)) }
+    height = rng.between(1, size >> rng.between(4, 16))
+    (left, bottom) = (rng.below(size - width + 1), rng.below(size - height + 1))
+    (right, top) = (left + width, bottom + height)
+
+    var scanned = List<u32>()
+    for record in left..right {
+      if bottom <= y_of(u32(record)) < top { scanned.push(u32(record)) }
+    }
+
+    x = Interval.half_open(u32(left), u32(right))
+    y = Interval.half_open(u32(bottom), u32(top))
+    if tree.count(x, y) != scanned.size
+        or tree.list(x, y).map(record => u32(record)).sorted() != scanned {
+      fail Mismatch { left, right, bottom, top }
+    }
+  }
+}
