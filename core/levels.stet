@@ -87,8 +87,8 @@ inline fn node<K>(keys: [K], number: Size) -> [K] {
 // Does what `partition_point` would, with no branch that depends on a comparison.
 inline fn leading_count<K>(keys: [K], by_quarters: Bool, f: fn(K) -> Bool) -> Size {
   require keys.size <= node_size
-  tested claim result <= keys.size
-  tested claim if keys.is_partitioned(f) {
+  claim result <= keys.size
+  claim if keys.is_partitioned(f) {
     every i, key in keys { f(key) == (i < result) }
   }
 
