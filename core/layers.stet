@@ -8,6 +8,8 @@
 // node's positions in its layer are the same numbers as its x ranks, and no node has to be stored.
 // Only a layer's last node may be short. In the top layer, a point's position is its y rank, and
 // the bridges carry a span of those down to any node without another search.
+part listing
+
 import masks
 import cpu/simd512
 import ./bridges { Bridges, line_size, padded_digits }
@@ -15,9 +17,6 @@ import ./span { Span }
 
 // Tests use fewer bits, to get many layers from a few points.
 type DigitBits = Int where 1 <= it <= 8
-
-// Scanning this many entries of a node costs about as much as crossing to one of its children.
-const entries_for_each_child = 64
 
 // A number of bits in a rank.
 type Bits = Int where 0 <= it <= 32
@@ -42,8 +41,7 @@ pub type Layers { layers: List<Layer> }
 // `entries` has the positions of the node's points that are inside the query's span of y.
 type Node { start: Size, entries: Span }
 
-// Part of a listing: those of a node's `entries` whose digit is in `digits`.
-type Run { depth: Size, entries: Span, digits: Span }
+inline fn Node.empty() -> Node { Node { start: 0, entries: Span.empty() } }
 
 // Takes the x rank of each point, in order of y. It must have each number below its size once. Also
 // returns the place of each x rank.
@@ -125,8 +123,6 @@ inline fn Layer.digit_of(self, rank: Size) -> u8 { digit_of(rank, @node_bits, @c
 
 inline fn Layer.node_start(self, rank: Size) -> Size { rank >> @node_bits << @node_bits }
 
-inline fn Layer.all_digits(self) -> Span { Span { start: 0, end: 1 << (@node_bits - @child_bits) } }
-
 // Counts the points in a rectangle, by following one path down each of its sides.
 pub simd fn Layers.count(self, x: Span, y: Span) -> Size {
   claim never allocates
@@ -199,8 +195,11 @@ inline fn Layer.prefetch_child(self, node: Node, digit: u8) {
 }
 
 inline fn Layer.prefetch_node(self, rank: Size) {
-  start = @node_start(rank)
-  for at in start..start + (1 << @node_bits) by line_size { @digits.prefetch(at) }
+  prefetch_lines(@digits, @node_start(rank), @node_start(rank) + (1 << @node_bits))
+}
+
+inline fn prefetch_lines(bytes: [u8], start: Size, end: Size) {
+  for line in start / line_size..end.ceil_div(line_size) { bytes.prefetch(line * line_size) }
 }
 
 inline fn Layer.count(self, entries: Span, digits: Span) -> Size {
@@ -220,103 +219,5 @@ inline fn Layer.scan<E>(self, entries: Span, digits: Span, visit: fn(Size, u64) 
     before_end = ~u64(0) >> max(start + line_size - entries.end, 0)
     inside = from_start & before_end
     visit(start, inside & masks.bitmask_x64(k => line[k] -% lowest <= highest - lowest))
-  }
-}
-
-// Calls `visit` with the place of each point in a rectangle.
-pub simd fn Layers.each<E>(self, x: Span, y: Span, visit: fn(Size) fails E) fails E {
-  simd512.enable()
-  for run in @runs(x, y) {
-    layer = @layers[run.depth]
-    if layer.places.is_empty() {
-      layer.each_position(run, visit)
-    } else {
-      (width, in_node) = (layer.node_bits.ceil_div(8), (1 << layer.node_bits) - 1)
-      node_start = layer.node_start(run.entries.start)
-      layer.each_position(
-        run,
-        at => visit(node_start + (layer.places.load_le32(at * width) & in_node)),
-      )
-    }
-  }
-}
-
-inline fn Layer.each_position<E>(self, run: Run, visit: fn(Size) fails E) fails E {
-  if run.digits == @all_digits() {
-    for at in run.entries.start..run.entries.end { visit(at) }
-    return
-  }
-
-  @scan(run.entries, run.digits, (start, matches) => {
-    var left = matches
-    while left != 0 {
-      visit(start + masks.first_set_bit(left))
-      left = masks.clear_first_set_bit(left)
-    }
-  })
-}
-
-// Finds all the runs before any is read, so that their places can be fetched at the same time.
-fn Layers.runs(self, x: Span, y: Span) -> List<Run> {
-  var runs = List<Run>()
-  runs.reserve(16)
-  if not x.is_empty() { @add_runs(0, Node { start: 0, entries: y }, x, edit runs) }
-  runs
-}
-
-// Adds the runs for the part of a rectangle that's in one node, which `x` must overlap.
-simd fn Layers.add_runs(self, depth: Size, node: Node, x: Span, edit runs: List<Run>) {
-  simd512.enable()
-  if node.entries.is_empty() { return }
-
-  layer = @layers[depth]
-  low = max(x.start - node.start, 0)
-  high = min(x.end - node.start, 1 << layer.node_bits)
-  if depth + 1 == @layers.size {
-    runs.push(Run { depth, entries: node.entries, digits: Span { start: low, end: high } })
-    return
-  }
-
-  // The children in `inner` are wholly inside x, and at most one on each side is partly inside.
-  round_up = (1 << layer.child_bits) - 1
-  touched = Span { start: low >> layer.child_bits, end: (high + round_up) >> layer.child_bits }
-  inner_start = (low + round_up) >> layer.child_bits
-  inner = Span { start: inner_start, end: max(high >> layer.child_bits, inner_start) }
-
-  if not layer.places.is_empty() and node.entries.size() <= inner.size() * entries_for_each_child {
-    layer.prefetch_entries(node.entries, with_digits: true)
-    runs.push(Run { depth, entries: node.entries, digits: inner })
-  } else {
-    below = @layers[depth + 1]
-    for digit in inner.start..inner.end {
-      entries = layer.child(node, u8(digit)).0.entries
-      if entries.is_empty() { continue }
-      below.prefetch_entries(entries, with_digits: false)
-      runs.push(Run { depth: depth + 1, entries, digits: below.all_digits() })
-    }
-  }
-
-  if touched.start < inner.start {
-    @add_runs(depth + 1, layer.child(node, u8(touched.start)).0, x, edit runs)
-  }
-
-  if inner.end < touched.end {
-    @add_runs(depth + 1, layer.child(node, u8(inner.end)).0, x, edit runs)
-  }
-}
-
-// Asks for the start of a run. The processor fetches the rest of a long one by itself.
-inline fn Layer.prefetch_entries(self, entries: Span, with_digits: Bool) {
-  if @places.is_empty() { return }
-
-  (width, end) = (@node_bits.ceil_div(8), min(entries.end, entries.start + 256))
-  for line in entries.start * width / line_size..(end * width).ceil_div(line_size) {
-    @places.prefetch(line * line_size)
-  }
-
-  if with_digits {
-    for line in entries.start / line_size..end.ceil_div(line_size) {
-      @digits.prefetch(line * line_size)
-    }
   }
 }

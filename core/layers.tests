@@ -101,7 +101,8 @@ test "in each layer, a listing reads a limited number of runs, and of points tha
   var rng = random.new(2)
   for _ in 0..200 {
     (x, y) = (random_span(edit rng, size), random_span(edit rng, size))
-    runs = tree.runs(x, y)
+    var runs = List<Run>()
+    tree.each_run(x, y, run => runs.push(run))
     children = 2 * (tree.layers.size - 1) * (1 << digit_bits)
     expect runs.size <= children
     expect runs.sum(run => run.entries.size()) <= tree.count(x, y) + children * 64
