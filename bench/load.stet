@@ -118,6 +118,8 @@ fn before_in_any_case(a: Text, b: Text) -> Bool { a.lower_ascii() < b.lower_asci
 
 fn time_archive(size: Size, ignores_case: Bool) {
   var rng = random.new(2), distinct = Set<Text>()
+
+  // allow(may-not-terminate): there are far more possible names than this.
   while distinct.size < surname_count { distinct.add(any_name(edit rng)) }
   surnames = distinct.keys()
   alphabet = surnames.sorted()

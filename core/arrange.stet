@@ -34,19 +34,22 @@ pub fn move_to_places<T>(edit items: [T], take places: List<u32>) {
   require places.size == items.size
 
   var tags = take places
-  move_within(edit items, edit tags, 0)
+  move_within(edit items, edit tags, 0, max(items.size - 1, 0).bit_width())
 }
 
-// The places are those from `first` on. A long list is dealt into parts first, because following
-// the cycles of a long list would wait for memory at every step.
-fn move_within<T>(edit items: [T], edit places: [u32], first: Size) {
+// The places are those from `first` on, and there are at most 2^`bits`. A long list is dealt into
+// 64 parts first, because following its cycles would wait for memory at every step.
+fn move_within<T>(edit items: [T], edit places: [u32], first: Size, bits: Int) {
   require places.size == items.size
+  decreases bits
 
-  if items.size <= 1 << nearby_bits {
+  if bits <= nearby_bits {
     for at in 0..items.size { items.prefetch(at) }
     for at in 0..items.size {
-      while places[at] != first + at {
+      // Each swap settles one item of a cycle, which has only items from here on.
+      for _ in at..items.size {
         to = places[at] - first
+        if to == at { break }
         items.swap(at, to)
         places.swap(at, to)
       }
@@ -55,13 +58,13 @@ fn move_within<T>(edit items: [T], edit places: [u32], first: Size) {
     return
   }
 
-  shift = max((items.size - 1).bit_width() - 6, nearby_bits)
+  shift = max(bits - 6, nearby_bits)
   bounds =
     List.filled_by(items.size.ceil_div(1 << shift) + 1, part => min(part << shift, items.size))
   deal(edit items, edit places, bounds, place => (place - first) >> shift)
   for part in 1..bounds.size {
     (start, end) = (bounds[part - 1], bounds[part])
-    move_within(edit items[start..end], edit places[start..end], first + start)
+    move_within(edit items[start..end], edit places[start..end], first + start, shift)
   }
 }
 
@@ -79,6 +82,9 @@ pub inline fn deal<T, Tag: Plain>(
   // swap has to wait for the one before it.
   var next = copy bounds[..bounds.size - 1], unsettled = items.size
   while unsettled > 0 {
+    decreases unsettled
+
+    var settled = 0
     for part in 0..next.size {
       (start, end) = (next[part], bounds[part + 1])
       for at in start..end {
@@ -91,7 +97,10 @@ pub inline fn deal<T, Tag: Plain>(
         to += 1
       }
 
-      unsettled -= end - start
+      settled += end - start
     }
+
+    if settled <= 0 { panic("the parts are too small for the items") }
+    unsettled -= settled
   }
 }

@@ -133,12 +133,16 @@ fn Finder.new(starts: [Size]) -> Finder {
 // Builds the subtree for the answers from `low` to `high`, and returns the link to it. Each
 // comparison splits the records that are left as evenly as it can.
 fn link_answers(starts: [Size], low: Size, high: Size, edit links: [[u32; 2]]) -> u32 {
+  require low <= high
+  decreases high - low
+
   if low == high { return u32(links.size + low) }
 
   middle = (starts[max(low - 1, 0)] + starts[high]) / 2
   var split = low + starts[low..high - 1].partition_point(start => start < middle)
   if split > low and middle - starts[split - 1] < starts[split] - middle { split -= 1 }
 
+  // allow(deep-input): the records that are left halve at least once in two levels.
   left = link_answers(starts, low, split, edit links)
   right = link_answers(starts, split + 1, high, edit links)
   links[split] = [left, right]
@@ -158,9 +162,11 @@ fn Finder.count_not_after<K>(
   var at = [@root; batch_size], lanes = [u8(0); batch_size]
   for lane in 0..batch.size { lanes[lane] = u8(lane) }
 
-  var searching = if sorted.is_empty() { 0 } else { batch.size }
-  var next = [u32(0); batch_size]
-  while searching > 0 {
+  // No search meets a key twice, and most end far sooner.
+  var searching = batch.size, next = [u32(0); batch_size]
+  for _ in 0..sorted.size {
+    if searching == 0 { break }
+
     for n, lane in lanes[..searching] {
       link = @links[at[lane]][Int(not before(batch[lane], sorted[at[lane]]))]
       sorted.prefetch(link)

@@ -11,6 +11,8 @@ const samples_for_each_part = 4
 
 // Equal keys may change places, though in the same way each time.
 pub fn sort<K>(edit entries: [Entry<K>], before: fn(K, K) -> Bool) {
+  decreases (entries.size, 1)
+
   if entries.size <= short {
     entries.sort_with((a, b) => before(a.key, b.key))
     return
@@ -19,6 +21,7 @@ pub fn sort<K>(edit entries: [Entry<K>], before: fn(K, K) -> Bool) {
   if is_in_order(entries, before) { return }
 
   if entries.size < 4096 {
+    // allow(deep-input): only a part with less than half of the entries is sorted this way again.
     sort_by_parts<K, 4>(edit entries, before)
   } else {
     sort_by_parts<K, 8>(edit entries, before)
@@ -26,6 +29,8 @@ pub fn sort<K>(edit entries: [Entry<K>], before: fn(K, K) -> Bool) {
 }
 
 fn sort_by_parts<K, bits>(edit entries: [Entry<K>], before: fn(K, K) -> Bool) {
+  decreases (entries.size, 0)
+
   var parts = choose_parts<K, bits>(entries, before)
   var bounds = [0; (1 << bits) + 1]
   for part in parts { bounds[Int(part) + 1] += 1 }
@@ -35,7 +40,7 @@ fn sort_by_parts<K, bits>(edit entries: [Entry<K>], before: fn(K, K) -> Bool) {
   half = entries.size / 2
   for part in 1..bounds.size {
     edit run = entries[bounds[part - 1]..bounds[part]]
-    if run.size <= half {
+    if run.size < half {
       sort(edit run, before)
     } else {
       // Ties or an unlucky sample left most of the keys together. This keeps the time to n log n.
