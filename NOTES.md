@@ -4,6 +4,10 @@
 - SPEC.md asks for totally ordered keys, but a map's keys are floats, and NaN has no place in their
   order. We refuse to build over a NaN key, and a NaN edge selects nothing, as it would in a scan.
   Should such records be kept instead, and found only where that key is unbounded?
+- May the package ask more of a key than an order, for speed? Most of a build is spent comparing
+  keys. Doing that on several cores would refuse keys that hold a `shared` or foreign value, and
+  hashing them would need a trait that generic callers don't name. Either would stop some callers
+  from compiling, so we do neither.
 
 ## Rules that always hold
 1. A listing has every record that a full scan would select, once each, and no other. Records with
@@ -15,7 +19,8 @@
 5. A tree never changes once it's built, so the same query always gets the same answer.
 
 ## Other rules
-- Each key is extracted once for each record, while the tree is built.
+- Each key is extracted once for each record, while the tree is built. A build that fails stops
+  extracting at the bad key.
 - `list` and `each` give the same order. Callers may rely on it repeating, but not on what it is.
 - If several records have unordered keys, the error names the first with a bad x, or else the first
   with a bad y.

@@ -61,31 +61,40 @@ trusted to be consistent. NaN is noticed only by `new` and `ascending`, so compa
 
 ## Speed
 Each key is replaced by its rank, so ties and clusters don't affect the tree's shape. A query
-searches each key's sorted list once, and fractional cascading then takes it down each layer in
-constant time. core/layers.stet describes the layout.
+searches each key's B-tree once, and fractional cascading then takes it down each layer in constant
+time. A node has 256 children, so up to 16 million records take three layers. core/layers.stet
+describes the layout. If a key repeats a lot, as a date or a surname does, each value is kept once.
 
-These are rough times from bench/main.stet, for random rectangles over scattered Int keys. The
-index's size is on top of the records and a copy of their keys.
+These are rough times from bench/load.stet, for five million records on one core of a shared
+machine. A listing there has about 100 records, and a field of each is read.
 
-| Records | Build | Count | List, for each record found | Index, for each record |
-|-:|-:|-:|-:|-:|
-| 1,000,000 | 0.2 s | 2 µs | 6 ns | 56 bytes |
-| 30,000,000 | 7 s | 5 µs | 13 ns | 77 bytes |
+| Keys | Build | Count | Listing |
+|-|-:|-:|-:|
+| Clustered longitudes and latitudes | 1.2 s | 1.4 µs | 3.3 µs |
+| Dates, and 50,000 surnames | 1.9 s | 1.3 µs | 3.4 µs |
+| The same, with surnames compared by `lower_ascii` | 6.5 s | 2.8 µs | 5.7 µs |
+
+Most of the last row is spent in the caller's order, which is called about 16 times for each record
+and 30 for each query. It's quicker to have `y` return the lowercase surname, and lower the edges.
+
+The index takes about 10 bytes for each record, or 17 beyond 16 million. That's on top of the
+records, which are rearranged in place, and the keys. bench/main.stet times other shapes and sizes.
 
 ## What's proved and what's tested
 **Proved,** for the key types and orders that this project's code uses:
-- Given keys that are in order, the binary search for an interval's edges splits them at exactly the
-  right places, if it returns. That the keys are in order, and which side of an edge a key is on,
-  are only tested.
+- Given a node of a key's B-tree whose keys are in order, the search for an edge splits them at
+  exactly the right place, if it returns. That the keys are in order, which side of an edge a key is
+  on, and how the search goes from node to node, are only tested.
 - Once the edges are found, a count always ends and allocates nothing.
 
 **Only tested:**
 - A listing has exactly the records that a full scan selects, and the count equals its length. The
   tests try every rectangle of small trees, sizes around powers of two, every kind of edge, tied and
-  skewed keys, and a million records.
-- The bounds on time and space. The tests count a search's comparisons, the entries that a listing
-  reads and those that a tree stores, and put a time limit on queries of a million records. Building
-  relies on the standard library's sort for its n log n, and is only measured.
+  skewed keys, small maps and archives, and trees of one million and 17 million records.
+- The bounds on time and space. The tests count the comparisons of a search and of a build, the
+  entries that a listing reads and those that a tree stores, and put a time limit on queries of a
+  million records. Where its own sort makes little progress, a build relies on the standard
+  library's for its n log n.
 - NaN keys are refused, and NaN edges select nothing. No test reaches the limit of 2^32 records.
 
 **Checked at run time:** the indexes and arithmetic that the compiler couldn't prove safe.
