@@ -1,5 +1,5 @@
 // Uses the package as a caller would.
-import rangetree { Interval, RangeTree, ascending }
+import rangetree { BuildError, Interval, RangeTree, ascending, max_records }
 
 data Letter { year: Int, surname: Text }
 
@@ -129,3 +129,20 @@ test "a key needs nothing but an order, even in generic code or if it's tied to 
   tree = diagonal_of([Desk { number: 2 }, Desk { number: 1 }])
   expect tree.count(Interval.at_least(Desk { number: 2 }), Interval.all()) == 1
 }
+
+// Records that hold nothing take no memory, so a list of them can be this long.
+test "one record too many is refused, before any key is extracted" {
+  records = List.filled(max_records + 1, ())
+  expect RangeTree.new(records, x: _ => no_key(), y: _ => no_key()) fails :too_many_records
+  expect RangeTree.with_order(
+    records,
+    _ => no_key(),
+    ascending,
+    _ => no_key(),
+    ascending,
+  ) fails :too_many_records
+
+  expect "{BuildError.too_many_records}" == "a range tree holds at most 4294967296 records"
+}
+
+fn no_key() -> Int { panic("a key was extracted") }
