@@ -1,4 +1,5 @@
 import random
+import ./adversary { Adversary, Tactic }
 
 type Pattern = distinct | few | skewed | in_runs | few_then_distinct
 
@@ -52,4 +53,34 @@ test "a common key takes few comparisons, however many others there are" {
   var rng = random.new(1)
   keys = List.filled_by(20_000, _ => if rng.below(10) == 0 { rng.below(200) } else { 100 })
   expect ranking_of(keys).1 <= 5 * keys.size
+}
+
+// The worst case is a list that each pass of the sample sort only halves, for eight comparisons a
+// key. A list of these sizes has at most six such passes.
+test "an order that answers so as to do the most harm gets no more than n log n comparisons" {
+  set_time_limit(120s)
+  (tactic, has_ties, size) = (each(Tactic.all), each(false, true), each(3000, 30_000, 200_000))
+  limit = 4 * size * size.bit_width()
+
+  var adversary = Adversary.new(size, tactic, has_ties)
+  ranking = Ranking.new(
+    size,
+    index => index,
+    (a, b) => {
+      if adversary.comparisons > limit { panic("too many comparisons") }
+      adversary.before(a, b)
+    },
+  )
+
+  // Real keys cost just as much, and are ranked the same.
+  keys = adversary.values()
+  (replayed, comparisons) = ranking_of(keys)
+  expect comparisons == adversary.comparisons and replayed.ranks == ranking.ranks
+  expect ranking.starts.is_empty() == not has_ties
+
+  // This fails if the sort has changed, and the adversary no longer knows how to hurt it.
+  if tactic is :both_sides and not has_ties { expect comparisons > limit / 2 }
+
+  sorted = keys.sorted()
+  expect ranking.ranks.map(rank => sorted[rank]) == keys
 }
