@@ -1,9 +1,12 @@
 // Turns one key into ranks. A record's rank is its place in that key's sorted order, and records
 // with equal keys get neighboring ranks. So an interval of keys is always a span of ranks, and the
 // tree never sees a key, a tie or a cluster.
+part proofs/axis
+
 import ./arrange { lookahead }
 import ./interval { Edge, Interval }
-import ./levels { Levels, Search }
+import ./levels { Levels, Search, lifted }
+import ./order { covers_ranks, is_order, key_index, order_of_three, splits_at }
 import ./ranking { Ranking }
 import ./span { Span }
 
@@ -12,8 +15,30 @@ pub type Axis<K: Owned> {
   sorted_keys: Levels<K>,
   starts: List<u32>,
   size: Size,
-  before: fn(K, K) -> Bool,
+  pub readonly before: fn(K, K) -> Bool,
   is_natural: Bool,
+}
+
+// There's a key for each of `size` ranks, and they're sorted in an order that's consistent.
+pub spec fn Axis.is_sorted(self, size: Int) -> Bool {
+  keys = @sorted_keys.keys
+  @size == size
+    and covers_ranks(@starts, size, keys.size)
+    and is_order(@before)
+    and every i in 0..keys.size {
+      every j in 0..=i { not @before(keys[i].key, keys[j].key) }
+    }
+}
+
+// Whether a scan would select the key that has this rank.
+pub spec fn Axis.selects(self, interval: Interval<K>, rank: Int) -> Bool {
+  (keys, at) = (@sorted_keys.keys, key_index(@starts, rank))
+  0 <= at < keys.size and interval.has(keys[at].key, @before)
+}
+
+// The span has each rank whose key is inside the interval, and no other.
+pub spec fn Axis.is_span_of(self, interval: Interval<K>, span: Span) -> Bool {
+  span.end <= @size and every rank in 0..@size { span.has(rank) == @selects(interval, rank) }
 }
 
 // The key at this index comes before itself, so it has no place in the order.
@@ -73,16 +98,29 @@ pub inline fn ranks<X: Owned, Y: Owned>(
   y: Interval<Y>,
   prefetch: fn(Span, Span),
 ) -> (Span, Span) {
+  spec is_ordered = x.is_ordered(x_axis.before) and y.is_ordered(y_axis.before)
+  claim if is_ordered and x_axis.is_sorted(x_axis.size) { x_axis.is_span_of(x, result.0) }
+  claim if is_ordered and y_axis.is_sorted(y_axis.size) { y_axis.is_span_of(y, result.1) }
+  claim if not is_ordered { result.0.end == 0 and result.1.end == 0 }
+
   // Where a key stands for a group, a rough position among the keys says little about the rank.
   can_estimate = x_axis.starts.is_empty() and y_axis.starts.is_empty()
 
   var x_search = Search {}, y_search = Search {}
-  for height in reverse 0..max(x_axis.sorted_keys.height(), y_axis.sorted_keys.height()) {
+  top = max(x_axis.sorted_keys.height(), y_axis.sorted_keys.height())
+  proof x_axis.search_starts(top, x)
+  proof y_axis.search_starts(top, y)
+  for height in reverse 0..top {
+    invariant x_axis.has_searched(x_search, height, x)
+    invariant y_axis.has_searched(y_search, height, y)
+
     if height == 0 and can_estimate { prefetch(x_search.next_nodes(), y_search.next_nodes()) }
     y_axis.narrow(edit y_search, height, y)
     x_axis.narrow(edit x_search, height, x)
   }
 
+  proof x_axis.search_ends(x_search, x)
+  proof y_axis.search_ends(y_search, y)
   (x_ranks, y_ranks) = (x_axis.span(x_search), y_axis.span(y_search))
   if not can_estimate { prefetch(x_ranks, y_ranks) }
 
@@ -94,6 +132,10 @@ pub inline fn ranks<X: Owned, Y: Owned>(
 }
 
 inline fn Axis.narrow(self, edit search: Search, height: Size, interval: Interval<K>) {
+  claim if @has_searched(old search, height + 1, interval) {
+    @has_searched(search, height, interval)
+  }
+
   @sorted_keys.narrow(
     edit search,
     height,

@@ -5,6 +5,29 @@ pub type Edge<K> = inclusive(K) | exclusive(K) | unbounded
 // The keys from `low` up to `high`. If `high` comes before `low`, there are none.
 pub data Interval<K> { low: Edge<K> = :unbounded, high: Edge<K> = :unbounded }
 
+// Whether a scan would select this key. Only claims use it, and it shares no code with a search.
+pub spec fn Interval.has(self, key: K, before: fn(K, K) -> Bool) -> Bool {
+  clears_low = match @low {
+    :inclusive(low) => not before(key, low)
+    :exclusive(low) => before(low, key)
+    :unbounded => true
+  }
+
+  clears_high = match @high {
+    :inclusive(high) => not before(high, key)
+    :exclusive(high) => before(key, high)
+    :unbounded => true
+  }
+
+  @is_ordered(before) and clears_low and clears_high
+}
+
+// Neither edge comes before itself, as one with a NaN does.
+pub spec fn Interval.is_ordered(self, before: fn(K, K) -> Bool) -> Bool {
+  not (@low is :inclusive(low) | :exclusive(low) and before(low, low))
+    and not (@high is :inclusive(high) | :exclusive(high) and before(high, high))
+}
+
 pub fn Interval.all() -> Interval<K> { Interval {} }
 
 // Includes both ends.

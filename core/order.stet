@@ -1,0 +1,65 @@
+// What the claims mean by an order, and by keys being ranked in one. None of this is ever run.
+
+// A key in a proof's list. A bare Text there could be longer than code allows, and so couldn't be
+// passed to the caller's order.
+pub data Held<K> { key: K }
+
+// `before` is a strict weak order, apart from keys that come before themselves, as a NaN does.
+pub spec fn is_order<K>(before: fn(K, K) -> Bool) -> Bool {
+  opaque
+
+  every a: K {
+    every b: K {
+      every c: K {
+        before(a, a)
+          or before(b, b)
+          or before(c, c)
+          or (not (before(a, b) and before(b, a))
+            and (not before(a, c) or before(a, b) or before(b, c)))
+      }
+    }
+  }
+}
+
+pub proof fn order_of_three<K>(before: fn(K, K) -> Bool, a: K, b: K, c: K) {
+  claim if is_order(before) and not before(a, a) and not before(b, b) and not before(c, c) {
+    not (before(a, b) and before(b, a)) and (not before(a, c) or before(a, b) or before(b, c))
+  }
+
+  unfold is_order(before)
+}
+
+// `f` holds for the items before `point`, and for no others.
+pub spec fn splits_at<T: Exact>(items: [T], f: fn(T) -> Bool, point: Int) -> Bool {
+  0 <= point <= items.size and every i, item in items { f(item) == (i < point) }
+}
+
+pub proof fn partition_splits<T: Exact>(items: [T], f: fn(T) -> Bool) {
+  require items.is_partitioned(f)
+  claim splits_at(items, f, items.count(f))
+
+  if items.size > 0 { partition_splits(items[..items.size - 1], f) }
+}
+
+// The sorted keys share out all of `size` ranks, in order. `starts` has the first rank of each key,
+// or is empty if there's a key for each rank.
+pub spec fn covers_ranks(starts: [u32], size: Int, key_count: Int) -> Bool {
+  if starts.is_empty() { return key_count == size }
+
+  starts.size == key_count and starts[0] == 0 and every at, start in starts {
+    start <= size and every earlier in 0..at { starts[earlier] <= start }
+  }
+}
+
+// Which of the sorted keys stands for this rank.
+pub spec fn key_index(starts: [u32], rank: Int) -> Int {
+  if starts.is_empty() { rank } else { starts.count(start => start <= rank) - 1 }
+}
+
+pub proof fn key_index_is_between(starts: [u32], size: Int, key_count: Int, rank: Int) {
+  require covers_ranks(starts, size, key_count), 0 <= rank < size
+  claim 0 <= key_index(starts, rank) < key_count
+  claim every at, start in starts { (start <= rank) == (at <= key_index(starts, rank)) }
+
+  partition_splits(starts, start => start <= rank)
+}

@@ -1,0 +1,86 @@
+part of axis
+
+spec fn Axis.low_point(self, interval: Interval<K>) -> Int {
+  @sorted_keys.keys.count(held => @is_too_low(held.key, interval.low))
+}
+
+spec fn Axis.high_point(self, interval: Interval<K>) -> Int {
+  @sorted_keys.keys.count(held => not @is_too_high(held.key, interval.high))
+}
+
+spec fn Axis.is_split_by(self, interval: Interval<K>) -> Bool {
+  keys = @sorted_keys.keys
+  splits_at(keys, held => @is_too_low(held.key, interval.low), @low_point(interval))
+    and splits_at(keys, held => not @is_too_high(held.key, interval.high), @high_point(interval))
+}
+
+// The search has been through the levels down to this height. It's in range whatever the order is.
+spec fn Axis.has_searched(self, search: Search, height: Int, interval: Interval<K>) -> Bool {
+  search.low <= search.high <= lifted(@sorted_keys.keys.size, height)
+    and (not @is_split_by(interval)
+      or search.has_reached(height, @low_point(interval), @high_point(interval)))
+}
+
+proof fn Axis.search_starts(self, height: Int, interval: Interval<K>) {
+  require height >= @sorted_keys.height()
+  claim @has_searched(Search {}, height, interval)
+
+  @sorted_keys.none_above(height, @sorted_keys.keys.size)
+  @sorted_keys.none_above(height, @low_point(interval))
+  @sorted_keys.none_above(height, max(@low_point(interval), @high_point(interval)))
+}
+
+// Each edge splits the sorted keys at one point.
+proof fn Axis.edges_split(self, interval: Interval<K>) {
+  require @is_sorted(@size), interval.is_ordered(@before)
+  claim @is_split_by(interval)
+
+  keys = @sorted_keys.keys
+  prove every i in 0..keys.size {
+    every j in 0..i {
+      @is_too_low(keys[j].key, interval.low) or not @is_too_low(keys[i].key, interval.low)
+    }
+  } by {
+    if interval.low is :inclusive(limit) | :exclusive(limit) {
+      order_of_three(@before, keys[i].key, keys[j].key, limit)
+      order_of_three(@before, limit, keys[i].key, keys[j].key)
+    }
+  }
+
+  prove every i in 0..keys.size {
+    every j in 0..i {
+      @is_too_high(keys[i].key, interval.high) or not @is_too_high(keys[j].key, interval.high)
+    }
+  } by {
+    if interval.high is :inclusive(limit) | :exclusive(limit) {
+      order_of_three(@before, keys[i].key, keys[j].key, limit)
+      order_of_three(@before, limit, keys[i].key, keys[j].key)
+    }
+  }
+
+  order.partition_splits(keys, held => @is_too_low(held.key, interval.low))
+  order.partition_splits(keys, held => not @is_too_high(held.key, interval.high))
+}
+
+// A search that has been through every level gives the interval's span.
+proof fn Axis.search_ends(self, search: Search, interval: Interval<K>) {
+  require @has_searched(search, 0, interval)
+
+  spec is_valid = @is_sorted(@size) and interval.is_ordered(@before)
+  claim if is_valid { @is_span_of(interval, @span(search)) }
+
+  if not is_valid { return }
+  @edges_split(interval)
+  prove every rank in 0..@size { @span(search).has(rank) == @selects(interval, rank) } by {
+    order.key_index_is_between(@starts, @size, @sorted_keys.keys.size, rank)
+    prove @span(search).has(rank) == (search.low <= key_index(@starts, rank) < search.high)
+  }
+}
+
+// A function that a program doesn't call is proved for Int keys, which fails unless some code
+// stores an order of them. Nothing calls this.
+fn axis_of_ints(keys: [Int]) -> Axis<Int> {
+  claim if succeeds { is_order(result.before) }
+
+  Axis.natural(keys, key => key).0
+}
