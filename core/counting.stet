@@ -1,0 +1,54 @@
+// What the claims count, in lists and in masks. None of this is ever run.
+
+// How many of the numbers before the index `end` are less than `limit`.
+pub spec fn under(numbers: [Int], end: Int, limit: Int) -> Int {
+  claim 0 <= result <= max(end, 0)
+
+  if end <= 0 { return 0 }
+  under(numbers, end - 1, limit) + Int(end <= numbers.size and numbers[end - 1] < limit)
+}
+
+pub proof fn under_grows(numbers: [Int], start: Int, end: Int, limit: Int) {
+  require 0 <= start <= end
+  claim 0 <= under(numbers, end, limit) - under(numbers, start, limit) <= end - start
+
+  if start < end { under_grows(numbers, start, end - 1, limit) }
+}
+
+pub proof fn none_under(numbers: [Int], end: Int, limit: Int) {
+  require every number in numbers { number >= limit }
+  claim under(numbers, end, limit) == 0
+
+  if end > 0 { none_under(numbers, end - 1, limit) }
+}
+
+// How many of the bits before `end` are set.
+pub spec fn ones_before(mask: u64, end: Int) -> Int {
+  claim 0 <= result <= max(end, 0)
+
+  if end <= 0 { 0 } else { ones_before(mask, end - 1) + Int(has_bit(mask, end - 1)) }
+}
+
+pub proof fn ones_are_counted(mask: u64) {
+  claim mask.count_ones() == ones_before(mask, 64)
+
+  low_ones_are_counted(mask, 63)
+}
+
+proof fn low_ones_are_counted(mask: u64, last: Int) {
+  require 0 <= last < 64
+  claim (mask & (~u64(0) >> (63 - last))).count_ones() == ones_before(mask, last + 1)
+
+  if last > 0 {
+    low_ones_are_counted(mask, last - 1)
+    one_more_bit(mask, last)
+  }
+}
+
+proof fn one_more_bit(mask: u64, last: Int) {
+  require 0 < last < 64
+  claim (mask & (~u64(0) >> (63 - last))).count_ones()
+    == (mask & (~u64(0) >> (64 - last))).count_ones() + Int(has_bit(mask, last))
+
+  cases last
+}
