@@ -15,6 +15,14 @@ pub proof fn under_grows(numbers: [Int], start: Int, end: Int, limit: Int) {
   if start < end { under_grows(numbers, start, end - 1, limit) }
 }
 
+pub proof fn between_grows(numbers: [Int], start: Int, end: Int, low: Int, high: Int) {
+  require 0 <= start <= end, low <= high
+  claim under(numbers, start, high) - under(numbers, start, low)
+    <= under(numbers, end, high) - under(numbers, end, low)
+
+  if start < end { between_grows(numbers, start, end - 1, low, high) }
+}
+
 pub proof fn none_under(numbers: [Int], end: Int, limit: Int) {
   require every number in numbers { number >= limit }
   claim under(numbers, end, limit) == 0

@@ -8,18 +8,17 @@
 // node's positions in its layer are the same numbers as its x ranks, and no node has to be stored.
 // Only a layer's last node may be short. In the top layer, a point's position is its y rank, and
 // the bridges carry a span of those down to any node without another search.
-part listing
+part listing, proofs/layers
 
 import masks
 import cpu/simd512
 import ./bridges { Bridges, line_size, padded_digits }
+import ./nodes { Bits, Dealer, dealt, node_of, position_of, source_of }
+import ./shuffle { is_shuffle }
 import ./span { Span }
 
 // Tests use fewer bits, to get many layers from a few points.
 type DigitBits = Int where 1 <= it <= 8
-
-// A number of bits in a rank.
-type Bits = Int where 0 <= it <= 32
 
 // A node has 2^`node_bits` points, and a child 2^`child_bits`. An entry's digit is the bits of its
 // x rank between those two.
@@ -79,43 +78,88 @@ fn Layer.of_branches(
   digits = padded_digits(ranks.size, at => digit_of(ranks[at], node_bits, child_bits))
   bridges = Bridges.new(digits, min(ranks.size.ceil_div(1 << child_bits), 1 << digit_bits))
 
-  var places = List<u8>()
-  if has_places {
-    // Each is written as four bytes, and the next one overwrites those that it doesn't need.
-    width = node_bits.ceil_div(8)
-    places = List.filled(ranks.size * width + 4, u8(0))
-    deal_out(ranks, digit_bits, (at, place) => places.store_le32(at * width, u32(place)))
+  places = if has_places { packed_places(ranks, node_bits, digit_bits) } else { List<u8>() }
+  Layer { node_bits, child_bits, digits, bridges, places }
+}
+
+// Each is written as four bytes, and the next one overwrites those that it doesn't need.
+fn packed_places(ranks: [u32], node_bits: Bits, leaf_bits: DigitBits) -> List<u8> {
+  claim result.size == ranks.size * node_bits.ceil_div(8) + 4
+  claim every at in 0..ranks.size {
+    is_packed(result, node_bits.ceil_div(8), at, position_of(ranks, leaf_bits, at))
   }
 
-  Layer { node_bits, child_bits, digits, bridges, places }
+  width = node_bits.ceil_div(8)
+  var places = List.filled(ranks.size * width + 4, u8(0)), dealer = Dealer.new(ranks, leaf_bits)
+  for at in 0..ranks.size {
+    invariant dealer.has_dealt(ranks, leaf_bits, at)
+    invariant every done in 0..at {
+      is_packed(places, width, done, position_of(ranks, leaf_bits, done))
+    }
+
+    spec earlier = places
+    place = u32(dealer.deal(ranks, leaf_bits, at))
+    places.store_le32(at * width, place)
+    proof is_stored(places, width, at, place)
+    prove every done in 0..at {
+      is_packed(places, width, done, position_of(ranks, leaf_bits, done))
+    } by {
+      stays_packed(earlier, places, width, at, done, position_of(ranks, leaf_bits, done))
+    }
+  }
+
+  places
 }
 
 // Takes the ranks of any higher layer.
 fn Layer.of_leaves(ranks: [u32], node_bits: DigitBits) -> Layer {
-  var digits = padded_digits(ranks.size, _ => 0)
-  deal_out(ranks, node_bits, (at, place) => digits[place] = digit_of(ranks[at], node_bits, 0))
+  claim result.node_bits == node_bits and result.child_bits == 0 and result.places.is_empty()
+  claim if is_shuffle(ranks) { result.has_digits_of(dealt(ranks, node_bits)) }
+
+  var digits = padded_digits(ranks.size, _ => 0), dealer = Dealer.new(ranks, node_bits)
+  for at, rank in ranks {
+    invariant dealer.has_dealt(ranks, node_bits, at)
+    invariant if is_shuffle(ranks) {
+      every place, each in dealt(ranks, node_bits) {
+        not (0 <= source_of(ranks, node_bits, place) < at)
+          or digits[place] == child_of(each, node_bits, 0)
+      }
+    }
+
+    proof if is_shuffle(ranks) { nodes.fills_one_position(ranks, node_bits, at) }
+    digits[dealer.deal(ranks, node_bits, at)] = digit_of(rank, node_bits, 0)
+  }
+
+  proof if is_shuffle(ranks) { nodes.fills_every_position(ranks, node_bits) }
   Layer { node_bits, child_bits: 0, digits, bridges: Bridges.for_leaves(), places: [] }
 }
 
 // Returns the ranks of the next layer.
 fn split_nodes(ranks: [u32], child_bits: Bits) -> List<u32> {
-  var children = List.filled(ranks.size, u32(0))
-  deal_out(ranks, child_bits, (at, position) => children[position] = ranks[at])
+  claim result.size == ranks.size
+  claim if is_shuffle(ranks) { result == dealt(ranks, child_bits) }
+
+  var children = List.filled(ranks.size, u32(0)), dealer = Dealer.new(ranks, child_bits)
+  for at, rank in ranks {
+    invariant dealer.has_dealt(ranks, child_bits, at)
+    invariant if is_shuffle(ranks) {
+      every position, each in dealt(ranks, child_bits) {
+        not (0 <= source_of(ranks, child_bits, position) < at) or children[position] == each
+      }
+    }
+
+    proof if is_shuffle(ranks) { nodes.fills_one_position(ranks, child_bits, at) }
+    children[dealer.deal(ranks, child_bits, at)] = rank
+  }
+
+  proof if is_shuffle(ranks) { nodes.fills_every_position(ranks, child_bits) }
   children
 }
 
-// Passes on each entry's position, and the one that it has in a lower layer, whose nodes have
-// 2^`node_bits` points. Each node gets its points in order.
-inline fn deal_out(ranks: [u32], node_bits: Bits, visit: fn(Size, Size)) {
-  var next = List.filled_by(ranks.size.ceil_div(1 << node_bits), node => node << node_bits)
-  for at, rank in ranks {
-    edit position = next[Int(rank) >> node_bits]
-    visit(at, position)
-    position += 1
-  }
-}
-
 inline fn digit_of(rank: Size, node_bits: Bits, child_bits: Bits) -> u8 {
+  claim result == child_of(rank, node_bits, child_bits)
+
+  proof digit_is_masked(rank, node_bits, child_bits)
   u8((rank & ((1 << node_bits) - 1)) >> child_bits)
 }
 
