@@ -8,12 +8,13 @@
 // node's positions in its layer are the same numbers as its x ranks, and no node has to be stored.
 // Only a layer's last node may be short. In the top layer, a point's position is its y rank, and
 // the bridges carry a span of those down to any node without another search.
-part listing, proofs/layers
+part listing, proofs/layers, proofs/paths
 
 import masks
 import cpu/simd512
 import ./bridges { Bridges, line_size, padded_digits }
-import ./nodes { Bits, Dealer, dealt, node_of, position_of, source_of }
+import ./counting { under }
+import ./nodes { Bits, Dealer, crossing, dealt, is_node, node_of, position_of, source_of }
 import ./shuffle { is_shuffle }
 import ./span { Span }
 
@@ -34,8 +35,29 @@ type Layer {
   places: List<u8>,
 }
 
-// The layers go from the root down to the leaves.
-pub type Layers { layers: List<Layer> }
+// The layers go from the root down to the leaves. `x_ranks` has each point's, in order of y.
+pub type Layers { layers: List<Layer>, pub readonly x_ranks: ProofOnly<List<u32>> }
+
+// Every digit, bridge and place is right for the points.
+pub spec fn Layers.is_built(self) -> Bool {
+  opaque
+
+  claim if result { is_shuffle(@x_ranks) and @layers.size > 0 }
+
+  is_shuffle(@x_ranks)
+    and @layers.size > 0
+    and @x_ranks.size <= 1 << @layers[0].node_bits
+    and every depth, layer in @layers {
+      layer.is_for(@x_ranks, @layers.size - 1 - depth, @leaf_bits())
+    }
+}
+
+pub spec fn Layers.can_answer(self, x: Span, y: Span) -> Bool {
+  @is_built() and x.end <= @x_ranks.size and y.end <= @x_ranks.size
+}
+
+// The x rank of the point at each place.
+pub spec fn Layers.leaf_ranks(self) -> List<Int> { dealt(@x_ranks, @leaf_bits()) }
 
 // `entries` has the positions of the node's points that are inside the query's span of y.
 type Node { start: Size, entries: Span }
@@ -45,27 +67,54 @@ inline fn Node.empty() -> Node { Node { start: 0, entries: Span.empty() } }
 // Takes the x rank of each point, in order of y. It must have each number below its size once. Also
 // returns the place of each x rank.
 pub fn Layers.new(take x_ranks: List<u32>, digit_bits: DigitBits = 8) -> (Layers, List<u32>) {
+  claim result.0.x_ranks == x_ranks and result.1.size == x_ranks.size
+  claim if is_shuffle(x_ranks) { result.0.is_built() }
+  claim if is_shuffle(x_ranks) {
+    every place, rank in result.0.leaf_ranks() { result.1.get(rank) == place }
+  }
+
+  spec given = x_ranks
   size = x_ranks.size
   branch_count = max(max(size - 1, 0).bit_width().ceil_div(digit_bits) - 1, 0)
 
   var layers = List<Layer>(), ranks = take x_ranks
-  for height in reverse 1..=branch_count {
+  proof root_is_big_enough(given, size, digit_bits, branch_count)
+  for height in reverse 1..branch_count + 1 {
+    invariant ranks.size == size and layers.size == branch_count + 1 - height
+    invariant if is_shuffle(given) {
+      are_ranks_at(ranks, given, min(max(height - 1, 1), branch_count), digit_bits)
+    }
+
+    invariant if is_shuffle(given) {
+      every depth, layer in layers { layer.is_for(given, branch_count - depth, digit_bits) }
+    }
+
     // The root of a large tree does without places, as it has few children for its size.
     has_places = height < branch_count or height == 1
-    layers.push(Layer.of_branches(ranks, height * digit_bits, digit_bits, has_places))
+    layer = Layer.of_branches(ranks, height * digit_bits, digit_bits, has_places)
+    proof if is_shuffle(given) { layer.branches_are_built(ranks, given, height, digit_bits) }
+    layers.push(layer)
     if height > 1 { ranks = split_nodes(ranks, height * digit_bits) }
   }
 
   leaves = Layer.of_leaves(ranks, digit_bits)
+  proof if is_shuffle(given) {
+    leaves.leaves_are_built(ranks, given, min(1, branch_count), digit_bits)
+  }
 
   // The ranks aren't needed any more, so their list is used again.
   var places = take ranks
   for place, digit in leaves.digits[..size] {
+    invariant if is_shuffle(given) {
+      every done in 0..place { places.get(dealt(given, digit_bits)[done]) == done }
+    }
+
+    proof if is_shuffle(given) { leaves.leaf_has_rank(given, place) }
     places[leaves.node_start(place) + digit] = u32(place)
   }
 
   layers.push(leaves)
-  (Layers { layers }, places)
+  (Layers { layers, x_ranks: proof_only(given) }, places)
 }
 
 fn Layer.of_branches(
@@ -74,6 +123,10 @@ fn Layer.of_branches(
   digit_bits: DigitBits,
   has_places: Bool,
 ) -> Layer {
+  claim result.child_bits == child_bits and result.node_bits == child_bits + digit_bits
+  claim result.has_digits_of(ranks) and result.has_places_of(ranks, digit_bits)
+  claim result.has_bridges(ranks.size)
+
   node_bits = child_bits + digit_bits
   digits = padded_digits(ranks.size, at => digit_of(ranks[at], node_bits, child_bits))
   bridges = Bridges.new(digits, min(ranks.size.ceil_div(1 << child_bits), 1 << digit_bits))
@@ -169,15 +222,27 @@ inline fn Layer.node_start(self, rank: Size) -> Size { rank >> @node_bits << @no
 
 // Counts the points in a rectangle, by following one path down each of its sides.
 pub simd fn Layers.count(self, x: Span, y: Span) -> Size {
+  spec is_valid = @can_answer(x, y)
+  claim if is_valid {
+    result == @x_ranks[y.start..y.end].count(rank => x.has(rank))
+  }
+
   claim never allocates
   claim terminates
 
   simd512.enable()
+  proof if is_valid { @query_starts(x, y) }
   if x.is_empty() or y.is_empty() { return 0 }
 
   leaves = @layers[@layers.size - 1]
   var first = Node { start: 0, entries: y }, last = first, total = 0
-  for layer in @layers[..@layers.size - 1] {
+  for depth, layer in @layers[..@layers.size - 1] {
+    invariant if is_valid {
+      @is_on_path(depth, first, x.start, y)
+        and @is_on_path(depth, last, x.end - 1, y)
+        and total == @left_of(last.start, y) - @left_of(first.start, y)
+    }
+
     (first_digit, last_digit) = (layer.digit_of(x.start), layer.digit_of(x.end - 1))
     layer.prefetch_child(first, first_digit)
     layer.prefetch_child(last, last_digit)
@@ -190,8 +255,18 @@ pub simd fn Layers.count(self, x: Span, y: Span) -> Size {
 
     (first_child, left_of_first) = layer.child(first, first_digit)
     (last_child, left_of_last) = layer.child(last, last_digit)
+    proof if is_valid {
+      @path_goes_on(depth, first, x.start, y, first_child, left_of_first)
+      @path_goes_on(depth, last, x.end - 1, y, last_child, left_of_last)
+    }
+
     (first, last) = (first_child, last_child)
     total += left_of_last - left_of_first
+  }
+
+  proof if is_valid {
+    @path_ends(first, x.start, y, x.start)
+    @path_ends(last, x.end - 1, y, x.end)
   }
 
   total += leaves.count(last.entries, Span { start: 0, end: x.end - last.start })
@@ -219,6 +294,8 @@ pub fn Layers.prefetch(self, x: Span, y: Span) {
 
 // Crosses to one child of a node. Also counts the node's entries that go to earlier children.
 inline fn Layer.child(self, node: Node, digit: u8) -> (Node, Int) {
+  claim @is_crossing(node, digit, result.0, result.1)
+
   start = node.start + (Int(digit) << @child_bits)
   if node.entries.is_empty() { return (Node { start, entries: Span.empty() }, 0) }
 
@@ -247,21 +324,32 @@ inline fn prefetch_lines(bytes: [u8], start: Size, end: Size) {
 }
 
 inline fn Layer.count(self, entries: Span, digits: Span) -> Size {
+  claim result == @matching(entries.start, entries.end, digits)
+
+  if entries.is_empty() or digits.is_empty() { return 0 }
+
   var total = 0
-  @scan(entries, digits, (_, matches) => total += matches.count_ones())
+  for line in entries.start / line_size..entries.end.ceil_div(line_size) {
+    invariant total == @matching(entries.start, edge_of_line(entries, line), digits)
+
+    matches = @matches(entries, digits, line)
+    proof @matches_are_counted(entries, digits, line, matches)
+    total += matches.count_ones()
+  }
+
   total
 }
 
-// Passes on the position of each line of entries, and a mask of those that have these digits.
-inline fn Layer.scan<E>(self, entries: Span, digits: Span, visit: fn(Size, u64) fails E) fails E {
-  if entries.is_empty() or digits.is_empty() { return }
+// Returns a mask of those of the entries in one line that have these digits.
+inline fn Layer.matches(self, entries: Span, digits: Span, number: Size) -> u64 {
+  claim if not digits.is_empty() and entries.start < (number + 1) * line_size {
+    @is_mask_of(entries, digits, number, result)
+  }
 
   (lowest, highest) = (u8(digits.start), u8(digits.end - 1))
-  for number in entries.start / line_size..entries.end.ceil_div(line_size) {
-    (start, line) = (number * line_size, @digits.chunk(number, line_size))
-    from_start = ~u64(0) <<% max(entries.start - start, 0)
-    before_end = ~u64(0) >> max(start + line_size - entries.end, 0)
-    inside = from_start & before_end
-    visit(start, inside & masks.bitmask_x64(k => line[k] -% lowest <= highest - lowest))
-  }
+  (start, line) = (number * line_size, @digits.chunk(number, line_size))
+  from_start = ~u64(0) <<% max(entries.start - start, 0)
+  before_end = ~u64(0) >> max(start + line_size - entries.end, 0)
+  inside = from_start & before_end
+  inside & masks.bitmask_x64(k => line[k] -% lowest <= highest - lowest)
 }

@@ -108,13 +108,16 @@ inline fn Layer.each_position<E>(self, run: Run, visit: fn(Size) fails E) fails 
     return
   }
 
-  @scan(run.entries, run.digits, (start, matches) => {
+  if run.entries.is_empty() or run.digits.is_empty() { return }
+
+  for line in run.entries.start / line_size..run.entries.end.ceil_div(line_size) {
+    matches = @matches(run.entries, run.digits, line)
     var left = matches
     for _ in 0..matches.count_ones() {
-      visit(start + masks.first_set_bit(left))
+      visit(line * line_size + masks.first_set_bit(left))
       left = masks.clear_first_set_bit(left)
     }
-  })
+  }
 }
 
 inline fn Layer.all_digits(self) -> Span { Span { start: 0, end: 1 << (@node_bits - @child_bits) } }

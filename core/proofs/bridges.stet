@@ -63,7 +63,7 @@ proof fn entries_add_up(digits: [u8], row_size: Int, block: Int, limit: Int) {
 
 // Counts a mask of the entries from `first` up to `last` of a line, with digits from `low` to
 // `high`.
-proof fn mask_counts(
+pub proof fn mask_counts(
   digits: [u8],
   start: Int,
   mask: u64,

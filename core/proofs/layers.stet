@@ -56,3 +56,106 @@ proof fn stays_packed(earlier: [u8], places: [u8], width: Int, end: Int, at: Int
   unfold is_packed(earlier, width, at, place)
   cases width
 }
+
+spec fn Layer.has_places_of(self, ranks: [Int], leaf_bits: Bits) -> Bool {
+  @places.is_empty() or every at in 0..ranks.size {
+    is_packed(@places, @node_bits.ceil_div(8), at, position_of(ranks, leaf_bits, at))
+  }
+}
+
+spec fn Layer.has_bridges(self, size: Int) -> Bool {
+  @node_bits >= @child_bits
+    and @bridges.is_for(@digits, @bridges.child_count())
+    and (@bridges.child_count() == 1 << (@node_bits - @child_bits)
+      or @bridges.child_count() << @child_bits >= size)
+}
+
+// It's the layer at this height of a tree over these points.
+spec fn Layer.is_for(self, x_ranks: [Int], height: Int, digit_bits: Bits) -> Bool {
+  opaque
+
+  claim if result {
+    @child_bits == height * digit_bits and @node_bits == @child_bits + digit_bits
+  }
+
+  1 <= digit_bits <= 8
+    and @child_bits == height * digit_bits
+    and @node_bits == @child_bits + digit_bits
+    and @has_digits_of(dealt(x_ranks, @node_bits))
+    and @has_places_of(dealt(x_ranks, @node_bits), digit_bits)
+    and if height == 0 { @places.is_empty() } else { @has_bridges(x_ranks.size) }
+}
+
+spec fn Layers.leaf_bits(self) -> Bits {
+  if @layers.is_empty() { 0 } else { @layers[@layers.size - 1].node_bits }
+}
+
+// These are the ranks of the layer at this height, unless its nodes are too large to be built.
+spec fn are_ranks_at(ranks: [Int], x_ranks: [Int], height: Int, digit_bits: Int) -> Bool {
+  bits = height * digit_bits + digit_bits
+  not (0 <= bits <= 32) or ranks == dealt(x_ranks, bits)
+}
+
+proof fn root_is_big_enough(x_ranks: [u32], size: Size, digit_bits: DigitBits, height: Int) {
+  require size == x_ranks.size,
+    height == max(max(size - 1, 0).bit_width().ceil_div(digit_bits) - 1, 0)
+
+  spec bits = height * digit_bits + digit_bits
+  claim size <= 1 << bits
+  claim if is_shuffle(x_ranks) { are_ranks_at(x_ranks, x_ranks, height, digit_bits) }
+
+  prove max(size - 1, 0).bit_width() <= bits by { cases digit_bits }
+  prove size <= 1 << max(size - 1, 0).bit_width()
+  if is_shuffle(x_ranks) and bits <= 32 { nodes.root_is_as_given(x_ranks, bits) }
+}
+
+proof fn Layer.branches_are_built(
+  self,
+  ranks: [Int],
+  x_ranks: [Int],
+  height: Int,
+  digit_bits: DigitBits,
+) {
+  require is_shuffle(x_ranks), height > 0, are_ranks_at(ranks, x_ranks, height, digit_bits)
+  require @child_bits == height * digit_bits, @node_bits == @child_bits + digit_bits
+  require @has_digits_of(ranks), @has_places_of(ranks, digit_bits), @has_bridges(ranks.size)
+  claim @is_for(x_ranks, height, digit_bits)
+  claim is_shuffle(ranks) and dealt(ranks, @child_bits) == dealt(x_ranks, @child_bits)
+
+  nodes.dealt_is_a_shuffle(x_ranks, @node_bits)
+  nodes.dealt_twice(x_ranks, @node_bits, @child_bits)
+  unfold @is_for(x_ranks, height, digit_bits)
+}
+
+proof fn Layer.leaves_are_built(
+  self,
+  ranks: [Int],
+  x_ranks: [Int],
+  height: Int,
+  digit_bits: DigitBits,
+) {
+  require is_shuffle(x_ranks), 0 <= height <= 1, are_ranks_at(ranks, x_ranks, height, digit_bits)
+  require @child_bits == 0, @node_bits == digit_bits, @places.is_empty()
+  require not is_shuffle(ranks) or @has_digits_of(dealt(ranks, digit_bits))
+  claim @is_for(x_ranks, 0, digit_bits)
+
+  nodes.dealt_is_a_shuffle(x_ranks, height * digit_bits + digit_bits)
+  nodes.dealt_twice(x_ranks, height * digit_bits + digit_bits, digit_bits)
+  unfold @is_for(x_ranks, 0, digit_bits)
+}
+
+proof fn Layer.leaf_has_rank(self, x_ranks: [Int], place: Size) {
+  require is_shuffle(x_ranks), @is_for(x_ranks, 0, @node_bits), place < x_ranks.size
+
+  spec ranks = dealt(x_ranks, @node_bits)
+  claim place < @digits.size
+    and ranks[place] == (place >> @node_bits << @node_bits) + @digits[place]
+  claim every earlier in 0..place { ranks[earlier] != ranks[place] }
+
+  unfold @is_for(x_ranks, 0, @node_bits)
+  unfold child_of(ranks[place], @node_bits, 0)
+  nodes.position_is_filled(x_ranks, @node_bits, place)
+  nodes.starts_a_node(place, @node_bits)
+  nodes.dealt_is_a_shuffle(x_ranks, @node_bits)
+  shuffle.has_number(ranks, ranks[place])
+}

@@ -26,6 +26,15 @@ pub proof fn starts_a_node(rank: Int, bits: Bits) {
   cases bits
 }
 
+pub proof fn multiple_is_a_node(start: Int, bits: Bits, count: Int) {
+  require is_node(start, bits), count >= 0
+  claim is_node(start + (count << bits), bits)
+
+  unfold node_of(start, bits)
+  unfold node_of(start + (count << bits), bits)
+  cases bits
+}
+
 pub proof fn nodes_nest(rank: Int, large: Bits, small: Bits) {
   require rank >= 0, small <= large
   decreases large
