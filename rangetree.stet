@@ -109,7 +109,7 @@ pub fn RangeTree.list(self, x: Interval<X>, y: Interval<Y>) -> List<read Record>
   (x_ranks, y_ranks) = @ranks(x, y)
   var found = List<read Record>()
   found.reserve_exact(@layers.count(x_ranks, y_ranks))
-  @layers.each(x_ranks, y_ranks, place => {
+  _ = @layers.each(x_ranks, y_ranks, place => {
     @records.prefetch(place)
     found.push(@records[place])
   })
@@ -126,7 +126,7 @@ pub fn RangeTree.each<Record, X: Owned, Y: Owned, E>(
   visit: fn(Record) fails E,
 ) fails E {
   (x_ranks, y_ranks) = @ranks(x, y)
-  @layers.each(x_ranks, y_ranks, place => visit(@records[place]))
+  _ = @layers.each(x_ranks, y_ranks, place => visit(@records[place]))
 }
 
 fn RangeTree.ranks(self, x: Interval<X>, y: Interval<Y>) -> (Span, Span) {

@@ -1,4 +1,5 @@
 // What the claims count, in lists and in masks. None of this is ever run.
+import masks
 
 // How many of the numbers before the index `end` are less than `limit`.
 pub spec fn under(numbers: [Int], end: Int, limit: Int) -> Int {
@@ -59,4 +60,16 @@ proof fn one_more_bit(mask: u64, last: Int) {
     == (mask & (~u64(0) >> (64 - last))).count_ones() + Int(has_bit(mask, last))
 
   cases last
+}
+
+pub proof fn clears_one(mask: u64) {
+  require mask != 0
+  claim masks.clear_first_set_bit(mask).count_ones() == mask.count_ones() - 1
+
+  rest = masks.clear_first_set_bit(mask)
+  ones_are_counted(mask)
+  ones_are_counted(rest)
+  prove every end in 0..65 {
+    ones_before(mask, end) == ones_before(rest, end) + Int(masks.first_set_bit(mask) < end)
+  }
 }

@@ -8,7 +8,7 @@
 // node's positions in its layer are the same numbers as its x ranks, and no node has to be stored.
 // Only a layer's last node may be short. In the top layer, a point's position is its y rank, and
 // the bridges carry a span of those down to any node without another search.
-part listing, proofs/layers, proofs/paths
+part listing, proofs/layers, proofs/paths, proofs/runs, proofs/walk
 
 import masks
 import cpu/simd512
@@ -47,6 +47,7 @@ pub spec fn Layers.is_built(self) -> Bool {
   is_shuffle(@x_ranks)
     and @layers.size > 0
     and @x_ranks.size <= 1 << @layers[0].node_bits
+    and (every depth in 1..@layers.size - 1 { not @layers[depth].places.is_empty() })
     and every depth, layer in @layers {
       layer.is_for(@x_ranks, @layers.size - 1 - depth, @leaf_bits())
     }
@@ -58,6 +59,13 @@ pub spec fn Layers.can_answer(self, x: Span, y: Span) -> Bool {
 
 // The x rank of the point at each place.
 pub spec fn Layers.leaf_ranks(self) -> List<Int> { dealt(@x_ranks, @leaf_bits()) }
+
+// The ranks of the point at a place, or -1 if there's none.
+pub spec fn Layers.x_at(self, place: Int) -> Int { @leaf_ranks().get(place) else -1 }
+
+pub spec fn Layers.y_at(self, place: Int) -> Int {
+  if 0 <= place < @x_ranks.size { source_of(@x_ranks, @leaf_bits(), place) } else { -1 }
+}
 
 // `entries` has the positions of the node's points that are inside the query's span of y.
 type Node { start: Size, entries: Span }
@@ -81,6 +89,7 @@ pub fn Layers.new(take x_ranks: List<u32>, digit_bits: DigitBits = 8) -> (Layers
   proof root_is_big_enough(given, size, digit_bits, branch_count)
   for height in reverse 1..branch_count + 1 {
     invariant ranks.size == size and layers.size == branch_count + 1 - height
+    invariant every depth in 1..layers.size { not layers[depth].places.is_empty() }
     invariant if is_shuffle(given) {
       are_ranks_at(ranks, given, min(max(height - 1, 1), branch_count), digit_bits)
     }
@@ -125,7 +134,7 @@ fn Layer.of_branches(
 ) -> Layer {
   claim result.child_bits == child_bits and result.node_bits == child_bits + digit_bits
   claim result.has_digits_of(ranks) and result.has_places_of(ranks, digit_bits)
-  claim result.has_bridges(ranks.size)
+  claim result.has_bridges(ranks.size) and result.places.is_empty() != has_places
 
   node_bits = child_bits + digit_bits
   digits = padded_digits(ranks.size, at => digit_of(ranks[at], node_bits, child_bits))
@@ -294,7 +303,7 @@ pub fn Layers.prefetch(self, x: Span, y: Span) {
 
 // Crosses to one child of a node. Also counts the node's entries that go to earlier children.
 inline fn Layer.child(self, node: Node, digit: u8) -> (Node, Int) {
-  claim @is_crossing(node, digit, result.0, result.1)
+  claim @is_crossing(node, digit, result.0) and @counts_left(node, digit, result.1)
 
   start = node.start + (Int(digit) << @child_bits)
   if node.entries.is_empty() { return (Node { start, entries: Span.empty() }, 0) }

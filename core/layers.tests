@@ -34,7 +34,7 @@ fn Sample.expect_same_as_scan(self, x: Span, y: Span) {
   expect @layers.count(x, y) == scanned.size
 
   var listed = List<u32>()
-  @layers.each(x, y, place => listed.push(u32(place)))
+  _ = @layers.each(x, y, place => listed.push(u32(place)))
   expect listed.sorted() == scanned.map(rank => @places[rank]).sorted()
 }
 
@@ -102,7 +102,7 @@ test "in each layer, a listing reads a limited number of runs, and of points tha
   for _ in 0..200 {
     (x, y) = (random_span(edit rng, size), random_span(edit rng, size))
     var runs = List<Run>()
-    tree.each_run(x, y, run => runs.push(run))
+    _ = tree.walk(x, y, run => runs.push(run), _ => {})
     children = 2 * (tree.layers.size - 1) * (1 << digit_bits)
     expect runs.size <= children
     expect runs.sum(run => run.entries.size()) <= tree.count(x, y) + children * 64

@@ -227,7 +227,33 @@ pub proof fn dealt_twice(ranks: [Int], large: Bits, small: Bits) {
   }
 }
 
-proof fn same_position(ranks: [Int], large: Bits, small: Bits, at: Int) {
+pub proof fn is_before_crossing(ranks: [Int], bits: Bits, at: Int, edge: Int) {
+  require is_shuffle(ranks), 0 <= at < ranks.size, 0 <= edge <= ranks.size
+
+  spec start = node_of(ranks[at], bits)
+  claim (position_of(ranks, bits, at) < crossing(ranks, bits, start, edge)) == (at < edge)
+
+  unfold position_of(ranks, bits, at)
+  if at < edge {
+    crossings_are_in_order(ranks, bits, start, at + 1, edge)
+  } else {
+    crossings_are_in_order(ranks, bits, start, edge, at)
+  }
+}
+
+pub proof fn stays_in_node(ranks: [Int], large: Bits, small: Bits, at: Int) {
+  require is_shuffle(ranks), small <= large, 0 <= at < ranks.size
+
+  spec position = position_of(ranks, small, at)
+  claim 0 <= position < ranks.size and node_of(position, large) == node_of(ranks[at], large)
+
+  position_is_in_node(ranks, small, at)
+  nodes_nest(ranks[at], large, small)
+  starts_a_node(ranks[at], large)
+  node_has(node_of(ranks[at], large), large, position)
+}
+
+pub proof fn same_position(ranks: [Int], large: Bits, small: Bits, at: Int) {
   require is_shuffle(ranks), small <= large, 0 <= at < ranks.size
   claim position_of(dealt(ranks, large), small, position_of(ranks, large, at))
     == position_of(ranks, small, at)

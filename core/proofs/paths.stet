@@ -44,19 +44,23 @@ spec fn Layers.is_on_path(self, depth: Int, node: Node, rank: Int, y: Span) -> B
 }
 
 // What `child` works out from the bridges, in terms of the digits alone.
-spec fn Layer.is_crossing(self, node: Node, digit: Int, child: Node, left: Int) -> Bool {
+spec fn Layer.is_crossing(self, node: Node, digit: Int, child: Node) -> Bool {
   (start, end) = (node.entries.start, node.entries.end)
   if child.start != node.start + (digit << @child_bits) { return false }
-  if start == end { return child.entries.is_empty() and left == 0 }
+  if start == end { return child.entries.is_empty() }
   if not @bridges.is_for(@digits, @bridges.child_count()) or digit >= @bridges.child_count() {
     return true
   }
 
   offset = child.start - (node.start >> @node_bits << @child_bits)
-  left == under(@digits, end, digit) - under(@digits, start, digit)
-    and child.entries.start
-      == offset + under(@digits, start, digit + 1) - under(@digits, start, digit)
+  child.entries.start == offset + under(@digits, start, digit + 1) - under(@digits, start, digit)
     and child.entries.end == offset + under(@digits, end, digit + 1) - under(@digits, end, digit)
+}
+
+spec fn Layer.counts_left(self, node: Node, digit: Int, left: Int) -> Bool {
+  not @bridges.is_for(@digits, @bridges.child_count())
+    or digit >= @bridges.child_count()
+    or left == under(@digits, node.entries.end, digit) - under(@digits, node.entries.start, digit)
 }
 
 proof fn Layers.layer_is_built(self, depth: Int) {
@@ -194,10 +198,12 @@ proof fn Layers.child_is_a_node(
   left: Int,
 ) {
   require @has_node(depth, node, y), depth + 1 < @layers.size, digit >= 0
-  require @layers[depth].is_crossing(node, digit, child, left)
+  require @layers[depth].is_crossing(node, digit, child)
   require child.start < min(node.start + (1 << @layers[depth].node_bits), @x_ranks.size)
   claim @has_node(depth + 1, child, y)
-  claim left == @left_of(child.start, y) - @left_of(node.start, y)
+  claim if @layers[depth].counts_left(node, digit, left) {
+    left == @left_of(child.start, y) - @left_of(node.start, y)
+  }
 
   layer = @layers[depth]
   @layer_is_built(depth)
@@ -250,7 +256,7 @@ proof fn Layers.path_goes_on(
   spec layer = @layers[depth]
   spec digit = child_of(rank, layer.node_bits, layer.child_bits)
 
-  require layer.is_crossing(node, digit, child, left)
+  require layer.is_crossing(node, digit, child), layer.counts_left(node, digit, left)
 
   claim @is_on_path(depth + 1, child, rank, y)
   claim left == @left_of(child.start, y) - @left_of(node.start, y)
