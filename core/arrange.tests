@@ -17,7 +17,7 @@ test "every item ends up in its place, whether or not the list is dealt into par
 test "dealing keeps each item with its tag, and parts may be empty" (numbers: List<u8>) {
   var items = numbers.map(n => "{n}"), tags = copy numbers
   bounds = List.filled_by(9, part => numbers.count(n => n % 8 < part))
-  deal(edit items, edit tags, bounds, n => n % 8)
+  _ = deal(edit items, edit tags, bounds, n => n % 8, proof_only([]))
   expect tags.is_sorted_by(n => n % 8) and tags.sorted() == numbers.sorted()
   expect items == tags.map(n => "{n}")
 }

@@ -73,3 +73,18 @@ pub proof fn clears_one(mask: u64) {
     ones_before(mask, end) == ones_before(rest, end) + Int(masks.first_set_bit(mask) < end)
   }
 }
+
+pub proof fn count_of_is_a_step(numbers: [Int], end: Int, number: Int) {
+  require 0 <= end <= numbers.size
+  claim numbers[..end].count_of(number)
+    == under(numbers, end, number + 1) - under(numbers, end, number)
+
+  if end > 0 { count_of_is_a_step(numbers, end - 1, number) }
+}
+
+pub proof fn every_one_under(numbers: [Int], end: Int, limit: Int) {
+  require 0 <= end <= numbers.size, every number in numbers { number < limit }
+  claim under(numbers, end, limit) == end
+
+  if end > 0 { every_one_under(numbers, end - 1, limit) }
+}

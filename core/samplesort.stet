@@ -35,7 +35,8 @@ fn sort_by_parts<K, bits>(edit entries: [Entry<K>], before: fn(K, K) -> Bool) {
   var bounds = [0; (1 << bits) + 1]
   for part in parts { bounds[Int(part) + 1] += 1 }
   for part in 1..bounds.size { bounds[part] += bounds[part - 1] }
-  deal(edit entries, edit parts, bounds, part => part)
+  spec chosen = parts
+  _ = deal(edit entries, edit parts, bounds, part => part, proof_only(chosen))
 
   half = entries.size / 2
   for part in 1..bounds.size {

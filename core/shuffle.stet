@@ -16,6 +16,8 @@ pub spec fn is_shuffle(numbers: [Int]) -> Bool {
 pub spec fn index_of(numbers: [Int], number: Int) -> Int {
   opaque
 
+  claim 0 <= result < max(numbers.size, 1)
+
   numbers.find_where(each => each == number) else 0
 }
 
@@ -49,4 +51,63 @@ pub proof fn all_under(numbers: [Int], limit: Int) {
     all_under(numbers, limit - 1)
     occurs_once(numbers, numbers.size, limit - 1)
   }
+}
+
+pub proof fn swap_keeps_shuffle(numbers: [Int], a: Int, b: Int) {
+  require is_shuffle(numbers), 0 <= a < numbers.size, 0 <= b < numbers.size
+  claim is_shuffle(numbers.swapped(a, b))
+
+  unfold is_shuffle(numbers)
+  unfold is_shuffle(numbers.swapped(a, b))
+}
+
+// Each item was at the index that `sources` gives for it.
+pub spec fn come_from<T: Exact>(items: [T], earlier: [T], sources: [Int]) -> Bool {
+  items.size == earlier.size and sources.size == items.size and every at, source in sources {
+    0 <= source < earlier.size and identical(items[at], earlier[source])
+  }
+}
+
+pub proof fn has_each_once(numbers: [Int], number: Int) {
+  require is_shuffle(numbers)
+  claim numbers.count_of(number) == Int(0 <= number < numbers.size)
+
+  occurs_once(numbers, numbers.size, number)
+  counting.count_of_is_a_step(numbers, numbers.size, number)
+}
+
+pub proof fn has_every_index(numbers: [Int]) {
+  require is_shuffle(numbers)
+  claim is_permutation(numbers, range_list(0, numbers.size))
+
+  indexes = range_list(0, numbers.size)
+  unfold is_shuffle(indexes)
+  prove every number in numbers + indexes {
+    numbers.count_of(number) == indexes.count_of(number)
+  } by {
+    has_each_once(numbers, number)
+    has_each_once(indexes, number)
+  }
+}
+
+pub proof fn keeps_every_item<T: Exact>(items: [T], earlier: [T], sources: [Int]) {
+  require is_shuffle(sources), come_from(items, earlier, sources)
+  claim is_permutation(items, earlier)
+
+  if items.size == 0 { return }
+  indexes = range_list(0, items.size)
+  has_every_index(sources)
+  permutation_map(sources, indexes, at => earlier[max(0, min(at, earlier.size - 1))])
+  prove identical(items, sources.map(at => earlier[max(0, min(at, earlier.size - 1))]))
+  prove identical(earlier, indexes.map(at => earlier[max(0, min(at, earlier.size - 1))]))
+}
+
+pub proof fn part_is_reordered<T: Exact>(earlier: [T], items: [T], start: Int, end: Int) {
+  require 0 <= start <= end <= items.size, items.size == earlier.size
+  require is_permutation(items[start..end], earlier[start..end])
+  require every at, item in items { start <= at < end or identical(item, earlier[at]) }
+  claim is_permutation(items, earlier)
+
+  prove identical(items, earlier[..start] + items[start..end] + earlier[end..])
+  prove identical(earlier, earlier[..start] + earlier[start..end] + earlier[end..])
 }
