@@ -3,7 +3,6 @@
 // tree never sees a key, a tie or a cluster.
 part proofs/axis
 
-import ./arrange { lookahead }
 import ./interval { Edge, Interval }
 import ./levels { Levels, Search, lifted }
 import ./order { covers_ranks, is_order, key_index, order_of_three, splits_at }
@@ -41,16 +40,13 @@ pub spec fn Axis.is_span_of(self, interval: Interval<K>, span: Span) -> Bool {
   span.end <= @size and every rank in 0..@size { span.has(rank) == @selects(interval, rank) }
 }
 
-// The key at this index comes before itself, so it has no place in the order.
-pub data UnorderedKey { index: Int }
-
 // Also returns the rank of each record. It extracts each key once, in order.
 pub fn Axis.new<K: Owned, Record>(
   records: [Record],
   key_of: fn(Record) -> K,
   take before: fn(K, K) -> Bool,
 ) -> (Axis<K>, List<u32>) {
-  Axis.of(checked_ranking(records, key_of, before), before, is_natural: false)
+  Axis.of(Ranking.new(records, key_of, before), before, is_natural: false)
 }
 
 // The same, in the keys' natural order, which is cheap to compare and can be inlined as it builds.
@@ -58,25 +54,12 @@ pub fn Axis.natural<K: Ordered + Owned, Record>(
   records: [Record],
   key_of: fn(Record) -> K,
 ) -> (Axis<K>, List<u32>) {
-  Axis.of(checked_ranking(records, key_of, ascending), ascending, is_natural: true)
+  Axis.of(Ranking.new(records, key_of, ascending), ascending, is_natural: true)
 }
 
 pub fn ascending<K: Ordered>(a: K, b: K) -> Bool {
   // This is `a < b`, except that a NaN comes before itself, which is how an axis notices one.
   not (b <= a)
-}
-
-fn checked_ranking<K: Owned, Record>(
-  records: [Record],
-  key_of: fn(Record) -> K,
-  before: pure fn(K, K) -> Bool,
-) -> Ranking<K> {
-  Ranking.new(records.size, index => {
-    records.prefetch(index + lookahead)
-    key = key_of(records[index])
-    if before(key, key) { fail UnorderedKey { index } }
-    key
-  }, before)
 }
 
 fn Axis.of(

@@ -29,6 +29,19 @@ pub proof fn order_of_three<K>(before: fn(K, K) -> Bool, a: K, b: K, c: K) {
   unfold is_order(before)
 }
 
+// Both keys have a place in the order, and it's the same one.
+pub spec fn is_tie<K>(a: K, b: K, before: fn(K, K) -> Bool) -> Bool {
+  not (before(a, a) or before(b, b) or before(a, b) or before(b, a))
+}
+
+pub proof fn ties_chain<K>(a: K, b: K, c: K, before: fn(K, K) -> Bool) {
+  require is_order(before), is_tie(a, b, before), is_tie(b, c, before)
+  claim is_tie(a, c, before)
+
+  order_of_three(before, a, b, c)
+  order_of_three(before, c, b, a)
+}
+
 // `f` holds for the items before `point`, and for no others.
 pub spec fn splits_at<T: Exact>(items: [T], f: fn(T) -> Bool, point: Int) -> Bool {
   0 <= point <= items.size and every i, item in items { f(item) == (i < point) }

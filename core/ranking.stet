@@ -1,6 +1,7 @@
 // Ranks the records by one key, in whichever of two ways suits the keys.
 import ./arrange { lookahead }
 import ./groups { Grouped, group }
+import ./extraction { UnorderedKey, checked_key }
 import ./levels { Levels }
 import ./samplesort { Entry, sort }
 
@@ -11,15 +12,15 @@ const sample_shift = 6
 // `starts` is empty, and there's a key for each rank.
 pub data Ranking<K: Owned> { sorted_keys: Levels<K>, starts: List<u32>, ranks: List<u32> }
 
-// Calls `key_at` once for each index below `size`, in order.
-pub fn Ranking.new<K: Owned, E>(
-  size: Size,
-  key_at: fn(Size) -> K fails E,
+// Calls `key_of` once for each record, in order.
+pub fn Ranking.new<K: Owned, Record>(
+  records: [Record],
+  key_of: fn(Record) -> K,
   before: fn(K, K) -> Bool,
-) -> Ranking<K> fails E {
+) -> Ranking<K> fails UnorderedKey {
   var entries = List<Entry<K>>()
-  for index in 0..size >> sample_shift {
-    entries.push(Entry { key: key_at(index), id: u32(index) })
+  for index in 0..records.size >> sample_shift {
+    entries.push(Entry { key: checked_key(index, records, key_of, before), id: u32(index) })
   }
 
   sort(edit entries, before)
@@ -30,21 +31,25 @@ pub fn Ranking.new<K: Owned, E>(
   }
 
   if repeats > entries.size / 4 {
-    Ranking.of_groups(group(entries, size, key_at, before))
+    Ranking.of_groups(group(entries, records, key_of, before))
   } else {
-    Ranking.by_sorting(entries, size, key_at, before)
+    Ranking.by_sorting(entries, records, key_of, before)
   }
 }
 
-fn Ranking.by_sorting<K: Owned, E>(
+fn Ranking.by_sorting<K: Owned, Record>(
   take sample: List<Entry<K>>,
-  size: Size,
-  key_at: fn(Size) -> K fails E,
+  records: [Record],
+  key_of: fn(Record) -> K,
   before: fn(K, K) -> Bool,
-) -> Ranking<K> fails E {
+) -> Ranking<K> fails UnorderedKey {
+  size = records.size
   var entries = take sample
   entries.reserve_exact(size - entries.size)
-  for index in entries.size..size { entries.push(Entry { key: key_at(index), id: u32(index) }) }
+  for index in entries.size..size {
+    entries.push(Entry { key: checked_key(index, records, key_of, before), id: u32(index) })
+  }
+
   sort(edit entries, before)
 
   var ranks = List.filled(size, u32(0))

@@ -17,7 +17,7 @@ fn Pattern.key(self, at: Size, edit rng: random.Rng) -> Int {
 fn ranking_of(keys: [Int]) -> (Ranking<Int>, Int) {
   var extracted = List<Int>(), comparisons = 0
   ranking = Ranking.new(
-    keys.size,
+    List.filled_by(keys.size, index => index),
     index => {
       extracted.push(index)
       keys[index]
@@ -52,7 +52,9 @@ test "the ranks sort the keys in n log n comparisons, and each is extracted once
 test "a common key takes few comparisons, however many others there are" {
   var rng = random.new(1)
   keys = List.filled_by(20_000, _ => if rng.below(10) == 0 { rng.below(200) } else { 100 })
-  expect ranking_of(keys).1 <= 5 * keys.size
+
+  // Each key is also compared with itself once, to see that it has a place in the order.
+  expect ranking_of(keys).1 - keys.size <= 5 * keys.size
 }
 
 // The worst case is a list that each pass of the sample sort only halves, for eight comparisons a
@@ -64,7 +66,7 @@ test "an order that answers so as to do the most harm gets no more than n log n 
 
   var adversary = Adversary.new(size, tactic, has_ties)
   ranking = Ranking.new(
-    size,
+    List.filled_by(size, index => Size(index)),
     index => index,
     (a, b) => {
       if adversary.comparisons > limit { panic("too many comparisons") }

@@ -136,10 +136,24 @@ proof fn Layer.full_nodes_are_even(self, x_ranks: [Int], count: Int, digit: Int)
   start = (count - 1) << @node_bits
   @full_nodes_are_even(x_ranks, count - 1, digit)
   nodes.multiple_is_a_node(0, @node_bits, count - 1)
+  prove end == start + (1 << @node_bits)
+  @full_node_has(x_ranks, start, end, digit)
+  @full_node_has(x_ranks, start, end, digit + 1)
+  prove (digit + 1) << @child_bits == (digit << @child_bits) + (1 << @child_bits)
+  prove count << @child_bits == ((count - 1) << @child_bits) + (1 << @child_bits)
+}
+
+proof fn Layer.full_node_has(self, x_ranks: [Int], start: Int, end: Int, digit: Int) {
+  require is_shuffle(x_ranks), @has_digits_of(dealt(x_ranks, @node_bits))
+  require is_node(start, @node_bits), end == start + (1 << @node_bits), end <= x_ranks.size
+  require digit >= 0, digit << @child_bits <= 1 << @node_bits
+  claim under(@digits, end, digit) - under(@digits, start, digit) == digit << @child_bits
+
   nodes.crossings_are_in_order(x_ranks, @node_bits, start, 0, 0)
   prove crossing(x_ranks, @node_bits, start, x_ranks.size) == end
   @digits_at_crossing(x_ranks, start, x_ranks.size, digit)
-  @digits_at_crossing(x_ranks, start, x_ranks.size, digit + 1)
+  shuffle.all_under(x_ranks, start)
+  shuffle.all_under(x_ranks, start + (digit << @child_bits))
 }
 
 // A node's entries with a smaller digit are the points in y that go to its earlier children.
