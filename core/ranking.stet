@@ -1,9 +1,13 @@
 // Ranks the records by one key, in whichever of two ways suits the keys.
+part proofs/ranking
+
 import ./arrange { lookahead }
-import ./groups { Grouped, group }
-import ./extraction { UnorderedKey, checked_key }
+import ./extraction { UnorderedKey, checked_key, is_unordered }
+import ./groups { Grouped, group, has_each_id, is_sample }
 import ./levels { Levels }
-import ./samplesort { Entry, sort }
+import ./order { Held, are_sorted, covers_ranks, is_order, is_tie, stands_for }
+import ./samplesort { Entry, is_sorted, sort }
+import ./shuffle { is_shuffle }
 
 // The first 64th of the keys shows whether they repeat enough to be worth grouping.
 const sample_shift = 6
@@ -12,18 +16,23 @@ const sample_shift = 6
 // `starts` is empty, and there's a key for each rank.
 pub data Ranking<K: Owned> { sorted_keys: Levels<K>, starts: List<u32>, ranks: List<u32> }
 
-// Calls `key_of` once for each record, in order.
-pub fn Ranking.new<K: Owned, Record>(
-  records: [Record],
-  key_of: fn(Record) -> K,
-  before: fn(K, K) -> Bool,
-) -> Ranking<K> fails UnorderedKey {
-  var entries = List<Entry<K>>()
-  for index in 0..records.size >> sample_shift {
-    entries.push(Entry { key: checked_key(index, records, key_of, before), id: u32(index) })
-  }
+// The keys are in order, and each record has a rank of its own, where its key is.
+pub spec fn Ranking.is_for<K: Owned, Record>(self, records: [Record], key_of: fn(Record) -> K, before: fn(K, K) -> Bool) -> Bool {
+  keys = @sorted_keys.keys
+  @ranks.size == records.size
+    and is_shuffle(@ranks)
+    and covers_ranks(@starts, records.size, keys.size)
+    and are_sorted(keys, before)
+    and every index, rank in @ranks { stands_for(keys, @starts, rank, key_of(records[index]), before) }
+}
 
-  sort(edit entries, before)
+// Calls `key_of` once for each record, in order.
+pub fn Ranking.new<K: Owned, Record>(records: [Record], key_of: fn(Record) -> K, before: fn(K, K) -> Bool) -> Ranking<K> fails UnorderedKey {
+  claim if succeeds and is_order(before) { result.is_for(records, key_of, before) }
+  claim if fails UnorderedKey { index } { is_unordered(index, records, key_of, before) }
+
+  var entries = List<Entry<K>>()
+  sort_up_to(edit entries, records.size >> sample_shift, records, key_of, before)
 
   var repeats = 0
   for at in 1..entries.size {
@@ -31,41 +40,75 @@ pub fn Ranking.new<K: Owned, Record>(
   }
 
   if repeats > entries.size / 4 {
-    Ranking.of_groups(group(entries, records, key_of, before))
-  } else {
-    Ranking.by_sorting(entries, records, key_of, before)
+    grouped = group(entries, records, key_of, before)
+    spec given = grouped
+    ranking = Ranking.of_groups(grouped)
+    proof if is_order(before) { ranking.follows_groups(given, records, key_of, before) }
+    return ranking
   }
+
+  sort_up_to(edit entries, records.size, records, key_of, before)
+  spec sorted = entries
+  ranking = Ranking.of_sorted(entries)
+  proof if is_order(before) { ranking.follows_entries(sorted, records, key_of, before) }
+  ranking
 }
 
-fn Ranking.by_sorting<K: Owned, Record>(
-  take sample: List<Entry<K>>,
-  records: [Record],
-  key_of: fn(Record) -> K,
-  before: fn(K, K) -> Bool,
-) -> Ranking<K> fails UnorderedKey {
-  size = records.size
-  var entries = take sample
+// Adds an entry for each of the next records, until there are `size`, and sorts them all.
+fn sort_up_to<K: Owned, Record>(edit entries: List<Entry<K>>, size: Size, records: [Record], key_of: fn(Record) -> K, before: fn(K, K) -> Bool) fails UnorderedKey {
+  require entries.size <= size
+
+  spec is_valid = is_sample(old entries, records, key_of, before)
+  claim if succeeds { entries.size == size }
+  claim if succeeds and is_valid { is_sample(entries, records, key_of, before) and is_sorted(entries, before) }
+  claim if fails UnorderedKey { index } { is_unordered(index, records, key_of, before) }
+
   entries.reserve_exact(size - entries.size)
   for index in entries.size..size {
+    invariant entries.size == index
+    invariant if is_valid { is_sample(entries, records, key_of, before) }
+
+    spec earlier = entries
     entries.push(Entry { key: checked_key(index, records, key_of, before), id: u32(index) })
+    proof if is_valid { sample_grows(earlier, entries, records, key_of, before) }
   }
 
+  spec unsorted = entries
   sort(edit entries, before)
+  proof if is_valid { sample_is_reordered(unsorted, entries, records, key_of, before) }
+}
 
-  var ranks = List.filled(size, u32(0))
+fn Ranking.of_sorted(take entries: List<Entry<K>>) -> Ranking<K> {
+  claim result.has_entries(entries)
+
+  var ranks = List.filled(entries.size, u32(0))
   for rank, entry in entries {
+    invariant if has_each_id(entries) { every done in 0..rank { ranks[entries[done].id] == done } }
+
     if entries.get(rank + lookahead) is some(later) { ranks.prefetch(later.id) }
     ranks[entry.id] = u32(rank)
   }
 
-  var sorted_keys = Levels<K>.new(size)
-  for entry in take entries { sorted_keys.push(entry.key) }
+  var sorted_keys = Levels<K>.new(entries.size)
+  for at, entry in take entries {
+    invariant sorted_keys.keys.size == at and every i, held in sorted_keys.keys { identical(held.key, (old entries)[i].key) }
+
+    sorted_keys.push(entry.key)
+  }
+
   Ranking { sorted_keys, starts: [], ranks }
 }
 
 fn Ranking.of_groups(take grouped: Grouped<K>) -> Ranking<K> {
+  claim result.has_groups(grouped)
+
   Grouped { keys, starts, ranks } = take grouped
   var sorted_keys = Levels<K>.new(keys.size)
-  for key in take keys { sorted_keys.push(key) }
+  for at, key in take keys {
+    invariant sorted_keys.keys.size == at and every i, held in sorted_keys.keys { identical(held.key, (old grouped).keys[i]) }
+
+    sorted_keys.push(key)
+  }
+
   Ranking { sorted_keys, starts, ranks }
 }
