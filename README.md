@@ -81,22 +81,41 @@ The index takes about 10 bytes for each record, or 17 beyond 16 million. That's 
 records, which are rearranged in place, and the keys. bench/main.stet times other shapes and sizes.
 
 ## What's proved and what's tested
-**Proved,** for the key types and orders that this project's code uses:
-- Given a node of a key's B-tree whose keys are in order, the search for an edge splits them at
-  exactly the right place, if it returns. That the keys are in order, which side of an edge a key is
-  on, and how the search goes from node to node, are only tested.
-- Once the edges are found, a count always ends and allocates nothing.
+Each stage is proved by itself, for calls that return, and for the key types and orders that this
+project's code uses. No claim joins the stages, so **that a whole tree agrees with a scan is only
+tested.**
+
+**Proved,** if the order is consistent, and it and the extractors have no effects:
+- Ranking puts the keys in order, by sorting or by grouping, and gives each record a rank of its
+  own, where its key is. It refuses only a key that comes before itself.
+- Given keys that are in order, the search for an interval finds just the ranks whose keys are
+  inside it. That covers the whole B-tree, and keys that are stored once for many records. An edge
+  that comes before itself selects nothing.
+- Given each rank once, the layers and their bridges are built right. A count of a rectangle of
+  ranks is then what a scan of the points gives, and a listing visits the place of each point inside
+  it once, and no other place.
+- Given each place once, rearranging the records keeps every one and moves it to its place.
+
+**Proved of a caller,** in test/caller_claims.stet: building ends, even in an order that goes round
+in circles. Counting and visiting end and allocate nothing, and listing ends. A panic counts as an
+end.
 
 **Only tested:**
-- A listing has exactly the records that a full scan selects, and the count equals its length. The
-  tests try every rectangle of small trees, sizes around powers of two, every kind of edge, tied and
-  skewed keys, small maps and archives, and trees of one million and 17 million records.
+- How one stage's results are passed to the next, and a place is turned into a record. So the tests
+  compare whole listings and counts with a scan. They try every rectangle of small trees, sizes
+  around powers of two, every kind of edge, tied and skewed keys, small maps and archives, and trees
+  of one million and 17 million records.
 - The bounds on time and space. The tests count the comparisons of a search and of a build, the
   entries that a listing reads and those that a tree stores, and put a time limit on queries of a
-  million records. Where its own sort makes little progress, a build relies on the standard
-  library's for its n log n.
-- NaN keys are refused, and NaN edges select nothing. No test reaches the limit of 2^32 records.
+  million records. Up to 200,000 keys are also ranked by an order that answers so as to do the most
+  harm. Where its own sort makes little progress, a build relies on the standard library's for its
+  n log n.
+- NaN keys are refused, NaN edges select nothing, and a list of 2^32 + 1 records is refused.
 
-**Checked at run time:** the indexes and arithmetic that the compiler couldn't prove safe.
+**Checked at run time:** the indexes and arithmetic that the compiler couldn't prove safe. That
+includes each rank, place and link that's stored in 32 bits, so one that didn't fit would panic, and
+not give a wrong answer. That they all fit for 2^32 records is neither proved nor tested. A rank or
+a place is less than the number of records. A link is at most twice the number of keys that are
+searched, and those come from the first quarter of the records.
 
 A tree can't change after it's built, since its fields are private and no method edits it.
