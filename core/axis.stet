@@ -46,7 +46,7 @@ pub fn Axis.new<K: Owned, Record>(
   key_of: fn(Record) -> K,
   take before: fn(K, K) -> Bool,
 ) -> (Axis<K>, List<u32>) {
-  Axis.of(Ranking.new(records, key_of, before), before, is_natural: false)
+  Axis.of(ranking_of(records, key_of, before), before, is_natural: false)
 }
 
 // The same, in the keys' natural order, which is cheap to compare and can be inlined as it builds.
@@ -54,12 +54,20 @@ pub fn Axis.natural<K: Ordered + Owned, Record>(
   records: [Record],
   key_of: fn(Record) -> K,
 ) -> (Axis<K>, List<u32>) {
-  Axis.of(Ranking.new(records, key_of, ascending), ascending, is_natural: true)
+  Axis.of(ranking_of(records, key_of, (a, b) => ascending(a, b)), ascending, is_natural: true)
 }
 
 pub fn ascending<K: Ordered>(a: K, b: K) -> Bool {
   // This is `a < b`, except that a NaN comes before itself, which is how an axis notices one.
   not (b <= a)
+}
+
+fn ranking_of<K: Owned, Record>(
+  records: [Record],
+  key_of: fn(Record) -> K,
+  before: pure fn(K, K) -> Bool,
+) -> Ranking<K> {
+  Ranking.new(records, key_of, (a, b) => before(a, b))
 }
 
 fn Axis.of(
