@@ -79,11 +79,19 @@ pub proof fn key_index_is_between(starts: [u32], size: Int, key_count: Int, rank
 
 // No key comes before an earlier one, or before itself.
 pub spec fn are_sorted<K>(keys: [Held<K>], before: fn(K, K) -> Bool) -> Bool {
-  every i in 0..keys.size { every j in 0..=i { not before(keys[i].key, keys[j].key) } }
+  every i in 0..keys.size {
+    every j in 0..=i { not before(keys[i].key, keys[j].key) }
+  }
 }
 
 // The sorted key for this rank is equal to `key`.
-pub spec fn stands_for<K>(keys: [Held<K>], starts: [u32], rank: Int, key: K, before: fn(K, K) -> Bool) -> Bool {
+pub spec fn stands_for<K>(
+  keys: [Held<K>],
+  starts: [u32],
+  rank: Int,
+  key: K,
+  before: fn(K, K) -> Bool,
+) -> Bool {
   at = key_index(starts, rank)
   0 <= at < keys.size and is_tie(key, keys[at].key, before)
 }

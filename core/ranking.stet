@@ -17,17 +17,28 @@ const sample_shift = 6
 pub data Ranking<K: Owned> { sorted_keys: Levels<K>, starts: List<u32>, ranks: List<u32> }
 
 // The keys are in order, and each record has a rank of its own, where its key is.
-pub spec fn Ranking.is_for<K: Owned, Record>(self, records: [Record], key_of: fn(Record) -> K, before: fn(K, K) -> Bool) -> Bool {
+pub spec fn Ranking.is_for<K: Owned, Record>(
+  self,
+  records: [Record],
+  key_of: fn(Record) -> K,
+  before: fn(K, K) -> Bool,
+) -> Bool {
   keys = @sorted_keys.keys
   @ranks.size == records.size
     and is_shuffle(@ranks)
     and covers_ranks(@starts, records.size, keys.size)
     and are_sorted(keys, before)
-    and every index, rank in @ranks { stands_for(keys, @starts, rank, key_of(records[index]), before) }
+    and every index, rank in @ranks {
+      stands_for(keys, @starts, rank, key_of(records[index]), before)
+    }
 }
 
 // Calls `key_of` once for each record, in order.
-pub fn Ranking.new<K: Owned, Record>(records: [Record], key_of: fn(Record) -> K, before: fn(K, K) -> Bool) -> Ranking<K> fails UnorderedKey {
+pub fn Ranking.new<K: Owned, Record>(
+  records: [Record],
+  key_of: fn(Record) -> K,
+  before: fn(K, K) -> Bool,
+) -> Ranking<K> fails UnorderedKey {
   claim if succeeds and is_order(before) { result.is_for(records, key_of, before) }
   claim if fails UnorderedKey { index } { is_unordered(index, records, key_of, before) }
 
@@ -55,12 +66,21 @@ pub fn Ranking.new<K: Owned, Record>(records: [Record], key_of: fn(Record) -> K,
 }
 
 // Adds an entry for each of the next records, until there are `size`, and sorts them all.
-fn sort_up_to<K: Owned, Record>(edit entries: List<Entry<K>>, size: Size, records: [Record], key_of: fn(Record) -> K, before: fn(K, K) -> Bool) fails UnorderedKey {
+fn sort_up_to<K: Owned, Record>(
+  edit entries: List<Entry<K>>,
+  size: Size,
+  records: [Record],
+  key_of: fn(Record) -> K,
+  before: fn(K, K) -> Bool,
+) fails UnorderedKey {
   require entries.size <= size
 
   spec is_valid = is_sample(old entries, records, key_of, before)
   claim if succeeds { entries.size == size }
-  claim if succeeds and is_valid { is_sample(entries, records, key_of, before) and is_sorted(entries, before) }
+  claim if succeeds and is_valid {
+    is_sample(entries, records, key_of, before) and is_sorted(entries, before)
+  }
+
   claim if fails UnorderedKey { index } { is_unordered(index, records, key_of, before) }
 
   entries.reserve_exact(size - entries.size)
@@ -75,7 +95,9 @@ fn sort_up_to<K: Owned, Record>(edit entries: List<Entry<K>>, size: Size, record
 
   spec unsorted = entries
   sort(edit entries, before)
-  proof if is_valid { sample_is_reordered(unsorted, entries, records, key_of, before) }
+  proof if is_valid {
+    sample_is_reordered(unsorted, entries, records, key_of, before)
+  }
 }
 
 fn Ranking.of_sorted(take entries: List<Entry<K>>) -> Ranking<K> {
@@ -83,7 +105,9 @@ fn Ranking.of_sorted(take entries: List<Entry<K>>) -> Ranking<K> {
 
   var ranks = List.filled(entries.size, u32(0))
   for rank, entry in entries {
-    invariant if has_each_id(entries) { every done in 0..rank { ranks[entries[done].id] == done } }
+    invariant if has_each_id(entries) {
+      every done in 0..rank { ranks[entries[done].id] == done }
+    }
 
     if entries.get(rank + lookahead) is some(later) { ranks.prefetch(later.id) }
     ranks[entry.id] = u32(rank)
@@ -91,7 +115,8 @@ fn Ranking.of_sorted(take entries: List<Entry<K>>) -> Ranking<K> {
 
   var sorted_keys = Levels<K>.new(entries.size)
   for at, entry in take entries {
-    invariant sorted_keys.keys.size == at and every i, held in sorted_keys.keys { identical(held.key, (old entries)[i].key) }
+    invariant sorted_keys.keys.size == at
+      and every i, held in sorted_keys.keys { identical(held.key, (old entries)[i].key) }
 
     sorted_keys.push(entry.key)
   }
@@ -105,7 +130,8 @@ fn Ranking.of_groups(take grouped: Grouped<K>) -> Ranking<K> {
   Grouped { keys, starts, ranks } = take grouped
   var sorted_keys = Levels<K>.new(keys.size)
   for at, key in take keys {
-    invariant sorted_keys.keys.size == at and every i, held in sorted_keys.keys { identical(held.key, (old grouped).keys[i]) }
+    invariant sorted_keys.keys.size == at
+      and every i, held in sorted_keys.keys { identical(held.key, (old grouped).keys[i]) }
 
     sorted_keys.push(key)
   }

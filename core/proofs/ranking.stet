@@ -16,16 +16,31 @@ spec fn Ranking.has_groups(self, grouped: Grouped<K>) -> Bool {
     and every at, held in keys { identical(held.key, grouped.keys[at]) }
 }
 
-proof fn sample_grows<K: Owned, Record>(earlier: [Entry<K>], entries: [Entry<K>], records: [Record], key_of: fn(Record) -> K, before: fn(K, K) -> Bool) {
-  require is_sample(earlier, records, key_of, before), entries.size == earlier.size + 1 <= records.size
+proof fn sample_grows<K: Owned, Record>(
+  earlier: [Entry<K>],
+  entries: [Entry<K>],
+  records: [Record],
+  key_of: fn(Record) -> K,
+  before: fn(K, K) -> Bool,
+) {
+  require is_sample(earlier, records, key_of, before),
+    entries.size == earlier.size + 1 <= records.size
 
   spec entry = entries[earlier.size]
+
   require identical(entries, earlier + [entry]), entry.id == earlier.size
   require identical(entry.key, key_of(records[earlier.size])), not before(entry.key, entry.key)
+
   claim is_sample(entries, records, key_of, before)
 }
 
-proof fn sample_is_reordered<K: Owned, Record>(earlier: [Entry<K>], entries: [Entry<K>], records: [Record], key_of: fn(Record) -> K, before: fn(K, K) -> Bool) {
+proof fn sample_is_reordered<K: Owned, Record>(
+  earlier: [Entry<K>],
+  entries: [Entry<K>],
+  records: [Record],
+  key_of: fn(Record) -> K,
+  before: fn(K, K) -> Bool,
+) {
   require is_sample(earlier, records, key_of, before), is_permutation(entries, earlier)
   claim is_sample(entries, records, key_of, before)
 
@@ -33,16 +48,31 @@ proof fn sample_is_reordered<K: Owned, Record>(earlier: [Entry<K>], entries: [En
   permutation_has_same_items(entries, earlier)
 }
 
-proof fn Ranking.follows_entries<K: Owned, Record>(self, entries: [Entry<K>], records: [Record], key_of: fn(Record) -> K, before: fn(K, K) -> Bool) {
+proof fn Ranking.follows_entries<K: Owned, Record>(
+  self,
+  entries: [Entry<K>],
+  records: [Record],
+  key_of: fn(Record) -> K,
+  before: fn(K, K) -> Bool,
+) {
   require @has_entries(entries), entries.size == records.size
   require is_sample(entries, records, key_of, before), is_sorted(entries, before)
   claim @is_for(records, key_of, before)
 
-  prove every index, rank in @ranks { rank < entries.size and entries[rank].id == index } by { groups.has_entry(entries, index) }
+  prove every index, rank in @ranks { rank < entries.size and entries[rank].id == index } by {
+    groups.has_entry(entries, index)
+  }
+
   prove is_shuffle(@ranks) by { unfold is_shuffle(@ranks) }
 }
 
-proof fn Ranking.follows_groups<K: Owned, Record>(self, grouped: Grouped<K>, records: [Record], key_of: fn(Record) -> K, before: fn(K, K) -> Bool) {
+proof fn Ranking.follows_groups<K: Owned, Record>(
+  self,
+  grouped: Grouped<K>,
+  records: [Record],
+  key_of: fn(Record) -> K,
+  before: fn(K, K) -> Bool,
+) {
   require @has_groups(grouped), grouped.is_for(records, key_of, before)
   claim @is_for(records, key_of, before)
 }
