@@ -2,8 +2,13 @@
 
 ## Open questions
 - SPEC.md asks for totally ordered keys, but a map's keys are floats, and NaN has no place in their
-  order. We refuse to build over a NaN key, and a NaN edge selects nothing, as it would in a scan.
-  Should such records be kept instead, and found only where that key is unbounded?
+  order. We refuse to build over a NaN key, so one bad landmark stops the whole build. Should such
+  records be kept instead, and found only where that key is unbounded?
+- A caller's own order can hide a NaN, and then other records go missing with no warning. Over the
+  keys 5, 1, NaN, 4, 2 and 3 in the order `a > b`, the interval from 4 to 2 finds nothing. Noticing
+  it would need `==` on the keys, which `with_order` doesn't ask for. Should it?
+- An edge with a NaN anywhere in it selects nothing. A scan agrees for a plain float, but would find
+  the key (2, 0.0) to be at least (1, NaN). Is an empty answer right there?
 - May the package ask more of a key than an order, for speed? Most of a build is spent comparing
   keys. Doing that on several cores would refuse keys that hold a `shared` or foreign value, and
   hashing them would need a trait that generic callers don't name. Either would stop some callers

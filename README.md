@@ -57,7 +57,9 @@ meridian takes two queries. One with a NaN edge is empty too.
 
 Building fails with a `BuildError` if a key has a NaN, if your order says that a key comes before
 itself (as `<=` would), or if there are more than 2^32 records. Beyond that, an order of your own is
-trusted to be consistent. NaN is noticed only by `new` and `ascending`, so compare floats with those.
+trusted to be consistent. NaN is noticed only by `new` and `ascending`, so compare floats with those,
+as in `ascending(b, a)` for a descending order. With a plain `a > b`, one NaN key can make queries
+miss other records, and a NaN edge can select them all.
 
 ## Speed
 Each key is replaced by its rank, so ties and clusters don't affect the tree's shape. A query

@@ -24,6 +24,18 @@ test "a NaN inside a key is refused too" {
   expect RangeTree.new([1.0, nan], x: n => (0, n), y: _ => 0) fails :unordered_x(1)
 }
 
+fn descending(a: F64, b: F64) -> Bool { ascending(b, a) }
+
+test "an order of the caller's that's made from `ascending` notices a NaN key or edge" {
+  keys: List<F64> = [5.0, 1.0, nan, 4.0, 2.0, 3.0]
+  expect RangeTree.with_order(keys, key => key, descending, _ => 0, ascending) fails :unordered_x(2)
+
+  numbers = keys.filter(key => not key.is_nan())
+  tree = RangeTree.with_order(numbers, key => key, descending, _ => 0, ascending)
+  expect tree.count(Interval.between(4.0, 2.0), Interval.all()) == 3
+  expect tree.count(Interval.exactly(nan), Interval.all()) == 0
+}
+
 fn not_after(a: Int, b: Int) -> Bool { a <= b }
 
 test "an order that isn't strict is refused" {
@@ -38,6 +50,11 @@ test "a NaN edge selects nothing" {
     and tree.list(interval, Interval.all()).is_empty()
   expect tree.count(Interval.all(), interval) == 0
     and tree.list(Interval.all(), interval).is_empty()
+}
+
+test "an edge with a NaN inside it selects nothing, even if its first part would decide" {
+  tree = RangeTree.new([(1, 0.0), (2, 0.0)], x: key => key, y: _ => 0)
+  expect tree.count(Interval.at_least((1, nan)), Interval.all()) == 0
 }
 
 test "the two zeros are equal, and the infinities are keys like any other" {
