@@ -3,10 +3,12 @@
 // tree never sees a key, a tie or a cluster.
 part proofs/axis
 
+import ./extraction { UnorderedKey, is_unordered }
 import ./interval { Edge, Interval }
 import ./levels { Levels, Search, lifted }
-import ./order { covers_ranks, is_order, key_index, order_of_three, splits_at }
+import ./order { covers_ranks, is_order, key_index, order_of_three, splits_at, stands_for }
 import ./ranking { Ranking }
+import ./shuffle { is_shuffle }
 import ./span { Span }
 
 // `sorted_keys` and `starts` are those of a Ranking of `size` records.
@@ -29,6 +31,33 @@ pub spec fn Axis.is_sorted(self, size: Int) -> Bool {
     }
 }
 
+// The order that's stored for queries gives the same answers as `before`.
+pub spec fn Axis.has_order(self, before: fn(K, K) -> Bool) -> Bool {
+  every a: K {
+    every b: K { @before(a, b) == before(a, b) }
+  }
+}
+
+// The key that has this rank is equal to `key`.
+pub spec fn Axis.has_key(self, rank: Int, key: K) -> Bool {
+  stands_for(@sorted_keys.keys, @starts, rank, key, @before)
+}
+
+// The keys are sorted, and each record has a rank of its own, where its key is.
+pub spec fn Axis.is_for<K: Owned, Record>(
+  self,
+  ranks: [u32],
+  records: [Record],
+  key_of: fn(Record) -> K,
+  before: fn(K, K) -> Bool,
+) -> Bool {
+  @is_sorted(records.size)
+    and @has_order(before)
+    and ranks.size == records.size
+    and is_shuffle(ranks)
+    and every index, rank in ranks { @has_key(rank, key_of(records[index])) }
+}
+
 // Whether a scan would select the key that has this rank.
 pub spec fn Axis.selects(self, interval: Interval<K>, rank: Int) -> Bool {
   (keys, at) = (@sorted_keys.keys, key_index(@starts, rank))
@@ -46,6 +75,9 @@ pub fn Axis.new<K: Owned, Record>(
   key_of: fn(Record) -> K,
   take before: fn(K, K) -> Bool,
 ) -> (Axis<K>, List<u32>) {
+  claim if succeeds and is_order(before) { result.0.is_for(result.1, records, key_of, before) }
+  claim if fails UnorderedKey { index } { is_unordered(index, records, key_of, before) }
+
   Axis.of(ranking_of(records, key_of, before), before, is_natural: false)
 }
 
@@ -54,6 +86,12 @@ pub fn Axis.natural<K: Ordered + Owned, Record>(
   records: [Record],
   key_of: fn(Record) -> K,
 ) -> (Axis<K>, List<u32>) {
+  claim if succeeds and is_order<K>(ascending) {
+    result.0.is_for(result.1, records, key_of, ascending)
+  }
+
+  claim if fails UnorderedKey { index } { is_unordered(index, records, key_of, ascending) }
+
   Axis.of(ranking_of(records, key_of, (a, b) => ascending(a, b)), ascending, is_natural: true)
 }
 

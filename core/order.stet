@@ -42,6 +42,15 @@ pub proof fn ties_chain<K>(a: K, b: K, c: K, before: fn(K, K) -> Bool) {
   order_of_three(before, c, b, a)
 }
 
+pub proof fn ties_compare_alike<K>(a: K, b: K, other: K, before: fn(K, K) -> Bool) {
+  require is_order(before), is_tie(a, b, before)
+  claim if not before(other, other) {
+    before(a, other) == before(b, other) and before(other, a) == before(other, b)
+  }
+
+  unfold is_order(before)
+}
+
 // `f` holds for the items before `point`, and for no others.
 pub spec fn splits_at<T: Exact>(items: [T], f: fn(T) -> Bool, point: Int) -> Bool {
   0 <= point <= items.size and every i, item in items { f(item) == (i < point) }

@@ -77,6 +77,27 @@ proof fn Axis.search_ends(self, search: Search, interval: Interval<K>) {
   }
 }
 
+// Equal keys are inside the same intervals, so a stored key can answer for a record's own.
+pub proof fn Axis.selects_as_scan(
+  self,
+  interval: Interval<K>,
+  rank: Int,
+  key: K,
+  before: fn(K, K) -> Bool,
+) {
+  require is_order(@before), @has_order(before), @has_key(rank, key)
+  claim @selects(interval, rank) == interval.has(key, before)
+
+  stored = @sorted_keys.keys[key_index(@starts, rank)].key
+  if interval.low is :inclusive(limit) | :exclusive(limit) {
+    order.ties_compare_alike(key, stored, limit, @before)
+  }
+
+  if interval.high is :inclusive(limit) | :exclusive(limit) {
+    order.ties_compare_alike(key, stored, limit, @before)
+  }
+}
+
 // A function that a program doesn't call is proved for Int keys, which fails unless some code
 // stores an order of them. Nothing calls this.
 fn axis_of_ints(keys: [Int]) -> Axis<Int> {
