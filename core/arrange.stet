@@ -17,6 +17,10 @@ pub fn scattered(numbers: [u32], take places: List<u32>) -> List<u32> {
     every at, place in places { result.get(place) == numbers.get(at) }
   }
 
+  claim if is_shuffle(places) and is_shuffle(numbers) and places.size == numbers.size {
+    is_shuffle(result)
+  }
+
   var moved = List.filled(numbers.size, u32(0))
   for at, place in places {
     invariant if is_shuffle(places) {
@@ -28,6 +32,10 @@ pub fn scattered(numbers: [u32], take places: List<u32>) -> List<u32> {
     moved[place] = numbers[at]
   }
 
+  proof if is_shuffle(places) and is_shuffle(numbers) and places.size == numbers.size {
+    scattering_shuffles(numbers, places, moved)
+  }
+
   moved
 }
 
@@ -35,6 +43,9 @@ pub fn scattered(numbers: [u32], take places: List<u32>) -> List<u32> {
 pub fn gathered(numbers: [u32], take indexes: List<u32>) -> List<u32> {
   claim result.size == indexes.size
   claim every at, index in indexes { numbers.get(index) == result[at] }
+  claim if is_shuffle(indexes) and is_shuffle(numbers) and indexes.size == numbers.size {
+    is_shuffle(result)
+  }
 
   var found = take indexes
   for at in 0..found.size {
@@ -47,6 +58,9 @@ pub fn gathered(numbers: [u32], take indexes: List<u32>) -> List<u32> {
     found[at] = numbers[found[at]]
   }
 
+  proof unfold is_shuffle(old indexes)
+  proof unfold is_shuffle(numbers)
+  proof unfold is_shuffle(found)
   found
 }
 

@@ -88,3 +88,10 @@ pub proof fn every_one_under(numbers: [Int], end: Int, limit: Int) {
 
   if end > 0 { every_one_under(numbers, end - 1, limit) }
 }
+
+pub proof fn same_answers<A: Exact, B: Exact>(a: [A], f: fn(A) -> Bool, b: [B], g: fn(B) -> Bool) {
+  require a.size == b.size, every at, item in a { f(item) == g(b[at]) }
+  claim a.count(f) == b.count(g)
+
+  if a.size > 0 { same_answers(a[..a.size - 1], f, b[..b.size - 1], g) }
+}

@@ -60,6 +60,11 @@ pub spec fn Layers.can_answer(self, x: Span, y: Span) -> Bool {
 // The x rank of the point at each place.
 pub spec fn Layers.leaf_ranks(self) -> List<Int> { dealt(@x_ranks, @leaf_bits()) }
 
+// `places` has the place of each x rank.
+pub spec fn Layers.has_places(self, places: [u32]) -> Bool {
+  places.size == @x_ranks.size and every place, rank in @leaf_ranks() { places.get(rank) == place }
+}
+
 // The ranks of the point at a place, or -1 if there's none.
 pub spec fn Layers.x_at(self, place: Int) -> Int { @leaf_ranks().get(place) else -1 }
 
@@ -76,10 +81,7 @@ inline fn Node.empty() -> Node { Node { start: 0, entries: Span.empty() } }
 // returns the place of each x rank.
 pub fn Layers.new(take x_ranks: List<u32>, digit_bits: DigitBits = 8) -> (Layers, List<u32>) {
   claim result.0.x_ranks == x_ranks and result.1.size == x_ranks.size
-  claim if is_shuffle(x_ranks) { result.0.is_built() }
-  claim if is_shuffle(x_ranks) {
-    every place, rank in result.0.leaf_ranks() { result.1.get(rank) == place }
-  }
+  claim if is_shuffle(x_ranks) { result.0.is_built() and result.0.has_places(result.1) }
 
   spec given = x_ranks
   size = x_ranks.size

@@ -21,7 +21,7 @@ type Packing { node_start: Size, width: Size, in_node: Int }
 
 // Whether a scan would select the point at this place.
 pub spec fn Layers.selects(self, place: Int, x: Span, y: Span) -> Bool {
-  x.has(@x_at(place)) and y.has(@y_at(place))
+  x.start <= @x_at(place) < x.end and y.start <= @y_at(place) < y.end
 }
 
 // Calls `visit` with the place of each point in a rectangle.

@@ -111,3 +111,23 @@ pub proof fn part_is_reordered<T: Exact>(earlier: [T], items: [T], start: Int, e
   prove identical(items, earlier[..start] + items[start..end] + earlier[end..])
   prove identical(earlier, earlier[..start] + earlier[start..end] + earlier[end..])
 }
+
+pub proof fn counts_each_index(numbers: [Int], f: fn(Int) -> Bool) {
+  require is_shuffle(numbers)
+  claim numbers.count(f) == range_list(0, numbers.size).count(f)
+
+  has_every_index(numbers)
+  permutation_filter(numbers, range_list(0, numbers.size), f)
+}
+
+pub proof fn inverse_is_a_shuffle(numbers: [Int], inverse: [Int]) {
+  require is_shuffle(numbers), inverse.size == numbers.size
+  require every at, number in numbers { inverse[number] == at }
+  claim is_shuffle(inverse)
+
+  prove every number, at in inverse { 0 <= at < numbers.size and numbers[at] == number } by {
+    has_number(numbers, number)
+  }
+
+  unfold is_shuffle(inverse)
+}

@@ -370,3 +370,19 @@ proof fn part_leads_to_goal<T: Exact>(
 
   unfold are_places(places, first + start)
 }
+
+proof fn scattering_shuffles(numbers: [Int], places: [Int], moved: [Int]) {
+  require is_shuffle(numbers), is_shuffle(places), numbers.size == places.size == moved.size
+  require every at, place in places { moved[place] == numbers[at] }
+  claim is_shuffle(moved)
+
+  prove every place, number in moved {
+    at = index_of(places, place)
+    at < places.size and places[at] == place and numbers[at] == number
+  } by {
+    shuffle.has_number(places, place)
+  }
+
+  unfold is_shuffle(numbers)
+  unfold is_shuffle(moved)
+}

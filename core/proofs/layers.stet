@@ -159,3 +159,48 @@ proof fn Layer.leaf_has_rank(self, x_ranks: [Int], place: Size) {
   nodes.dealt_is_a_shuffle(x_ranks, @node_bits)
   shuffle.has_number(ranks, ranks[place])
 }
+
+// The point with this y rank is at the place that `Layers.new` gave for its x rank.
+pub proof fn Layers.point_has_place(self, places: [u32], y: Int) {
+  require @is_built(), @has_places(places), 0 <= y < @x_ranks.size
+
+  spec place = places[@x_ranks[y]]
+  claim place < @x_ranks.size and @x_at(place) == @x_ranks[y] and @y_at(place) == y
+
+  nodes.point_is_dealt(@x_ranks, @leaf_bits(), y)
+}
+
+pub proof fn Layers.places_are_a_shuffle(self, places: [u32]) {
+  require @is_built(), @has_places(places)
+  claim is_shuffle(places)
+
+  nodes.dealt_is_a_shuffle(@x_ranks, @leaf_bits())
+  shuffle.inverse_is_a_shuffle(@leaf_ranks(), places)
+}
+
+// Scanning the points in order of y finds as many as scanning them by place.
+pub proof fn Layers.scan_by_place(self, x: Span, y: Span) {
+  require @can_answer(x, y)
+  claim @x_ranks[y.start..y.end].count(rank => x.has(rank))
+    == range_list(0, @x_ranks.size).count(place => @selects(place, x, y))
+
+  places = nodes.positions(@x_ranks, @leaf_bits())
+  nodes.positions_are_a_shuffle(@x_ranks, @leaf_bits())
+  prove every at, place in places {
+    @selects(place, x, y) == (y.has(at) and x.has(@x_ranks[at]))
+  } by {
+    nodes.point_is_dealt(@x_ranks, @leaf_bits(), at)
+  }
+
+  shuffle.counts_each_index(places, place => @selects(place, x, y))
+  counting.same_answers(
+    @x_ranks[y.start..y.end],
+    rank => x.has(rank),
+    places[y.start..y.end],
+    place => @selects(place, x, y),
+  )
+
+  prove places == places[..y.start] + places[y.start..y.end] + places[y.end..]
+  count_range(places[..y.start], place => @selects(place, x, y))
+  count_range(places[y.end..], place => @selects(place, x, y))
+}

@@ -72,7 +72,7 @@ pub proof fn crossings_are_in_order(ranks: [Int], bits: Bits, start: Int, first:
   shuffle.all_under(ranks, end)
 }
 
-spec fn positions(ranks: [Int], bits: Bits) -> List<Int> {
+pub spec fn positions(ranks: [Int], bits: Bits) -> List<Int> {
   opaque
 
   claim result.size == ranks.size
@@ -107,7 +107,7 @@ proof fn positions_differ(ranks: [Int], bits: Bits, earlier: Int, at: Int) {
   prove crossing(ranks, bits, start, earlier + 1) == position_of(ranks, bits, earlier) + 1
 }
 
-proof fn positions_are_a_shuffle(ranks: [Int], bits: Bits) {
+pub proof fn positions_are_a_shuffle(ranks: [Int], bits: Bits) {
   require is_shuffle(ranks)
   claim is_shuffle(positions(ranks, bits))
 
