@@ -83,27 +83,20 @@ The index takes about 10 bytes for each record, or 17 beyond 16 million. That's 
 records, which are rearranged in place, and the keys. bench/main.stet times other shapes and sizes.
 
 ## What's proved and what's tested
-Each stage is proved by itself, for calls that return, and for the key types and orders that this
-project's code uses. No claim joins the stages, so **that a whole tree agrees with a scan is only
-tested.**
+The proofs cover calls that return, and the key types and orders that this project's code uses.
 
 **Proved,** if the order is consistent, and it and the extractors have no effects:
-- Ranking puts the keys in order, by sorting or by grouping, and gives each record a rank of its
-  own, where its key is. It refuses only a key that comes before itself.
-- Given keys that are in order, the search for an interval finds just the ranks whose keys are
-  inside it. That covers the whole B-tree, and keys that are stored once for many records. An edge
-  that comes before itself selects nothing.
-- Given each rank once, the layers and their bridges are built right. A count of a rectangle of
-  ranks is then what a scan of the points gives, and a listing visits the place of each point inside
-  it once, and no other place.
-- Given each place once, rearranging the records keeps every one and moves it to its place.
+- A tree holds the records that it was given, each once.
+- A count is what a full scan of those records gives, for any rectangle.
+- A listing finds where each record that a scan would select is kept, once, and finds no others.
+  **Handing over the records that are kept there is only tested.**
 
 **Proved of a caller,** in test/caller_claims.stet: building ends, even in an order that goes round
 in circles. Counting and visiting end and allocate nothing, and listing ends. A panic counts as an
 end.
 
 **Only tested:**
-- How one stage's results are passed to the next, and a place is turned into a record. So the tests
+- That `list` and `each` hand over the records that were found, in the same order. So the tests
   compare whole listings and counts with a scan. They try every rectangle of small trees, sizes
   around powers of two, every kind of edge, tied and skewed keys, small maps and archives, and trees
   of one million and 17 million records.

@@ -6,10 +6,15 @@
 
 pub module
 
+part core/proofs/rangetree
+
 import ./core/arrange { gathered, move_to_places, scattered }
 import ./core/axis { Axis }
+import ./core/counting
 import ./core/interval
 import ./core/layers { Layers }
+import ./core/order { is_order }
+import ./core/shuffle { index_of, is_shuffle }
 import ./core/span { Span }
 
 // One end of an interval: `:inclusive(key)`, `:exclusive(key)` or `:unbounded`.
@@ -46,16 +51,48 @@ pub type RangeTree<Record, X: Owned, Y: Owned> {
   layers: Layers,
 }
 
+// The tree has these records, and for every rectangle it selects and counts what a scan would.
+spec fn RangeTree.agrees_with_scan(
+  self,
+  records: [Record],
+  x_of: fn(Record) -> X,
+  x_before: fn(X, X) -> Bool,
+  y_of: fn(Record) -> Y,
+  y_before: fn(Y, Y) -> Bool,
+) -> Bool {
+  @is_built() and is_permutation(@records, records) and every x: Interval<X> {
+    every y: Interval<Y> {
+      @selected_count(x, y) == records.count(
+        record => x.has(x_of(record), x_before) and y.has(y_of(record), y_before)
+      )
+        and every place, record in @records {
+          @selects(place, x, y) == (x.has(x_of(record), x_before) and y.has(y_of(record), y_before))
+        }
+    }
+  }
+}
+
 // Builds a tree whose keys are compared by `<`. It calls `x` and `y` once for each record.
 pub fn RangeTree.new<Record, X: Ordered + Owned, Y: Ordered + Owned>(
   take records: List<Record>,
   x: fn(Record) -> X,
   y: fn(Record) -> Y,
 ) -> RangeTree<Record, X, Y> fails BuildError {
+  spec has_orders = is_order<X>(axis.ascending) and is_order<Y>(axis.ascending)
+  claim if succeeds and has_orders {
+    result.agrees_with_scan(records, x, axis.ascending, y, axis.ascending)
+  }
+
   if records.size > max_records { fail :too_many_records }
   x_ranked = Axis.natural(records, x) catch e { fail :unordered_x(e.index) }
   y_ranked = Axis.natural(records, y) catch e { fail :unordered_y(e.index) }
-  RangeTree.of_axes(records, x_ranked, y_ranked)
+  spec given = (records, x_ranked.1, y_ranked.1)
+  tree = RangeTree.of_axes(records, x_ranked, y_ranked)
+  proof if has_orders {
+    tree.stages_join(given.0, given.1, given.2, x, axis.ascending, y, axis.ascending)
+  }
+
+  tree
 }
 
 // Builds a tree whose keys are compared by named functions of yours. `x_before(a, b)` says whether
@@ -68,10 +105,19 @@ pub fn RangeTree.with_order(
   y: fn(Record) -> Y,
   take y_before: fn(Y, Y) -> Bool,
 ) -> RangeTree<Record, X, Y> fails BuildError {
+  spec has_orders = is_order(old x_before) and is_order(old y_before)
+  claim if succeeds and has_orders { result.agrees_with_scan(records, x, x_before, y, y_before) }
+
   if records.size > max_records { fail :too_many_records }
   x_ranked = Axis.new(records, x, x_before) catch e { fail :unordered_x(e.index) }
   y_ranked = Axis.new(records, y, y_before) catch e { fail :unordered_y(e.index) }
-  RangeTree.of_axes(records, x_ranked, y_ranked)
+  spec given = (records, x_ranked.1, y_ranked.1)
+  tree = RangeTree.of_axes(records, x_ranked, y_ranked)
+  proof if has_orders {
+    tree.stages_join(given.0, given.1, given.2, x, old x_before, y, old y_before)
+  }
+
+  tree
 }
 
 // Each axis comes with the rank of each record.
@@ -80,13 +126,25 @@ fn RangeTree.of_axes(
   take x: (Axis<X>, List<u32>),
   take y: (Axis<Y>, List<u32>),
 ) -> RangeTree<Record, X, Y> {
+  spec are_ranks = is_shuffle((old x).1)
+    and is_shuffle((old y).1)
+    and (old x).1.size == (old y).1.size == (old records).size
+  claim identical(result.x_axis, x.0) and identical(result.y_axis, y.0)
+  claim if are_ranks { result.has_points(records, x.1, y.1) }
+
   (x_axis, x_ranks) = take x
   (y_axis, y_ranks) = take y
   (layers, places) = Layers.new(scattered(x_ranks, y_ranks))
 
   var arranged = take records
+  proof if are_ranks { layers.places_are_a_shuffle(places) }
   move_to_places(edit arranged, gathered(places, x_ranks))
-  RangeTree { records: arranged, x_axis, y_axis, layers }
+  tree = RangeTree { records: arranged, x_axis, y_axis, layers }
+  proof if are_ranks {
+    tree.records_follow_points(old records, (old x).1, (old y).1, places)
+  }
+
+  tree
 }
 
 // The order that `new` uses. Pass it to `with_order` for a key that needs no order of its own.
@@ -97,7 +155,10 @@ pub fn RangeTree.size(self) -> Size { @records.size }
 
 // Counts the records whose keys are inside both intervals, without visiting them.
 pub fn RangeTree.count(self, x: Interval<X>, y: Interval<Y>) -> Size {
+  claim if @is_built() { result == @selected_count(x, y) }
+
   (x_ranks, y_ranks) = @ranks(x, y)
+  proof if @is_built() { @spans_count_alike(x, y, x_ranks, y_ranks) }
   @layers.count(x_ranks, y_ranks)
 }
 
@@ -109,11 +170,13 @@ pub fn RangeTree.list(self, x: Interval<X>, y: Interval<Y>) -> List<read Record>
   (x_ranks, y_ranks) = @ranks(x, y)
   var found = List<read Record>()
   found.reserve_exact(@layers.count(x_ranks, y_ranks))
-  _ = @layers.each(x_ranks, y_ranks, place => {
+  _visited = @layers.each(x_ranks, y_ranks, place => {
     @records.prefetch(place)
     found.push(@records[place])
   })
 
+  // A claim can't follow the closure, so this is as much of a listing as is proved.
+  prove if @is_built() { @has_visited(_visited, x, y) }
   found
 }
 
@@ -126,9 +189,23 @@ pub fn RangeTree.each<Record, X: Owned, Y: Owned, E>(
   visit: fn(Record) fails E,
 ) fails E {
   (x_ranks, y_ranks) = @ranks(x, y)
-  _ = @layers.each(x_ranks, y_ranks, place => visit(@records[place]))
+  _visited = @layers.each(x_ranks, y_ranks, place => visit(@records[place]))
+
+  // As in `list`, the proof stops at the places.
+  prove if @is_built() { @has_visited(_visited, x, y) }
 }
 
 fn RangeTree.ranks(self, x: Interval<X>, y: Interval<Y>) -> (Span, Span) {
-  axis.ranks(@x_axis, x, @y_axis, y, (xs, ys) => @layers.prefetch(xs, ys))
+  claim if @is_built() { @are_spans_of(x, y, result.0, result.1) }
+
+  spans = axis.ranks(@x_axis, x, @y_axis, y, (xs, ys) => @layers.prefetch(xs, ys))
+  prove if @is_built() { @are_spans_of(x, y, spans.0, spans.1) } by {
+    prove every place in 0..@records.size {
+      0 <= @layers.x_at(place) < @records.size and 0 <= @layers.y_at(place) < @records.size
+    } by {
+      @layers.place_has_point(place)
+    }
+  }
+
+  spans
 }

@@ -204,3 +204,11 @@ pub proof fn Layers.scan_by_place(self, x: Span, y: Span) {
   count_range(places[..y.start], place => @selects(place, x, y))
   count_range(places[y.end..], place => @selects(place, x, y))
 }
+
+pub proof fn Layers.place_has_point(self, place: Int) {
+  require @is_built(), 0 <= place < @x_ranks.size
+  claim 0 <= @y_at(place) < @x_ranks.size and @x_at(place) == @x_ranks[@y_at(place)]
+  claim 0 <= @x_at(place) < @x_ranks.size
+
+  nodes.position_is_filled(@x_ranks, @leaf_bits(), place)
+}

@@ -1,0 +1,147 @@
+part of rangetree
+
+// Each stage is built right, and they all have the same size.
+spec fn RangeTree.is_built(self) -> Bool {
+  size = @records.size
+  @layers.is_built()
+    and @layers.x_ranks.size == size
+    and @x_axis.is_sorted(size)
+    and @y_axis.is_sorted(size)
+}
+
+// Whether the keys that are stored for this place are inside both intervals.
+spec fn RangeTree.selects(self, place: Int, x: Interval<X>, y: Interval<Y>) -> Bool {
+  0 <= place < @records.size
+    and @x_axis.selects(x, @layers.x_at(place))
+    and @y_axis.selects(y, @layers.y_at(place))
+}
+
+spec fn RangeTree.selected_count(self, x: Interval<X>, y: Interval<Y>) -> Int {
+  range_list(0, @records.size).count(place => @selects(place, x, y))
+}
+
+// Each selected place was visited once, and no other place was.
+spec fn RangeTree.has_visited(self, visited: [Size], x: Interval<X>, y: Interval<Y>) -> Bool {
+  every place: Size { visited.count_of(place) == Int(@selects(place, x, y)) }
+}
+
+// Each record is at the place of the point that has its two ranks.
+spec fn RangeTree.has_points(self, records: [Record], x_ranks: [u32], y_ranks: [u32]) -> Bool {
+  @layers.is_built()
+    and @layers.x_ranks.size == @records.size == records.size == x_ranks.size == y_ranks.size
+    and is_permutation(@records, records)
+    and every place, record in @records {
+      index = index_of(x_ranks, @layers.x_at(place))
+      identical(record, records[index])
+        and x_ranks[index] == @layers.x_at(place)
+        and y_ranks[index] == @layers.y_at(place)
+    }
+}
+
+proof fn RangeTree.records_follow_points(
+  self,
+  records: [Record],
+  x_ranks: [u32],
+  y_ranks: [u32],
+  places: [u32],
+) {
+  require @layers.is_built(), @layers.has_places(places), is_shuffle(x_ranks), is_shuffle(y_ranks)
+  require @layers.x_ranks.size == @records.size == records.size == x_ranks.size == y_ranks.size
+  require every index, rank in y_ranks { @layers.x_ranks[rank] == x_ranks[index] }
+  require is_permutation(@records, records)
+  require every index, rank in x_ranks {
+    places[rank] < @records.size and identical(@records[places[rank]], records[index])
+  }
+
+  claim @has_points(records, x_ranks, y_ranks)
+
+  prove every place, record in @records {
+    index = index_of(x_ranks, @layers.x_at(place))
+    identical(record, records[index])
+      and x_ranks[index] == @layers.x_at(place)
+      and y_ranks[index] == @layers.y_at(place)
+  } by {
+    @layers.place_has_point(place)
+    shuffle.has_number(x_ranks, @layers.x_at(place))
+    prove places[@layers.x_at(place)] == place
+    @layers.point_has_place(places, y_ranks[index_of(x_ranks, @layers.x_at(place))])
+  }
+}
+
+proof fn RangeTree.stages_join(
+  self,
+  records: [Record],
+  x_ranks: [u32],
+  y_ranks: [u32],
+  x_of: fn(Record) -> X,
+  x_before: fn(X, X) -> Bool,
+  y_of: fn(Record) -> Y,
+  y_before: fn(Y, Y) -> Bool,
+) {
+  require @x_axis.is_for(x_ranks, records, x_of, x_before)
+  require @y_axis.is_for(y_ranks, records, y_of, y_before)
+  require @has_points(records, x_ranks, y_ranks)
+  claim @agrees_with_scan(records, x_of, x_before, y_of, y_before)
+
+  prove every x: Interval<X> {
+    every y: Interval<Y> {
+      @selected_count(x, y) == records.count(
+        record => x.has(x_of(record), x_before) and y.has(y_of(record), y_before)
+      )
+        and every place, record in @records {
+          @selects(place, x, y) == (x.has(x_of(record), x_before) and y.has(y_of(record), y_before))
+        }
+    }
+  } by {
+    prove every place, record in @records {
+      @selects(place, x, y) == (x.has(x_of(record), x_before) and y.has(y_of(record), y_before))
+    } by {
+      @x_axis.selects_as_scan(x, @layers.x_at(place), x_of(record), x_before)
+      @y_axis.selects_as_scan(y, @layers.y_at(place), y_of(record), y_before)
+    }
+
+    counting.same_answers(
+      @records,
+      record => x.has(x_of(record), x_before) and y.has(y_of(record), y_before),
+      range_list(0, @records.size),
+      place => @selects(place, x, y),
+    )
+    permutation_filter(
+      @records,
+      records,
+      record => x.has(x_of(record), x_before) and y.has(y_of(record), y_before),
+    )
+  }
+}
+
+// The layers select the same places for these spans as the axes do for the intervals.
+spec fn RangeTree.are_spans_of(
+  self,
+  x: Interval<X>,
+  y: Interval<Y>,
+  x_ranks: Span,
+  y_ranks: Span,
+) -> Bool {
+  @layers.can_answer(x_ranks, y_ranks) and every place in 0..@records.size {
+    @layers.selects(place, x_ranks, y_ranks) == @selects(place, x, y)
+  }
+}
+
+proof fn RangeTree.spans_count_alike(
+  self,
+  x: Interval<X>,
+  y: Interval<Y>,
+  x_ranks: Span,
+  y_ranks: Span,
+) {
+  require @is_built(), @are_spans_of(x, y, x_ranks, y_ranks)
+  claim @layers.x_ranks[y_ranks.start..y_ranks.end].count(rank => x_ranks.has(rank))
+    == @selected_count(x, y)
+
+  @layers.scan_by_place(x_ranks, y_ranks)
+  count_same(
+    range_list(0, @records.size),
+    place => @layers.selects(place, x_ranks, y_ranks),
+    place => @selects(place, x, y),
+  )
+}
