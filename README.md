@@ -90,10 +90,14 @@ The proofs cover calls that return, and the key types and orders that this proje
 - A count is what a full scan of those records gives, for any rectangle.
 - A listing finds where each record that a scan would select is kept, once, and finds no others.
   **Handing over the records that are kept there is only tested.**
+- A build fails only for the reason that its error gives.
 
-**Proved of a caller,** in test/caller_claims.stet: building ends, even in an order that goes round
-in circles. Counting and visiting end and allocate nothing, and listing ends. A panic counts as an
-end.
+**Proved of a caller,** in test/caller_claims.stet:
+- An archive by year and surname, and a map by longitude and latitude, count what a scan with plain
+  comparisons does. They're refused just when there are too many records, or a key is NaN.
+- Building ends, even in an order that goes round in circles. Counting, visiting and listing end. A
+  panic counts as an end.
+- Counting and visiting allocate nothing, where the order and the visitor don't.
 
 **Only tested:**
 - That `list` and `each` hand over the records that were found, in the same order. So the tests
@@ -105,7 +109,8 @@ end.
   million records. Up to 200,000 keys are also ranked by an order that answers so as to do the most
   harm. Where its own sort makes little progress, a build relies on the standard library's for its
   n log n.
-- NaN keys are refused, NaN edges select nothing, and a list of 2^32 + 1 records is refused.
+- That an error names the first bad key, that a NaN inside a longer key is noticed, and that the
+  intervals other than `between` and `half_open` have the edges that their names say.
 
 **Checked at run time:** the indexes and arithmetic that the compiler couldn't prove safe. That
 includes each rank, place and link that's stored in 32 bits, so one that didn't fit would panic, and

@@ -11,6 +11,7 @@ part core/proofs/rangetree
 import ./core/arrange { gathered, move_to_places, scattered }
 import ./core/axis { Axis }
 import ./core/counting
+import ./core/extraction { is_unordered }
 import ./core/interval
 import ./core/layers { Layers }
 import ./core/order { is_order }
@@ -40,6 +41,21 @@ BuildError is Shown {
       :unordered_y(index) => "can't order the y key of the record at index {index}: {cause}"
       :too_many_records => "a range tree holds at most {max_records} records"
     }
+  }
+}
+
+spec fn BuildError.is_true_of<Record, X: Owned, Y: Owned>(
+  self,
+  records: [Record],
+  x_of: fn(Record) -> X,
+  x_before: fn(X, X) -> Bool,
+  y_of: fn(Record) -> Y,
+  y_before: fn(Y, Y) -> Bool,
+) -> Bool {
+  match self {
+    :unordered_x(index) => Size.of(index) is some(at) and is_unordered(at, records, x_of, x_before)
+    :unordered_y(index) => Size.of(index) is some(at) and is_unordered(at, records, y_of, y_before)
+    :too_many_records => records.size > max_records
   }
 }
 
@@ -83,6 +99,10 @@ pub fn RangeTree.new<Record, X: Ordered + Owned, Y: Ordered + Owned>(
     result.agrees_with_scan(records, x, axis.ascending, y, axis.ascending)
   }
 
+  claim if fails problem {
+    problem.is_true_of(records, x, axis.ascending, y, axis.ascending)
+  }
+
   if records.size > max_records { fail :too_many_records }
   x_ranked = Axis.natural(records, x) catch e { fail :unordered_x(e.index) }
   y_ranked = Axis.natural(records, y) catch e { fail :unordered_y(e.index) }
@@ -107,6 +127,7 @@ pub fn RangeTree.with_order(
 ) -> RangeTree<Record, X, Y> fails BuildError {
   spec has_orders = is_order(old x_before) and is_order(old y_before)
   claim if succeeds and has_orders { result.agrees_with_scan(records, x, x_before, y, y_before) }
+  claim if fails problem { problem.is_true_of(records, x, x_before, y, y_before) }
 
   if records.size > max_records { fail :too_many_records }
   x_ranked = Axis.new(records, x, x_before) catch e { fail :unordered_x(e.index) }

@@ -1,6 +1,6 @@
 // What a caller can prove of its own calls. These claims depend on the keys, the order and the
 // visitor that it passes, so they need a whole program, and can't go on the package's functions.
-import rangetree { BuildError, Interval, RangeTree, ascending }
+import rangetree { BuildError, Interval, RangeTree, ascending, max_records }
 
 data Letter { year: Int, surname: Text }
 type Archive = RangeTree<Letter, Int, Text>
@@ -42,6 +42,36 @@ fn listed_count(archive: Archive, years: Interval<Int>, surnames: Interval<Text>
   archive.list(years, surnames).size
 }
 
+// These scans use plain comparisons, so they share nothing with the package, and assume nothing
+// about its orders or its intervals.
+fn count_letters(letters: [Letter], from: Int, until: Int, first: Text, last: Text) -> Size
+    fails BuildError {
+  claim fails == (letters.size > max_records)
+  claim if succeeds {
+    result
+      == letters.count(letter => from <= letter.year < until and first <= letter.surname <= last)
+  }
+
+  archive = RangeTree.new(copy letters, x: letter => letter.year, y: letter => letter.surname)
+  archive.count(Interval.half_open(from, until), Interval.between(first, last))
+}
+
+data Landmark { longitude: F64, latitude: F64 }
+
+fn count_landmarks(landmarks: [Landmark], west: F64, east: F64, south: F64, north: F64) -> Size
+    fails BuildError {
+  spec has_nan = landmarks.any(place => place.longitude.is_nan() or place.latitude.is_nan())
+  claim fails == (has_nan or landmarks.size > max_records)
+  claim if succeeds {
+    result == landmarks.count(
+      place => west <= place.longitude <= east and south <= place.latitude <= north
+    )
+  }
+
+  map = RangeTree.new(copy landmarks, x: place => place.longitude, y: place => place.latitude)
+  map.count(Interval.between(west, east), Interval.between(south, north))
+}
+
 data WrongAnswer {}
 
 fn main() {
@@ -50,6 +80,16 @@ fn main() {
     Letter { year: 1859, surname: "Darwin" },
     Letter { year: 1853, surname: "Gaskell" },
   ]
+
+  landmarks: List<Landmark> = [
+    Landmark { longitude: -0.12, latitude: 51.50 },
+    Landmark { longitude: 78.04, latitude: 27.18 },
+  ]
+
+  if count_letters(letters, 1850, 1860, "A", "F") != 1
+      or count_landmarks(landmarks, -10.0, 20.0, 45.0, 60.0) != 1 {
+    fail WrongAnswer {}
+  }
 
   (years, surnames) = (Interval<Int>.all(), Interval<Text>.less_than("G"))
   for archive in [build(letters), build_in_a_bad_order(letters)] {
