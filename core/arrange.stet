@@ -23,11 +23,6 @@ pub fn scattered(numbers: [u32], take places: List<u32>) -> List<u32> {
 
   var moved = List.filled(numbers.size, u32(0))
   for at, place in places {
-    invariant if is_shuffle(places) {
-      every done in 0..at { moved.get(places[done]) == numbers.get(done) }
-    }
-
-    proof if is_shuffle(places) { shuffle.has_number(places, place) }
     if places.get(at + lookahead) is some(later) { moved.prefetch(later) }
     moved[place] = numbers[at]
   }
@@ -49,18 +44,10 @@ pub fn gathered(numbers: [u32], take indexes: List<u32>) -> List<u32> {
 
   var found = take indexes
   for at in 0..found.size {
-    invariant found.size == (old indexes).size
-    invariant every i, index in old indexes {
-      if i < at { numbers.get(index) == found[i] } else { found[i] == index }
-    }
-
     if found.get(at + lookahead) is some(later) { numbers.prefetch(later) }
     found[at] = numbers[found[at]]
   }
 
-  proof unfold is_shuffle(old indexes)
-  proof unfold is_shuffle(numbers)
-  proof unfold is_shuffle(found)
   found
 }
 
@@ -139,9 +126,7 @@ fn move_within<T>(
       )
     }
 
-    spec earlier = items
     move_within(edit items[start..end], edit places[start..end], first + start, shift, goal)
-    proof shuffle.part_is_reordered(earlier, items, start, end)
   }
 }
 
@@ -169,7 +154,7 @@ inline fn follow_cycles<T>(
 
   for at in 0..items.size { items.prefetch(at) }
   for at in 0..items.size {
-    invariant is_permutation(items, old items)
+    // Each item is still beside its own place's number, and those before `at` have arrived.
     invariant if is_valid {
       leads_to(items, places, first, goal) and every done in 0..at { places[done] == first + done }
     }

@@ -6,7 +6,7 @@ part proofs/axis
 import ./extraction { UnorderedKey, is_unordered }
 import ./interval { Edge, Interval }
 import ./levels { Levels, Search, lifted }
-import ./order { covers_ranks, is_order, key_index, order_of_three, splits_at, stands_for }
+import ./order { covers_ranks, is_order, key_index, splits_at, stands_for }
 import ./ranking { Ranking }
 import ./shuffle { is_shuffle }
 import ./span { Span }
@@ -140,8 +140,8 @@ pub inline fn ranks<X: Owned, Y: Owned>(
   proof x_axis.search_starts(top, x)
   proof y_axis.search_starts(top, y)
   for height in reverse 0..top {
-    invariant x_axis.has_searched(x_search, height, x)
-    invariant y_axis.has_searched(y_search, height, y)
+    // Each search knows how many keys of the levels so far come before each of its edges.
+    invariant x_axis.has_searched(x_search, height, x) and y_axis.has_searched(y_search, height, y)
 
     if height == 0 and can_estimate { prefetch(x_search.next_nodes(), y_search.next_nodes()) }
     y_axis.narrow(edit y_search, height, y)

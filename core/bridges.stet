@@ -62,7 +62,6 @@ pub simd fn Bridges.new(digits: [u8], child_count: Size) -> Bridges {
     invariant has_block_counts(block_rows, digits, row_size, block * row_size)
     invariant block > block_count or is_tally(tally, digits, end)
 
-    proof entries_add_up(digits, row_size, block, 0)
     edit section_row = section_rows.chunk(block / blocks_in_section, row_size)
     edit block_row = block_rows.chunk(block, row_size)
     var smaller = 0
@@ -134,14 +133,10 @@ inline fn count_from_row(digits: [u8], position: Size, digit: u8) -> (Int, Int) 
   proof {
     (start, at) = (position / line_size * line_size, position % line_size)
     (first, last) = if row_is_after == 1 { (at, line_size) } else { (0, at) }
-    prove every k in 0..64 { has_bit(between, k) == (first <= k < last) } by {
-      side_of_line(at, row_is_after, k)
-    }
 
     mask_counts(digits, start, less, first, last, 0, digit, line_size)
     mask_counts(digits, start, equal, first, last, digit, digit + 1, line_size)
     counting.ones_are_counted(less)
-    counting.ones_are_counted(equal)
     counting.none_under(digits, start + first, 0)
     counting.none_under(digits, start + last, 0)
   }

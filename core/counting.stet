@@ -9,13 +9,6 @@ pub spec fn under(numbers: [Int], end: Int, limit: Int) -> Int {
   under(numbers, end - 1, limit) + Int(end <= numbers.size and numbers[end - 1] < limit)
 }
 
-pub proof fn under_grows(numbers: [Int], start: Int, end: Int, limit: Int) {
-  require 0 <= start <= end
-  claim 0 <= under(numbers, end, limit) - under(numbers, start, limit) <= end - start
-
-  if start < end { under_grows(numbers, start, end - 1, limit) }
-}
-
 pub proof fn between_grows(numbers: [Int], start: Int, end: Int, low: Int, high: Int) {
   require 0 <= start <= end, low <= high
   claim under(numbers, start, high) - under(numbers, start, low)
@@ -38,40 +31,11 @@ pub spec fn ones_before(mask: u64, end: Int) -> Int {
   if end <= 0 { 0 } else { ones_before(mask, end - 1) + Int(has_bit(mask, end - 1)) }
 }
 
-pub proof fn ones_are_counted(mask: u64) {
-  claim mask.count_ones() == ones_before(mask, 64)
-
-  low_ones_are_counted(mask, 63)
-}
-
-proof fn low_ones_are_counted(mask: u64, last: Int) {
-  require 0 <= last < 64
-  claim (mask & (~u64(0) >> (63 - last))).count_ones() == ones_before(mask, last + 1)
-
-  if last > 0 {
-    low_ones_are_counted(mask, last - 1)
-    one_more_bit(mask, last)
-  }
-}
-
-proof fn one_more_bit(mask: u64, last: Int) {
-  require 0 < last < 64
-  claim (mask & (~u64(0) >> (63 - last))).count_ones()
-    == (mask & (~u64(0) >> (64 - last))).count_ones() + Int(has_bit(mask, last))
-
-  cases last
-}
+pub proof fn ones_are_counted(mask: u64) { claim mask.count_ones() == ones_before(mask, 64) }
 
 pub proof fn clears_one(mask: u64) {
   require mask != 0
   claim masks.clear_first_set_bit(mask).count_ones() == mask.count_ones() - 1
-
-  rest = masks.clear_first_set_bit(mask)
-  ones_are_counted(mask)
-  ones_are_counted(rest)
-  prove every end in 0..65 {
-    ones_before(mask, end) == ones_before(rest, end) + Int(masks.first_set_bit(mask) < end)
-  }
 }
 
 pub proof fn count_of_is_a_step(numbers: [Int], end: Int, number: Int) {
@@ -80,13 +44,6 @@ pub proof fn count_of_is_a_step(numbers: [Int], end: Int, number: Int) {
     == under(numbers, end, number + 1) - under(numbers, end, number)
 
   if end > 0 { count_of_is_a_step(numbers, end - 1, number) }
-}
-
-pub proof fn every_one_under(numbers: [Int], end: Int, limit: Int) {
-  require 0 <= end <= numbers.size, every number in numbers { number < limit }
-  claim under(numbers, end, limit) == end
-
-  if end > 0 { every_one_under(numbers, end - 1, limit) }
 }
 
 pub proof fn same_answers<A: Exact, B: Exact>(a: [A], f: fn(A) -> Bool, b: [B], g: fn(B) -> Bool) {

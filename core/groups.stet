@@ -6,7 +6,7 @@ part proofs/groups
 
 import ./counting { under }
 import ./extraction { UnorderedKey, checked_key, is_unordered }
-import ./order { covers_ranks, is_order, is_tie, key_index, order_of_three }
+import ./order { covers_ranks, is_order, is_tie, key_index }
 import ./samplesort { Entry, can_sort, is_sorted, sort }
 import ./shuffle { is_shuffle }
 
@@ -74,11 +74,9 @@ pub fn group<K: Owned, Record>(
   var of_record = List.filled_by(sample.size, index => u32(index))
   of_record.reserve_exact(size - sample.size)
   var groups = Groups { of_record, strangers: sample }
-  proof if is_valid { groups.sample_is_tracked(records, key_of, before) }
 
   // Each round reads four times as far as the last, and learns new keys for the next.
   for round in 0..3 {
-    invariant groups.of_record.size <= if round < 3 { size >> 2 } else { size }
     invariant if is_valid { groups.tracks(records, key_of, before) }
 
     spec earlier = groups
@@ -108,7 +106,6 @@ pub fn group<K: Owned, Record>(
     groups.settling_keeps_track(earlier, records, key_of, before)
   }
 
-  proof unfold groups.tracks(records, key_of, before)
   groups.ranked()
 }
 
@@ -176,12 +173,8 @@ inline fn distinct_keys<K: Owned>(
   for at, entry in take entries {
     invariant if is_valid { are_merged(old entries, at, keys, new_ids, before) }
 
-    spec (earlier_keys, earlier_ids) = (keys, new_ids)
     if keys.is_empty() or before(keys[keys.size - 1], entry.key) { keys.push(entry.key) }
     new_ids[entry.id] = u32(keys.size - 1)
-    proof if is_valid {
-      merging_goes_on(old entries, at, earlier_keys, earlier_ids, keys, new_ids, before)
-    }
   }
 
   (keys, new_ids)
@@ -199,14 +192,11 @@ fn renumber(edit ids: [u32], new_ids: [u32], key_count: Size) -> List<Size> {
       if i < at { new_ids.get(was) == ids[i] and ids[i] < key_count } else { ids[i] == was }
     }
 
-    invariant every k, count in starts { count == under(goal, at, k) - under(goal, at, k - 1) }
-
     id = new_ids[id]
     starts[Int(id) + 1] += 1
   }
 
   prove ids == goal
-  proof counting.none_under(goal, goal.size, -1)
   for id in 1..starts.size {
     invariant every k, count in starts {
       count == under(goal, goal.size, k) - if k < id { 0 } else { under(goal, goal.size, k - 1) }
@@ -236,8 +226,6 @@ fn Groups.add_by_search<K: Owned, Record>(
   var found = 0
   while @of_record.size < end {
     decreases end - @of_record.size
-    invariant @of_record.size <= end
-    invariant if is_valid { @tracks(records, key_of, before) }
 
     start = @of_record.size
     batch = extraction.checked_keys(start, min(batch_size, end - start), records, key_of, before)
@@ -247,8 +235,6 @@ fn Groups.add_by_search<K: Owned, Record>(
       invariant @of_record.size == start + lane and identical(@keys, keys)
       invariant if is_valid { @tracks(records, key_of, before) }
 
-      prove identical(key, key_of(records[start + lane])) and not before(key, key)
-      prove is_not_before(key, keys, not_after[lane], before)
       found += Int(@add(key, not_after[lane], records, key_of, before))
     }
   }
@@ -276,15 +262,11 @@ inline fn Groups.add<K: Owned, Record>(
 
   if not_after > 0 and not before(@keys[not_after - 1], key) {
     @of_record.push(not_after - 1)
-    proof if is_valid {
-      @member_is_tracked(old self, not_after - 1, _records, _key_of, before)
-    }
 
     return true
   }
 
   @add_stranger(key)
-  proof if is_valid { @stranger_is_tracked(old self, _records, _key_of, before) }
   false
 }
 
@@ -310,15 +292,8 @@ fn rank_by_group(
   firsts = starts[..key_count].map(start => u32(start))
   var next = take starts, ranks = take ids
   for at in 0..ranks.size {
-    invariant ranks.size == (old ids).size
     invariant if is_valid {
       every key, rank in next { rank == next_rank(old ids, at, key) }
-    }
-
-    invariant if is_valid {
-      every i, was in old ids {
-        ranks[i] == if i < at { next_rank(old ids, i, was) } else { was }
-      }
     }
 
     id = ranks[at]
@@ -419,11 +394,6 @@ fn Finder.count_not_after<K>(
     // This is a loop of its own, since a store that waits for a comparison holds up later loads.
     var kept = 0
     for n in 0..searching {
-      invariant kept <= n
-      invariant if @is_linked() {
-        every i, key in batch { @may_reach(key, at[i], sorted, before) }
-      }
-
       invariant if @is_linked() {
         every i in n..searching {
           lanes[i] < batch.size and @may_reach(batch[lanes[i]], next[i], sorted, before)

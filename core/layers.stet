@@ -164,7 +164,6 @@ fn packed_places(ranks: [u32], node_bits: Bits, leaf_bits: DigitBits) -> List<u8
     spec earlier = places
     place = u32(dealer.deal(ranks, leaf_bits, at))
     places.store_le32(at * width, place)
-    proof is_stored(places, width, at, place)
     prove every done in 0..at {
       is_packed(places, width, done, position_of(ranks, leaf_bits, done))
     } by {
@@ -216,14 +215,12 @@ fn split_nodes(ranks: [u32], child_bits: Bits) -> List<u32> {
     children[dealer.deal(ranks, child_bits, at)] = rank
   }
 
-  proof if is_shuffle(ranks) { nodes.fills_every_position(ranks, child_bits) }
   children
 }
 
 inline fn digit_of(rank: Size, node_bits: Bits, child_bits: Bits) -> u8 {
   claim result == child_of(rank, node_bits, child_bits)
 
-  proof digit_is_masked(rank, node_bits, child_bits)
   u8((rank & ((1 << node_bits) - 1)) >> child_bits)
 }
 

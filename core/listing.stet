@@ -49,8 +49,6 @@ inline fn Layers.walk<E>(self, x: Span, y: Span, found: fn(Run), visit: fn(Size)
     runs: [Run { depth: 0, entries: Span.empty(), digits: Span.empty() }; runs_at_once],
   }
 
-  proof if is_valid { @walk_starts(queue, x, y) }
-
   // At most two nodes of a layer are partly inside x, one on each side.
   var sides = [Node { start: 0, entries: y }, Node.empty()]
   for depth in 0..@layers.size {
@@ -150,13 +148,7 @@ inline fn Layers.add_run<E>(
   if queue.count == runs_at_once { @visit_runs(edit queue, visit) }
 
   found(run)
-  spec earlier = queue.runs
   queue.runs[queue.count] = run
-  prove every place: Size {
-    @times_in(queue.runs, queue.count, place) == @times_in(earlier, queue.count, place)
-  } by {
-    @same_runs(queue.runs, earlier, queue.count, place)
-  }
 
   queue.count += 1
 }

@@ -70,13 +70,6 @@ pub inline fn Dealer.deal(edit self, ranks: [u32], bits: Bits, at: Size) -> Size
   node = Int(ranks[at]) >> bits
   position = @next[node]
   @next[node] += 1
-  prove every other in 0..@next.size {
-    (other << bits <= ranks[at] < (other << bits) + (1 << bits)) == (other == node)
-  } by {
-    is_in_one_node(ranks[at], bits, other)
-  }
 
-  proof unfold position_of(ranks, bits, at)
-  proof unfold node_of(ranks[at], bits)
   position
 }

@@ -21,34 +21,9 @@ pub spec fn is_order<K>(before: fn(K, K) -> Bool) -> Bool {
   }
 }
 
-pub proof fn order_of_three<K>(before: fn(K, K) -> Bool, a: K, b: K, c: K) {
-  claim if is_order(before) and not before(a, a) and not before(b, b) and not before(c, c) {
-    not (before(a, b) and before(b, a)) and (not before(a, c) or before(a, b) or before(b, c))
-  }
-
-  unfold is_order(before)
-}
-
 // Both keys have a place in the order, and it's the same one.
 pub spec fn is_tie<K>(a: K, b: K, before: fn(K, K) -> Bool) -> Bool {
   not (before(a, a) or before(b, b) or before(a, b) or before(b, a))
-}
-
-pub proof fn ties_chain<K>(a: K, b: K, c: K, before: fn(K, K) -> Bool) {
-  require is_order(before), is_tie(a, b, before), is_tie(b, c, before)
-  claim is_tie(a, c, before)
-
-  order_of_three(before, a, b, c)
-  order_of_three(before, c, b, a)
-}
-
-pub proof fn ties_compare_alike<K>(a: K, b: K, other: K, before: fn(K, K) -> Bool) {
-  require is_order(before), is_tie(a, b, before)
-  claim if not before(other, other) {
-    before(a, other) == before(b, other) and before(other, a) == before(other, b)
-  }
-
-  unfold is_order(before)
 }
 
 // `f` holds for the items before `point`, and for no others.

@@ -51,11 +51,7 @@ pub fn Ranking.new<K: Owned, Record>(
   }
 
   if repeats > entries.size / 4 {
-    grouped = group(entries, records, key_of, before)
-    spec given = grouped
-    ranking = Ranking.of_groups(grouped)
-    proof if is_order(before) { ranking.follows_groups(given, records, key_of, before) }
-    return ranking
+    return Ranking.of_groups(group(entries, records, key_of, before))
   }
 
   sort_up_to(edit entries, records.size, records, key_of, before)
@@ -85,7 +81,6 @@ fn sort_up_to<K: Owned, Record>(
 
   entries.reserve_exact(size - entries.size)
   for index in entries.size..size {
-    invariant entries.size == index
     invariant if is_valid { is_sample(entries, records, key_of, before) }
 
     spec earlier = entries
@@ -93,11 +88,7 @@ fn sort_up_to<K: Owned, Record>(
     proof if is_valid { sample_grows(earlier, entries, records, key_of, before) }
   }
 
-  spec unsorted = entries
   sort(edit entries, before)
-  proof if is_valid {
-    sample_is_reordered(unsorted, entries, records, key_of, before)
-  }
 }
 
 fn Ranking.of_sorted(take entries: List<Entry<K>>) -> Ranking<K> {

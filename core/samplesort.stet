@@ -5,7 +5,7 @@ part proofs/samplesort
 
 import ./arrange { bounds_fit, deal, is_dealt }
 import ./counting { under }
-import ./order { is_order, order_of_three }
+import ./order { is_order }
 import ./shuffle { come_from }
 
 // A key, and a number that stays with it.
@@ -75,20 +75,16 @@ fn sort_by_parts<K, bits>(edit entries: [Entry<K>], before: fn(K, K) -> Bool) {
       merge_sort(edit entries[start..end], before)
     }
 
-    proof shuffle.part_is_reordered(earlier, entries, start, end)
     proof if is_valid {
       part_is_sorted(earlier, entries, chosen, bounds, part - 1, before)
     }
   }
-
-  proof unfold is_sorted_up_to(entries, bounds, bounds.size - 1, before)
 }
 
 inline fn merge_sort<K>(edit entries: [Entry<K>], before: fn(K, K) -> Bool) {
   claim is_permutation(entries, old entries)
   claim if can_sort(old entries, before) { is_sorted(entries, before) }
 
-  proof if can_sort(entries, before) { orders_entries(entries, before) }
   entries.sort_with((a, b) => before(a.key, b.key))
 }
 
@@ -109,13 +105,11 @@ inline fn bounds_of<bits>(parts: [u8]) -> [Int; (1 << bits) + 1] {
 
   var bounds = [0; (1 << bits) + 1]
   for at, part in parts {
-    invariant every k, count in bounds { count == under(parts, at, k) - under(parts, at, k - 1) }
     invariant every done in 0..at { parts[done] < 1 << bits }
 
     bounds[Int(part) + 1] += 1
   }
 
-  proof counting.none_under(parts, parts.size, -1)
   for part in 1..bounds.size {
     invariant every k, count in bounds {
       count
@@ -154,13 +148,7 @@ fn choose_parts<K, bits>(entries: [Entry<K>], before: fn(K, K) -> Bool) -> List<
     }
 
     gap = sample_size >> depth
-    for n in 0..1 << depth {
-      invariant if can_sort(entries, before) {
-        every key in splitters { not before(key, key) }
-      }
-
-      splitters.push(sample[n * gap + gap / 2])
-    }
+    for n in 0..1 << depth { splitters.push(sample[n * gap + gap / 2]) }
   }
 
   tree = splitters[..1 << bits]

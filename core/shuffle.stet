@@ -27,8 +27,6 @@ pub proof fn has_number(numbers: [Int], number: Int) {
     and numbers[index_of(numbers, number)] == number
   claim every at, each in numbers { each != number or at == index_of(numbers, number) }
 
-  unfold is_shuffle(numbers)
-  unfold index_of(numbers, number)
   pigeonhole_in_range(numbers, each => each, 0, numbers.size)
 }
 
@@ -45,9 +43,7 @@ pub proof fn all_under(numbers: [Int], limit: Int) {
   require is_shuffle(numbers), limit >= 0
   claim under(numbers, numbers.size, limit) == min(limit, numbers.size)
 
-  if limit == 0 {
-    counting.none_under(numbers, numbers.size, 0)
-  } else {
+  if limit > 0 {
     all_under(numbers, limit - 1)
     occurs_once(numbers, numbers.size, limit - 1)
   }
@@ -56,9 +52,6 @@ pub proof fn all_under(numbers: [Int], limit: Int) {
 pub proof fn swap_keeps_shuffle(numbers: [Int], a: Int, b: Int) {
   require is_shuffle(numbers), 0 <= a < numbers.size, 0 <= b < numbers.size
   claim is_shuffle(numbers.swapped(a, b))
-
-  unfold is_shuffle(numbers)
-  unfold is_shuffle(numbers.swapped(a, b))
 }
 
 // Each item was at the index that `sources` gives for it.
@@ -73,7 +66,6 @@ pub proof fn has_each_once(numbers: [Int], number: Int) {
   claim numbers.count_of(number) == Int(0 <= number < numbers.size)
 
   occurs_once(numbers, numbers.size, number)
-  counting.count_of_is_a_step(numbers, numbers.size, number)
 }
 
 pub proof fn has_every_index(numbers: [Int]) {
@@ -81,12 +73,10 @@ pub proof fn has_every_index(numbers: [Int]) {
   claim is_permutation(numbers, range_list(0, numbers.size))
 
   indexes = range_list(0, numbers.size)
-  unfold is_shuffle(indexes)
   prove every number in numbers + indexes {
     numbers.count_of(number) == indexes.count_of(number)
   } by {
     has_each_once(numbers, number)
-    has_each_once(indexes, number)
   }
 }
 
@@ -102,22 +92,11 @@ pub proof fn keeps_every_item<T: Exact>(items: [T], earlier: [T], sources: [Int]
   prove identical(earlier, indexes.map(at => earlier[max(0, min(at, earlier.size - 1))]))
 }
 
-pub proof fn part_is_reordered<T: Exact>(earlier: [T], items: [T], start: Int, end: Int) {
-  require 0 <= start <= end <= items.size, items.size == earlier.size
-  require is_permutation(items[start..end], earlier[start..end])
-  require every at, item in items { start <= at < end or identical(item, earlier[at]) }
-  claim is_permutation(items, earlier)
-
-  prove identical(items, earlier[..start] + items[start..end] + earlier[end..])
-  prove identical(earlier, earlier[..start] + earlier[start..end] + earlier[end..])
-}
-
 pub proof fn counts_each_index(numbers: [Int], f: fn(Int) -> Bool) {
   require is_shuffle(numbers)
   claim numbers.count(f) == range_list(0, numbers.size).count(f)
 
   has_every_index(numbers)
-  permutation_filter(numbers, range_list(0, numbers.size), f)
 }
 
 pub proof fn inverse_is_a_shuffle(numbers: [Int], inverse: [Int]) {
@@ -128,6 +107,4 @@ pub proof fn inverse_is_a_shuffle(numbers: [Int], inverse: [Int]) {
   prove every number, at in inverse { 0 <= at < numbers.size and numbers[at] == number } by {
     has_number(numbers, number)
   }
-
-  unfold is_shuffle(inverse)
 }

@@ -31,8 +31,6 @@ proof fn dealing_starts(parts: [Int], size: Int, bounds: [Int], next: [Int]) {
     is_dealing(parts, range_list(0, size), bounds, next, size)
   }
 
-  unfold is_shuffle(range_list(0, size))
-  unfold is_dealing(parts, range_list(0, size), bounds, next, size)
   prove every count in 0..bounds.size { room(bounds, next, count) == bounds[count] - bounds[0] }
 }
 
@@ -62,13 +60,8 @@ proof fn dealing_goes_on(
       left - 1,
     )
 
-  later = next.with_item_at(home, to + 1)
-  unfold is_dealing(parts, sources, bounds, next, left)
-  is_in_one_part(bounds, parts, part, at)
   prove to < bounds[home + 1] by { part_has_room(parts, sources, bounds, home, to, at) }
-  is_in_one_part(bounds, parts, home, to)
   room_shrinks(bounds, next, home, next.size)
-  unfold is_dealing(parts, sources.swapped(at, to), bounds, later, left - 1)
 }
 
 proof fn room_shrinks(bounds: [Int], next: [Int], part: Int, count: Int) {
@@ -77,15 +70,6 @@ proof fn room_shrinks(bounds: [Int], next: [Int], part: Int, count: Int) {
     == room(bounds, next, count) - Int(part < count)
 
   if count > 0 { room_shrinks(bounds, next, part, count - 1) }
-}
-
-pub proof fn is_in_one_part(bounds: [Int], parts: [Int], part: Int, at: Int) {
-  require bounds_fit(bounds, parts),
-    0 <= part < bounds.size - 1,
-    bounds[part] <= at < bounds[part + 1]
-  claim 0 <= at < parts.size and every other, bound in bounds { (bound <= at) == (other <= part) }
-
-  unfold bounds_fit(bounds, parts)
 }
 
 // A part can't be full while one of its items is elsewhere.
@@ -107,11 +91,8 @@ proof fn part_has_room(
 
   now = sources.map(source => parts.get(source) else 0)
   shuffle.keeps_every_item(now, parts, sources)
-  permutation_count_of(now, parts, part)
   counting.count_of_is_a_step(now, now.size, part)
-  counting.count_of_is_a_step(parts, parts.size, part)
   counts_run_and_stray(now, part, bounds[part], end, stray, now.size)
-  unfold bounds_fit(bounds, parts)
 }
 
 proof fn counts_run_and_stray(
@@ -190,13 +171,6 @@ spec fn in_places<T: Exact>(items: [T], places: [u32]) -> List<T> {
 proof fn places_lead_to_goal<T: Exact>(items: [T], places: [u32]) {
   require places.size == items.size, is_shuffle(places)
   claim leads_to(items, places, 0, in_places(items, places))
-
-  prove every at, place in places { index_of(places, place) == at } by {
-    shuffle.has_number(places, place)
-  }
-
-  unfold in_places(items, places)
-  unfold are_places(places, 0)
 }
 
 // How many of the items before the index `end` aren't in their places.
@@ -227,7 +201,6 @@ proof fn swap_settles_one(earlier: [u32], places: [u32], first: Int, at: Int, en
   claim earlier[to] != first + to
   claim misplaced(places, first, end) <= misplaced(earlier, first, end) - Int(to < end)
 
-  unfold are_places(earlier, first)
   if end > 0 { swap_settles_one(earlier, places, first, at, end - 1) }
 }
 
@@ -246,9 +219,6 @@ proof fn swap_keeps_goal<T: Exact>(
     0 <= b < earlier.size
   require identical(items, earlier_items.swapped(a, b)), places == earlier.swapped(a, b)
   claim leads_to(items, places, first, goal)
-
-  unfold are_places(earlier, first)
-  unfold are_places(places, first)
 }
 
 spec fn are_even_bounds(bounds: [Int], size: Int, shift: Int) -> Bool {
@@ -269,59 +239,22 @@ spec fn parts_of(places: [u32], first: Size, shift: Int) -> List<Int> {
   places.map(place => max(place - first, 0) >> max(shift, 0))
 }
 
-proof fn shift_keeps_order(number: Int, shift: Int, part: Int) {
-  require number >= 0, 0 <= shift < 62, part >= 0
-  claim (number >> shift < part) == (number < part << shift)
-
-  cases shift
-}
-
-proof fn parts_are_under(offsets: [Int], parts: [Int], shift: Int, part: Int, end: Int) {
-  require 0 <= shift < 62, part >= 0, 0 <= end <= offsets.size, parts.size == offsets.size
-  require every at, offset in offsets { offset >= 0 and parts[at] == offset >> shift }
-  claim under(parts, end, part) == under(offsets, end, part << shift)
-
-  if end == 0 { return }
-  parts_are_under(offsets, parts, shift, part, end - 1)
-  shift_keeps_order(offsets[end - 1], shift, part)
-}
-
 proof fn even_bounds_fit(places: [u32], first: Size, shift: Int, bounds: [Int]) {
   require are_places(places, first), are_even_bounds(bounds, places.size, shift)
   claim bounds_fit(bounds, parts_of(places, first, shift))
 
   (offsets, parts) = (places.map(place => place - first), parts_of(places, first, shift))
-  prove is_shuffle(offsets) by {
-    unfold are_places(places, first)
-    unfold is_shuffle(offsets)
-  }
-
-  prove every at in 0..parts.size { parts[at] < bounds.size - 1 } by {
-    shift_keeps_order(offsets[at], shift, bounds.size - 1)
-  }
+  prove is_shuffle(offsets) by { unfold is_shuffle(offsets) }
 
   prove every part, bound in bounds { bound == under(parts, parts.size, part) } by {
-    parts_are_under(offsets, parts, shift, part, parts.size)
     shuffle.all_under(offsets, part << shift)
   }
-
-  counted_bounds_fit(bounds, parts)
 }
 
 pub proof fn counted_bounds_fit(bounds: [Int], parts: [Int]) {
   require bounds.size > 0, every part in parts { 0 <= part < bounds.size - 1 }
   require every part, bound in bounds { bound == under(parts, parts.size, part) }
   claim bounds_fit(bounds, parts)
-
-  counting.none_under(parts, parts.size, 0)
-  counting.every_one_under(parts, parts.size, bounds.size - 1)
-  prove every part, bound in bounds {
-    every earlier in 0..part { bounds[earlier] <= bound }
-  } by {
-    counting.between_grows(parts, 0, parts.size, earlier, part)
-  }
-
-  unfold bounds_fit(bounds, parts)
 }
 
 proof fn part_leads_to_goal<T: Exact>(
@@ -352,23 +285,6 @@ proof fn part_leads_to_goal<T: Exact>(
   require every at, item in items { identical(item, all_items[sources[start + at]]) }
 
   claim leads_to(items, places, first + start, goal)
-
-  prove every at, place in places { first + start <= place < first + start + places.size } by {
-    is_in_one_part(bounds, parts, part, start + at)
-    prove parts[sources[start + at]] == part
-    shift_keeps_order(place - first, shift, part)
-    shift_keeps_order(place - first, shift, part + 1)
-  }
-
-  prove every at, place in places {
-    every other in 0..places.size { other == at or places[other] != place }
-  } by {
-    shuffle.has_number(sources, sources[start + at])
-    prove sources[start + other] != sources[start + at]
-    unfold are_places(all_places, first)
-  }
-
-  unfold are_places(places, first + start)
 }
 
 proof fn scattering_shuffles(numbers: [Int], places: [Int], moved: [Int]) {
@@ -382,7 +298,4 @@ proof fn scattering_shuffles(numbers: [Int], places: [Int], moved: [Int]) {
   } by {
     shuffle.has_number(places, place)
   }
-
-  unfold is_shuffle(numbers)
-  unfold is_shuffle(moved)
 }

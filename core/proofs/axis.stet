@@ -25,7 +25,6 @@ proof fn Axis.search_starts(self, height: Int, interval: Interval<K>) {
   require height >= @sorted_keys.height()
   claim @has_searched(Search {}, height, interval)
 
-  @sorted_keys.none_above(height, @sorted_keys.keys.size)
   @sorted_keys.none_above(height, @low_point(interval))
   @sorted_keys.none_above(height, max(@low_point(interval), @high_point(interval)))
 }
@@ -36,27 +35,6 @@ proof fn Axis.edges_split(self, interval: Interval<K>) {
   claim @is_split_by(interval)
 
   keys = @sorted_keys.keys
-  prove every i in 0..keys.size {
-    every j in 0..i {
-      @is_too_low(keys[j].key, interval.low) or not @is_too_low(keys[i].key, interval.low)
-    }
-  } by {
-    if interval.low is :inclusive(limit) | :exclusive(limit) {
-      order_of_three(@before, keys[i].key, keys[j].key, limit)
-      order_of_three(@before, limit, keys[i].key, keys[j].key)
-    }
-  }
-
-  prove every i in 0..keys.size {
-    every j in 0..i {
-      @is_too_high(keys[i].key, interval.high) or not @is_too_high(keys[j].key, interval.high)
-    }
-  } by {
-    if interval.high is :inclusive(limit) | :exclusive(limit) {
-      order_of_three(@before, keys[i].key, keys[j].key, limit)
-      order_of_three(@before, limit, keys[i].key, keys[j].key)
-    }
-  }
 
   order.partition_splits(keys, held => @is_too_low(held.key, interval.low))
   order.partition_splits(keys, held => not @is_too_high(held.key, interval.high))
@@ -73,7 +51,6 @@ proof fn Axis.search_ends(self, search: Search, interval: Interval<K>) {
   @edges_split(interval)
   prove every rank in 0..@size { @span(search).has(rank) == @selects(interval, rank) } by {
     order.key_index_is_between(@starts, @size, @sorted_keys.keys.size, rank)
-    prove @span(search).has(rank) == (search.low <= key_index(@starts, rank) < search.high)
   }
 }
 
@@ -87,15 +64,6 @@ pub proof fn Axis.selects_as_scan(
 ) {
   require is_order(@before), @has_order(before), @has_key(rank, key)
   claim @selects(interval, rank) == interval.has(key, before)
-
-  stored = @sorted_keys.keys[key_index(@starts, rank)].key
-  if interval.low is :inclusive(limit) | :exclusive(limit) {
-    order.ties_compare_alike(key, stored, limit, @before)
-  }
-
-  if interval.high is :inclusive(limit) | :exclusive(limit) {
-    order.ties_compare_alike(key, stored, limit, @before)
-  }
 }
 
 // A function that a program doesn't call is proved for Int keys, which fails unless some code

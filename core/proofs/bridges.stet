@@ -33,18 +33,6 @@ spec fn block_entry(digits: [u8], row_size: Int, at: Int) -> Int {
   if row_size <= 0 { 0 } else { block_count_of(digits, at / row_size, at % row_size) }
 }
 
-proof fn entry_of_row(digits: [u8], row_size: Int, row: Int, limit: Int) {
-  require row >= 0, 0 <= limit < row_size
-
-  spec at = row * row_size + limit
-  claim section_entry(digits, row_size, at) == section_count(digits, row, limit)
-  claim block_entry(digits, row_size, at) == block_count_of(digits, row, limit)
-
-  prove at / row_size == row and at % row_size == limit
-  unfold section_entry(digits, row_size, at)
-  unfold block_entry(digits, row_size, at)
-}
-
 // A block's count and its section's add up to the count from the start of the layer.
 proof fn entries_add_up(digits: [u8], row_size: Int, block: Int, limit: Int) {
   require block >= 0, 0 <= limit < row_size
@@ -54,11 +42,6 @@ proof fn entries_add_up(digits: [u8], row_size: Int, block: Int, limit: Int) {
   claim in_block + in_section == under(digits, block * block_size, limit)
   claim 0 <= in_block <= block % blocks_in_section * block_size
   claim if limit == 0 { in_block == 0 and in_section == 0 }
-
-  entry_of_row(digits, row_size, block, limit)
-  entry_of_row(digits, row_size, block / blocks_in_section, limit)
-  counting.under_grows(digits, block / blocks_in_section * section_size, block * block_size, limit)
-  counting.none_under(digits, block * block_size, 0)
 }
 
 // Counts a mask of the entries from `first` up to `last` of a line, with digits from `low` to
@@ -90,11 +73,6 @@ pub proof fn mask_counts(
   if end > 0 {
     mask_counts(digits, start, mask, first, last, low, high, end - 1)
   }
-}
-
-proof fn side_of_line(at: Int, is_after: Int, k: Int) {
-  require 0 <= at < 64, 0 <= is_after <= 1, 0 <= k < 64
-  claim has_bit(((u64(1) << at) - 1) ^ (0 -% u64(is_after)), k) == ((k < at) == (is_after == 0))
 }
 
 // It says how often each digit comes before the index `end`.

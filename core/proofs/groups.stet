@@ -69,35 +69,6 @@ spec fn Groups.has_one_more_stranger(self, earlier: Groups<K>) -> Bool {
     and @of_record == earlier.of_record + [@strangers[count].id]
 }
 
-proof fn one_more_id(ids: [u32], count: Int, id: u32) {
-  require uses_ids(ids, count), id <= count
-  claim uses_ids(ids + [id], max(count, id + 1))
-
-  unfold uses_ids(ids, count)
-  unfold uses_ids(ids + [id], max(count, id + 1))
-}
-
-proof fn Groups.sample_is_tracked<K: Owned, Record>(
-  self,
-  records: [Record],
-  key_of: fn(Record) -> K,
-  before: fn(K, K) -> Bool,
-) {
-  require @keys.is_empty(), is_sample(@strangers, records, key_of, before)
-  require @of_record.size == @strangers.size, every index, id in @of_record { id == index }
-  claim @tracks(records, key_of, before)
-
-  prove every id in 0..@strangers.size {
-    any each in @of_record { each == id }
-  } by {
-    prove @of_record[id] == id
-  }
-
-  unfold uses_ids(@of_record, @strangers.size)
-  unfold @is_sound(before)
-  unfold @tracks(records, key_of, before)
-}
-
 proof fn Groups.stranger_is_tracked<K: Owned, Record>(
   self,
   earlier: Groups<K>,
@@ -113,42 +84,6 @@ proof fn Groups.stranger_is_tracked<K: Owned, Record>(
     before,
   )
   claim @tracks(records, key_of, before)
-
-  unfold earlier.is_sound(before)
-  one_more_id(
-    earlier.of_record,
-    @keys.size + earlier.strangers.size,
-    @strangers[earlier.strangers.size].id,
-  )
-  prove @is_sound(before) by { unfold @is_sound(before) }
-  unfold earlier.tracks(records, key_of, before)
-  unfold @tracks(records, key_of, before)
-}
-
-proof fn Groups.member_is_tracked<K: Owned, Record>(
-  self,
-  earlier: Groups<K>,
-  id: u32,
-  records: [Record],
-  key_of: fn(Record) -> K,
-  before: fn(K, K) -> Bool,
-) {
-  require earlier.tracks(records, key_of, before), @of_record == earlier.of_record + [id]
-  require earlier.of_record.size < records.size
-  require identical(@keys, earlier.keys), identical(@strangers, earlier.strangers)
-
-  spec key = key_of(records[earlier.of_record.size])
-
-  require id < @keys.size,
-    not (before(key, key) or before(key, @keys[id]) or before(@keys[id], key))
-
-  claim @tracks(records, key_of, before)
-
-  unfold earlier.is_sound(before)
-  one_more_id(earlier.of_record, @keys.size + @strangers.size, id)
-  prove @is_sound(before) by { unfold @is_sound(before) }
-  unfold earlier.tracks(records, key_of, before)
-  unfold @tracks(records, key_of, before)
 }
 
 proof fn Groups.settling_keeps_track<K: Owned, Record>(
@@ -168,17 +103,10 @@ proof fn Groups.settling_keeps_track<K: Owned, Record>(
   unfold earlier.tracks(records, key_of, before)
   prove every index, id in @of_record { is_tie(key_of(records[index]), @keys[id], before) } by {
     was = earlier.of_record[index]
-    if was < keys.size {
-      order.ties_chain(key_of(records[index]), keys[was], @keys[id], before)
-    } else {
+    if was >= keys.size {
       pigeonhole_in_range(strangers, entry => entry.id, keys.size, keys.size + strangers.size)
-      prove any entry in strangers { entry.id == was }
-      at = strangers.find_where(entry => entry.id == was) else 0
-      order.ties_chain(key_of(records[index]), strangers[at].key, @keys[id], before)
     }
   }
-
-  unfold @tracks(records, key_of, before)
 }
 
 // The entries are the strangers, and then the first `count` settled keys.
@@ -202,12 +130,6 @@ proof fn Groups.entries_have_keys(
   require @is_sound(before), @is_listed(unsorted, @keys.size), is_permutation(entries, unsorted)
   claim can_sort(unsorted, before) and can_sort(entries, before) and has_each_id(entries)
   claim every entry in entries { @means(entry.id, entry.key, before) }
-
-  unfold @is_sound(before)
-  prove can_sort(unsorted, before) and has_each_id(unsorted)
-  prove unsorted.all(entry => @means(entry.id, entry.key, before))
-  permutation_distinct(entries, unsorted, entry => entry.id)
-  permutation_all(entries, unsorted, entry => @means(entry.id, entry.key, before))
 }
 
 // The keys are those of the first `count` entries, whose ids lead to them.
@@ -235,46 +157,6 @@ spec fn are_merged<K>(
     }
 }
 
-proof fn merging_goes_on<K>(
-  entries: [Entry<K>],
-  at: Int,
-  earlier_keys: [K],
-  earlier_ids: [u32],
-  keys: [K],
-  new_ids: [u32],
-  before: fn(K, K) -> Bool,
-) {
-  require can_sort(entries, before),
-    is_sorted(entries, before),
-    has_each_id(entries),
-    0 <= at < entries.size
-  require are_merged(entries, at, earlier_keys, earlier_ids, before)
-
-  spec entry = entries[at]
-  spec last = earlier_keys.size - 1
-  spec is_new = last < 0 or before(earlier_keys[last], entry.key)
-
-  require identical(keys, if is_new { earlier_keys + [entry.key] } else { earlier_keys })
-  require new_ids.size == earlier_ids.size == entries.size
-  require every id, new in new_ids {
-    new == if id == entry.id { keys.size - 1 } else { earlier_ids[id] }
-  }
-
-  claim are_merged(entries, at + 1, keys, new_ids, before)
-
-  unfold are_merged(entries, at, earlier_keys, earlier_ids, before)
-  if is_new {
-    prove every key in earlier_keys { before(key, entry.key) } by {
-      order_of_three(before, earlier_keys[last], key, entry.key)
-    }
-  }
-
-  prove is_rising(keys, before)
-  prove every done in 0..at { new_ids[entries[done].id] == earlier_ids[entries[done].id] }
-  prove new_ids.get(entries[at].id) == keys.size - 1
-  unfold are_merged(entries, at + 1, keys, new_ids, before)
-}
-
 proof fn Groups.settling_ends(
   self,
   earlier: Groups<K>,
@@ -292,30 +174,12 @@ proof fn Groups.settling_ends(
   require every at, id in earlier.of_record { new_ids.get(id) == @of_record[at] }
   claim @is_settled(before) and @has_same_keys(earlier, before)
 
-  prove is_order(before) and uses_ids(earlier.of_record, new_ids.size) by {
-    unfold earlier.is_sound(before)
-  }
-
-  unfold are_merged(entries, entries.size, @keys, new_ids, before)
-  prove uses_ids(new_ids, @keys.size) by { unfold uses_ids(new_ids, @keys.size) }
   new_ids_are_used(earlier.of_record, new_ids, @of_record, @keys.size)
-  prove @is_sound(before) by { unfold @is_sound(before) }
   prove every index, id in @of_record {
     earlier.means(earlier.of_record[index], @keys[id], before)
   } by {
     was = earlier.of_record[index]
     has_entry(entries, was)
-    earlier.tie_means_the_same(was, entries[entry_with(entries, was)].key, @keys[id], before)
-  }
-}
-
-proof fn Groups.tie_means_the_same(self, id: u32, key: K, other: K, before: fn(K, K) -> Bool) {
-  require is_order(before), @means(id, key, before), is_tie(key, other, before)
-  claim @means(id, other, before)
-
-  if id < @keys.size { order.ties_chain(other, key, @keys[id], before) }
-  prove every entry in @strangers { entry.id != id or is_tie(other, entry.key, before) } by {
-    order.ties_chain(other, key, entry.key, before)
   }
 }
 
@@ -330,32 +194,12 @@ pub proof fn has_entry<K>(entries: [Entry<K>], id: Int) {
   claim 0 <= entry_with(entries, id) < entries.size and entries[entry_with(entries, id)].id == id
 
   pigeonhole_in_range(entries, entry => entry.id, 0, entries.size)
-  unfold entry_with(entries, id)
 }
 
 proof fn new_ids_are_used(earlier: [u32], new_ids: [u32], ids: [u32], count: Int) {
   require uses_ids(earlier, new_ids.size), uses_ids(new_ids, count), ids.size == earlier.size
   require every at, id in earlier { new_ids.get(id) == ids[at] }
   claim uses_ids(ids, count)
-
-  prove every id in 0..count {
-    any each in ids { each == id }
-  } by {
-    id_is_used(new_ids, count, id)
-    was = shuffle.index_of(new_ids, id)
-    id_is_used(earlier, new_ids.size, was)
-    prove ids[shuffle.index_of(earlier, was)] == id
-  }
-
-  unfold uses_ids(ids, count)
-}
-
-proof fn id_is_used(ids: [u32], count: Int, id: Int) {
-  require uses_ids(ids, count), 0 <= id < count
-  claim ids.get(shuffle.index_of(ids, id)) == id
-
-  unfold uses_ids(ids, count)
-  unfold shuffle.index_of(ids, id)
 }
 
 spec fn are_starts(starts: [Size], ids: [u32], key_count: Int) -> Bool {
@@ -383,32 +227,20 @@ proof fn ranking_ends(ids: [u32], key_count: Int, starts: [u32], ranks: [u32]) {
   claim are_ranked(ids, key_count, starts, ranks)
 
   size = ids.size
-  if size > 0 { prove ids[0] < key_count }
   counting.none_under(ids, size, 0)
-  prove every key, start in starts {
-    every earlier in 0..key { starts[earlier] <= start }
-  } by {
-    counting.between_grows(ids, 0, size, earlier, key)
-  }
 
-  prove covers_ranks(starts, size, key_count)
   prove every at, rank in ranks { rank < size and key_index(starts, rank) == ids[at] } by {
     id = Int(ids[at])
     counting.between_grows(ids, 0, at, id, id + 1)
     counting.between_grows(ids, at + 1, size, id, id + 1)
-    prove starts[id] <= rank < under(ids, size, id + 1)
     order.key_index_is_between(starts, size, key_count, rank)
-    if id + 1 < key_count { prove rank < starts[id + 1] }
   }
 
   prove every at, rank in ranks {
     every earlier in 0..at { ranks[earlier] != rank }
   } by {
-    prove ids[earlier] == ids[at]
     counting.between_grows(ids, earlier + 1, at, ids[at], ids[at] + 1)
   }
-
-  unfold is_shuffle(ranks)
 }
 
 // The least answer of a search that follows this link.

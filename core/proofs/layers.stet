@@ -7,18 +7,8 @@ spec fn child_of(rank: Int, node_bits: Bits, child_bits: Bits) -> Int {
   (rank - node_of(rank, node_bits)) >> child_bits
 }
 
-proof fn digit_is_masked(rank: Size, node_bits: Bits, child_bits: Bits) {
-  claim child_of(rank, node_bits, child_bits) == (rank & ((1 << node_bits) - 1)) >> child_bits
-
-  mask_is_offset(rank, node_bits)
-  unfold child_of(rank, node_bits, child_bits)
-}
-
 proof fn mask_is_offset(rank: Size, bits: Bits) {
   claim rank & ((1 << bits) - 1) == rank - node_of(rank, bits)
-
-  nodes.starts_a_node(rank, bits)
-  cases bits
 }
 
 spec fn Layer.has_digits_of(self, ranks: [Int]) -> Bool {
@@ -39,22 +29,11 @@ spec fn is_packed(places: [u8], width: Int, at: Int, place: Int) -> Bool {
     and (width < 4 or places[start + 3] == place / 0x100_0000 % 256)
 }
 
-proof fn is_stored(places: [u8], width: Int, at: Int, place: u32) {
-  require 0 <= at * width <= places.size - 4, places.load_le32(at * width) == place
-  claim is_packed(places, width, at, place)
-
-  unfold is_packed(places, width, at, place)
-}
-
 proof fn stays_packed(earlier: [u8], places: [u8], width: Int, end: Int, at: Int, place: Int) {
   require 0 <= at < end, 0 <= width <= 4, is_packed(earlier, width, at, place)
   require places.size == earlier.size,
     every i, byte in places { i >= end * width or byte == earlier[i] }
   claim is_packed(places, width, at, place)
-
-  unfold is_packed(places, width, at, place)
-  unfold is_packed(earlier, width, at, place)
-  cases width
 }
 
 spec fn Layer.has_places_of(self, ranks: [Int], leaf_bits: Bits) -> Bool {
@@ -104,8 +83,6 @@ proof fn root_is_big_enough(x_ranks: [u32], size: Size, digit_bits: DigitBits, h
   claim size <= 1 << bits
   claim if is_shuffle(x_ranks) { are_ranks_at(x_ranks, x_ranks, height, digit_bits) }
 
-  prove max(size - 1, 0).bit_width() <= bits by { cases digit_bits }
-  prove size <= 1 << max(size - 1, 0).bit_width()
   if is_shuffle(x_ranks) and bits <= 32 { nodes.root_is_as_given(x_ranks, bits) }
 }
 
@@ -124,7 +101,6 @@ proof fn Layer.branches_are_built(
 
   nodes.dealt_is_a_shuffle(x_ranks, @node_bits)
   nodes.dealt_twice(x_ranks, @node_bits, @child_bits)
-  unfold @is_for(x_ranks, height, digit_bits)
 }
 
 proof fn Layer.leaves_are_built(
@@ -141,7 +117,6 @@ proof fn Layer.leaves_are_built(
 
   nodes.dealt_is_a_shuffle(x_ranks, height * digit_bits + digit_bits)
   nodes.dealt_twice(x_ranks, height * digit_bits + digit_bits, digit_bits)
-  unfold @is_for(x_ranks, 0, digit_bits)
 }
 
 proof fn Layer.leaf_has_rank(self, x_ranks: [Int], place: Size) {
@@ -152,29 +127,14 @@ proof fn Layer.leaf_has_rank(self, x_ranks: [Int], place: Size) {
     and ranks[place] == (place >> @node_bits << @node_bits) + @digits[place]
   claim every earlier in 0..place { ranks[earlier] != ranks[place] }
 
-  unfold @is_for(x_ranks, 0, @node_bits)
-  unfold child_of(ranks[place], @node_bits, 0)
   nodes.position_is_filled(x_ranks, @node_bits, place)
-  nodes.starts_a_node(place, @node_bits)
   nodes.dealt_is_a_shuffle(x_ranks, @node_bits)
-  shuffle.has_number(ranks, ranks[place])
-}
-
-// The point with this y rank is at the place that `Layers.new` gave for its x rank.
-pub proof fn Layers.point_has_place(self, places: [u32], y: Int) {
-  require @is_built(), @has_places(places), 0 <= y < @x_ranks.size
-
-  spec place = places[@x_ranks[y]]
-  claim place < @x_ranks.size and @x_at(place) == @x_ranks[y] and @y_at(place) == y
-
-  nodes.point_is_dealt(@x_ranks, @leaf_bits(), y)
 }
 
 pub proof fn Layers.places_are_a_shuffle(self, places: [u32]) {
   require @is_built(), @has_places(places)
   claim is_shuffle(places)
 
-  nodes.dealt_is_a_shuffle(@x_ranks, @leaf_bits())
   shuffle.inverse_is_a_shuffle(@leaf_ranks(), places)
 }
 
@@ -186,11 +146,7 @@ pub proof fn Layers.scan_by_place(self, x: Span, y: Span) {
 
   places = nodes.positions(@x_ranks, @leaf_bits())
   nodes.positions_are_a_shuffle(@x_ranks, @leaf_bits())
-  prove every at, place in places {
-    @selects(place, x, y) == (y.has(at) and x.has(@x_ranks[at]))
-  } by {
-    nodes.point_is_dealt(@x_ranks, @leaf_bits(), at)
-  }
+  prove every at, place in places { @selects(place, x, y) == (y.has(at) and x.has(@x_ranks[at])) }
 
   shuffle.counts_each_index(places, place => @selects(place, x, y))
   counting.same_answers(
@@ -201,14 +157,10 @@ pub proof fn Layers.scan_by_place(self, x: Span, y: Span) {
   )
 
   prove places == places[..y.start] + places[y.start..y.end] + places[y.end..]
-  count_range(places[..y.start], place => @selects(place, x, y))
-  count_range(places[y.end..], place => @selects(place, x, y))
 }
 
 pub proof fn Layers.place_has_point(self, place: Int) {
   require @is_built(), 0 <= place < @x_ranks.size
   claim 0 <= @y_at(place) < @x_ranks.size and @x_at(place) == @x_ranks[@y_at(place)]
   claim 0 <= @x_at(place) < @x_ranks.size
-
-  nodes.position_is_filled(@x_ranks, @leaf_bits(), place)
 }

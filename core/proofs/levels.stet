@@ -12,7 +12,6 @@ proof fn lifted_is_shift(count: Int, height: Int) {
   claim lifted(count, height) == count >> (height * fan_bits)
 
   if height > 0 { lifted_is_shift(count, height - 1) }
-  cases height
 }
 
 proof fn lifted_keeps_order(a: Int, b: Int, height: Int) {
@@ -28,7 +27,6 @@ proof fn next_is_lifted(count: Size, height: Int) {
 
   lifted_is_shift(count, height)
   lifted_is_shift(count - 1, height)
-  cases height
 }
 
 // Within the node that a point falls in, the keys split where the point says.
@@ -90,9 +88,7 @@ proof fn level_after_push<K>(
   claim is_level(level, height, keys + [held])
 
   next_is_lifted(size, height)
-  next_is_lifted(size, height + 1)
   if height == size.trailing_zeros() / fan_bits {
-    prove earlier.size + earlier.size / node_size + 1 == lifted(size, height)
     lifted_before(lifted(size, height), height, size)
     lifted_before(lifted(size, height), height, size - 1)
   }

@@ -1,38 +1,19 @@
 part of nodes
 
-proof fn is_in_one_node(rank: Int, bits: Bits, node: Int) {
-  require rank >= 0, node >= 0
-  claim (node << bits <= rank < (node << bits) + (1 << bits)) == (node == rank >> bits)
-
-  cases bits
-}
-
 pub proof fn node_has(start: Int, bits: Bits, rank: Int) {
   require is_node(start, bits), rank >= 0
   claim (node_of(rank, bits) == start) == (start <= rank < start + (1 << bits))
   claim if rank < start { node_of(rank, bits) + (1 << bits) <= start }
-
-  unfold node_of(start, bits)
-  unfold node_of(rank, bits)
-  cases bits
 }
 
 pub proof fn starts_a_node(rank: Int, bits: Bits) {
   require rank >= 0
   claim is_node(node_of(rank, bits), bits) and node_of(rank, bits) == rank >> bits << bits
-
-  unfold node_of(rank, bits)
-  unfold node_of(node_of(rank, bits), bits)
-  cases bits
 }
 
 pub proof fn multiple_is_a_node(start: Int, bits: Bits, count: Int) {
   require is_node(start, bits), count >= 0
   claim is_node(start + (count << bits), bits)
-
-  unfold node_of(start, bits)
-  unfold node_of(start + (count << bits), bits)
-  cases bits
 }
 
 pub proof fn nodes_nest(rank: Int, large: Bits, small: Bits) {
@@ -51,10 +32,6 @@ proof fn halves_nest(rank: Int, bits: Bits) {
   require rank >= 0, bits > 0
   claim node_of(rank, bits) <= node_of(rank, bits - 1)
   claim node_of(rank, bits - 1) + (1 << (bits - 1)) <= node_of(rank, bits) + (1 << bits)
-
-  unfold node_of(rank, bits)
-  unfold node_of(rank, bits - 1)
-  cases bits
 }
 
 // A node fills up in order, and never overflows.
@@ -64,12 +41,7 @@ pub proof fn crossings_are_in_order(ranks: [Int], bits: Bits, start: Int, first:
   claim crossing(ranks, bits, start, last) <= min(start + (1 << bits), ranks.size)
   claim crossing(ranks, bits, start, ranks.size) == min(start + (1 << bits), ranks.size)
 
-  end = start + (1 << bits)
-  counting.between_grows(ranks, 0, first, start, end)
-  counting.between_grows(ranks, first, last, start, end)
-  counting.between_grows(ranks, last, ranks.size, start, end)
   shuffle.all_under(ranks, start)
-  shuffle.all_under(ranks, end)
 }
 
 pub spec fn positions(ranks: [Int], bits: Bits) -> List<Int> {
@@ -87,11 +59,7 @@ proof fn position_is_in_node(ranks: [Int], bits: Bits, at: Int) {
   claim node_of(position_of(ranks, bits, at), bits) == node_of(ranks[at], bits)
 
   start = node_of(ranks[at], bits)
-  unfold position_of(ranks, bits, at)
   crossings_are_in_order(ranks, bits, start, at, at + 1)
-  prove crossing(ranks, bits, start, at + 1) == position_of(ranks, bits, at) + 1
-  starts_a_node(ranks[at], bits)
-  node_has(start, bits, position_of(ranks, bits, at))
 }
 
 proof fn positions_differ(ranks: [Int], bits: Bits, earlier: Int, at: Int) {
@@ -100,11 +68,6 @@ proof fn positions_differ(ranks: [Int], bits: Bits, earlier: Int, at: Int) {
 
   position_is_in_node(ranks, bits, earlier)
   position_is_in_node(ranks, bits, at)
-  unfold position_of(ranks, bits, earlier)
-  unfold position_of(ranks, bits, at)
-  start = node_of(ranks[earlier], bits)
-  crossings_are_in_order(ranks, bits, start, earlier + 1, at)
-  prove crossing(ranks, bits, start, earlier + 1) == position_of(ranks, bits, earlier) + 1
 }
 
 pub proof fn positions_are_a_shuffle(ranks: [Int], bits: Bits) {
@@ -121,8 +84,6 @@ pub proof fn positions_are_a_shuffle(ranks: [Int], bits: Bits) {
   } by {
     positions_differ(ranks, bits, earlier, at)
   }
-
-  unfold is_shuffle(all)
 }
 
 // Each point has a position of its own, in its node.
@@ -135,10 +96,6 @@ pub proof fn point_is_dealt(ranks: [Int], bits: Bits, at: Int) {
 
   position_is_in_node(ranks, bits, at)
   positions_are_a_shuffle(ranks, bits)
-  shuffle.has_number(positions(ranks, bits), position)
-  prove positions(ranks, bits)[at] == position
-  unfold source_of(ranks, bits, position)
-  unfold dealt(ranks, bits)
 }
 
 // Each position gets a point.
@@ -152,7 +109,6 @@ pub proof fn position_is_filled(ranks: [Int], bits: Bits, position: Int) {
 
   positions_are_a_shuffle(ranks, bits)
   shuffle.has_number(positions(ranks, bits), position)
-  unfold source_of(ranks, bits, position)
   point_is_dealt(ranks, bits, at)
 }
 
@@ -161,19 +117,13 @@ pub proof fn dealt_is_a_shuffle(ranks: [Int], bits: Bits) {
   claim is_shuffle(dealt(ranks, bits))
 
   layer = dealt(ranks, bits)
-  prove every at in 0..layer.size { 0 <= layer[at] < layer.size } by {
-    position_is_filled(ranks, bits, at)
-  }
 
   prove every at in 0..layer.size {
     every earlier in 0..at { layer[earlier] != layer[at] }
   } by {
     position_is_filled(ranks, bits, at)
     position_is_filled(ranks, bits, earlier)
-    shuffle.has_number(ranks, layer[at])
   }
-
-  unfold is_shuffle(layer)
 }
 
 // This is why cascading works: up to a crossing, a node has just its points from before `at`.
@@ -189,14 +139,7 @@ pub proof fn node_keeps_order(ranks: [Int], bits: Bits, start: Int, at: Int, lim
   }
 
   node_keeps_order(ranks, bits, start, at - 1, limit)
-  node_has(start, bits, ranks[at - 1])
-  if node_of(ranks[at - 1], bits) == start {
-    point_is_dealt(ranks, bits, at - 1)
-    unfold position_of(ranks, bits, at - 1)
-    prove crossing(ranks, bits, start, at) == position_of(ranks, bits, at - 1) + 1
-  } else {
-    prove crossing(ranks, bits, start, at) == crossing(ranks, bits, start, at - 1)
-  }
+  if node_of(ranks[at - 1], bits) == start { point_is_dealt(ranks, bits, at - 1) }
 }
 
 proof fn earlier_nodes_are_under(ranks: [Int], bits: Bits, start: Int, end: Int, limit: Int) {
@@ -206,7 +149,6 @@ proof fn earlier_nodes_are_under(ranks: [Int], bits: Bits, start: Int, end: Int,
   if end > 0 {
     earlier_nodes_are_under(ranks, bits, start, end - 1, limit)
     position_is_filled(ranks, bits, end - 1)
-    node_has(start, bits, end - 1)
   }
 }
 
@@ -232,13 +174,6 @@ pub proof fn is_before_crossing(ranks: [Int], bits: Bits, at: Int, edge: Int) {
 
   spec start = node_of(ranks[at], bits)
   claim (position_of(ranks, bits, at) < crossing(ranks, bits, start, edge)) == (at < edge)
-
-  unfold position_of(ranks, bits, at)
-  if at < edge {
-    crossings_are_in_order(ranks, bits, start, at + 1, edge)
-  } else {
-    crossings_are_in_order(ranks, bits, start, edge, at)
-  }
 }
 
 pub proof fn stays_in_node(ranks: [Int], large: Bits, small: Bits, at: Int) {
@@ -249,8 +184,6 @@ pub proof fn stays_in_node(ranks: [Int], large: Bits, small: Bits, at: Int) {
 
   position_is_in_node(ranks, small, at)
   nodes_nest(ranks[at], large, small)
-  starts_a_node(ranks[at], large)
-  node_has(node_of(ranks[at], large), large, position)
 }
 
 pub proof fn same_position(ranks: [Int], large: Bits, small: Bits, at: Int) {
@@ -260,32 +193,14 @@ pub proof fn same_position(ranks: [Int], large: Bits, small: Bits, at: Int) {
 
   (outer, inner) = (node_of(ranks[at], large), node_of(ranks[at], small))
   point_is_dealt(ranks, large, at)
-  starts_a_node(ranks[at], large)
   nodes_nest(ranks[at], large, small)
   node_keeps_order(ranks, large, outer, at, inner)
   node_keeps_order(ranks, large, outer, at, inner + (1 << small))
-  unfold position_of(ranks, large, at)
-  unfold position_of(ranks, small, at)
-  unfold position_of(dealt(ranks, large), small, position_of(ranks, large, at))
 }
 
 pub proof fn root_is_as_given(ranks: [Int], bits: Bits) {
   require is_shuffle(ranks), ranks.size <= 1 << bits
   claim dealt(ranks, bits) == ranks
-
-  prove every at in 0..ranks.size { dealt(ranks, bits)[at] == ranks[at] } by {
-    point_is_dealt(ranks, bits, at)
-    root_crossing(ranks, bits, at)
-    node_has(0, bits, ranks[at])
-    unfold position_of(ranks, bits, at)
-  }
-}
-
-pub proof fn root_crossing(ranks: [Int], bits: Bits, at: Int) {
-  require is_shuffle(ranks), 0 <= at <= ranks.size <= 1 << bits
-  claim crossing(ranks, bits, 0, at) == at and under(ranks, at, 0) == 0
-
-  if at > 0 { root_crossing(ranks, bits, at - 1) }
 }
 
 pub proof fn fills_one_position(ranks: [Int], bits: Bits, at: Int) {
@@ -301,7 +216,5 @@ pub proof fn fills_one_position(ranks: [Int], bits: Bits, at: Int) {
 
 pub proof fn fills_every_position(ranks: [Int], bits: Bits) {
   require is_shuffle(ranks)
-  claim every position in 0..ranks.size { 0 <= source_of(ranks, bits, position) < ranks.size } by {
-    position_is_filled(ranks, bits, position)
-  }
+  claim every position in 0..ranks.size { 0 <= source_of(ranks, bits, position) < ranks.size }
 }

@@ -75,21 +75,12 @@ proof fn Layers.layer_is_built(self, depth: Int) {
   } else {
     layer.child_bits == @layers[depth + 1].node_bits and layer.has_bridges(@x_ranks.size)
   }
-
-  unfold @is_built()
-  unfold layer.is_for(@x_ranks, @layers.size - 1 - depth, @leaf_bits())
-  if depth + 1 < @layers.size {
-    prove @layers[depth + 1].is_for(@x_ranks, @layers.size - 2 - depth, @leaf_bits())
-  }
 }
 
 proof fn child_is_before(rank: Int, node_bits: Bits, child_bits: Bits, digit: Int) {
   require rank >= 0, digit >= 0
   claim (child_of(rank, node_bits, child_bits) < digit)
     == (rank < node_of(rank, node_bits) + (digit << child_bits))
-
-  unfold child_of(rank, node_bits, child_bits)
-  cases child_bits
 }
 
 // Within a node, counting digits is counting ranks.
@@ -106,7 +97,6 @@ proof fn Layer.digits_follow_ranks(self, x_ranks: [Int], start: Int, end: Int, d
   @digits_follow_ranks(x_ranks, start, end - 1, digit)
   nodes.position_is_filled(x_ranks, @node_bits, end - 1)
   nodes.node_has(start, @node_bits, end - 1)
-  child_is_before(ranks[end - 1], @node_bits, @child_bits, digit)
 }
 
 proof fn Layer.digits_at_crossing(self, x_ranks: [Int], start: Int, at: Int, digit: Int) {
@@ -135,12 +125,7 @@ proof fn Layer.full_nodes_are_even(self, x_ranks: [Int], count: Int, digit: Int)
   if count == 0 { return }
   start = (count - 1) << @node_bits
   @full_nodes_are_even(x_ranks, count - 1, digit)
-  nodes.multiple_is_a_node(0, @node_bits, count - 1)
-  prove end == start + (1 << @node_bits)
   @full_node_has(x_ranks, start, end, digit)
-  @full_node_has(x_ranks, start, end, digit + 1)
-  prove (digit + 1) << @child_bits == (digit << @child_bits) + (1 << @child_bits)
-  prove count << @child_bits == ((count - 1) << @child_bits) + (1 << @child_bits)
 }
 
 proof fn Layer.full_node_has(self, x_ranks: [Int], start: Int, end: Int, digit: Int) {
@@ -150,10 +135,8 @@ proof fn Layer.full_node_has(self, x_ranks: [Int], start: Int, end: Int, digit: 
   claim under(@digits, end, digit) - under(@digits, start, digit) == digit << @child_bits
 
   nodes.crossings_are_in_order(x_ranks, @node_bits, start, 0, 0)
-  prove crossing(x_ranks, @node_bits, start, x_ranks.size) == end
   @digits_at_crossing(x_ranks, start, x_ranks.size, digit)
   shuffle.all_under(x_ranks, start)
-  shuffle.all_under(x_ranks, start + (digit << @child_bits))
 }
 
 // A node's entries with a smaller digit are the points in y that go to its earlier children.
@@ -168,8 +151,6 @@ proof fn Layers.entries_are_points(self, depth: Int, node: Node, y: Span, digit:
       - under(layer.digits, node.entries.start, digit)
     == @left_of(node.start + (digit << layer.child_bits), y) - @left_of(node.start, y)
 
-  unfold @has_node(depth, node, y)
-  @layer_is_built(depth)
   layer.digits_at_crossing(@x_ranks, node.start, y.start, digit)
   layer.digits_at_crossing(@x_ranks, node.start, y.end, digit)
 }
@@ -187,7 +168,6 @@ proof fn Layer.bridge_is_a_crossing(self, x_ranks: [Int], start: Int, at: Int, d
       + under(@digits, position, digit + 1)
       - under(@digits, position, digit)
 
-  nodes.starts_a_node(start, @node_bits)
   @full_nodes_are_even(x_ranks, start >> @node_bits, digit)
   @digits_at_crossing(x_ranks, start, at, digit)
   @digits_at_crossing(x_ranks, start, at, digit + 1)
@@ -224,8 +204,6 @@ proof fn Layers.child_is_a_node(
   children_fill_node(layer.node_bits, layer.child_bits, digit)
   prove digit < layer.bridges.child_count()
   @entries_are_points(depth, node, y, digit)
-  unfold @has_node(depth, node, y)
-  unfold @has_node(depth + 1, child, y)
   nodes.nodes_nest(node.start, layer.node_bits, layer.child_bits)
   nodes.multiple_is_a_node(node.start, layer.child_bits, digit)
   layer.bridge_is_a_crossing(@x_ranks, node.start, y.start, digit)
@@ -238,22 +216,6 @@ proof fn Layers.query_starts(self, x: Span, y: Span) {
   claim if not x.is_empty() { @has_node(0, Node { start: 0, entries: y }, y) }
   claim @x_ranks[y.start..y.end].count(rank => x.has(rank))
     == @left_of(x.end, y) - @left_of(x.start, y)
-
-  unfold @is_built()
-  unfold @has_node(0, Node { start: 0, entries: y }, y)
-  nodes.root_crossing(@x_ranks, @layers[0].node_bits, y.start)
-  nodes.root_crossing(@x_ranks, @layers[0].node_bits, y.end)
-  scan_is_a_difference(@x_ranks, x, y.start, y.end)
-}
-
-proof fn scan_is_a_difference(ranks: [u32], x: Span, start: Int, end: Int) {
-  require 0 <= start <= end <= ranks.size
-  claim ranks[start..end].count(rank => x.has(rank))
-    == under(ranks, end, x.end)
-      - under(ranks, end, x.start)
-      - (under(ranks, start, x.end) - under(ranks, start, x.start))
-
-  if start < end { scan_is_a_difference(ranks, x, start, end - 1) }
 }
 
 proof fn Layers.path_goes_on(
@@ -275,12 +237,7 @@ proof fn Layers.path_goes_on(
   claim @is_on_path(depth + 1, child, rank, y)
   claim left == @left_of(child.start, y) - @left_of(node.start, y)
 
-  prove is_node(node.start, layer.node_bits) by { unfold @has_node(depth, node, y) }
-  prove layer.child_bits == @layers[depth + 1].node_bits by { @layer_is_built(depth) }
   nodes.node_has(node.start, layer.node_bits, rank)
-  child_is_before(rank, layer.node_bits, layer.child_bits, 0)
-  child_is_before(rank, layer.node_bits, layer.child_bits, digit)
-  child_is_before(rank, layer.node_bits, layer.child_bits, digit + 1)
   @child_is_a_node(depth, node, y, digit, child, left)
 }
 
@@ -292,7 +249,6 @@ proof fn Layers.path_ends(self, leaf: Node, rank: Int, y: Span, edge: Size) {
     == @left_of(edge, y) - @left_of(leaf.start, y)
 
   @layer_is_built(@layers.size - 1)
-  @entries_are_points(@layers.size - 1, leaf, y, 0)
   @entries_are_points(@layers.size - 1, leaf, y, edge - leaf.start)
 }
 

@@ -61,10 +61,7 @@ proof fn RangeTree.records_follow_points(
       and x_ranks[index] == @layers.x_at(place)
       and y_ranks[index] == @layers.y_at(place)
   } by {
-    @layers.place_has_point(place)
     shuffle.has_number(x_ranks, @layers.x_at(place))
-    prove places[@layers.x_at(place)] == place
-    @layers.point_has_place(places, y_ranks[index_of(x_ranks, @layers.x_at(place))])
   }
 }
 
@@ -106,11 +103,6 @@ proof fn RangeTree.stages_join(
       range_list(0, @records.size),
       place => @selects(place, x, y),
     )
-    permutation_filter(
-      @records,
-      records,
-      record => x.has(x_of(record), x_before) and y.has(y_of(record), y_before),
-    )
   }
 }
 
@@ -139,9 +131,4 @@ proof fn RangeTree.spans_count_alike(
     == @selected_count(x, y)
 
   @layers.scan_by_place(x_ranks, y_ranks)
-  count_same(
-    range_list(0, @records.size),
-    place => @layers.selects(place, x_ranks, y_ranks),
-    place => @selects(place, x, y),
-  )
 }

@@ -34,20 +34,6 @@ proof fn sample_grows<K: Owned, Record>(
   claim is_sample(entries, records, key_of, before)
 }
 
-proof fn sample_is_reordered<K: Owned, Record>(
-  earlier: [Entry<K>],
-  entries: [Entry<K>],
-  records: [Record],
-  key_of: fn(Record) -> K,
-  before: fn(K, K) -> Bool,
-) {
-  require is_sample(earlier, records, key_of, before), is_permutation(entries, earlier)
-  claim is_sample(entries, records, key_of, before)
-
-  permutation_distinct(entries, earlier, entry => entry.id)
-  permutation_has_same_items(entries, earlier)
-}
-
 proof fn Ranking.follows_entries<K: Owned, Record>(
   self,
   entries: [Entry<K>],
@@ -62,17 +48,4 @@ proof fn Ranking.follows_entries<K: Owned, Record>(
   prove every index, rank in @ranks { rank < entries.size and entries[rank].id == index } by {
     groups.has_entry(entries, index)
   }
-
-  prove is_shuffle(@ranks) by { unfold is_shuffle(@ranks) }
-}
-
-proof fn Ranking.follows_groups<K: Owned, Record>(
-  self,
-  grouped: Grouped<K>,
-  records: [Record],
-  key_of: fn(Record) -> K,
-  before: fn(K, K) -> Bool,
-) {
-  require @has_groups(grouped), grouped.is_for(records, key_of, before)
-  claim @is_for(records, key_of, before)
 }

@@ -81,20 +81,12 @@ spec fn Layers.times_found(self, queue: Queue, place: Size) -> Int {
   queue.visited.count_of(place) + @times_in(queue.runs, queue.count, place)
 }
 
-proof fn Layers.same_runs(self, runs: [Run], others: [Run], count: Int, place: Int) {
-  require count <= runs.size == others.size, every at in 0..count { runs[at] == others[at] }
-  claim @times_in(runs, count, place) == @times_in(others, count, place)
-
-  if count > 0 { @same_runs(runs, others, count - 1, place) }
-}
-
 proof fn Layers.entry_has_one_place(self, depth: Int, entry: Int) {
   require @is_built(), 0 <= depth < @layers.size, 0 <= entry < @x_ranks.size
   claim every place: Size {
     (@entry_of(depth, place) == entry) == (place == @place_of(depth, entry))
   } by {
     bits = @layers[depth].node_bits
-    unfold @entry_of(depth, place)
     nodes.position_is_filled(@x_ranks, bits, entry)
     nodes.point_is_dealt(@x_ranks, @leaf_bits(), source_of(@x_ranks, bits, entry))
     if place < @x_ranks.size {
@@ -119,8 +111,6 @@ proof fn Layers.place_is_read(self, run: Run, entry: Size) {
   }
 
   (at, place) = (source_of(@x_ranks, bits, entry), @place_of(run.depth, entry))
-  unfold @can_read(run)
-  @layer_is_built(run.depth)
   nodes.position_is_filled(@x_ranks, bits, entry)
   if layer.places.is_empty() { return }
 
@@ -138,9 +128,6 @@ proof fn is_unpacked(places: [u8], bits: Bits, at: Int, place: Size) {
   spec start = at * bits.ceil_div(8)
   claim 0 <= start <= places.size - 4
     and places.load_le32(start) & ((1 << bits) - 1) == place & ((1 << bits) - 1)
-
-  unfold is_packed(places, bits.ceil_div(8), at, place)
-  cases bits
 }
 
 proof fn Layers.digit_is_a_child(self, depth: Int, entry: Int) {
@@ -152,15 +139,6 @@ proof fn Layers.digit_is_a_child(self, depth: Int, entry: Int) {
     and layer.digits[entry] < 1 << (layer.node_bits - layer.child_bits)
 
   @layer_is_built(depth)
-  nodes.position_is_filled(@x_ranks, layer.node_bits, entry)
-  children_fill_node(layer.node_bits, layer.child_bits, 0)
-  rank = dealt(@x_ranks, layer.node_bits)[entry]
-  child_is_before(
-    rank,
-    layer.node_bits,
-    layer.child_bits,
-    1 << (layer.node_bits - layer.child_bits),
-  )
 }
 
 proof fn Layers.gap_is_empty(self, run: Run, line: Size, mask: u64, from: Int, to: Int) {
@@ -171,7 +149,5 @@ proof fn Layers.gap_is_empty(self, run: Run, line: Size, mask: u64, from: Int, t
   spec start = line * line_size
   claim every place: Size {
     not (@run_has(run, place) and start + from <= @entry_of(run.depth, place) < start + to)
-  } by {
-    prove not has_bit(mask, @entry_of(run.depth, place) - start)
   }
 }

@@ -1,12 +1,5 @@
 part of samplesort
 
-proof fn orders_entries<K>(entries: [Entry<K>], before: fn(K, K) -> Bool) {
-  require can_sort(entries, before)
-  claim is_strict_weak_order(entries, (a, b) => before(a.key, b.key))
-
-  unfold is_order(before)
-}
-
 proof fn neighbors_are_enough<K>(entries: [Entry<K>], before: fn(K, K) -> Bool) {
   require can_sort(entries, before)
   require every at in 1..entries.size { not before(entries[at].key, entries[at - 1].key) }
@@ -15,9 +8,6 @@ proof fn neighbors_are_enough<K>(entries: [Entry<K>], before: fn(K, K) -> Bool) 
   if entries.size < 2 { return }
   last = entries.size - 1
   neighbors_are_enough(entries[..last], before)
-  prove every at in 0..last { not before(entries[last].key, entries[at].key) } by {
-    order_of_three(before, entries[last].key, entries[last - 1].key, entries[at].key)
-  }
 }
 
 // A key gets to this node of the splitters' tree after `depth` comparisons.
@@ -54,9 +44,6 @@ proof fn paths_fork<K>(
 
   if left / 2 < right / 2 {
     paths_fork(tree, low, left / 2, high, right / 2, depth - 1, before)
-  } else {
-    order_of_three(before, tree[left / 2], low, high)
-    order_of_three(before, low, high, high)
   }
 }
 
@@ -142,16 +129,6 @@ proof fn dealing_divides<K>(
     come_from(entries, earlier, sources),
     is_dealt(parts, sources, bounds)
   claim is_sorted_up_to(entries, bounds, 0, before)
-
-  prove every part in 0..bounds.size { is_divided(entries, bounds[part], before) } by {
-    prove every at, source in sources { (at < bounds[part]) == (parts[source] < part) } by {
-      arrange.is_in_one_part(bounds, parts, parts[source], at)
-    }
-
-    unfold is_divided(entries, bounds[part], before)
-  }
-
-  unfold is_sorted_up_to(entries, bounds, 0, before)
 }
 
 // Where an entry was, before those from `start` up to `end` were reordered.
@@ -170,13 +147,6 @@ proof fn has_an_origin<T: Exact>(earlier: [T], items: [T], start: Int, end: Int)
     from = origin(earlier, items, start, end, at)
     (if start <= at < end { start <= from < end } else { from == at })
       and identical(item, earlier[from])
-  } by {
-    permutation_has_same_items(items[start..end], earlier[start..end])
-    if start <= at < end {
-      prove any other in earlier[start..end] { identical(other, items[start..end][at - start]) }
-    }
-
-    unfold origin(earlier, items, start, end, at)
   }
 }
 
@@ -203,27 +173,5 @@ proof fn part_is_sorted<K>(
 
   claim is_sorted_up_to(entries, bounds, part + 1, before)
 
-  unfold is_sorted_up_to(earlier, bounds, part, before)
-  prove can_sort(earlier[start..end], before)
   has_an_origin(earlier, entries, start, end)
-  prove can_sort(entries, before)
-  prove every later in part + 1..bounds.size { is_divided(entries, bounds[later], before) } by {
-    prove end <= bounds[later] by { unfold bounds_fit(bounds, parts) }
-    unfold is_divided(earlier, bounds[later], before)
-    unfold is_divided(entries, bounds[later], before)
-  }
-
-  prove every i in 0..entries.size {
-    every j in 0..i { j >= end or not before(entries[i].key, entries[j].key) }
-  } by {
-    if j < start {
-      prove not before(earlier[origin(earlier, entries, start, end, i)].key, earlier[j].key)
-    } else if i < end {
-      prove not before(entries[start..end][i - start].key, entries[start..end][j - start].key)
-    } else {
-      unfold is_divided(entries, end, before)
-    }
-  }
-
-  unfold is_sorted_up_to(entries, bounds, part + 1, before)
 }

@@ -56,10 +56,7 @@ proof fn Layers.node_has_point(self, depth: Int, node: Node, y: Span, at: Int) {
     == (y.has(at) and node.start <= @x_ranks[at] < node.start + (1 << bits))
 
   unfold @has_node(depth, node, y)
-  unfold position_of(@x_ranks, bits, at)
   nodes.point_is_dealt(@x_ranks, bits, at)
-  nodes.node_has(node.start, bits, @x_ranks[at])
-  nodes.node_has(node.start, bits, position_of(@x_ranks, bits, at))
   nodes.crossings_are_in_order(@x_ranks, bits, node.start, y.start, y.end)
   if node_of(@x_ranks[at], bits) == node.start {
     nodes.is_before_crossing(@x_ranks, bits, at, y.start)
@@ -74,10 +71,7 @@ proof fn Layers.empty_node_has_none(self, depth: Int, node: Node, y: Span) {
       and y.has(@y_at(place))
       and node.start <= @x_at(place) < @node_end(depth, node))
   } by {
-    if place < @x_ranks.size {
-      nodes.position_is_filled(@x_ranks, @leaf_bits(), place)
-      @node_has_point(depth, node, y, @y_at(place))
-    }
+    if place < @x_ranks.size { @node_has_point(depth, node, y, @y_at(place)) }
   }
 }
 
@@ -86,12 +80,10 @@ proof fn Layers.run_has_point(self, node: Node, run: Run, y: Span, place: Size) 
   claim @run_has(run, place)
     == @is_in_children(run.depth, node, run.digits.start, run.digits.end, y, place)
 
-  unfold @entry_of(run.depth, place)
   if place >= @x_ranks.size { return }
 
   (layer, rank, at) = (@layers[run.depth], @x_at(place), @y_at(place))
-  prove is_node(node.start, layer.node_bits) by { unfold @has_node(run.depth, node, y) }
-  prove layer.has_digits_of(dealt(@x_ranks, layer.node_bits)) by { @layer_is_built(run.depth) }
+  prove layer.has_digits_of(dealt(@x_ranks, layer.node_bits))
   nodes.position_is_filled(@x_ranks, @leaf_bits(), place)
   nodes.point_is_dealt(@x_ranks, layer.node_bits, at)
   nodes.node_has(node.start, layer.node_bits, rank)
@@ -112,10 +104,7 @@ proof fn Layers.run_of_node(self, node: Node, run: Run, y: Span) {
   }
 
   bits = @layers[run.depth].node_bits
-  unfold @has_node(run.depth, node, y)
-  unfold @can_read(run)
   nodes.crossings_are_in_order(@x_ranks, bits, node.start, y.start, y.end)
-  nodes.node_has(node.start, bits, run.entries.start)
 }
 
 proof fn Layers.run_of_child(
@@ -142,12 +131,9 @@ proof fn Layers.run_of_child(
   }
 
   next = @layers[depth + 1]
-  prove (digit + 1) << layer.child_bits <= inner.end << layer.child_bits
   @child_is_a_node(depth, node, y, digit, child, 0)
   prove depth + 2 == @layers.size or not next.places.is_empty() by { unfold @is_built() }
   prove run.digits.end << next.child_bits == 1 << layer.child_bits by {
-    @layer_is_built(depth)
-    @layer_is_built(depth + 1)
     children_fill_node(next.node_bits, next.child_bits, 0)
   }
 
@@ -253,13 +239,6 @@ spec fn Layers.is_splitting(
     }
 }
 
-proof fn Layers.walk_starts(self, queue: Queue, x: Span, y: Span) {
-  require @can_answer(x, y), not x.is_empty(), queue.count == 0, queue.visited.is_empty()
-  claim @has_walked(0, [Node { start: 0, entries: y }, Node.empty()], queue, x, y)
-
-  @query_starts(x, y)
-}
-
 proof fn Layers.split_goes_on(
   self,
   depth: Int,
@@ -304,6 +283,7 @@ proof fn Layers.split_goes_on(
     @empty_node_has_none(depth + 1, sides[1], y)
   }
 
+  // A selected point of the node is either in an inner child, or passed on to just one side.
   prove every place: Size {
     gained = @owes(depth + 1, sides[0], place)
       - @owes(depth + 1, earlier_sides[0], place)
@@ -314,6 +294,4 @@ proof fn Layers.split_goes_on(
   } by {
     cases done
   }
-
-  cases done
 }
