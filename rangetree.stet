@@ -88,6 +88,15 @@ spec fn RangeTree.agrees_with_scan(
   }
 }
 
+// The layers were walked once, and that visited each selected place once, and no other. It doesn't
+// say what the walk's closure did with the places.
+spec fn RangeTree.has_listed(self, x: Interval<X>, y: Interval<Y>) -> Bool {
+  Layers.each.calls.size == 1
+    and any Layers.each returned visited {
+      every place: Size { visited.count_of(place) == Int(@selects(place, x, y)) }
+    }
+}
+
 // Builds a tree whose keys are compared by `<`. It calls `x` and `y` once for each record.
 pub fn RangeTree.new<Record, X: Ordered + Owned, Y: Ordered + Owned>(
   take records: List<Record>,
@@ -187,17 +196,16 @@ pub fn RangeTree.count(self, x: Interval<X>, y: Interval<Y>) -> Size {
 // none. They aren't sorted, but the same query always gives the same order.
 pub fn RangeTree.list(self, x: Interval<X>, y: Interval<Y>) -> List<read Record> {
   from self
+  claim if @is_built() { @has_listed(x, y) }
 
   (x_ranks, y_ranks) = @ranks(x, y)
   var found = List<read Record>()
   found.reserve_exact(@layers.count(x_ranks, y_ranks))
-  _visited = @layers.each(x_ranks, y_ranks, place => {
+  _ = @layers.each(x_ranks, y_ranks, place => {
     @records.prefetch(place)
     found.push(@records[place])
   })
 
-  // A claim can't follow the closure, so this is as much of a listing as is proved.
-  prove if @is_built() { @has_visited(_visited, x, y) }
   found
 }
 
@@ -209,11 +217,10 @@ pub fn RangeTree.each<Record, X: Owned, Y: Owned, E>(
   y: Interval<Y>,
   visit: fn(Record) fails E,
 ) fails E {
-  (x_ranks, y_ranks) = @ranks(x, y)
-  _visited = @layers.each(x_ranks, y_ranks, place => visit(@records[place]))
+  claim if succeeds and @is_built() { @has_listed(x, y) }
 
-  // As in `list`, the proof stops at the places.
-  prove if @is_built() { @has_visited(_visited, x, y) }
+  (x_ranks, y_ranks) = @ranks(x, y)
+  _ = @layers.each(x_ranks, y_ranks, place => visit(@records[place]))
 }
 
 fn RangeTree.ranks(self, x: Interval<X>, y: Interval<Y>) -> (Span, Span) {

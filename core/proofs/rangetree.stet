@@ -20,11 +20,6 @@ spec fn RangeTree.selected_count(self, x: Interval<X>, y: Interval<Y>) -> Int {
   range_list(0, @records.size).count(place => @selects(place, x, y))
 }
 
-// Each selected place was visited once, and no other place was.
-spec fn RangeTree.has_visited(self, visited: [Size], x: Interval<X>, y: Interval<Y>) -> Bool {
-  every place: Size { visited.count_of(place) == Int(@selects(place, x, y)) }
-}
-
 // Each record is at the place of the point that has its two ranks.
 spec fn RangeTree.has_points(self, records: [Record], x_ranks: [u32], y_ranks: [u32]) -> Bool {
   @layers.is_built()
