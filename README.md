@@ -95,6 +95,7 @@ The proofs cover calls that return, and the key types and orders that this proje
 **Proved of a caller,** in test/caller_claims.stet:
 - An archive by year and surname, and a map by longitude and latitude, count what a scan with plain
   comparisons does. They're refused just when there are too many records, or a key is NaN.
+- Each named interval has the keys that the table above says, and `size` counts every record.
 - Building ends, even in an order that goes round in circles. Counting, visiting and listing end. A
   panic counts as an end.
 - Counting and visiting allocate nothing, where the order and the visitor don't.
@@ -109,8 +110,7 @@ The proofs cover calls that return, and the key types and orders that this proje
   million records. Up to 200,000 keys are also ranked by an order that answers so as to do the most
   harm. Where its own sort makes little progress, a build relies on the standard library's for its
   n log n.
-- That an error names the first bad key, that a NaN inside a longer key is noticed, and that the
-  intervals other than `between` and `half_open` have the edges that their names say.
+- That an error names the first bad key, and that a NaN inside a longer key is noticed.
 
 **Checked at run time:** the indexes and arithmetic that the compiler couldn't prove safe. That
 includes each rank, place and link that's stored in 32 bits, so one that didn't fit would panic, and

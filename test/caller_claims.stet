@@ -56,6 +56,36 @@ fn count_letters(letters: [Letter], from: Int, until: Int, first: Text, last: Te
   archive.count(Interval.half_open(from, until), Interval.between(first, last))
 }
 
+type When = any_time | during | since | later | until | earlier
+
+table When.years(self, year: Int) -> Interval<Int> {
+  :any_time | _ => Interval.all()
+  :during   | _ => Interval.exactly(year)
+  :since    | _ => Interval.at_least(year)
+  :later    | _ => Interval.greater_than(year)
+  :until    | _ => Interval.at_most(year)
+  :earlier  | _ => Interval.less_than(year)
+}
+
+// Returns how many of the letters were sent then, and how many there are in all.
+fn share_of_letters(letters: [Letter], when: When, year: Int) -> (Size, Size) fails BuildError {
+  claim fails == (letters.size > max_records)
+  claim if succeeds { result.1 == letters.size }
+  claim if succeeds {
+    result.0 == letters.count(letter => match when {
+      :any_time => true
+      :during => letter.year == year
+      :since => letter.year >= year
+      :later => letter.year > year
+      :until => letter.year <= year
+      :earlier => letter.year < year
+    })
+  }
+
+  archive = RangeTree.new(copy letters, x: letter => letter.year, y: letter => letter.surname)
+  (archive.count(when.years(year), Interval.all()), archive.size())
+}
+
 data Landmark { longitude: F64, latitude: F64 }
 
 fn count_landmarks(landmarks: [Landmark], west: F64, east: F64, south: F64, north: F64) -> Size
@@ -87,6 +117,7 @@ fn main() {
   ]
 
   if count_letters(letters, 1850, 1860, "A", "F") != 1
+      or share_of_letters(letters, :since, 1853) != (2, 3)
       or count_landmarks(landmarks, -10.0, 20.0, 45.0, 60.0) != 1 {
     fail WrongAnswer {}
   }
