@@ -20,6 +20,21 @@ test "the first NaN is found anywhere in a long list, whether or not the other k
   expect tree_of(points) fails :unordered_y(index) and index == bad
 }
 
+test "a bad x is named before an earlier bad y, and no key is extracted after it" {
+  (kinds, bad) = (each(3, 600), each(0..600))
+  var extracted = 0
+  is_named = RangeTree.new(
+    List.filled_by(600, at => at),
+    x: at => {
+      extracted += 1
+      if at >= bad { nan } else { F64(at % kinds) }
+    },
+    y: _ => nan,
+  ) fails :unordered_x(index) and index == bad
+
+  expect is_named and extracted == bad + 1
+}
+
 test "a NaN inside a key is refused too" {
   expect RangeTree.new([1.0, nan], x: n => (0, n), y: _ => 0) fails :unordered_x(1)
 }
