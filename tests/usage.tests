@@ -77,6 +77,22 @@ test "a visit that fails ends the listing" {
   expect stopped and visits == 2
 }
 
+test "wherever a visit fails in a large tree, it has seen just the start of the listing" {
+  tree = RangeTree.new(List.filled_by(70_000, n => n), x: n => n, y: n => n * 7919 % 70_000)
+  x = Interval.between(100, each(300, 69_000))
+  y = Interval.between(100, each(900, 69_000))
+  listed = tree.list(x, y).map(n => Int(n))
+  wanted = each(1, listed.size.ceil_div(3), listed.size - 1, listed.size)
+
+  var visited = List<Int>()
+  stopped = tree.each(x, y, n => {
+    visited.push(n)
+    if visited.size == wanted { fail Enough {} }
+  }) fails Enough {}
+
+  expect stopped and visited == listed[..wanted]
+}
+
 fn before_in_any_case(a: Text, b: Text) -> Bool { a.lower_ascii() < b.lower_ascii() }
 
 test "keys that the caller's order doesn't tell apart are equal" {
