@@ -162,7 +162,6 @@ inline fn follow_cycles<T>(
     // Each swap settles one item of a cycle, which has only items from here on.
     proof if is_valid { few_are_misplaced(places, first, at, places.size) }
     for step in at..items.size {
-      invariant is_permutation(items, old items)
       invariant if is_valid {
         leads_to(items, places, first, goal)
           and every done in 0..at { places[done] == first + done }

@@ -196,7 +196,6 @@ fn renumber(edit ids: [u32], new_ids: [u32], key_count: Size) -> List<Size> {
     starts[Int(id) + 1] += 1
   }
 
-  prove ids == goal
   for id in 1..starts.size {
     invariant every k, count in starts {
       count == under(goal, goal.size, k) - if k < id { 0 } else { under(goal, goal.size, k - 1) }

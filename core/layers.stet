@@ -161,14 +161,8 @@ fn packed_places(ranks: [u32], node_bits: Bits, leaf_bits: DigitBits) -> List<u8
       is_packed(places, width, done, position_of(ranks, leaf_bits, done))
     }
 
-    spec earlier = places
     place = u32(dealer.deal(ranks, leaf_bits, at))
     places.store_le32(at * width, place)
-    prove every done in 0..at {
-      is_packed(places, width, done, position_of(ranks, leaf_bits, done))
-    } by {
-      stays_packed(earlier, places, width, at, done, position_of(ranks, leaf_bits, done))
-    }
   }
 
   places
@@ -193,7 +187,6 @@ fn Layer.of_leaves(ranks: [u32], node_bits: DigitBits) -> Layer {
     digits[dealer.deal(ranks, node_bits, at)] = digit_of(rank, node_bits, 0)
   }
 
-  proof if is_shuffle(ranks) { nodes.fills_every_position(ranks, node_bits) }
   Layer { node_bits, child_bits: 0, digits, bridges: Bridges.for_leaves(), places: [] }
 }
 

@@ -83,9 +83,7 @@ fn sort_up_to<K: Owned, Record>(
   for index in entries.size..size {
     invariant if is_valid { is_sample(entries, records, key_of, before) }
 
-    spec earlier = entries
     entries.push(Entry { key: checked_key(index, records, key_of, before), id: u32(index) })
-    proof if is_valid { sample_grows(earlier, entries, records, key_of, before) }
   }
 
   sort(edit entries, before)

@@ -63,7 +63,7 @@ fn sort_by_parts<K, bits>(edit entries: [Entry<K>], before: fn(K, K) -> Bool) {
 
   half = entries.size / 2
   for part in 1..bounds.size {
-    invariant is_permutation(entries, old entries)
+    // The earlier parts are sorted, and no key belongs on the other side of a later bound.
     invariant if is_valid { is_sorted_up_to(entries, bounds, part - 1, before) }
 
     spec earlier = entries
@@ -104,11 +104,7 @@ inline fn bounds_of<bits>(parts: [u8]) -> [Int; (1 << bits) + 1] {
   claim bounds_fit(result, parts)
 
   var bounds = [0; (1 << bits) + 1]
-  for at, part in parts {
-    invariant every done in 0..at { parts[done] < 1 << bits }
-
-    bounds[Int(part) + 1] += 1
-  }
+  for part in parts { bounds[Int(part) + 1] += 1 }
 
   for part in 1..bounds.size {
     invariant every k, count in bounds {

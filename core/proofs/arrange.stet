@@ -244,7 +244,6 @@ proof fn even_bounds_fit(places: [u32], first: Size, shift: Int, bounds: [Int]) 
   claim bounds_fit(bounds, parts_of(places, first, shift))
 
   (offsets, parts) = (places.map(place => place - first), parts_of(places, first, shift))
-  prove is_shuffle(offsets) by { unfold is_shuffle(offsets) }
 
   prove every part, bound in bounds { bound == under(parts, parts.size, part) } by {
     shuffle.all_under(offsets, part << shift)

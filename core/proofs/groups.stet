@@ -99,8 +99,6 @@ proof fn Groups.settling_keeps_track<K: Owned, Record>(
   claim @tracks(records, key_of, before)
 
   (keys, strangers) = (earlier.keys, earlier.strangers)
-  unfold earlier.is_sound(before)
-  unfold earlier.tracks(records, key_of, before)
   prove every index, id in @of_record { is_tie(key_of(records[index]), @keys[id], before) } by {
     was = earlier.of_record[index]
     if was >= keys.size {

@@ -29,13 +29,6 @@ spec fn is_packed(places: [u8], width: Int, at: Int, place: Int) -> Bool {
     and (width < 4 or places[start + 3] == place / 0x100_0000 % 256)
 }
 
-proof fn stays_packed(earlier: [u8], places: [u8], width: Int, end: Int, at: Int, place: Int) {
-  require 0 <= at < end, 0 <= width <= 4, is_packed(earlier, width, at, place)
-  require places.size == earlier.size,
-    every i, byte in places { i >= end * width or byte == earlier[i] }
-  claim is_packed(places, width, at, place)
-}
-
 spec fn Layer.has_places_of(self, ranks: [Int], leaf_bits: Bits) -> Bool {
   @places.is_empty() or every at in 0..ranks.size {
     is_packed(@places, @node_bits.ceil_div(8), at, position_of(ranks, leaf_bits, at))

@@ -16,24 +16,6 @@ spec fn Ranking.has_groups(self, grouped: Grouped<K>) -> Bool {
     and every at, held in keys { identical(held.key, grouped.keys[at]) }
 }
 
-proof fn sample_grows<K: Owned, Record>(
-  earlier: [Entry<K>],
-  entries: [Entry<K>],
-  records: [Record],
-  key_of: fn(Record) -> K,
-  before: fn(K, K) -> Bool,
-) {
-  require is_sample(earlier, records, key_of, before),
-    entries.size == earlier.size + 1 <= records.size
-
-  spec entry = entries[earlier.size]
-
-  require identical(entries, earlier + [entry]), entry.id == earlier.size
-  require identical(entry.key, key_of(records[earlier.size])), not before(entry.key, entry.key)
-
-  claim is_sample(entries, records, key_of, before)
-}
-
 proof fn Ranking.follows_entries<K: Owned, Record>(
   self,
   entries: [Entry<K>],

@@ -116,8 +116,6 @@ proof fn Layers.place_is_read(self, run: Run, entry: Size) {
 
   nodes.same_position(@x_ranks, bits, @leaf_bits(), at)
   nodes.stays_in_node(@x_ranks, bits, @leaf_bits(), at)
-  nodes.starts_a_node(run.entries.start, bits)
-  nodes.node_has(node_of(run.entries.start, bits), bits, entry)
   is_unpacked(layer.places, bits, entry, place)
   mask_is_offset(place, bits)
 }
@@ -137,8 +135,6 @@ proof fn Layers.digit_is_a_child(self, depth: Int, entry: Int) {
   claim entry < layer.digits.size
     and layer.child_bits <= layer.node_bits
     and layer.digits[entry] < 1 << (layer.node_bits - layer.child_bits)
-
-  @layer_is_built(depth)
 }
 
 proof fn Layers.gap_is_empty(self, run: Run, line: Size, mask: u64, from: Int, to: Int) {

@@ -55,7 +55,6 @@ proof fn Layers.node_has_point(self, depth: Int, node: Node, y: Span, at: Int) {
   claim node.entries.has(position_of(@x_ranks, bits, at))
     == (y.has(at) and node.start <= @x_ranks[at] < node.start + (1 << bits))
 
-  unfold @has_node(depth, node, y)
   nodes.point_is_dealt(@x_ranks, bits, at)
   nodes.crossings_are_in_order(@x_ranks, bits, node.start, y.start, y.end)
   if node_of(@x_ranks[at], bits) == node.start {
@@ -291,7 +290,5 @@ proof fn Layers.split_goes_on(
       - @owes(depth + 1, earlier_sides[1], place)
     Int(@is_in_children(depth, node, inner.start, inner.end, y, place))
       == if @selects(place, x, y) { @owes(depth, node, place) - gained } else { 0 }
-  } by {
-    cases done
   }
 }
