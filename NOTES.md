@@ -1,18 +1,7 @@
 # Notes
 
 ## Open questions
-- SPEC.md asks for totally ordered keys, but a map's keys are floats, and NaN has no place in their
-  order. We refuse to build over a NaN key, so one bad landmark stops the whole build. Should such
-  records be kept instead, and found only where that key is unbounded?
-- A caller's own order can hide a NaN, and then other records go missing with no warning. Over the
-  keys 5, 1, NaN, 4, 2 and 3 in the order `a > b`, the interval from 4 to 2 finds nothing. Noticing
-  it would need `==` on the keys, which `with_order` doesn't ask for. Should it?
-- An edge with a NaN anywhere in it selects nothing. A scan agrees for a plain float, but would find
-  the key (2, 0.0) to be at least (1, NaN). Is an empty answer right there?
-- May the package ask more of a key than an order, for speed? Most of a build is spent comparing
-  keys. Doing that on several cores would refuse keys that hold a `shared` or foreign value, and
-  hashing them would need a trait that generic callers don't name. Either would stop some callers
-  from compiling, so we do neither.
+None.
 
 ## Rules that always hold
 1. A listing has every record that a full scan would select, once each, and no other. Records with
@@ -22,10 +11,24 @@
    listing adds only time in proportion to its length.
 4. Building takes n log n time and space, whatever the keys are.
 5. A tree never changes once it's built, so the same query always gets the same answer.
+6. A page is what you'd get by scanning the records, sorting the matches and cutting out that
+   stretch. They're sorted by the chosen key, then by the other key, and then in the order that they
+   were given to the build. Descending is the exact reverse, ties included. So consecutive pages, of
+   any sizes, show each match once, and together have as many as the count says.
+7. A page of k records takes at most (log n)² + k log n time, and a position at most (log n)²,
+   however many records match, are skipped or share a key.
+8. Nothing more than an order is asked of a key, whether to notice a NaN or for speed. So a build
+   neither hashes keys nor compares them on several cores, and a caller's own order can hide a NaN.
 
 ## Other rules
+- An edge with a NaN anywhere in it selects nothing, in every query, even though a scan would find
+  the key (2, 0.0) to be at least (1, NaN).
 - Each key is extracted once for each record, while the tree is built. A build that fails stops
   extracting at the bad key.
 - `list` and `each` give the same order. Callers may rely on it repeating, but not on what it is.
 - If several records have unordered keys, the error names the first with a bad x, or else the first
   with a bad y.
+- A negative skip, limit or position is the caller's mistake, so it panics if the compiler hasn't
+  refused it already. Any other is fine, up to the largest Int.
+- On five million records, sorted pages may make a build take up to half as long again as it would
+  without them, and may add up to 8 bytes to the index for each record.
