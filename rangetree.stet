@@ -17,6 +17,7 @@ import ./core/layers { Layers }
 import ./core/order { is_order }
 import ./core/shuffle { index_of, is_shuffle }
 import ./core/span { Span }
+import ./core/ties { Ties, break_ties }
 
 // One end of an interval: `:inclusive(key)`, `:exclusive(key)` or `:unbounded`.
 pub type Edge<K> = interval.Edge<K>
@@ -59,12 +60,15 @@ spec fn BuildError.is_true_of<Record, X: Owned, Y: Owned>(
   }
 }
 
-// The records are in the order that the layers chose for them.
+// The records are in the order that the layers chose for them. The ranks are in the order that the
+// records were given in.
 pub type RangeTree<Record, X: Owned, Y: Owned> {
   records: List<Record>,
   x_axis: Axis<X>,
   y_axis: Axis<Y>,
   layers: Layers,
+  x_ranks: ProofOnly<List<u32>>,
+  y_ranks: ProofOnly<List<u32>>,
 }
 
 // The tree has these records, and for every rectangle it selects and counts what a scan would.
@@ -150,29 +154,37 @@ pub fn RangeTree.with_order(
   tree
 }
 
-// Each axis comes with the rank of each record.
+// Each axis comes with its ties.
 fn RangeTree.of_axes(
   take records: List<Record>,
-  take x: (Axis<X>, List<u32>),
-  take y: (Axis<Y>, List<u32>),
+  take x: (Axis<X>, Ties),
+  take y: (Axis<Y>, Ties),
 ) -> RangeTree<Record, X, Y> {
-  spec are_ranks = is_shuffle((old x).1)
-    and is_shuffle((old y).1)
-    and (old x).1.size == (old y).1.size == (old records).size
+  spec are_ties = (old x).1.is_counted()
+    and (old y).1.is_counted()
+    and (old x).1.ids.size == (old y).1.ids.size == (old records).size
   claim identical(result.x_axis, x.0) and identical(result.y_axis, y.0)
-  claim if are_ranks { result.has_points(records, x.1, y.1) }
+  claim if are_ties { result.has_points(records) and result.has_ranks(x.1, y.1) }
 
-  (x_axis, x_ranks) = take x
-  (y_axis, y_ranks) = take y
+  (x_axis, x_ties) = take x
+  (y_axis, y_ties) = take y
+  (x_ranks, y_ranks) = break_ties(x_ties, y_ties)
+  spec given = (x_ranks, y_ranks)
   (layers, places) = Layers.new(scattered(x_ranks, y_ranks))
 
   var arranged = take records
-  proof if are_ranks { layers.places_are_a_shuffle(places) }
+  proof if are_ties { layers.places_are_a_shuffle(places) }
   move_to_places(edit arranged, gathered(places, x_ranks))
-  tree = RangeTree { records: arranged, x_axis, y_axis, layers }
-  proof if are_ranks {
-    tree.records_follow_points(old records, (old x).1, (old y).1, places)
+  tree = RangeTree {
+    records: arranged,
+    x_axis,
+    y_axis,
+    layers,
+    x_ranks: proof_only(given.0),
+    y_ranks: proof_only(given.1),
   }
+
+  proof if are_ties { tree.records_follow_points(old records, places) }
 
   tree
 }

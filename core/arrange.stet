@@ -11,7 +11,7 @@ pub const lookahead = 32
 const nearby_bits = 12
 
 // Returns a list that has each number at its place. `places` must have each index once.
-pub fn scattered(numbers: [u32], take places: List<u32>) -> List<u32> {
+pub fn scattered(numbers: [u32], places: [u32]) -> List<u32> {
   claim result.size == numbers.size
   claim if is_shuffle(places) {
     every at, place in places { result.get(place) == numbers.get(at) }

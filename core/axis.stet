@@ -8,8 +8,8 @@ import ./interval { Edge, Interval }
 import ./levels { Levels, Search, lifted }
 import ./order { covers_ranks, is_order, key_index, splits_at, stands_for }
 import ./ranking { Ranking }
-import ./shuffle { is_shuffle }
 import ./span { Span }
+import ./ties { Ties }
 
 // `sorted_keys` and `starts` are those of a Ranking of `size` records.
 pub type Axis<K: Owned> {
@@ -43,19 +43,20 @@ pub spec fn Axis.has_key(self, rank: Int, key: K) -> Bool {
   stands_for(@sorted_keys.keys, @starts, rank, key, @before)
 }
 
-// The keys are sorted, and each record has a rank of its own, where its key is.
+// The keys are sorted, and a record's key is at every rank that its ties allow it.
 pub spec fn Axis.is_for<K: Owned, Record>(
   self,
-  ranks: [u32],
+  ties: Ties,
   records: [Record],
   key_of: fn(Record) -> K,
   before: fn(K, K) -> Bool,
 ) -> Bool {
   @is_sorted(records.size)
     and @has_order(before)
-    and ranks.size == records.size
-    and is_shuffle(ranks)
-    and every index, rank in ranks { @has_key(rank, key_of(records[index])) }
+    and ties.is_for(records, key_of, before)
+    and every index, id in ties.ids {
+      every rank in ties.starts[id]..ties.starts[id + 1] { @has_key(rank, key_of(records[index])) }
+    }
 }
 
 // Whether a scan would select the key that has this rank.
@@ -69,12 +70,12 @@ pub spec fn Axis.is_span_of(self, interval: Interval<K>, span: Span) -> Bool {
   span.end <= @size and every rank in 0..@size { span.has(rank) == @selects(interval, rank) }
 }
 
-// Also returns the rank of each record. It extracts each key once, in order.
+// Also returns which records have equal keys. It extracts each key once, in order.
 pub fn Axis.new<K: Owned, Record>(
   records: [Record],
   key_of: fn(Record) -> K,
   take before: fn(K, K) -> Bool,
-) -> (Axis<K>, List<u32>) {
+) -> (Axis<K>, Ties) {
   claim if succeeds and is_order(before) { result.0.is_for(result.1, records, key_of, before) }
   claim if fails UnorderedKey { index } { is_unordered(index, records, key_of, before) }
 
@@ -85,7 +86,7 @@ pub fn Axis.new<K: Owned, Record>(
 pub fn Axis.natural<K: Ordered + Owned, Record>(
   records: [Record],
   key_of: fn(Record) -> K,
-) -> (Axis<K>, List<u32>) {
+) -> (Axis<K>, Ties) {
   claim if succeeds and is_order<K>(ascending) {
     result.0.is_for(result.1, records, key_of, ascending)
   }
@@ -112,9 +113,9 @@ fn Axis.of(
   take ranking: Ranking<K>,
   take before: fn(K, K) -> Bool,
   is_natural: Bool,
-) -> (Axis<K>, List<u32>) {
-  Ranking { sorted_keys, starts, ranks } = take ranking
-  (Axis { sorted_keys, starts, size: ranks.size, before, is_natural }, ranks)
+) -> (Axis<K>, Ties) {
+  Ranking { sorted_keys, starts, ties } = take ranking
+  (Axis { sorted_keys, starts, size: ties.ids.size, before, is_natural }, ties)
 }
 
 // Returns the ranks of the keys that are inside each of two intervals. The two searches take turns,

@@ -33,8 +33,8 @@ test keys_in {
 }
 
 test "equal keys get neighboring ranks" {
-  (_, ranks) = Axis.new([30, 20, 10, 20, 40], key => key, rising)
-  expect ranks == [3, 1, 0, 2, 4]
+  (_, ties) = Axis.new([30, 20, 10, 20, 40], key => key, rising)
+  expect ties.ranks() == [3, 1, 0, 2, 4]
 }
 
 test "a span has the ranks of just the keys inside its interval" (
@@ -42,10 +42,10 @@ test "a span has the ranks of just the keys inside its interval" (
   low: SmallKey,
   high: SmallKey,
 ) {
-  (axis, ranks) = Axis.new(keys, key => Int(key), rising)
+  (axis, ties) = Axis.new(keys, key => Int(key), rising)
   closed = axis.ranks(Interval.between(Int(low), Int(high)))
   open = axis.ranks(Interval { low: :exclusive(Int(low)), high: :exclusive(Int(high)) })
-  for index, rank in ranks {
+  for index, rank in ties.ranks() {
     expect closed.has(rank) == (low <= keys[index] <= high)
     expect open.has(rank) == (low < keys[index] < high)
   }

@@ -6,31 +6,27 @@ part proofs/groups
 
 import ./counting { under }
 import ./extraction { UnorderedKey, checked_key, is_unordered }
-import ./order { covers_ranks, is_order, is_tie, key_index }
+import ./order { is_order, is_tie }
 import ./samplesort { Entry, can_sort, is_sorted, sort }
-import ./shuffle { is_shuffle }
+import ./ties { Ties, are_starts }
 
 // The number of keys that are looked up side by side.
 const batch_size = 64
 
-// The distinct keys in order, the first rank of each, and the rank of each record.
-pub data Grouped<K: Owned> { keys: List<K>, starts: List<u32>, ranks: List<u32> }
+// The distinct keys in order, and which of them each record has.
+pub data Grouped<K: Owned> { keys: List<K>, ties: Ties }
 
-// The keys are in order with no two equal, and each record has a rank of its own among its key's.
+// The keys are in order with no two equal, and each record has the id of its own.
 pub spec fn Grouped.is_for<K: Owned, Record>(
   self,
   records: [Record],
   key_of: fn(Record) -> K,
   before: fn(K, K) -> Bool,
 ) -> Bool {
-  @ranks.size == records.size
-    and is_shuffle(@ranks)
-    and covers_ranks(@starts, records.size, @keys.size)
+  @ties.ids.size == records.size
+    and are_starts(@ties.starts, @ties.ids, @keys.size)
     and is_rising(@keys, before)
-    and every index, rank in @ranks {
-      at = key_index(@starts, rank)
-      0 <= at < @keys.size and is_tie(key_of(records[index]), @keys[at], before)
-    }
+    and every index, id in @ties.ids { is_tie(key_of(records[index]), @keys[id], before) }
 }
 
 pub spec fn is_rising<K>(keys: [K], before: fn(K, K) -> Bool) -> Bool {
@@ -106,7 +102,10 @@ pub fn group<K: Owned, Record>(
     groups.settling_keeps_track(earlier, records, key_of, before)
   }
 
-  groups.ranked()
+  Grouped {
+    keys: take groups.keys,
+    ties: Ties { ids: take groups.of_record, starts: take groups.starts },
+  }
 }
 
 type Groups<K: Owned> {
@@ -267,41 +266,6 @@ inline fn Groups.add<K: Owned, Record>(
 
   @add_stranger(key)
   false
-}
-
-// Gives the records of each group neighboring ranks. There must be no strangers.
-fn Groups.ranked(take self) -> Grouped<K> {
-  claim identical(result.keys, @keys)
-  claim if are_starts(@starts, @of_record, @keys.size) {
-    are_ranked(@of_record, @keys.size, result.starts, result.ranks)
-  }
-
-  (starts, ranks) = rank_by_group(take @of_record, take @starts, @keys.size)
-  Grouped { keys: take @keys, starts, ranks }
-}
-
-fn rank_by_group(
-  take ids: List<u32>,
-  take starts: List<Size>,
-  key_count: Size,
-) -> (List<u32>, List<u32>) {
-  spec is_valid = are_starts(old starts, old ids, key_count)
-  claim if is_valid { are_ranked(ids, key_count, result.0, result.1) }
-
-  firsts = starts[..key_count].map(start => u32(start))
-  var next = take starts, ranks = take ids
-  for at in 0..ranks.size {
-    invariant if is_valid {
-      every key, rank in next { rank == next_rank(old ids, at, key) }
-    }
-
-    id = ranks[at]
-    ranks[at] = u32(next[id])
-    next[id] += 1
-  }
-
-  proof if is_valid { ranking_ends(old ids, key_count, firsts, ranks) }
-  (firsts, ranks)
 }
 
 // A binary search tree in which the commoner keys take fewer comparisons to reach. A link below the

@@ -7,16 +7,16 @@ import ./groups { Grouped, group, has_each_id, is_sample }
 import ./levels { Levels }
 import ./order { Held, are_sorted, covers_ranks, is_order, is_tie, stands_for }
 import ./samplesort { Entry, is_sorted, sort }
-import ./shuffle { is_shuffle }
+import ./ties { Ties }
 
 // The first 64th of the keys shows whether they repeat enough to be worth grouping.
 const sample_shift = 6
 
 // If the keys were grouped, each is stored once, and `starts` has the first rank of each. Otherwise
 // `starts` is empty, and there's a key for each rank.
-pub data Ranking<K: Owned> { sorted_keys: Levels<K>, starts: List<u32>, ranks: List<u32> }
+pub data Ranking<K: Owned> { sorted_keys: Levels<K>, starts: List<u32>, ties: Ties }
 
-// The keys are in order, and each record has a rank of its own, where its key is.
+// The keys are in order, and a record's key is at every rank that its ties allow it.
 pub spec fn Ranking.is_for<K: Owned, Record>(
   self,
   records: [Record],
@@ -24,12 +24,13 @@ pub spec fn Ranking.is_for<K: Owned, Record>(
   before: fn(K, K) -> Bool,
 ) -> Bool {
   keys = @sorted_keys.keys
-  @ranks.size == records.size
-    and is_shuffle(@ranks)
+  @ties.is_for(records, key_of, before)
     and covers_ranks(@starts, records.size, keys.size)
     and are_sorted(keys, before)
-    and every index, rank in @ranks {
-      stands_for(keys, @starts, rank, key_of(records[index]), before)
+    and every index, id in @ties.ids {
+      every rank in @ties.starts[id]..@ties.starts[id + 1] {
+        stands_for(keys, @starts, rank, key_of(records[index]), before)
+      }
     }
 }
 
@@ -56,7 +57,7 @@ pub fn Ranking.new<K: Owned, Record>(
 
   sort_up_to(edit entries, records.size, records, key_of, before)
   spec sorted = entries
-  ranking = Ranking.of_sorted(entries)
+  ranking = Ranking.of_sorted(entries, before)
   proof if is_order(before) { ranking.follows_entries(sorted, records, key_of, before) }
   ranking
 }
@@ -89,19 +90,10 @@ fn sort_up_to<K: Owned, Record>(
   sort(edit entries, before)
 }
 
-fn Ranking.of_sorted(take entries: List<Entry<K>>) -> Ranking<K> {
-  claim result.has_entries(entries)
+fn Ranking.of_sorted(take entries: List<Entry<K>>, before: fn(K, K) -> Bool) -> Ranking<K> {
+  claim result.has_entries(entries, before)
 
-  var ranks = List.filled(entries.size, u32(0))
-  for rank, entry in entries {
-    invariant if has_each_id(entries) {
-      every done in 0..rank { ranks[entries[done].id] == done }
-    }
-
-    if entries.get(rank + lookahead) is some(later) { ranks.prefetch(later.id) }
-    ranks[entry.id] = u32(rank)
-  }
-
+  ties = ties_of(entries, before)
   var sorted_keys = Levels<K>.new(entries.size)
   for at, entry in take entries {
     invariant sorted_keys.keys.size == at
@@ -110,13 +102,28 @@ fn Ranking.of_sorted(take entries: List<Entry<K>>) -> Ranking<K> {
     sorted_keys.push(entry.key)
   }
 
-  Ranking { sorted_keys, starts: [], ranks }
+  Ranking { sorted_keys, starts: [], ties }
+}
+
+// The entries are sorted, so equal keys are neighbors.
+fn ties_of<K>(entries: [Entry<K>], before: fn(K, K) -> Bool) -> Ties {
+  var ids = List.filled(entries.size, u32(0)), starts = List<Size>()
+  starts.reserve_exact(entries.size + 1)
+  for rank, entry in entries {
+    if entries.get(rank + lookahead) is some(later) { ids.prefetch(later.id) }
+    if rank == 0 or before(entries[rank - 1].key, entry.key) { starts.push(rank) }
+    ids[entry.id] = u32(starts.size - 1)
+  }
+
+  starts.push(entries.size)
+  Ties { ids, starts }
 }
 
 fn Ranking.of_groups(take grouped: Grouped<K>) -> Ranking<K> {
   claim result.has_groups(grouped)
 
-  Grouped { keys, starts, ranks } = take grouped
+  Grouped { keys, ties } = take grouped
+  starts = ties.starts[..keys.size].map(start => u32(start))
   var sorted_keys = Levels<K>.new(keys.size)
   for at, key in take keys {
     invariant sorted_keys.keys.size == at
@@ -125,5 +132,5 @@ fn Ranking.of_groups(take grouped: Grouped<K>) -> Ranking<K> {
     sorted_keys.push(key)
   }
 
-  Ranking { sorted_keys, starts, ranks }
+  Ranking { sorted_keys, starts, ties }
 }

@@ -1,7 +1,7 @@
 import random
 import ./adversary { Adversary, Tactic }
 
-type Pattern = distinct | few | skewed | in_runs | few_then_distinct
+type Pattern = distinct | few | skewed | in_runs | few_then_distinct | distinct_then_few
 
 fn Pattern.key(self, at: Size, edit rng: random.Rng) -> Int {
   match self {
@@ -10,6 +10,7 @@ fn Pattern.key(self, at: Size, edit rng: random.Rng) -> Int {
     :skewed => rng.below(2 << rng.below(9))
     :in_runs => at / 10
     :few_then_distinct => if at < 2000 { rng.below(4) } else { rng.below(1 << 40) }
+    :distinct_then_few => if at < 500 { rng.below(1 << 40) } else { rng.below(4) }
   }
 }
 
@@ -39,14 +40,17 @@ test "the ranks sort the keys in n log n comparisons, and each is extracted once
   (ranking, comparisons) = ranking_of(keys)
 
   sorted = keys.sorted()
-  expect ranking.ranks.sorted() == List.filled_by(size, rank => u32(rank))
-  expect ranking.ranks.map(rank => sorted[rank]) == keys
+  expect ranking.ties.ranks().sorted() == List.filled_by(size, rank => u32(rank))
+  expect ranking.ties.ranks().map(rank => sorted[rank]) == keys
   expect comparisons <= 3 * size * size.bit_width()
-  if size == 20_000 { expect ranking.starts.is_empty() == (pattern is :distinct) }
-  if not ranking.starts.is_empty() {
-    firsts = List.filled_by(size, rank => u32(rank))
-    expect ranking.starts == firsts.filter(rank => rank == 0 or sorted[rank - 1] < sorted[rank])
+  if size == 20_000 {
+    expect ranking.starts.is_empty() == (pattern is :distinct | :distinct_then_few)
   }
+
+  firsts =
+    List.filled_by(size, rank => rank).filter(rank => rank == 0 or sorted[rank - 1] < sorted[rank])
+  expect ranking.ties.starts.map(start => Int(start)) == firsts + [size]
+  if not ranking.starts.is_empty() { expect ranking.starts == firsts.map(rank => u32(rank)) }
 }
 
 test "a common key takes few comparisons, however many others there are" {
@@ -77,12 +81,12 @@ test "an order that answers so as to do the most harm gets no more than n log n 
   // Real keys cost just as much, and are ranked the same.
   keys = adversary.values()
   (replayed, comparisons) = ranking_of(keys)
-  expect comparisons == adversary.comparisons and replayed.ranks == ranking.ranks
+  expect comparisons == adversary.comparisons and replayed.ties == ranking.ties
   expect ranking.starts.is_empty() == not has_ties
 
   // This fails if the sort has changed, and the adversary no longer knows how to hurt it.
   if tactic is :both_sides and not has_ties { expect comparisons > limit / 2 }
 
   sorted = keys.sorted()
-  expect ranking.ranks.map(rank => sorted[rank]) == keys
+  expect ranking.ties.ranks().map(rank => sorted[rank]) == keys
 }

@@ -200,47 +200,6 @@ proof fn new_ids_are_used(earlier: [u32], new_ids: [u32], ids: [u32], count: Int
   claim uses_ids(ids, count)
 }
 
-spec fn are_starts(starts: [Size], ids: [u32], key_count: Int) -> Bool {
-  starts.size == key_count + 1
-    and (every id in ids { id < key_count })
-    and every key, start in starts { start == under(ids, ids.size, key) }
-}
-
-// The rank that's next for a key, when the records before `at` have theirs.
-spec fn next_rank(ids: [u32], at: Int, key: Int) -> Int {
-  under(ids, ids.size, key) + under(ids, at, key + 1) - under(ids, at, key)
-}
-
-spec fn are_ranked(ids: [u32], key_count: Int, starts: [u32], ranks: [u32]) -> Bool {
-  ranks.size == ids.size
-    and is_shuffle(ranks)
-    and covers_ranks(starts, ids.size, key_count)
-    and every at, rank in ranks { key_index(starts, rank) == ids[at] }
-}
-
-proof fn ranking_ends(ids: [u32], key_count: Int, starts: [u32], ranks: [u32]) {
-  require ranks.size == ids.size, starts.size == key_count
-  require every at, id in ids { id < key_count and ranks[at] == next_rank(ids, at, id) }
-  require every key, start in starts { start == under(ids, ids.size, key) }
-  claim are_ranked(ids, key_count, starts, ranks)
-
-  size = ids.size
-  counting.none_under(ids, size, 0)
-
-  prove every at, rank in ranks { rank < size and key_index(starts, rank) == ids[at] } by {
-    id = Int(ids[at])
-    counting.between_grows(ids, 0, at, id, id + 1)
-    counting.between_grows(ids, at + 1, size, id, id + 1)
-    order.key_index_is_between(starts, size, key_count, rank)
-  }
-
-  prove every at, rank in ranks {
-    every earlier in 0..at { ranks[earlier] != rank }
-  } by {
-    counting.between_grows(ids, earlier + 1, at, ids[at], ids[at] + 1)
-  }
-}
-
 // The least answer of a search that follows this link.
 spec fn least_answer(link: u32, lows: [Size]) -> Int {
   if link < lows.size { lows[link] } else { link - lows.size }

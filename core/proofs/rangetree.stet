@@ -20,59 +20,57 @@ spec fn RangeTree.selected_count(self, x: Interval<X>, y: Interval<Y>) -> Int {
   range_list(0, @records.size).count(place => @selects(place, x, y))
 }
 
+spec fn RangeTree.has_ranks(self, x_ties: Ties, y_ties: Ties) -> Bool {
+  x_ties.is_broken_by(y_ties, @x_ranks) and y_ties.is_broken_by(x_ties, @y_ranks)
+}
+
 // Each record is at the place of the point that has its two ranks.
-spec fn RangeTree.has_points(self, records: [Record], x_ranks: [u32], y_ranks: [u32]) -> Bool {
+spec fn RangeTree.has_points(self, records: [Record]) -> Bool {
   @layers.is_built()
-    and @layers.x_ranks.size == @records.size == records.size == x_ranks.size == y_ranks.size
+    and @layers.x_ranks.size == @records.size == records.size == @x_ranks.size == @y_ranks.size
     and is_permutation(@records, records)
     and every place, record in @records {
-      index = index_of(x_ranks, @layers.x_at(place))
+      index = index_of(@x_ranks, @layers.x_at(place))
       identical(record, records[index])
-        and x_ranks[index] == @layers.x_at(place)
-        and y_ranks[index] == @layers.y_at(place)
+        and @x_ranks[index] == @layers.x_at(place)
+        and @y_ranks[index] == @layers.y_at(place)
     }
 }
 
-proof fn RangeTree.records_follow_points(
-  self,
-  records: [Record],
-  x_ranks: [u32],
-  y_ranks: [u32],
-  places: [u32],
-) {
-  require @layers.is_built(), @layers.has_places(places), is_shuffle(x_ranks), is_shuffle(y_ranks)
-  require @layers.x_ranks.size == @records.size == records.size == x_ranks.size == y_ranks.size
-  require every index, rank in y_ranks { @layers.x_ranks[rank] == x_ranks[index] }
+proof fn RangeTree.records_follow_points(self, records: [Record], places: [u32]) {
+  require @layers.is_built(), @layers.has_places(places), is_shuffle(@x_ranks), is_shuffle(@y_ranks)
+  require @layers.x_ranks.size == @records.size == records.size == @x_ranks.size == @y_ranks.size
+  require every index, rank in @y_ranks { @layers.x_ranks[rank] == @x_ranks[index] }
   require is_permutation(@records, records)
-  require every index, rank in x_ranks {
+  require every index, rank in @x_ranks {
     places[rank] < @records.size and identical(@records[places[rank]], records[index])
   }
 
-  claim @has_points(records, x_ranks, y_ranks)
+  claim @has_points(records)
 
   prove every place, record in @records {
-    index = index_of(x_ranks, @layers.x_at(place))
+    index = index_of(@x_ranks, @layers.x_at(place))
     identical(record, records[index])
-      and x_ranks[index] == @layers.x_at(place)
-      and y_ranks[index] == @layers.y_at(place)
+      and @x_ranks[index] == @layers.x_at(place)
+      and @y_ranks[index] == @layers.y_at(place)
   } by {
-    shuffle.has_number(x_ranks, @layers.x_at(place))
+    shuffle.has_number(@x_ranks, @layers.x_at(place))
   }
 }
 
 proof fn RangeTree.stages_join(
   self,
   records: [Record],
-  x_ranks: [u32],
-  y_ranks: [u32],
+  x_ties: Ties,
+  y_ties: Ties,
   x_of: fn(Record) -> X,
   x_before: fn(X, X) -> Bool,
   y_of: fn(Record) -> Y,
   y_before: fn(Y, Y) -> Bool,
 ) {
-  require @x_axis.is_for(x_ranks, records, x_of, x_before)
-  require @y_axis.is_for(y_ranks, records, y_of, y_before)
-  require @has_points(records, x_ranks, y_ranks)
+  require @x_axis.is_for(x_ties, records, x_of, x_before)
+  require @y_axis.is_for(y_ties, records, y_of, y_before)
+  require @has_points(records), @has_ranks(x_ties, y_ties)
   claim @agrees_with_scan(records, x_of, x_before, y_of, y_before)
 
   prove every x: Interval<X> {

@@ -1,18 +1,22 @@
 part of ranking
 
-spec fn Ranking.has_entries(self, entries: [Entry<K>]) -> Bool {
+spec fn Ranking.has_entries(self, entries: [Entry<K>], before: fn(K, K) -> Bool) -> Bool {
   keys = @sorted_keys.keys
   @starts.is_empty()
-    and @ranks.size == keys.size == entries.size
+    and @ties.ids.size == keys.size == entries.size
     and (every at, held in keys { identical(held.key, entries[at].key) })
-    and (not has_each_id(entries) or every rank, entry in entries { @ranks[entry.id] == rank })
+    and (not has_each_id(entries) or every rank, entry in entries {
+      id = @ties.ids[entry.id]
+      @ties.has_rank(id, rank)
+        and (rank == 0 or (@ties.starts[id] == rank) == before(entries[rank - 1].key, entry.key))
+    })
 }
 
 spec fn Ranking.has_groups(self, grouped: Grouped<K>) -> Bool {
   keys = @sorted_keys.keys
-  @starts == grouped.starts
-    and @ranks == grouped.ranks
-    and keys.size == grouped.keys.size
+  @ties == grouped.ties
+    and keys.size == grouped.keys.size == @starts.size
+    and (every at, start in @starts { @ties.starts.get(at) == start })
     and every at, held in keys { identical(held.key, grouped.keys[at]) }
 }
 
@@ -23,11 +27,13 @@ proof fn Ranking.follows_entries<K: Owned, Record>(
   key_of: fn(Record) -> K,
   before: fn(K, K) -> Bool,
 ) {
-  require @has_entries(entries), entries.size == records.size
+  require @has_entries(entries, before), entries.size == records.size
   require is_sample(entries, records, key_of, before), is_sorted(entries, before)
   claim @is_for(records, key_of, before)
 
-  prove every index, rank in @ranks { rank < entries.size and entries[rank].id == index } by {
+  prove every index in 0..records.size {
+    any entry in entries { entry.id == index }
+  } by {
     groups.has_entry(entries, index)
   }
 }

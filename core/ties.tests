@@ -1,0 +1,19 @@
+type Id = Int where 0 <= it < 4
+
+fn ties_of(ids: [Id]) -> Ties {
+  Ties {
+    ids: ids.map(id => u32(id)),
+    starts: List.filled_by(5, limit => Size(ids.count(id => id < limit))),
+  }
+}
+
+test "a tie goes by the other key, and then by the order that the records came in" (
+  keys: [(Id, Id)],
+) {
+  (x_ranks, y_ranks) = break_ties(ties_of(keys.map(key => key.0)), ties_of(keys.map(key => key.1)))
+
+  indexes = List.filled_by(keys.size, index => index)
+  in_order = indexes.map(index => u32(index))
+  expect indexes.sorted_by(at => (keys[at].0, keys[at].1, at)).map(at => x_ranks[at]) == in_order
+  expect indexes.sorted_by(at => (keys[at].1, keys[at].0, at)).map(at => y_ranks[at]) == in_order
+}
