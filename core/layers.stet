@@ -8,7 +8,7 @@
 // node's positions in its layer are the same numbers as its x ranks, and no node has to be stored.
 // Only a layer's last node may be short. In the top layer, a point's position is its y rank, and
 // the bridges carry a span of those down to any node without another search.
-part listing, proofs/layers, proofs/paths, proofs/runs, proofs/walk
+part listing, paging, proofs/layers, proofs/paths, proofs/runs, proofs/walk
 
 import masks
 import cpu/simd512
@@ -35,8 +35,13 @@ type Layer {
   places: List<u8>,
 }
 
-// The layers go from the root down to the leaves. `x_ranks` has each point's, in order of y.
-pub type Layers { layers: List<Layer>, pub readonly x_ranks: ProofOnly<List<u32>> }
+// The layers go from the root down to the leaves. `x_ranks` has each point's, in order of y, and
+// `y_ranks` has each point's, in order of place.
+pub type Layers {
+  layers: List<Layer>,
+  y_ranks: List<u32>,
+  pub readonly x_ranks: ProofOnly<List<u32>>,
+}
 
 // Every digit, bridge and place is right for the points.
 pub spec fn Layers.is_built(self) -> Bool {
@@ -87,6 +92,7 @@ pub fn Layers.new(take x_ranks: List<u32>, digit_bits: DigitBits = 8) -> (Layers
   size = x_ranks.size
   branch_count = max(max(size - 1, 0).bit_width().ceil_div(digit_bits) - 1, 0)
 
+  y_ranks = y_ranks_by_place(x_ranks, digit_bits)
   var layers = List<Layer>(), ranks = take x_ranks
   proof root_is_big_enough(given, size, digit_bits, branch_count)
   for height in reverse 1..branch_count + 1 {
@@ -125,7 +131,14 @@ pub fn Layers.new(take x_ranks: List<u32>, digit_bits: DigitBits = 8) -> (Layers
   }
 
   layers.push(leaves)
-  (Layers { layers, x_ranks: proof_only(given) }, places)
+  (Layers { layers, y_ranks, x_ranks: proof_only(given) }, places)
+}
+
+fn y_ranks_by_place(x_ranks: [u32], leaf_bits: DigitBits) -> List<u32> {
+  var y_ranks = List.filled(x_ranks.size, u32(0)), dealer = Dealer.new(x_ranks, leaf_bits)
+  for at in 0..x_ranks.size { y_ranks[dealer.deal(x_ranks, leaf_bits, at)] = u32(at) }
+
+  y_ranks
 }
 
 fn Layer.of_branches(

@@ -38,6 +38,18 @@ fn Sample.expect_same_as_scan(self, x: Span, y: Span) {
   expect listed.sorted() == scanned.map(rank => @places[rank]).sorted()
 }
 
+fn Sample.expect_page_of_scan(self, x: Span, y: Span, skip: Size, limit: Size) {
+  by_y = @x_ranks[y.start..y.end].filter(rank => x.start <= rank < x.end)
+  for key in SortKey.all {
+    rising = (if key is :x { by_y.sorted() } else { by_y }).map(rank => Size(@places[rank]))
+    for direction in Direction.all {
+      sorted = if direction is :ascending { rising } else { rising.reversed() }
+      expect @layers.page(x, y, key, direction, skip, limit)
+        == sorted[min(skip, sorted.size)..].first_items(limit)
+    }
+  }
+}
+
 // Short digits give these few points up to four layers.
 test "every rectangle of a small tree agrees with a scan" {
   size = each(0..=13)
@@ -45,6 +57,32 @@ test "every rectangle of a small tree agrees with a scan" {
   spans = all_spans(size)
   for x in spans {
     for y in spans { sample.expect_same_as_scan(x, y) }
+  }
+}
+
+test "every page of every rectangle of a small tree agrees with a scan" {
+  size = each(0..=7)
+  sample = Sample.new(shuffled_ranks(size, size), each(1, 2, 3))
+  spans = all_spans(size)
+  for x in spans {
+    for y in spans {
+      for page in all_spans(min(x.size(), y.size()) + 1) {
+        sample.expect_page_of_scan(x, y, page.start, page.size())
+      }
+    }
+  }
+}
+
+test "pages of trees with up to six layers agree with a scan" {
+  (size, digit_bits) = each((255, 8), (256, 8), (257, 8), (3000, 2), (3000, 8), (66_000, 8))
+  shuffled = shuffled_ranks(size, size)
+  sample = Sample.new(each(shuffled, shuffled.sorted(), shuffled.sorted().reversed()), digit_bits)
+
+  var rng = random.new(size)
+  for _ in 0..20 {
+    (x, y) = (random_span(edit rng, size), random_span(edit rng, size))
+    skip = rng.below(sample.layers.count(x, y) + 2)
+    sample.expect_page_of_scan(x, y, skip, rng.below(2 << rng.below(12)))
   }
 }
 
@@ -84,7 +122,7 @@ test "a tree with two layers of full-sized branches agrees with a scan" {
 test "a tree has at most one entry for each point in each of about log n layers" {
   (size, layer_count) = each((0, 1), (256, 1), (257, 2), (10_000, 2), (65_536, 2), (65_537, 3))
   (tree, _) = Layers.new(shuffled_ranks(size, 1))
-  expect tree.layers.size == layer_count
+  expect tree.layers.size == layer_count and tree.y_ranks.size == size
   for depth, layer in tree.layers {
     has_places = depth == layer_count - 2
     expect size < layer.digits.size <= size + 128
