@@ -1,8 +1,9 @@
 // A frozen index over records with two ordered keys, x and y, which counts or lists those inside a
-// rectangle. It's a layered range tree with fractional cascading.
+// rectangle, or gives a sorted page of them. It's a layered range tree with fractional cascading.
 //
-// For n records, building takes O(n log n) time and space, a count takes O(log n) time, and listing
-// k records takes O(log n + k). Those are worst cases, whatever the keys are.
+// For n records, building takes O(n log n) time and space, a count takes O(log n) time, listing k
+// records takes O(log n + k), and a page of k takes O(log² n + k log k). Those are worst cases,
+// whatever the keys are.
 
 pub module
 
@@ -26,6 +27,15 @@ pub type Edge<K> = interval.Edge<K>
 // or use `all`, `between`, `half_open`, `exactly`, `at_least`, `greater_than`, `at_most` or
 // `less_than`. An interval is empty if its edges are the wrong way round, or if one has a NaN.
 pub type Interval<K> = interval.Interval<K>
+
+// The key that a page is sorted by: `:x` or `:y`.
+pub type SortKey = layers.SortKey
+
+// `:ascending` or `:descending`.
+pub type Direction = layers.Direction
+
+// A skip, a limit or a position, which is any Int that isn't negative.
+pub type Whole = layers.Whole
 
 // Ranks are stored in 32 bits, which halves the memory for them.
 pub const max_records = 1 << 32
@@ -233,6 +243,49 @@ pub fn RangeTree.each<Record, X: Owned, Y: Owned, E>(
 
   (x_ranks, y_ranks) = @ranks(x, y)
   _ = @layers.each(x_ranks, y_ranks, place => visit(@records[place]))
+}
+
+// Sorts the records that `list` would return, leaves out the first `skip`, and returns at most
+// `limit` of the rest. Ascending goes by `key`, then by the other key, and then in the order that
+// the records were given to the build. Descending is the exact reverse. Its time doesn't grow with
+// the number of records that match or are skipped.
+pub fn RangeTree.page(
+  self,
+  x: Interval<X>,
+  y: Interval<Y>,
+  key: SortKey,
+  direction: Direction,
+  skip: Whole,
+  limit: Whole,
+) -> List<read Record> {
+  from self
+
+  (x_ranks, y_ranks) = @ranks(x, y)
+  places = @layers.page(x_ranks, y_ranks, key, direction, skip, limit)
+  var found = List<read Record>()
+  found.reserve_exact(places.size)
+  for place in places {
+    @records.prefetch(place)
+    found.push(@records[place])
+  }
+
+  found
+}
+
+// Returns the record that would begin a page that skips `position` records, if there is one.
+pub fn RangeTree.record_at(
+  self,
+  x: Interval<X>,
+  y: Interval<Y>,
+  key: SortKey,
+  direction: Direction,
+  position: Whole,
+) -> read Record? {
+  from self
+
+  (x_ranks, y_ranks) = @ranks(x, y)
+  [place] = @layers.page(x_ranks, y_ranks, key, direction, position, 1) else return none
+  @records[place]
 }
 
 fn RangeTree.ranks(self, x: Interval<X>, y: Interval<Y>) -> (Span, Span) {

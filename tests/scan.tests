@@ -1,6 +1,6 @@
 // Compares the package with a full scan, which is written from SPEC.md and calls none of its code.
 import random
-import rangetree { Edge, Interval, RangeTree }
+import rangetree { Direction, Edge, Interval, RangeTree, SortKey }
 
 data Point { id: Int, x: Int, y: Int }
 
@@ -34,6 +34,37 @@ fn expect_same_as_scan(
   var visited = List<Int>()
   tree.each(x, y, point => visited.push(point.id))
   expect visited == listed
+
+  for key in SortKey.all {
+    rising = scanned
+      .sorted_by(point => if key is :x {
+        (point.x, point.y, point.id)
+      } else {
+        (point.y, point.x, point.id)
+      })
+      .map(point => point.id)
+    expect_pages(tree, x, y, key, :ascending, rising)
+    expect_pages(tree, x, y, key, :descending, rising.reversed())
+  }
+}
+
+// Reads pages of growing sizes, until one has started past the last match.
+fn expect_pages(
+  tree: RangeTree<Point, Int, Int>,
+  x: Interval<Int>,
+  y: Interval<Int>,
+  key: SortKey,
+  direction: Direction,
+  sorted: [Int],
+) {
+  var skip = 0, limit = 0
+  loop {
+    page = tree.page(x, y, key, direction, skip, limit).map(point => point.id)
+    expect page == sorted[min(skip, sorted.size)..].first_items(limit)
+    expect tree.record_at(x, y, key, direction, skip)?.id == sorted.get(skip)
+    if skip > sorted.size { return }
+    (skip, limit) = (skip + limit, 3 * limit + 1)
+  }
 }
 
 fn tree_of(points: [Point]) -> RangeTree<Point, Int, Int> {

@@ -1,5 +1,5 @@
 // Floats, and other ways for a key to have no place in its order.
-import rangetree { BuildError, Edge, Interval, RangeTree, ascending }
+import rangetree { BuildError, Edge, Interval, RangeTree, SortKey, ascending }
 
 const nan = 0.0 / 0.0
 
@@ -65,11 +65,17 @@ test "a NaN edge selects nothing" {
     and tree.list(interval, Interval.all()).is_empty()
   expect tree.count(Interval.all(), interval) == 0
     and tree.list(Interval.all(), interval).is_empty()
+
+  (x, y) = each((interval, Interval<F64>.all()), (Interval<F64>.all(), interval))
+  key = each(SortKey.all)
+  expect tree.page(x, y, key, :ascending, skip: 0, limit: 2).is_empty()
+  expect tree.record_at(x, y, key, :descending, 0) is none
 }
 
 test "an edge with a NaN inside it selects nothing, even if its first part would decide" {
   tree = RangeTree.new([(1, 0.0), (2, 0.0)], x: key => key, y: _ => 0)
   expect tree.count(Interval.at_least((1, nan)), Interval.all()) == 0
+  expect tree.page(Interval.at_least((1, nan)), Interval.all(), :x, :ascending, 0, 2).is_empty()
 }
 
 test "the two zeros are equal, and the infinities are keys like any other" {
@@ -91,5 +97,9 @@ test "an inconsistent order gives answers that mean nothing, but loses no record
   for n in 0..50 {
     (x, y) = (Interval.between(n, 3 * n), Interval.half_open(n + 1, n / 2))
     expect tree.count(x, y) == tree.list(x, y).size
+    for key in SortKey.all {
+      expect tree.page(x, y, key, :ascending, 0, 5000).map(record => Int(record)).sorted()
+        == tree.list(x, y).map(record => Int(record)).sorted()
+    }
   }
 }

@@ -47,6 +47,7 @@ test "each key is extracted once" {
   })
 
   expect tree.count(Interval.all(), Interval.between(1, 5)) == 5 and calls == 5
+  expect tree.page(Interval.all(), Interval.all(), :y, :ascending, 0, 9).size == 5 and calls == 5
 }
 
 unique type Ticket { row: Int, seat: Int }
@@ -55,6 +56,10 @@ test "records needn't be copyable" {
   tickets: List<Ticket> = [Ticket { row: 2, seat: 5 }, Ticket { row: 1, seat: 9 }]
   tree = RangeTree.new(tickets, x: ticket => ticket.row, y: ticket => ticket.seat)
   expect tree.list(Interval.exactly(1), Interval.all()).map(ticket => ticket.seat) == [9]
+
+  all = Interval<Int>.all()
+  expect tree.page(all, all, :x, :ascending, 0, 2).map(ticket => ticket.seat) == [9, 5]
+  expect tree.record_at(all, all, :y, :ascending, 0)?.row == 2
 }
 
 test "records may be borrowed, so that two trees can share them" {
