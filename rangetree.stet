@@ -9,7 +9,7 @@ pub module
 
 part core/proofs/rangetree
 
-import ./core/arrange { gathered, move_to_places, scattered }
+import ./core/arrange { gathered, move_to_places }
 import ./core/axis { Axis }
 import ./core/counting
 import ./core/extraction { is_unordered }
@@ -173,14 +173,15 @@ fn RangeTree.of_axes(
   spec are_ties = (old x).1.is_counted()
     and (old y).1.is_counted()
     and (old x).1.ids.size == (old y).1.ids.size == (old records).size
+    and (old records).size <= max_records
   claim identical(result.x_axis, x.0) and identical(result.y_axis, y.0)
   claim if are_ties { result.has_points(records) and result.has_ranks(x.1, y.1) }
 
   (x_axis, x_ties) = take x
   (y_axis, y_ties) = take y
   (x_ranks, y_ranks) = break_ties(x_ties, y_ties)
-  spec given = (x_ranks, y_ranks)
-  (layers, places) = Layers.new(scattered(x_ranks, y_ranks))
+  spec given = (x_ranks, ties.by_record(y_ranks, x_ranks))
+  (layers, places) = Layers.new(y_ranks)
 
   var arranged = take records
   proof if are_ties { layers.places_are_a_shuffle(places) }

@@ -34,6 +34,23 @@ pub fn scattered(numbers: [u32], places: [u32]) -> List<u32> {
   moved
 }
 
+// Returns the index of each number. `numbers` must have each index once.
+pub fn inverted(numbers: [u32]) -> List<u32> {
+  claim result.size == numbers.size
+  claim if is_shuffle(numbers) {
+    is_shuffle(result) and every at, number in numbers { result[number] == at }
+  }
+
+  var indexes = List.filled(numbers.size, u32(0))
+  for at, number in numbers {
+    if numbers.get(at + lookahead) is some(later) { indexes.prefetch(later) }
+    indexes[number] = u32(at)
+  }
+
+  proof if is_shuffle(numbers) { shuffle.inverse_is_a_shuffle(numbers, indexes) }
+  indexes
+}
+
 // Replaces each index with the number that's there.
 pub fn gathered(numbers: [u32], take indexes: List<u32>) -> List<u32> {
   claim result.size == indexes.size

@@ -24,3 +24,4 @@ test "dealing keeps each item with its tag, and parts may be empty" (numbers: Li
 
 expect scattered([10, 20, 30], [2, 0, 1]) == [20, 30, 10]
 expect gathered([10, 20, 30], [2, 0, 1]) == [30, 10, 20]
+expect inverted([2, 0, 1]) == [1, 2, 0]

@@ -55,7 +55,7 @@ pub spec fn Axis.is_for<K: Owned, Record>(
     and @has_order(before)
     and ties.is_for(records, key_of, before)
     and every index, id in ties.ids {
-      every rank in ties.starts[id]..ties.starts[id + 1] { @has_key(rank, key_of(records[index])) }
+      every rank in ties.below(id)..ties.below(id + 1) { @has_key(rank, key_of(records[index])) }
     }
 }
 

@@ -8,7 +8,7 @@ import ./counting { under }
 import ./extraction { UnorderedKey, checked_key, is_unordered }
 import ./order { is_order, is_tie }
 import ./samplesort { Entry, can_sort, is_sorted, sort }
-import ./ties { Ties, are_starts }
+import ./ties { Ties }
 
 // The number of keys that are looked up side by side.
 const batch_size = 64
@@ -24,7 +24,8 @@ pub spec fn Grouped.is_for<K: Owned, Record>(
   before: fn(K, K) -> Bool,
 ) -> Bool {
   @ties.ids.size == records.size
-    and are_starts(@ties.starts, @ties.ids, @keys.size)
+    and @ties.is_counted()
+    and @ties.starts.size == @keys.size
     and is_rising(@keys, before)
     and every index, id in @ties.ids { is_tie(key_of(records[index]), @keys[id], before) }
 }
@@ -102,10 +103,8 @@ pub fn group<K: Owned, Record>(
     groups.settling_keeps_track(earlier, records, key_of, before)
   }
 
-  Grouped {
-    keys: take groups.keys,
-    ties: Ties { ids: take groups.of_record, starts: take groups.starts },
-  }
+  starts = groups.starts[..groups.keys.size].map(start => u32(start))
+  Grouped { keys: take groups.keys, ties: Ties { ids: take groups.of_record, starts } }
 }
 
 type Groups<K: Owned> {

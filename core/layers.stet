@@ -12,6 +12,7 @@ part listing, paging, proofs/layers, proofs/paths, proofs/runs, proofs/walk
 
 import masks
 import cpu/simd512
+import ./arrange { inverted, scattered }
 import ./bridges { Bridges, line_size, padded_digits }
 import ./counting { under }
 import ./nodes { Bits, Dealer, crossing, dealt, is_node, node_of, position_of, source_of }
@@ -82,17 +83,21 @@ type Node { start: Size, entries: Span }
 
 inline fn Node.empty() -> Node { Node { start: 0, entries: Span.empty() } }
 
-// Takes the x rank of each point, in order of y. It must have each number below its size once. Also
+// Takes the y rank of each point, in order of x. It must have each number below its size once. Also
 // returns the place of each x rank.
-pub fn Layers.new(take x_ranks: List<u32>, digit_bits: DigitBits = 8) -> (Layers, List<u32>) {
-  claim result.0.x_ranks == x_ranks and result.1.size == x_ranks.size
-  claim if is_shuffle(x_ranks) { result.0.is_built() and result.0.has_places(result.1) }
+pub fn Layers.new(take y_ranks: List<u32>, digit_bits: DigitBits = 8) -> (Layers, List<u32>) {
+  claim result.0.x_ranks.size == result.1.size == y_ranks.size
+  claim if is_shuffle(y_ranks) {
+    result.0.is_built()
+      and result.0.has_places(result.1)
+      and every x, y in y_ranks { result.0.x_ranks[y] == x }
+  }
 
+  x_ranks = inverted(y_ranks)
   spec given = x_ranks
   size = x_ranks.size
   branch_count = max(max(size - 1, 0).bit_width().ceil_div(digit_bits) - 1, 0)
 
-  y_ranks = y_ranks_by_place(x_ranks, digit_bits)
   var layers = List<Layer>(), ranks = take x_ranks
   proof root_is_big_enough(given, size, digit_bits, branch_count)
   for height in reverse 1..branch_count + 1 {
@@ -131,14 +136,7 @@ pub fn Layers.new(take x_ranks: List<u32>, digit_bits: DigitBits = 8) -> (Layers
   }
 
   layers.push(leaves)
-  (Layers { layers, y_ranks, x_ranks: proof_only(given) }, places)
-}
-
-fn y_ranks_by_place(x_ranks: [u32], leaf_bits: DigitBits) -> List<u32> {
-  var y_ranks = List.filled(x_ranks.size, u32(0)), dealer = Dealer.new(x_ranks, leaf_bits)
-  for at in 0..x_ranks.size { y_ranks[dealer.deal(x_ranks, leaf_bits, at)] = u32(at) }
-
-  y_ranks
+  (Layers { layers, y_ranks: scattered(y_ranks, places), x_ranks: proof_only(given) }, places)
 }
 
 fn Layer.of_branches(

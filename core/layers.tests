@@ -24,7 +24,7 @@ fn random_span(edit rng: random.Rng, size: Size) -> Span {
 type Sample { x_ranks: List<u32>, layers: Layers, places: List<u32> }
 
 fn Sample.new(x_ranks: [u32], digit_bits: DigitBits = 8) -> Sample {
-  (layers, places) = Layers.new(copy x_ranks, digit_bits)
+  (layers, places) = Layers.new(inverted(x_ranks), digit_bits)
   expect places.sorted() == x_ranks.sorted()
   Sample { x_ranks: copy x_ranks, layers, places }
 }

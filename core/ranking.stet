@@ -28,7 +28,7 @@ pub spec fn Ranking.is_for<K: Owned, Record>(
     and covers_ranks(@starts, records.size, keys.size)
     and are_sorted(keys, before)
     and every index, id in @ties.ids {
-      every rank in @ties.starts[id]..@ties.starts[id + 1] {
+      every rank in @ties.below(id)..@ties.below(id + 1) {
         stands_for(keys, @starts, rank, key_of(records[index]), before)
       }
     }
@@ -107,15 +107,14 @@ fn Ranking.of_sorted(take entries: List<Entry<K>>, before: fn(K, K) -> Bool) -> 
 
 // The entries are sorted, so equal keys are neighbors.
 fn ties_of<K>(entries: [Entry<K>], before: fn(K, K) -> Bool) -> Ties {
-  var ids = List.filled(entries.size, u32(0)), starts = List<Size>()
-  starts.reserve_exact(entries.size + 1)
+  var ids = List.filled(entries.size, u32(0)), starts = List<u32>()
+  starts.reserve_exact(entries.size)
   for rank, entry in entries {
     if entries.get(rank + lookahead) is some(later) { ids.prefetch(later.id) }
-    if rank == 0 or before(entries[rank - 1].key, entry.key) { starts.push(rank) }
+    if rank == 0 or before(entries[rank - 1].key, entry.key) { starts.push(u32(rank)) }
     ids[entry.id] = u32(starts.size - 1)
   }
 
-  starts.push(entries.size)
   Ties { ids, starts }
 }
 
@@ -123,7 +122,6 @@ fn Ranking.of_groups(take grouped: Grouped<K>) -> Ranking<K> {
   claim result.has_groups(grouped)
 
   Grouped { keys, ties } = take grouped
-  starts = ties.starts[..keys.size].map(start => u32(start))
   var sorted_keys = Levels<K>.new(keys.size)
   for at, key in take keys {
     invariant sorted_keys.keys.size == at
@@ -132,5 +130,5 @@ fn Ranking.of_groups(take grouped: Grouped<K>) -> Ranking<K> {
     sorted_keys.push(key)
   }
 
-  Ranking { sorted_keys, starts, ties }
+  Ranking { sorted_keys, starts: copy ties.starts, ties }
 }

@@ -47,10 +47,9 @@ test "the ranks sort the keys in n log n comparisons, and each is extracted once
     expect ranking.starts.is_empty() == (pattern is :distinct | :distinct_then_few)
   }
 
-  firsts =
-    List.filled_by(size, rank => rank).filter(rank => rank == 0 or sorted[rank - 1] < sorted[rank])
-  expect ranking.ties.starts.map(start => Int(start)) == firsts + [size]
-  if not ranking.starts.is_empty() { expect ranking.starts == firsts.map(rank => u32(rank)) }
+  firsts = List.filled_by(size, rank => u32(rank))
+  expect ranking.ties.starts == firsts.filter(rank => rank == 0 or sorted[rank - 1] < sorted[rank])
+  if not ranking.starts.is_empty() { expect ranking.starts == ranking.ties.starts }
 }
 
 test "a common key takes few comparisons, however many others there are" {

@@ -6,18 +6,18 @@ import ./arrange { gathered, lookahead, scattered }
 import ./counting { under }
 import ./shuffle { is_shuffle }
 
-// Says which records have equal keys. The distinct keys are numbered in order, and `ids` has each
-// record's number. For each of them, and for the end, `starts` counts the records with an earlier
-// key.
-pub data Ties { ids: List<u32>, starts: List<Size> }
+// Says which records have equal keys. The distinct keys are numbered in order. `ids` has each
+// record's number, and `starts` has each key's first rank.
+pub data Ties { ids: List<u32>, starts: List<u32> }
 
-pub spec fn are_starts(starts: [Size], ids: [u32], key_count: Int) -> Bool {
-  starts.size == key_count + 1
-    and (every id in ids { id < key_count })
-    and every key, start in starts { start == under(ids, ids.size, key) }
+// How many records have a key that's numbered below this one.
+pub spec fn Ties.below(self, id: Int) -> Int { under(@ids, @ids.size, id) }
+
+// Each key has a record, and starts after those of the earlier keys.
+pub spec fn Ties.is_counted(self) -> Bool {
+  (every id in @ids { id < @starts.size })
+    and every id, start in @starts { start == @below(id) < @below(id + 1) }
 }
-
-pub spec fn Ties.is_counted(self) -> Bool { are_starts(@starts, @ids, @starts.size - 1) }
 
 // Comparing two records' ids is the same as comparing their keys.
 pub spec fn Ties.is_for<K: Owned, Record>(
@@ -32,9 +32,7 @@ pub spec fn Ties.is_for<K: Owned, Record>(
 }
 
 // This is one of the ranks that go to the records with this id.
-pub spec fn Ties.has_rank(self, id: Int, rank: Int) -> Bool {
-  0 <= id < @starts.size - 1 and @starts[id] <= rank < @starts[id + 1]
-}
+pub spec fn Ties.has_rank(self, id: Int, rank: Int) -> Bool { @below(id) <= rank < @below(id + 1) }
 
 // Each record has a rank of its own, among those for its key.
 pub spec fn Ties.allows(self, ranks: [u32]) -> Bool {
@@ -52,46 +50,58 @@ pub spec fn Ties.is_broken_by(self, other: Ties, ranks: [u32]) -> Bool {
   }
 }
 
-// Returns each record's x rank and y rank.
+// Lists by record the numbers that are listed by the records' ranks.
+pub spec fn by_record(numbers: [u32], ranks: [u32]) -> List<u32> {
+  ranks.map(rank => numbers.get(rank) else 0)
+}
+
+// Returns the x rank of each record, and the y rank that goes with each x rank.
 pub fn break_ties(take x: Ties, take y: Ties) -> (List<u32>, List<u32>) {
-  claim if x.is_counted() and y.is_counted() and x.ids.size == y.ids.size {
-    x.is_broken_by(y, result.0) and y.is_broken_by(x, result.1)
+  claim if x.is_counted() and y.is_counted() and x.ids.size == y.ids.size <= 1 << 32 {
+    is_shuffle(result.1)
+      and result.1.size == result.0.size
+      and x.is_broken_by(y, result.0)
+      and y.is_broken_by(x, by_record(result.1, result.0))
   }
 
-  x_ranks = x.ranks_by(y.ranks())
-  y_ranks = y.ranks_by(x_ranks)
+  x_ranks = if x.has_none() {
+    take x.ids
+  } else {
+    by_y = (copy y).ranks()
+    gathered(x.in_order(by_y).ranks(), by_y)
+  }
+
+  y_ranks = y.in_order(x_ranks).ranks()
   (x_ranks, y_ranks)
 }
 
-// Ranks the records by their keys, and those with equal keys by their other ranks.
-fn Ties.ranks_by(take self, other: [u32]) -> List<u32> {
-  claim if @is_counted() and is_shuffle(other) and other.size == @ids.size {
-    @allows(result) and every a in 0..result.size {
-      every b in 0..result.size {
-        (result[a] < result[b]) == ((@ids[a], other[a]) < (@ids[b], other[b]))
-      }
-    }
-  }
+// Then each record's id is its rank already.
+fn Ties.has_none(self) -> Bool { @starts.size == @ids.size }
 
-  reordered = Ties { ids: scattered(@ids, other), starts: take @starts }
-  gathered(reordered.ranks(), copy other)
+// The same ties, as if the records had come in the order of these ranks.
+fn Ties.in_order(take self, ranks: [u32]) -> Ties {
+  Ties { ids: scattered(@ids, ranks), starts: take @starts }
 }
 
 // Ranks the records by their keys, and those with equal keys by their indexes.
 pub fn Ties.ranks(take self) -> List<u32> {
-  spec is_valid = (old self).is_counted()
+  spec is_valid = (old self).is_counted() and old @ids.size <= 1 << 32
   claim if is_valid { @is_ranked(result) }
+
+  if @has_none() { return take @ids }
 
   var next = take @starts, ranks = take @ids
   for at in 0..ranks.size {
     invariant if is_valid {
-      every key, rank in next { rank == next_rank(old @ids, at, key) }
+      every key, rank in next { rank == next_rank(old @ids, at, key) % (1 << 32) }
     }
 
     if ranks.get(at + lookahead) is some(later) { next.prefetch(later) }
     id = ranks[at]
-    ranks[at] = u32(next[id])
-    next[id] += 1
+    ranks[at] = next[id]
+
+    // This wraps only after the last of 2^32 ranks, and then it's never read.
+    next[id] = next[id] +% 1
   }
 
   proof if is_valid { (old self).ranking_ends(ranks) }

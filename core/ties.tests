@@ -1,9 +1,10 @@
 type Id = Int where 0 <= it < 4
 
-fn ties_of(ids: [Id]) -> Ties {
+fn ties_of(keys: [Id]) -> Ties {
+  distinct = Set.of(keys).keys().sorted()
   Ties {
-    ids: ids.map(id => u32(id)),
-    starts: List.filled_by(5, limit => Size(ids.count(id => id < limit))),
+    ids: keys.map(key => u32(distinct.count(other => other < key))),
+    starts: distinct.map(key => u32(keys.count(other => other < key))),
   }
 }
 
@@ -15,5 +16,6 @@ test "a tie goes by the other key, and then by the order that the records came i
   indexes = List.filled_by(keys.size, index => index)
   in_order = indexes.map(index => u32(index))
   expect indexes.sorted_by(at => (keys[at].0, keys[at].1, at)).map(at => x_ranks[at]) == in_order
-  expect indexes.sorted_by(at => (keys[at].1, keys[at].0, at)).map(at => y_ranks[at]) == in_order
+  expect indexes.sorted_by(at => (keys[at].1, keys[at].0, at)).map(at => y_ranks[x_ranks[at]])
+    == in_order
 }

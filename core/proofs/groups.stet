@@ -200,6 +200,12 @@ proof fn new_ids_are_used(earlier: [u32], new_ids: [u32], ids: [u32], count: Int
   claim uses_ids(ids, count)
 }
 
+spec fn are_starts(starts: [Size], ids: [u32], key_count: Int) -> Bool {
+  starts.size == key_count + 1
+    and (every id in ids { id < key_count })
+    and every key, start in starts { start == under(ids, ids.size, key) }
+}
+
 // The least answer of a search that follows this link.
 spec fn least_answer(link: u32, lows: [Size]) -> Int {
   if link < lows.size { lows[link] } else { link - lows.size }

@@ -15,8 +15,8 @@ spec fn Ranking.has_entries(self, entries: [Entry<K>], before: fn(K, K) -> Bool)
 spec fn Ranking.has_groups(self, grouped: Grouped<K>) -> Bool {
   keys = @sorted_keys.keys
   @ties == grouped.ties
-    and keys.size == grouped.keys.size == @starts.size
-    and (every at, start in @starts { @ties.starts.get(at) == start })
+    and @starts == @ties.starts
+    and keys.size == grouped.keys.size
     and every at, held in keys { identical(held.key, grouped.keys[at]) }
 }
 
