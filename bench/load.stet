@@ -2,12 +2,14 @@
 // keys' natural order or in one that ignores case. Each prints sums of its answers on standard
 // output, so that two builds can be compared, and its times on standard error.
 import random { Rng }
-import rangetree { Interval, RangeTree, ascending }
+import rangetree { Interval, RangeTree, SortKey, ascending }
 import time { Date }
 
 const count_queries = 1_000_000
 const list_queries = 300_000
 const longest_listing = 600
+const page_queries = 100_000
+const page_size = 50
 
 data Rectangle<X, Y> { x: Interval<X>, y: Interval<Y> }
 
@@ -68,6 +70,43 @@ fn time_queries<Record, X: Owned, Y: Owned>(
 
   log_time("list", list_start)
   Console.print("counted {counts.sum()}, listed {listed}, and their fields add up to {total}")
+
+  for key in SortKey.all { time_pages(tree, rectangles, counts, key, field) }
+}
+
+// Asks for the middle page and the median of the rectangles that have a full page.
+fn time_pages<Record, X: Owned, Y: Owned>(
+  tree: RangeTree<Record, X, Y>,
+  rectangles: [Rectangle<X, Y>],
+  counts: [Size],
+  key: SortKey,
+  field: fn(Record) -> Int,
+) {
+  long = List.filled_by(counts.size, index => index).filter(index => counts[index] >= page_size)
+  if long.is_empty() { return }
+
+  var total = 0
+  page_start = Clock.monotonic()
+  for n in 0..page_queries {
+    index = long[n % long.size]
+    (rectangle, skip) = (rectangles[index], (counts[index] - page_size) / 2)
+    for record in tree.page(rectangle.x, rectangle.y, key, :ascending, skip, page_size) {
+      total += field(record)
+    }
+  }
+
+  log_time("page by {key.name}", page_start)
+
+  median_start = Clock.monotonic()
+  for n in 0..page_queries {
+    index = long[n % long.size]
+    (rectangle, middle) = (rectangles[index], counts[index] / 2)
+    median = tree.record_at(rectangle.x, rectangle.y, key, :ascending, middle)
+    total += field(median else panic("no median"))
+  }
+
+  log_time("median by {key.name}", median_start)
+  Console.print("the fields of the pages and medians by {key.name} add up to {total}")
 }
 
 data Landmark { name: Text, longitude: F64, latitude: F64 }

@@ -1,4 +1,4 @@
-// Counts the landmarks in a map's viewport, and finds letters in an archive by date and surname.
+// Counts the landmarks in a map's viewport, and shows a page of an archive's letters by date.
 import rangetree { Interval, RangeTree, ascending }
 import time { Date }
 
@@ -42,8 +42,7 @@ fn show_archive() {
 
   Console.print("Letters of the 1850s, from A to F:")
   fifties = Interval.half_open(new_year(1850), new_year(1860))
-  var found = archive.list(fifties, Interval.less_than("G"))
-  found.sort_by(letter => letter.sent)
+  found = archive.page(fifties, Interval.less_than("G"), :x, :ascending, skip: 0, limit: 20)
   for letter in found { Console.print("  {letter.sent} {letter.surname}") }
 }
 

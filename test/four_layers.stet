@@ -31,5 +31,13 @@ fn main() {
         or tree.list(x, y).map(record => u32(record)).sorted() != scanned {
       fail Mismatch { left, right, bottom, top }
     }
+
+    skip = rng.below(scanned.size + 1)
+    if tree.page(x, y, :x, :ascending, skip, 500).map(record => u32(record))
+          != scanned[skip..].first_items(500)
+        or tree.page(x, y, :y, :descending, skip, 500).map(record => u32(record))
+          != scanned.sorted_by(record => -Int(y_of(record)))[skip..].first_items(500) {
+      fail Mismatch { left, right, bottom, top }
+    }
   }
 }

@@ -1,9 +1,10 @@
 // Checks answers and speed on a million records, which is far more than the other tests can afford.
-import rangetree { Interval, RangeTree }
+import rangetree { Interval, RangeTree, SortKey }
 
 const side = 1000
 const size = side * side
 const query_count = 100_000
+const page_count = 10_000
 
 // A batch of queries takes about 0.1 s, so this leaves room for a slow machine. One that visited
 // the records that it counts, or those that match just one key, would visit tens of billions.
@@ -17,9 +18,9 @@ fn expect_equal(what: Str, found: Int, expected: Int) {
   if found != expected { fail Mismatch { what, found, expected } }
 }
 
-fn run_batch(what: Str, query: fn(Int) fails Mismatch) {
+fn run_batch(what: Str, query: fn(Int) fails Mismatch, count: Int = query_count) {
   start = Clock.monotonic()
-  for n in 0..query_count {
+  for n in 0..count {
     query(n)
     if Clock.monotonic() - start > time_limit { fail TooSlow { what } }
   }
@@ -65,8 +66,57 @@ fn check_one_spot() {
   })
 }
 
+fn expect_page(found: [read Int], expected: [Int]) {
+  expect_equal("length", found.size, expected.size)
+  for at, record in found { expect_equal("record", record, expected[at]) }
+}
+
+fn check_pages_of_repeating_keys() {
+  tree = RangeTree.new(List.filled_by(size, n => n), x: n => n % 1000, y: n => n % 7)
+  (x, y) = (Interval.between(100, 899), Interval.between(2, 5))
+  expect_equal("count", tree.count(x, y), 457_142)
+  expect_page(tree.page(x, y, :x, :ascending, skip: 400_000, limit: 3), [800, 7800, 14_800])
+  expect_page(tree.page(x, y, :y, :ascending, skip: 400_000, limit: 3), [12_500, 19_500, 26_500])
+  expect_page(tree.page(x, y, :y, :descending, skip: 0, limit: 3), [999_899, 992_899, 985_899])
+}
+
+fn check_pages_of_one_spot(key: SortKey) {
+  tree = RangeTree.new(List.filled_by(size, n => n), x: _ => 7, y: _ => 7)
+  all = Interval<Int>.all()
+  expect_page(tree.page(all, all, key, :ascending, 500_000, 3), [500_000, 500_001, 500_002])
+  expect_page(tree.page(all, all, key, :descending, 500_000, 3), [499_999, 499_998, 499_997])
+  run_batch("pages of equal keys by {key.name}", count: page_count, query: n => {
+    skip = n * (size / page_count)
+    expect_page(tree.page(all, all, key, :ascending, skip, 50), List.filled_by(50, at => skip + at))
+  })
+}
+
+// The records that match are the first and last quarters by the sort key, so a page or a position
+// that passed over the others, or over those that it skips, would be far too slow.
+fn check_pages_across_a_gap(key: SortKey) {
+  quarter = size / 4
+  tree = RangeTree.new(
+    List.filled_by(size, n => n),
+    x: n => if key is :x { n } else { Int(quarter <= n < 3 * quarter) },
+    y: n => if key is :y { n } else { Int(quarter <= n < 3 * quarter) },
+  )
+
+  (all, outer) = (Interval<Int>.all(), Interval.exactly(0))
+  (x, y) = if key is :x { (all, outer) } else { (outer, all) }
+  run_batch("pages and positions across a gap by {key.name}", count: page_count, query: n => {
+    expect_page(tree.page(x, y, key, :ascending, quarter - 1, 2), [quarter - 1, 3 * quarter])
+    expect_page(tree.page(x, y, key, :descending, 2 * quarter - 1, Int.max_value()), [0])
+    expect_equal("record", tree.record_at(x, y, key, :descending, n) else -1, size - 1 - n)
+  })
+}
+
 fn main() {
   check_grid()
   check_diagonal()
   check_one_spot()
+  check_pages_of_repeating_keys()
+  for key in SortKey.all {
+    check_pages_of_one_spot(key)
+    check_pages_across_a_gap(key)
+  }
 }
