@@ -52,3 +52,26 @@ pub proof fn same_answers<A: Exact, B: Exact>(a: [A], f: fn(A) -> Bool, b: [B], 
 
   if a.size > 0 { same_answers(a[..a.size - 1], f, b[..b.size - 1], g) }
 }
+
+pub proof fn under_is_a_count(numbers: [Int], end: Int, limit: Int) {
+  require 0 <= end <= numbers.size
+  claim under(numbers, end, limit) == numbers[..end].count(number => number < limit)
+
+  if end > 0 { under_is_a_count(numbers, end - 1, limit) }
+}
+
+pub proof fn under_grows(numbers: [Int], end: Int, low: Int, high: Int) {
+  require low <= high
+  claim under(numbers, end, low) <= under(numbers, end, high)
+
+  if end > 0 { under_grows(numbers, end - 1, low, high) }
+}
+
+// In a sorted list, the numbers under a limit come first.
+pub proof fn under_comes_first(numbers: [Int], end: Int, limit: Int) {
+  require 0 <= end <= numbers.size
+  require every at, number in numbers { every earlier in 0..at { numbers[earlier] <= number } }
+  claim every at in 0..end { (numbers[at] < limit) == (at < under(numbers, end, limit)) }
+
+  if end > 0 { under_comes_first(numbers, end - 1, limit) }
+}

@@ -26,6 +26,11 @@ pub spec fn is_tie<K>(a: K, b: K, before: fn(K, K) -> Bool) -> Bool {
   not (before(a, a) or before(b, b) or before(a, b) or before(b, a))
 }
 
+pub proof fn ties_compare_alike<K>(a: K, like_a: K, b: K, like_b: K, before: fn(K, K) -> Bool) {
+  require is_order(before), is_tie(a, like_a, before), is_tie(b, like_b, before)
+  claim before(a, b) == before(like_a, like_b)
+}
+
 // `f` holds for the items before `point`, and for no others.
 pub spec fn splits_at<T: Exact>(items: [T], f: fn(T) -> Bool, point: Int) -> Bool {
   0 <= point <= items.size and every i, item in items { f(item) == (i < point) }

@@ -6,7 +6,8 @@ import ./extraction { UnorderedKey, checked_key, is_unordered }
 import ./groups { Grouped, group, has_each_id, is_sample }
 import ./levels { Levels }
 import ./order { Held, are_sorted, covers_ranks, is_order, is_tie, stands_for }
-import ./samplesort { Entry, is_sorted, sort }
+import ./samplesort { Entry, can_sort, is_sorted, sort }
+import ./shuffle { is_shuffle }
 import ./ties { Ties }
 
 // The first 64th of the keys shows whether they repeat enough to be worth grouping.
@@ -52,7 +53,11 @@ pub fn Ranking.new<K: Owned, Record>(
   }
 
   if repeats > entries.size / 4 {
-    return Ranking.of_groups(group(entries, records, key_of, before))
+    grouped = group(entries, records, key_of, before)
+    spec given = grouped
+    ranking = Ranking.of_groups(grouped)
+    proof if is_order(before) { ranking.follows_groups(given, records, key_of, before) }
+    return ranking
   }
 
   sort_up_to(edit entries, records.size, records, key_of, before)
@@ -107,9 +112,16 @@ fn Ranking.of_sorted(take entries: List<Entry<K>>, before: fn(K, K) -> Bool) -> 
 
 // The entries are sorted, so equal keys are neighbors.
 fn ties_of<K>(entries: [Entry<K>], before: fn(K, K) -> Bool) -> Ties {
+  claim result.ids.size == entries.size
+  claim if has_each_id(entries) {
+    are_numbered(entries, entries.size, result.ids, result.starts, before)
+  }
+
   var ids = List.filled(entries.size, u32(0)), starts = List<u32>()
   starts.reserve_exact(entries.size)
   for rank, entry in entries {
+    invariant if has_each_id(entries) { are_numbered(entries, rank, ids, starts, before) }
+
     if entries.get(rank + lookahead) is some(later) { ids.prefetch(later.id) }
     if rank == 0 or before(entries[rank - 1].key, entry.key) { starts.push(u32(rank)) }
     ids[entry.id] = u32(starts.size - 1)

@@ -108,3 +108,14 @@ pub proof fn inverse_is_a_shuffle(numbers: [Int], inverse: [Int]) {
     has_number(numbers, number)
   }
 }
+
+pub proof fn moving_keeps_under(numbers: [Int], places: [Int], moved: [Int], limit: Int) {
+  require is_shuffle(places), numbers.size == places.size == moved.size
+  require every at, place in places { moved[place] == numbers[at] }
+  claim under(moved, moved.size, limit) == under(numbers, numbers.size, limit)
+
+  counting.under_is_a_count(moved, moved.size, limit)
+  counting.under_is_a_count(numbers, numbers.size, limit)
+  prove come_from(numbers, moved, places)
+  keeps_every_item(numbers, moved, places)
+}

@@ -4,6 +4,7 @@ part proofs/ties
 
 import ./arrange { gathered, lookahead, scattered }
 import ./counting { under }
+import ./order { covers_ranks, key_index }
 import ./shuffle { is_shuffle }
 
 // Says which records have equal keys. The distinct keys are numbered in order. `ids` has each
@@ -15,6 +16,12 @@ pub spec fn Ties.below(self, id: Int) -> Int { under(@ids, @ids.size, id) }
 
 // Each key has a record, and starts after those of the earlier keys.
 pub spec fn Ties.is_counted(self) -> Bool {
+  opaque
+
+  claim if result {
+    every id in @ids { id < @starts.size }
+  }
+
   (every id in @ids { id < @starts.size })
     and every id, start in @starts { start == @below(id) < @below(id + 1) }
 }
@@ -43,6 +50,10 @@ pub spec fn Ties.allows(self, ranks: [u32]) -> Bool {
 
 // The ranks go by this key, then by the other, and then by the records' indexes.
 pub spec fn Ties.is_broken_by(self, other: Ties, ranks: [u32]) -> Bool {
+  opaque
+
+  claim if result { @allows(ranks) and other.ids.size == ranks.size }
+
   @allows(ranks) and other.ids.size == ranks.size and every a in 0..ranks.size {
     every b in 0..ranks.size {
       (ranks[a] < ranks[b]) == ((@ids[a], other.ids[a], a) < (@ids[b], other.ids[b], b))
@@ -57,22 +68,50 @@ pub spec fn by_record(numbers: [u32], ranks: [u32]) -> List<u32> {
 
 // Returns the x rank of each record, and the y rank that goes with each x rank.
 pub fn break_ties(take x: Ties, take y: Ties) -> (List<u32>, List<u32>) {
-  claim if x.is_counted() and y.is_counted() and x.ids.size == y.ids.size <= 1 << 32 {
+  spec is_valid = (old x).is_counted()
+    and (old y).is_counted()
+    and (old x).ids.size == (old y).ids.size <= 1 << 32
+  claim if is_valid {
     is_shuffle(result.1)
       and result.1.size == result.0.size
       and x.is_broken_by(y, result.0)
       and y.is_broken_by(x, by_record(result.1, result.0))
   }
 
-  x_ranks = if x.has_none() {
-    take x.ids
-  } else {
-    by_y = (copy y).ranks()
-    gathered(x.in_order(by_y).ranks(), by_y)
+  x_ranks = x.ranks_by(y)
+  spec by_x = y
+  reordered = y.in_order(x_ranks)
+  spec given = reordered
+  y_ranks = reordered.ranks()
+  proof if is_valid {
+    by_x.ranks_follow_order(given, x_ranks, y_ranks)
+    by_x.ties_are_broken_back(old x, x_ranks, by_record(y_ranks, x_ranks))
   }
 
-  y_ranks = y.in_order(x_ranks).ranks()
   (x_ranks, y_ranks)
+}
+
+// Ranks the records by this key, then by the other, and then by their indexes.
+fn Ties.ranks_by(take self, other: Ties) -> List<u32> {
+  spec is_valid =
+    (old self).is_counted() and other.is_counted() and old @ids.size == other.ids.size <= 1 << 32
+  claim if is_valid { @is_broken_by(other, result) }
+
+  if @has_none() {
+    proof if is_valid { @ids_are_ranks() }
+    return take @ids
+  }
+
+  other_ranks = (copy other).ranks()
+  reordered = @in_order(other_ranks)
+  spec given = reordered
+  ranks = reordered.ranks()
+  proof if is_valid { (old self).ranks_follow_order(given, other_ranks, ranks) }
+  spec goal = by_record(ranks, other_ranks)
+  proof if is_valid { (old self).ties_are_broken(other, other_ranks, goal) }
+  found = gathered(ranks, other_ranks)
+  prove found == goal
+  found
 }
 
 // Then each record's id is its rank already.
@@ -80,7 +119,12 @@ fn Ties.has_none(self) -> Bool { @starts.size == @ids.size }
 
 // The same ties, as if the records had come in the order of these ranks.
 fn Ties.in_order(take self, ranks: [u32]) -> Ties {
-  Ties { ids: scattered(@ids, ranks), starts: take @starts }
+  spec is_valid = (old self).is_counted() and is_shuffle(ranks) and ranks.size == old @ids.size
+  claim if is_valid { result.is_counted() and result.is_reordering(self, ranks) }
+
+  reordered = Ties { ids: scattered(@ids, ranks), starts: take @starts }
+  proof if is_valid { reordered.reordering_keeps_counts(old self, ranks) }
+  reordered
 }
 
 // Ranks the records by their keys, and those with equal keys by their indexes.
@@ -88,7 +132,10 @@ pub fn Ties.ranks(take self) -> List<u32> {
   spec is_valid = (old self).is_counted() and old @ids.size <= 1 << 32
   claim if is_valid { @is_ranked(result) }
 
-  if @has_none() { return take @ids }
+  if @has_none() {
+    proof if is_valid { @ids_are_ranks() }
+    return take @ids
+  }
 
   var next = take @starts, ranks = take @ids
   for at in 0..ranks.size {
@@ -96,6 +143,11 @@ pub fn Ties.ranks(take self) -> List<u32> {
       every key, rank in next { rank == next_rank(old @ids, at, key) % (1 << 32) }
     }
 
+    invariant every i, id in old @ids {
+      if i < at { not is_valid or ranks[i] == next_rank(old @ids, i, id) } else { ranks[i] == id }
+    }
+
+    proof if is_valid { (old self).next_is_allowed(at) }
     if ranks.get(at + lookahead) is some(later) { next.prefetch(later) }
     id = ranks[at]
     ranks[at] = next[id]

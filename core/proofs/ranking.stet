@@ -1,15 +1,49 @@
 part of ranking
 
+// How often the key has changed, up to the entry at this rank.
+spec fn key_number<K>(entries: [Entry<K>], rank: Int, before: fn(K, K) -> Bool) -> Int {
+  claim result >= 0
+
+  if not (0 < rank < entries.size) { return 0 }
+  key_number(entries, rank - 1, before) + Int(before(entries[rank - 1].key, entries[rank].key))
+}
+
+// The ids and starts are right for the first `count` entries.
+spec fn are_numbered<K>(
+  entries: [Entry<K>],
+  count: Int,
+  ids: [u32],
+  starts: [u32],
+  before: fn(K, K) -> Bool,
+) -> Bool {
+  count <= entries.size == ids.size
+    and starts.size == (if count == 0 { 0 } else { key_number(entries, count - 1, before) + 1 })
+    and (every rank in 0..count {
+      ids.get(entries[rank].id) == key_number(entries, rank, before)
+    })
+    and every id, start in starts {
+      start < count
+        and key_number(entries, start, before) == id
+        and (start == 0 or key_number(entries, start - 1, before) < id)
+    }
+}
+
+proof fn numbers_follow_keys<K>(entries: [Entry<K>], a: Int, b: Int, before: fn(K, K) -> Bool) {
+  require can_sort(entries, before), is_sorted(entries, before), 0 <= a <= b < entries.size
+  claim key_number(entries, a, before) <= key_number(entries, b, before)
+  claim (key_number(entries, a, before) < key_number(entries, b, before))
+    == before(entries[a].key, entries[b].key)
+
+  if a < b { numbers_follow_keys(entries, a, b - 1, before) }
+}
+
 spec fn Ranking.has_entries(self, entries: [Entry<K>], before: fn(K, K) -> Bool) -> Bool {
   keys = @sorted_keys.keys
   @starts.is_empty()
     and @ties.ids.size == keys.size == entries.size
     and (every at, held in keys { identical(held.key, entries[at].key) })
-    and (not has_each_id(entries) or every rank, entry in entries {
-      id = @ties.ids[entry.id]
-      @ties.has_rank(id, rank)
-        and (rank == 0 or (@ties.starts[id] == rank) == before(entries[rank - 1].key, entry.key))
-    })
+    and (not has_each_id(entries)
+      or are_numbered(entries, entries.size, @ties.ids, @ties.starts, before))
 }
 
 spec fn Ranking.has_groups(self, grouped: Grouped<K>) -> Bool {
@@ -31,9 +65,68 @@ proof fn Ranking.follows_entries<K: Owned, Record>(
   require is_sample(entries, records, key_of, before), is_sorted(entries, before)
   claim @is_for(records, key_of, before)
 
-  prove every index in 0..records.size {
-    any entry in entries { entry.id == index }
+  indexes = entries.map(entry => Int(entry.id))
+  numbers = range_list(0, entries.size).map(rank => key_number(entries, rank, before))
+  prove is_shuffle(indexes)
+  prove every a, first in entries {
+    every b, second in entries { (numbers[a] < numbers[b]) == before(first.key, second.key) }
+  } by {
+    numbers_follow_keys(entries, min(a, b), max(a, b), before)
+  }
+
+  prove every rank, number in numbers {
+    every earlier in 0..rank { numbers[earlier] <= number }
+  }
+
+  prove every number in numbers { number <= numbers[numbers.size - 1] }
+  @ties.follow_sorting(indexes, numbers)
+
+  prove every a, first in records {
+    every b, second in records {
+      (@ties.ids[a] < @ties.ids[b]) == before(key_of(first), key_of(second))
+    }
+  } by {
+    groups.has_entry(entries, a)
+    groups.has_entry(entries, b)
+    (i, j) = (groups.entry_with(entries, a), groups.entry_with(entries, b))
+    prove @ties.ids[a] == numbers[i] and @ties.ids[b] == numbers[j]
+    order.ties_compare_alike(key_of(first), entries[i].key, key_of(second), entries[j].key, before)
+  }
+
+  prove every index, id in @ties.ids {
+    every rank in @ties.below(id)..@ties.below(id + 1) {
+      stands_for(@sorted_keys.keys, @starts, rank, key_of(records[index]), before)
+    }
   } by {
     groups.has_entry(entries, index)
+    at = groups.entry_with(entries, index)
+    prove 0 <= rank < entries.size and numbers[rank] == numbers[at]
+    prove is_tie(entries[at].key, entries[rank].key, before)
+  }
+}
+
+proof fn Ranking.follows_groups<K: Owned, Record>(
+  self,
+  grouped: Grouped<K>,
+  records: [Record],
+  key_of: fn(Record) -> K,
+  before: fn(K, K) -> Bool,
+) {
+  require @has_groups(grouped), grouped.is_for(records, key_of, before), is_order(before)
+  claim @is_for(records, key_of, before)
+
+  @ties.starts_cover_ranks()
+  prove every a, first in records {
+    every b, second in records {
+      (@ties.ids[a] < @ties.ids[b]) == before(key_of(first), key_of(second))
+    }
+  } by {
+    order.ties_compare_alike(
+      key_of(first),
+      grouped.keys[@ties.ids[a]],
+      key_of(second),
+      grouped.keys[@ties.ids[b]],
+      before,
+    )
   }
 }

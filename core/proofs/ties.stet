@@ -6,28 +6,183 @@ spec fn next_rank(ids: [u32], at: Int, key: Int) -> Int {
 }
 
 spec fn Ties.is_ranked(self, ranks: [u32]) -> Bool {
+  opaque
+
+  claim if result { @allows(ranks) }
+
   @allows(ranks) and every a in 0..ranks.size {
     every b in 0..ranks.size { (ranks[a] < ranks[b]) == ((@ids[a], a) < (@ids[b], b)) }
   }
 }
 
+// The ranks go by this key, and then by the `other` ranks.
+spec fn Ties.is_ranked_by(self, other: [u32], ranks: [u32]) -> Bool {
+  opaque
+
+  @allows(ranks) and other.size == ranks.size and every a in 0..ranks.size {
+    every b in 0..ranks.size {
+      (ranks[a] < ranks[b]) == ((@ids[a], other[a]) < (@ids[b], other[b]))
+    }
+  }
+}
+
+spec fn Ties.is_reordering(self, earlier: Ties, ranks: [u32]) -> Bool {
+  @starts == earlier.starts
+    and @ids.size == earlier.ids.size == ranks.size
+    and is_shuffle(ranks)
+    and every at, rank in ranks { @ids[rank] == earlier.ids[at] }
+}
+
+proof fn Ties.next_is_allowed(self, at: Int) {
+  require 0 <= at < @ids.size
+
+  spec id = Int(@ids[at])
+  claim @has_rank(id, next_rank(@ids, at, id)) and 0 <= next_rank(@ids, at, id) < @ids.size
+
+  counting.between_grows(@ids, 0, at, id, id + 1)
+  counting.between_grows(@ids, at + 1, @ids.size, id, id + 1)
+}
+
+proof fn Ties.earlier_ranks_first(self, a: Int, b: Int) {
+  require 0 <= a < @ids.size, 0 <= b < @ids.size, (@ids[a], a) < (@ids[b], b)
+  claim next_rank(@ids, a, @ids[a]) < next_rank(@ids, b, @ids[b])
+
+  @next_is_allowed(a)
+  @next_is_allowed(b)
+  if @ids[a] == @ids[b] {
+    counting.between_grows(@ids, a + 1, b, @ids[a], @ids[a] + 1)
+  } else {
+    counting.under_grows(@ids, @ids.size, @ids[a] + 1, @ids[b])
+  }
+}
+
 proof fn Ties.ranking_ends(self, ranks: [u32]) {
-  require @is_counted(), ranks.size == @ids.size
-  require every at, id in @ids { ranks[at] == next_rank(@ids, at, id) }
+  require ranks.size == @ids.size, every at, id in @ids { ranks[at] == next_rank(@ids, at, id) }
   claim @is_ranked(ranks)
 
-  size = @ids.size
-  prove every at, rank in ranks { rank < size and @has_rank(@ids[at], rank) } by {
-    id = Int(@ids[at])
-    counting.between_grows(@ids, 0, at, id, id + 1)
-    counting.between_grows(@ids, at + 1, size, id, id + 1)
+  prove every at, rank in ranks { rank < ranks.size and @has_rank(@ids[at], rank) } by {
+    @next_is_allowed(at)
   }
 
-  prove every at, rank in ranks {
-    every earlier in 0..at {
-      (ranks[earlier] < rank) == (@ids[earlier] <= @ids[at]) and ranks[earlier] != rank
-    }
+  prove every a in 0..ranks.size {
+    every b in 0..ranks.size { (ranks[a] < ranks[b]) == ((@ids[a], a) < (@ids[b], b)) }
   } by {
-    counting.between_grows(@ids, earlier + 1, at, @ids[at], @ids[at] + 1)
+    if (@ids[a], a) < (@ids[b], b) { @earlier_ranks_first(a, b) }
+    if (@ids[b], b) < (@ids[a], a) { @earlier_ranks_first(b, a) }
   }
+
+  prove is_shuffle(ranks)
+}
+
+proof fn Ties.each_key_has_a_rank(self, low: Int, high: Int) {
+  require @is_counted(), 0 <= low <= high <= @starts.size
+  claim @below(high) - @below(low) >= high - low
+
+  if low < high {
+    @each_key_has_a_rank(low, high - 1)
+    prove @starts[high - 1] < @below(high)
+  }
+}
+
+proof fn Ties.ids_are_ranks(self) {
+  require @is_counted(), @starts.size == @ids.size
+  claim @is_ranked(@ids)
+
+  prove every at, id in @ids { id == next_rank(@ids, at, id) } by {
+    @each_key_has_a_rank(0, id)
+    @each_key_has_a_rank(id + 1, @starts.size)
+    @next_is_allowed(at)
+  }
+
+  @ranking_ends(@ids)
+}
+
+proof fn Ties.reordering_keeps_counts(self, earlier: Ties, ranks: [u32]) {
+  require earlier.is_counted(), @is_reordering(earlier, ranks)
+  claim @is_counted()
+
+  prove every at, id in @ids { id < @starts.size } by { shuffle.has_number(ranks, at) }
+  prove every id, start in @starts { start == @below(id) < @below(id + 1) } by {
+    shuffle.moving_keeps_under(earlier.ids, ranks, @ids, id)
+    shuffle.moving_keeps_under(earlier.ids, ranks, @ids, id + 1)
+  }
+}
+
+proof fn Ties.ranks_follow_order(self, reordered: Ties, other: [u32], ranks: [u32]) {
+  require reordered.is_reordering(self, other), reordered.is_ranked(ranks)
+  claim @is_ranked_by(other, by_record(ranks, other))
+
+  found = by_record(ranks, other)
+  prove every at, rank in found { rank == ranks[other[at]] }
+  prove is_shuffle(found)
+  prove every at, rank in found { @has_rank(@ids[at], rank) } by {
+    shuffle.moving_keeps_under(@ids, other, reordered.ids, @ids[at])
+    shuffle.moving_keeps_under(@ids, other, reordered.ids, @ids[at] + 1)
+  }
+}
+
+proof fn Ties.ties_are_broken(self, other: Ties, other_ranks: [u32], ranks: [u32]) {
+  require other.is_ranked(other_ranks), @is_ranked_by(other_ranks, ranks)
+  claim @is_broken_by(other, ranks)
+}
+
+// The other key's ranks go by this key next, which makes no difference among this key's ties.
+proof fn Ties.ties_are_broken_back(self, other: Ties, other_ranks: [u32], ranks: [u32]) {
+  require other.is_broken_by(self, other_ranks), @is_ranked_by(other_ranks, ranks)
+  claim @is_broken_by(other, ranks)
+}
+
+// Sorting gave the record at `indexes[rank]` this rank, and `numbers` has the id that's at each
+// rank.
+pub proof fn Ties.follow_sorting(self, indexes: [Int], numbers: [Int]) {
+  require is_shuffle(indexes), indexes.size == numbers.size == @ids.size
+  require every rank, number in numbers {
+    @ids[indexes[rank]] == number
+      and number < @starts.size
+      and every earlier in 0..rank { numbers[earlier] <= number }
+  }
+
+  require every id, start in @starts {
+    start < numbers.size and numbers[start] == id and (start == 0 or numbers[start - 1] < id)
+  }
+
+  claim @is_counted()
+  claim every id in @ids {
+    every rank in @below(id)..@below(id + 1) { 0 <= rank < numbers.size and numbers[rank] == id }
+  } by {
+    shuffle.moving_keeps_under(numbers, indexes, @ids, id)
+    shuffle.moving_keeps_under(numbers, indexes, @ids, id + 1)
+    counting.under_comes_first(numbers, numbers.size, id)
+    counting.under_comes_first(numbers, numbers.size, id + 1)
+  }
+
+  prove every at, id in @ids { id < @starts.size } by { shuffle.has_number(indexes, at) }
+  prove every id, start in @starts { start == @below(id) < @below(id + 1) } by {
+    shuffle.moving_keeps_under(numbers, indexes, @ids, id)
+    shuffle.moving_keeps_under(numbers, indexes, @ids, id + 1)
+    counting.under_comes_first(numbers, numbers.size, id)
+    counting.under_comes_first(numbers, numbers.size, id + 1)
+  }
+}
+
+// `starts` can stand for the ranks of keys that are each stored once.
+pub proof fn Ties.starts_cover_ranks(self) {
+  require @is_counted()
+  claim covers_ranks(@starts, @ids.size, @starts.size)
+  claim every id in @ids {
+    every rank in @below(id)..@below(id + 1) { key_index(@starts, rank) == id }
+  } by {
+    order.key_index_is_between(@starts, @ids.size, @starts.size, rank)
+    prove @starts[id] <= rank and (id + 1 == @starts.size or @starts[id + 1] > rank)
+  }
+
+  counting.none_under(@ids, @ids.size, 0)
+  prove every at, start in @starts {
+    every earlier in 0..at { @starts[earlier] <= start }
+  } by {
+    counting.under_grows(@ids, @ids.size, earlier, at)
+  }
+
+  prove @ids.size == 0 or @ids[0] < @starts.size
+  prove covers_ranks(@starts, @ids.size, @starts.size)
 }
