@@ -70,8 +70,19 @@ pub proof fn under_grows(numbers: [Int], end: Int, low: Int, high: Int) {
 // In a sorted list, the numbers under a limit come first.
 pub proof fn under_comes_first(numbers: [Int], end: Int, limit: Int) {
   require 0 <= end <= numbers.size
-  require every at, number in numbers { every earlier in 0..at { numbers[earlier] <= number } }
+  require every at, number in numbers {
+    every earlier in 0..at { numbers[earlier] <= number }
+  }
+
   claim every at in 0..end { (numbers[at] < limit) == (at < under(numbers, end, limit)) }
 
   if end > 0 { under_comes_first(numbers, end - 1, limit) }
+}
+
+pub proof fn repeat_counts_twice(items: [Int], a: Int, b: Int) {
+  require 0 <= a < b < items.size
+  claim items[a] != items[b] or items.count_of(items[a]) >= 2
+
+  prove items == items[..b] + items[b..]
+  prove items[..b].count_of(items[a]) >= 1 and items[b..].count_of(items[b]) >= 1
 }

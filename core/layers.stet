@@ -8,7 +8,7 @@
 // node's positions in its layer are the same numbers as its x ranks, and no node has to be stored.
 // Only a layer's last node may be short. In the top layer, a point's position is its y rank, and
 // the bridges carry a span of those down to any node without another search.
-part listing, paging, proofs/layers, proofs/paths, proofs/runs, proofs/walk
+part listing, paging, proofs/layers, proofs/paging, proofs/paths, proofs/runs, proofs/walk
 
 import masks
 import cpu/simd512
@@ -53,6 +53,7 @@ pub spec fn Layers.is_built(self) -> Bool {
   is_shuffle(@x_ranks)
     and @layers.size > 0
     and @x_ranks.size <= 1 << @layers[0].node_bits
+    and @has_y_ranks()
     and (every depth in 1..@layers.size - 1 { not @layers[depth].places.is_empty() })
     and every depth, layer in @layers {
       layer.is_for(@x_ranks, @layers.size - 1 - depth, @leaf_bits())
@@ -136,7 +137,9 @@ pub fn Layers.new(take y_ranks: List<u32>, digit_bits: DigitBits = 8) -> (Layers
   }
 
   layers.push(leaves)
-  (Layers { layers, y_ranks: scattered(y_ranks, places), x_ranks: proof_only(given) }, places)
+  tree = Layers { layers, y_ranks: scattered(y_ranks, places), x_ranks: proof_only(given) }
+  proof if is_shuffle(y_ranks) { tree.y_ranks_follow_places(y_ranks, places) }
+  (tree, places)
 }
 
 fn Layer.of_branches(

@@ -27,6 +27,36 @@ fn Slab.y(self) -> Span {
 
 fn Slab.part(self, start: Size, end: Size) -> Slab { Slab { ..self, along: Span { start, end } } }
 
+pub spec fn Layers.rank_of(self, key: SortKey, place: Int) -> Int {
+  if key is :x { @x_at(place) } else { @y_at(place) }
+}
+
+pub spec fn Layers.comes_first(self, a: Int, b: Int, key: SortKey, direction: Direction) -> Bool {
+  match direction {
+    :ascending => @rank_of(key, a) < @rank_of(key, b)
+    :descending => @rank_of(key, a) > @rank_of(key, b)
+  }
+}
+
+pub spec fn Layers.selected_count(self, x: Span, y: Span) -> Int {
+  range_list(0, @x_ranks.size).count(place => @selects(place, x, y))
+}
+
+// How many of a rectangle's points come before the one at this place.
+pub spec fn Layers.position(
+  self,
+  place: Int,
+  x: Span,
+  y: Span,
+  key: SortKey,
+  direction: Direction,
+) -> Int {
+  opaque
+
+  range_list(0, @x_ranks.size)
+    .count(other => @selects(other, x, y) and @comes_first(other, place, key, direction))
+}
+
 // Returns the places of a page's points, in order.
 pub fn Layers.page(
   self,
@@ -37,31 +67,87 @@ pub fn Layers.page(
   skip: Whole,
   limit: Whole,
 ) -> List<Size> {
-  total = @count(x, y)
+  spec is_valid = @can_answer(x, y)
+  claim if is_valid {
+    result.size == max(min(limit, @selected_count(x, y) - skip), 0)
+  }
+
+  claim if is_valid {
+    every at, place in result {
+      place < @x_ranks.size
+        and @selects(place, x, y)
+        and @position(place, x, y, key, direction) == skip + at
+    }
+  }
+
+  whole = Slab.new(key, x, y)
+  total = @size_of(whole)
+  proof if is_valid { @slab_is_counted(whole) }
   size = min(limit, total - skip)
   if size <= 0 { return [] }
 
   below = if direction is :ascending { skip } else { total - skip - size }
-  whole = Slab.new(key, x, y)
   rest = whole.part(@cut(whole, below, total), whole.along.end)
+  proof if is_valid {
+    @slabs_add_up(key, whole.across, whole.along.start, rest.along.start, whole.along.end)
+  }
+
   slab = rest.part(rest.along.start, @cut(rest, size, total - below))
 
   var places = @sorted_places(slab, size)
+  proof if is_valid {
+    prove every at, place in places {
+      place < @x_ranks.size
+        and @selects(place, x, y)
+        and @position(place, x, y, key, :ascending) == below + at
+        and @position(place, x, y, key, :descending) == total - 1 - below - at
+    } by {
+      @position_is_counted(whole, slab, place)
+    }
+  }
+
   if direction is :descending { places.reverse() }
   places
+}
+
+fn Layers.size_of(self, slab: Slab) -> Size {
+  claim if @has_slab(slab) { result == @below(slab, slab.along.end) }
+
+  proof if @has_slab(slab) { @slab_is_counted(slab) }
+  @count(slab.x(), slab.y())
 }
 
 // Returns a rank that has just `wanted` of the slab's `total` points below it. No two points share
 // a rank, so a guess that's wrong by some points is wrong by at least as many ranks.
 fn Layers.cut(self, slab: Slab, wanted: Size, total: Size) -> Size {
+  spec is_valid = @has_slab(slab) and wanted <= total and total == @below(slab, slab.along.end)
+  claim if is_valid {
+    slab.along.start <= result <= slab.along.end and @below(slab, result) == wanted
+  }
+
   var low = slab.along.start + wanted, high = slab.along.end - (total - wanted)
+  proof if is_valid {
+    @slab_is_limited(slab.key, slab.across, slab.along.start, slab.along.end)
+    @slab_is_limited(slab.key, slab.across, slab.along.start, low)
+    @side_moves(slab, high, slab.along.end)
+  }
+
   while low < high {
     decreases high - low
+    invariant if is_valid {
+      slab.along.start <= low <= high <= slab.along.end
+        and @below(slab, low) <= wanted <= @below(slab, high)
+    }
 
     middle = (low + high) / 2
-    lower = slab.part(slab.along.start, middle)
-    excess = @count(lower.x(), lower.y()) - wanted
+    excess = @size_of(slab.part(slab.along.start, middle)) - wanted
     if excess == 0 { return middle }
+    proof if is_valid {
+      @side_moves(slab, low, middle)
+      @side_moves(slab, middle, high)
+      @side_moves(slab, min(middle, middle - excess), max(middle, middle - excess))
+    }
+
     if excess < 0 { low = middle - excess } else { high = middle - excess }
   }
 
@@ -70,14 +156,53 @@ fn Layers.cut(self, slab: Slab, wanted: Size, total: Size) -> Size {
 
 // The slab has `size` points.
 fn Layers.sorted_places(self, slab: Slab, size: Size) -> List<Size> {
-  var found = List<(u32, u32)>()
-  found.reserve_exact(size)
-  _ = @each(slab.x(), slab.y(), place => found.push((@rank_at(slab.key, place), u32(place))))
-  found.sort_by_int(((rank, _)) => rank)
-  found.map(((_, place)) => Size(place))
+  spec is_valid = @has_slab(slab)
+  claim if is_valid { result.size == @below(slab, slab.along.end) }
+  claim if is_valid {
+    every at, place in result {
+      @holds(slab, place) and @below(slab, @rank_of(slab.key, place)) == at
+    }
+  }
+
+  listed = @places_in(slab.x(), slab.y(), size)
+  var found = listed.map(place => (@rank_at(slab.key, place), u32(place)))
+  prove found.map(point => Size(point.1)) == listed
+  proof if is_valid {
+    prove every place in listed { place < @x_ranks.size } by { count_of_positive(listed, place) }
+    prove every point in found { point.0 == @rank_of(slab.key, point.1) }
+  }
+
+  spec unsorted = found
+  found.sort_by_int(point => point.0)
+  places = found.map(point => Size(point.1))
+  proof permutation_map(found, unsorted, point => Size(point.1))
+  proof if is_valid {
+    prove every place: Size { places.count_of(place) == Int(@holds(slab, place)) } by {
+      permutation_count_of(places, listed, place)
+    }
+
+    @sorting_counts(slab, places)
+  }
+
+  places
+}
+
+fn Layers.places_in(self, x: Span, y: Span, size: Size) -> List<Size> {
+  claim if @can_answer(x, y) {
+    every place: Size { result.count_of(place) == Int(@selects(place, x, y)) }
+  }
+
+  var places = List<Size>()
+  places.reserve_exact(size)
+  visited = @each(x, y, place => places.push(place))
+  prove places == visited
+  places
 }
 
 inline fn Layers.rank_at(self, key: SortKey, place: Size) -> u32 {
+  claim if @is_built() and place < @x_ranks.size { result == @rank_of(key, place) }
+
+  proof if @is_built() and place < @x_ranks.size { @rank_is_stored(place) }
   if key is :y { return @y_ranks[place] }
 
   leaves = @layers[@layers.size - 1]

@@ -124,6 +124,28 @@ proof fn Layer.leaf_has_rank(self, x_ranks: [Int], place: Size) {
   nodes.dealt_is_a_shuffle(x_ranks, @node_bits)
 }
 
+spec fn Layers.has_y_ranks(self) -> Bool {
+  opaque
+
+  @y_ranks.size == @x_ranks.size and every place, rank in @y_ranks { rank == @y_at(place) }
+}
+
+proof fn Layers.y_ranks_follow_places(self, y_ranks: [u32], places: [u32]) {
+  require is_shuffle(@x_ranks), is_shuffle(y_ranks), @has_places(places)
+  require y_ranks.size == @x_ranks.size == @y_ranks.size, every x, y in y_ranks { @x_ranks[y] == x }
+  require not is_shuffle(places)
+    or every x, place in places { @y_ranks.get(place) == y_ranks.get(x) }
+  claim @has_y_ranks()
+
+  nodes.dealt_is_a_shuffle(@x_ranks, @leaf_bits())
+  shuffle.inverse_is_a_shuffle(@leaf_ranks(), places)
+  prove every place, rank in @y_ranks { rank == @y_at(place) } by {
+    nodes.position_is_filled(@x_ranks, @leaf_bits(), place)
+    prove places[@x_at(place)] == place
+    shuffle.has_number(@x_ranks, @x_at(place))
+  }
+}
+
 pub proof fn Layers.places_are_a_shuffle(self, places: [u32]) {
   require @is_built(), @has_places(places)
   claim is_shuffle(places)
