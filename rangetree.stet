@@ -102,6 +102,54 @@ spec fn RangeTree.agrees_with_scan(
   }
 }
 
+// A rectangle, and how its matches are sorted.
+spec data Query<X, Y> { x: Interval<X>, y: Interval<Y>, key: SortKey, direction: Direction }
+
+// Whether sorting the records puts the one at index `a` before the one at `b`.
+spec fn sorts_before<Record, X: Owned, Y: Owned>(
+  a: Int,
+  b: Int,
+  key: SortKey,
+  direction: Direction,
+  records: [Record],
+  x_of: fn(Record) -> X,
+  x_before: fn(X, X) -> Bool,
+  y_of: fn(Record) -> Y,
+  y_before: fn(Y, Y) -> Bool,
+) -> Bool {
+  (i, j) = if direction is :ascending { (a, b) } else { (b, a) }
+  if not (0 <= i < records.size and 0 <= j < records.size) { return false }
+
+  (first, second) = (records[i], records[j])
+  by_x = Int(x_before(x_of(second), x_of(first))) - Int(x_before(x_of(first), x_of(second)))
+  by_y = Int(y_before(y_of(second), y_of(first))) - Int(y_before(y_of(first), y_of(second)))
+  if key is :x { (by_x, by_y, i) < (0, 0, j) } else { (by_y, by_x, i) < (0, 0, j) }
+}
+
+// In every rectangle and order, a record's position is the number of matches that sort before it.
+spec fn RangeTree.agrees_with_sort(
+  self,
+  records: [Record],
+  x_of: fn(Record) -> X,
+  x_before: fn(X, X) -> Bool,
+  y_of: fn(Record) -> Y,
+  y_before: fn(Y, Y) -> Bool,
+) -> Bool {
+  @records.size == records.size and every place, record in @records {
+    index = @index_at(place)
+    0 <= index < records.size and identical(record, records[index]) and every query: Query<X, Y> {
+      @position(place, query) == range_list(0, records.size).count(
+        other => 0 <= other < records.size
+          and query.x.has(x_of(records[other]), x_before)
+          and query.y.has(y_of(records[other]), y_before)
+          and sorts_before(
+            other, index, query.key, query.direction, records, x_of, x_before, y_of, y_before,
+          )
+      )
+    }
+  }
+}
+
 // The layers were walked once, and that visited each selected place once, and no other. It doesn't
 // say what the walk's closure did with the places.
 spec fn RangeTree.has_listed(self, x: Interval<X>, y: Interval<Y>) -> Bool {
@@ -120,6 +168,7 @@ pub fn RangeTree.new<Record, X: Ordered + Owned, Y: Ordered + Owned>(
   spec has_orders = is_order<X>(axis.ascending) and is_order<Y>(axis.ascending)
   claim if succeeds and has_orders {
     result.agrees_with_scan(records, x, axis.ascending, y, axis.ascending)
+      and result.agrees_with_sort(records, x, axis.ascending, y, axis.ascending)
   }
 
   claim if fails problem {
@@ -133,6 +182,7 @@ pub fn RangeTree.new<Record, X: Ordered + Owned, Y: Ordered + Owned>(
   tree = RangeTree.of_axes(records, x_ranked, y_ranked)
   proof if has_orders {
     tree.stages_join(given.0, given.1, given.2, x, axis.ascending, y, axis.ascending)
+    tree.ranks_sort_records(given.0, given.1, given.2, x, axis.ascending, y, axis.ascending)
   }
 
   tree
@@ -149,7 +199,11 @@ pub fn RangeTree.with_order(
   take y_before: fn(Y, Y) -> Bool,
 ) -> RangeTree<Record, X, Y> fails BuildError {
   spec has_orders = is_order(old x_before) and is_order(old y_before)
-  claim if succeeds and has_orders { result.agrees_with_scan(records, x, x_before, y, y_before) }
+  claim if succeeds and has_orders {
+    result.agrees_with_scan(records, x, x_before, y, y_before)
+      and result.agrees_with_sort(records, x, x_before, y, y_before)
+  }
+
   claim if fails problem { problem.is_true_of(records, x, x_before, y, y_before) }
 
   if records.size > max_records { fail :too_many_records }
@@ -159,6 +213,7 @@ pub fn RangeTree.with_order(
   tree = RangeTree.of_axes(records, x_ranked, y_ranked)
   proof if has_orders {
     tree.stages_join(given.0, given.1, given.2, x, old x_before, y, old y_before)
+    tree.ranks_sort_records(given.0, given.1, given.2, x, old x_before, y, old y_before)
   }
 
   tree
@@ -260,12 +315,23 @@ pub fn RangeTree.page(
   limit: Whole,
 ) -> List<read Record> {
   from self
+  claim if @is_built() {
+    result.size == max(min(limit, @selected_count(x, y) - skip), 0)
+  }
 
-  (x_ranks, y_ranks) = @ranks(x, y)
-  places = @layers.page(x_ranks, y_ranks, key, direction, skip, limit)
+  claim if @is_built() {
+    every at, record in result { @is_at(record, skip + at, Query { x, y, key, direction }) }
+  }
+
+  places = @page_places(x, y, key, direction, skip, limit)
   var found = List<read Record>()
   found.reserve_exact(places.size)
-  for place in places {
+  for at, place in places {
+    invariant found.size == at
+    invariant every done, record in found {
+      places[done] < @records.size and identical(record, @records[places[done]])
+    }
+
     @records.prefetch(place)
     found.push(@records[place])
   }
@@ -283,10 +349,37 @@ pub fn RangeTree.record_at(
   position: Whole,
 ) -> read Record? {
   from self
+  claim if @is_built() { (result is none) == (position >= @selected_count(x, y)) }
+  claim if @is_built() and result is some(record) {
+    @is_at(record, position, Query { x, y, key, direction })
+  }
+
+  [place] = @page_places(x, y, key, direction, position, 1) else return none
+  @records[place]
+}
+
+fn RangeTree.page_places(
+  self,
+  x: Interval<X>,
+  y: Interval<Y>,
+  key: SortKey,
+  direction: Direction,
+  skip: Whole,
+  limit: Whole,
+) -> List<Size> {
+  claim if @is_built() {
+    result.size == max(min(limit, @selected_count(x, y) - skip), 0)
+  }
+
+  claim if @is_built() {
+    every at, place in result {
+      @selects(place, x, y) and @position(place, Query { x, y, key, direction }) == skip + at
+    }
+  }
 
   (x_ranks, y_ranks) = @ranks(x, y)
-  [place] = @layers.page(x_ranks, y_ranks, key, direction, position, 1) else return none
-  @records[place]
+  proof if @is_built() { @spans_sort_alike(x, y, x_ranks, y_ranks, key, direction) }
+  @layers.page(x_ranks, y_ranks, key, direction, skip, limit)
 }
 
 fn RangeTree.ranks(self, x: Interval<X>, y: Interval<Y>) -> (Span, Span) {

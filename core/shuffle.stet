@@ -99,6 +99,14 @@ pub proof fn counts_each_index(numbers: [Int], f: fn(Int) -> Bool) {
   has_every_index(numbers)
 }
 
+pub proof fn counts_alike(numbers: [Int], of_index: fn(Int) -> Bool, of_number: fn(Int) -> Bool) {
+  require is_shuffle(numbers), every at, number in numbers { of_index(at) == of_number(number) }
+  claim range_list(0, numbers.size).count(of_index) == range_list(0, numbers.size).count(of_number)
+
+  counts_each_index(numbers, of_number)
+  counting.same_answers(range_list(0, numbers.size), of_index, numbers, of_number)
+}
+
 pub proof fn inverse_is_a_shuffle(numbers: [Int], inverse: [Int]) {
   require is_shuffle(numbers), inverse.size == numbers.size
   require every at, number in numbers { inverse[number] == at }

@@ -1,6 +1,8 @@
 // What a caller can prove of its own calls. These claims depend on the keys, the order and the
 // visitor that it passes, so they need a whole program, and can't go on the package's functions.
-import rangetree { BuildError, Interval, RangeTree, ascending, max_records }
+import rangetree {
+  BuildError, Direction, Interval, RangeTree, SortKey, Whole, ascending, max_records,
+}
 
 data Letter { year: Int, surname: Text }
 type Archive = RangeTree<Letter, Int, Text>
@@ -42,6 +44,17 @@ fn listed_count(archive: Archive, years: Interval<Int>, surnames: Interval<Text>
   archive.list(years, surnames).size
 }
 
+fn page_and_position(
+  archive: Archive,
+  years: Interval<Int>,
+  surnames: Interval<Text>,
+) -> (Size, Bool) {
+  claim terminates
+
+  page = archive.page(years, surnames, :y, :descending, skip: 1, limit: 20)
+  (page.size, archive.record_at(years, surnames, :x, :ascending, 0) is not none)
+}
+
 // These scans use plain comparisons, so they share nothing with the package, and assume nothing
 // about its orders or its intervals.
 fn count_letters(letters: [Letter], from: Int, until: Int, first: Text, last: Text) -> Size
@@ -54,6 +67,53 @@ fn count_letters(letters: [Letter], from: Int, until: Int, first: Text, last: Te
 
   archive = RangeTree.new(copy letters, x: letter => letter.year, y: letter => letter.surname)
   archive.count(Interval.half_open(from, until), Interval.between(first, last))
+}
+
+data Search { from: Int, until: Int, first: Text, last: Text, key: SortKey, direction: Direction }
+
+spec fn Search.has(self, letter: Letter) -> Bool {
+  @from <= letter.year < @until and @first <= letter.surname <= @last
+}
+
+spec fn Search.shows_first(self, letters: [Letter], a: Int, b: Int) -> Bool {
+  (i, j) = if @direction is :ascending { (a, b) } else { (b, a) }
+  if not (0 <= i < letters.size and 0 <= j < letters.size) { return false }
+
+  (one, other) = (letters[i], letters[j])
+  match @key {
+    :x => (one.year, one.surname, i) < (other.year, other.surname, j)
+    :y => (one.surname, one.year, i) < (other.surname, other.year, j)
+  }
+}
+
+// The letter is a match, and just `position` of the matches sort before it.
+spec fn Search.is_at(self, letters: [Letter], letter: Letter, position: Int) -> Bool {
+  @has(letter) and any index, given in letters {
+    identical(given, letter)
+      and position == range_list(0, letters.size).count(
+        other => 0 <= other < letters.size
+          and @has(letters[other])
+          and @shows_first(letters, other, index)
+      )
+  }
+}
+
+fn page_of_letters(letters: [Letter], search: Search, skip: Whole, limit: Whole) -> List<Letter>
+    fails BuildError {
+  claim fails == (letters.size > max_records)
+  claim if succeeds {
+    result.size == max(min(limit, letters.count(letter => search.has(letter)) - skip), 0)
+  }
+
+  claim if succeeds {
+    every at, letter in result { search.is_at(letters, letter, skip + at) }
+  }
+
+  archive = RangeTree.new(copy letters, x: letter => letter.year, y: letter => letter.surname)
+  years = Interval.half_open(search.from, search.until)
+  surnames = Interval.between(search.first, search.last)
+  archive.page(years, surnames, search.key, search.direction, skip, limit)
+    .map(letter => copy letter)
 }
 
 type When = any_time | during | since | later | until | earlier
@@ -122,11 +182,23 @@ fn main() {
     fail WrongAnswer {}
   }
 
+  search = Search {
+    from: 1850,
+    until: 1860,
+    first: "A",
+    last: "Z",
+    key: :y,
+    direction: :descending,
+  }
+
+  if page_of_letters(letters, search, 1, 5) != [letters[1]] { fail WrongAnswer {} }
+
   (years, surnames) = (Interval<Int>.all(), Interval<Text>.less_than("G"))
   for archive in [build(letters), build_in_a_bad_order(letters)] {
     if count(archive, years, surnames) != 2
         or listed_count(archive, years, surnames) != 2
-        or latest_year(archive, years, surnames) != 1859 {
+        or latest_year(archive, years, surnames) != 1859
+        or page_and_position(archive, years, surnames) != (1, true) {
       fail WrongAnswer {}
     }
   }

@@ -34,7 +34,7 @@ spec fn Layers.holds(self, slab: Slab, place: Int) -> Bool {
     and @is_between(place, slab.key, slab.across, slab.along.start, slab.along.end)
 }
 
-proof fn Layers.ranks_differ(self, key: SortKey, a: Int, b: Int) {
+pub proof fn Layers.ranks_differ(self, key: SortKey, a: Int, b: Int) {
   require @is_built(), 0 <= a < @x_ranks.size, 0 <= b < @x_ranks.size, a != b
   claim @rank_of(key, a) != @rank_of(key, b)
 

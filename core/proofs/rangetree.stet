@@ -20,6 +20,28 @@ spec fn RangeTree.selected_count(self, x: Interval<X>, y: Interval<Y>) -> Int {
   range_list(0, @records.size).count(place => @selects(place, x, y))
 }
 
+// How many of the selected places come before this one.
+spec fn RangeTree.position(self, place: Int, query: Query<X, Y>) -> Int {
+  opaque
+
+  range_list(0, @records.size).count(
+    other => @selects(other, query.x, query.y)
+      and @layers.comes_first(other, place, query.key, query.direction)
+  )
+}
+
+// The record is kept at a selected place that has this position.
+spec fn RangeTree.is_at(self, record: Record, position: Int, query: Query<X, Y>) -> Bool {
+  any place, kept in @records {
+    identical(record, kept)
+      and @selects(place, query.x, query.y)
+      and @position(place, query) == position
+  }
+}
+
+// Where the record at this place was in the list that the tree was given.
+spec fn RangeTree.index_at(self, place: Int) -> Int { index_of(@x_ranks, @layers.x_at(place)) }
+
 spec fn RangeTree.has_ranks(self, x_ties: Ties, y_ties: Ties) -> Bool {
   x_ties.is_broken_by(y_ties, @x_ranks) and y_ties.is_broken_by(x_ties, @y_ranks)
 }
@@ -30,7 +52,7 @@ spec fn RangeTree.has_points(self, records: [Record]) -> Bool {
     and @layers.x_ranks.size == @records.size == records.size == @x_ranks.size == @y_ranks.size
     and is_permutation(@records, records)
     and every place, record in @records {
-      index = index_of(@x_ranks, @layers.x_at(place))
+      index = @index_at(place)
       identical(record, records[index])
         and @x_ranks[index] == @layers.x_at(place)
         and @y_ranks[index] == @layers.y_at(place)
@@ -49,7 +71,7 @@ proof fn RangeTree.records_follow_points(self, records: [Record], places: [u32])
   claim @has_points(records)
 
   prove every place, record in @records {
-    index = index_of(@x_ranks, @layers.x_at(place))
+    index = @index_at(place)
     identical(record, records[index])
       and @x_ranks[index] == @layers.x_at(place)
       and @y_ranks[index] == @layers.y_at(place)
@@ -124,4 +146,152 @@ proof fn RangeTree.spans_count_alike(
     == @selected_count(x, y)
 
   @layers.scan_by_place(x_ranks, y_ranks)
+}
+
+proof fn RangeTree.spans_sort_alike(
+  self,
+  x: Interval<X>,
+  y: Interval<Y>,
+  x_ranks: Span,
+  y_ranks: Span,
+  key: SortKey,
+  direction: Direction,
+) {
+  require @is_built(), @are_spans_of(x, y, x_ranks, y_ranks)
+  claim @layers.selected_count(x_ranks, y_ranks) == @selected_count(x, y)
+  claim every place in 0..@records.size {
+    @layers.position(place, x_ranks, y_ranks, key, direction)
+      == @position(place, Query { x, y, key, direction })
+  }
+}
+
+proof fn RangeTree.ranks_sort_records(
+  self,
+  records: [Record],
+  x_ties: Ties,
+  y_ties: Ties,
+  x_of: fn(Record) -> X,
+  x_before: fn(X, X) -> Bool,
+  y_of: fn(Record) -> Y,
+  y_before: fn(Y, Y) -> Bool,
+) {
+  require @x_axis.is_for(x_ties, records, x_of, x_before)
+  require @y_axis.is_for(y_ties, records, y_of, y_before)
+  require @has_points(records), @has_ranks(x_ties, y_ties)
+  claim @agrees_with_sort(records, x_of, x_before, y_of, y_before)
+
+  indexes = range_list(0, records.size).map(place => @index_at(place))
+  prove every place, index in indexes {
+    every earlier in 0..place { indexes[earlier] != index }
+  } by {
+    @layers.ranks_differ(:x, earlier, place)
+  }
+
+  prove is_shuffle(indexes)
+  prove every place in 0..records.size {
+    every query: Query<X, Y> {
+      @position(place, query) == range_list(0, records.size).count(
+        other => 0 <= other < records.size
+          and query.x.has(x_of(records[other]), x_before)
+          and query.y.has(y_of(records[other]), y_before)
+          and sorts_before(
+            other,
+            @index_at(place),
+            query.key,
+            query.direction,
+            records,
+            x_of,
+            x_before,
+            y_of,
+            y_before,
+          )
+      )
+    }
+  } by {
+    prove every at, other in indexes {
+      @selects(at, query.x, query.y)
+        == (query.x.has(x_of(records[other]), x_before)
+          and query.y.has(y_of(records[other]), y_before))
+    } by {
+      @x_axis.selects_as_scan(query.x, @layers.x_at(at), x_of(records[other]), x_before)
+      @y_axis.selects_as_scan(query.y, @layers.y_at(at), y_of(records[other]), y_before)
+    }
+
+    prove every at, other in indexes {
+      @layers.comes_first(at, place, query.key, query.direction) == sorts_before(
+        other,
+        @index_at(place),
+        query.key,
+        query.direction,
+        records,
+        x_of,
+        x_before,
+        y_of,
+        y_before,
+      )
+    } by {
+      @ranks_compare_alike(
+        other,
+        @index_at(place),
+        records,
+        x_ties,
+        y_ties,
+        x_of,
+        x_before,
+        y_of,
+        y_before,
+      )
+      @ranks_compare_alike(
+        @index_at(place),
+        other,
+        records,
+        x_ties,
+        y_ties,
+        x_of,
+        x_before,
+        y_of,
+        y_before,
+      )
+    }
+
+    shuffle.counts_alike(
+      indexes,
+      at => @selects(at, query.x, query.y)
+        and @layers.comes_first(at, place, query.key, query.direction),
+      other => 0 <= other < records.size
+        and query.x.has(x_of(records[other]), x_before)
+        and query.y.has(y_of(records[other]), y_before)
+        and sorts_before(
+          other,
+          @index_at(place),
+          query.key,
+          query.direction,
+          records,
+          x_of,
+          x_before,
+          y_of,
+          y_before,
+        ),
+    )
+  }
+}
+
+proof fn RangeTree.ranks_compare_alike(
+  self,
+  a: Int,
+  b: Int,
+  records: [Record],
+  x_ties: Ties,
+  y_ties: Ties,
+  x_of: fn(Record) -> X,
+  x_before: fn(X, X) -> Bool,
+  y_of: fn(Record) -> Y,
+  y_before: fn(Y, Y) -> Bool,
+) {
+  require x_ties.is_for(records, x_of, x_before), y_ties.is_for(records, y_of, y_before)
+  require @has_ranks(x_ties, y_ties), 0 <= a < records.size, 0 <= b < records.size
+  claim (@x_ranks[a] < @x_ranks[b])
+    == sorts_before(a, b, :x, :ascending, records, x_of, x_before, y_of, y_before)
+  claim (@y_ranks[a] < @y_ranks[b])
+    == sorts_before(a, b, :y, :ascending, records, x_of, x_before, y_of, y_before)
 }
