@@ -3,6 +3,7 @@ import rangetree { Interval, RangeTree, SortKey }
 
 const side = 1000
 const size = side * side
+const quarter = size / 4
 const query_count = 100_000
 const page_count = 10_000
 
@@ -94,7 +95,6 @@ fn check_pages_of_one_spot(key: SortKey) {
 // The records that match are the first and last quarters by the sort key, so a page or a position
 // that passed over the others, or over those that it skips, would be far too slow.
 fn check_pages_across_a_gap(key: SortKey) {
-  quarter = size / 4
   tree = RangeTree.new(
     List.filled_by(size, n => n),
     x: n => if key is :x { n } else { Int(quarter <= n < 3 * quarter) },
