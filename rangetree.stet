@@ -105,7 +105,8 @@ spec fn RangeTree.agrees_with_scan(
 // A rectangle, and how its matches are sorted.
 spec data Query<X, Y> { x: Interval<X>, y: Interval<Y>, key: SortKey, direction: Direction }
 
-// Whether sorting the records puts the one at index `a` before the one at `b`.
+// Whether sorting the records puts the one at index `a` before the one at `b`. It's written from
+// the keys and their orders alone, and shares no code with a build.
 spec fn sorts_before<Record, X: Owned, Y: Owned>(
   a: Int,
   b: Int,
@@ -326,12 +327,7 @@ pub fn RangeTree.page(
   places = @page_places(x, y, key, direction, skip, limit)
   var found = List<read Record>()
   found.reserve_exact(places.size)
-  for at, place in places {
-    invariant found.size == at
-    invariant every done, record in found {
-      places[done] < @records.size and identical(record, @records[places[done]])
-    }
-
+  for place in places {
     @records.prefetch(place)
     found.push(@records[place])
   }

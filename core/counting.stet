@@ -60,13 +60,6 @@ pub proof fn under_is_a_count(numbers: [Int], end: Int, limit: Int) {
   if end > 0 { under_is_a_count(numbers, end - 1, limit) }
 }
 
-pub proof fn under_grows(numbers: [Int], end: Int, low: Int, high: Int) {
-  require low <= high
-  claim under(numbers, end, low) <= under(numbers, end, high)
-
-  if end > 0 { under_grows(numbers, end - 1, low, high) }
-}
-
 // In a sorted list, the numbers under a limit come first.
 pub proof fn under_comes_first(numbers: [Int], end: Int, limit: Int) {
   require 0 <= end <= numbers.size
@@ -82,7 +75,4 @@ pub proof fn under_comes_first(numbers: [Int], end: Int, limit: Int) {
 pub proof fn repeat_counts_twice(items: [Int], a: Int, b: Int) {
   require 0 <= a < b < items.size
   claim items[a] != items[b] or items.count_of(items[a]) >= 2
-
-  prove items == items[..b] + items[b..]
-  prove items[..b].count_of(items[a]) >= 1 and items[b..].count_of(items[b]) >= 1
 }

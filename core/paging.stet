@@ -128,7 +128,6 @@ fn Layers.cut(self, slab: Slab, wanted: Size, total: Size) -> Size {
   var low = slab.along.start + wanted, high = slab.along.end - (total - wanted)
   proof if is_valid {
     @slab_is_limited(slab.key, slab.across, slab.along.start, slab.along.end)
-    @slab_is_limited(slab.key, slab.across, slab.along.start, low)
     @side_moves(slab, high, slab.along.end)
   }
 
@@ -154,7 +153,7 @@ fn Layers.cut(self, slab: Slab, wanted: Size, total: Size) -> Size {
   low
 }
 
-// The slab has `size` points.
+// Returns the places of a slab's points, lowest rank first. `size` is how many there are.
 fn Layers.sorted_places(self, slab: Slab, size: Size) -> List<Size> {
   spec is_valid = @has_slab(slab)
   claim if is_valid { result.size == @below(slab, slab.along.end) }
@@ -167,22 +166,10 @@ fn Layers.sorted_places(self, slab: Slab, size: Size) -> List<Size> {
   listed = @places_in(slab.x(), slab.y(), size)
   var found = listed.map(place => (@rank_at(slab.key, place), u32(place)))
   prove found.map(point => Size(point.1)) == listed
-  proof if is_valid {
-    prove every place in listed { place < @x_ranks.size } by { count_of_positive(listed, place) }
-    prove every point in found { point.0 == @rank_of(slab.key, point.1) }
-  }
 
-  spec unsorted = found
   found.sort_by_int(point => point.0)
   places = found.map(point => Size(point.1))
-  proof permutation_map(found, unsorted, point => Size(point.1))
-  proof if is_valid {
-    prove every place: Size { places.count_of(place) == Int(@holds(slab, place)) } by {
-      permutation_count_of(places, listed, place)
-    }
-
-    @sorting_counts(slab, places)
-  }
+  proof if is_valid { @sorting_counts(slab, places) }
 
   places
 }

@@ -120,6 +120,7 @@ fn ties_of<K>(entries: [Entry<K>], before: fn(K, K) -> Bool) -> Ties {
   var ids = List.filled(entries.size, u32(0)), starts = List<u32>()
   starts.reserve_exact(entries.size)
   for rank, entry in entries {
+    // An id is the number of times that the key has changed so far.
     invariant if has_each_id(entries) { are_numbered(entries, rank, ids, starts, before) }
 
     if entries.get(rank + lookahead) is some(later) { ids.prefetch(later.id) }

@@ -123,7 +123,5 @@ pub proof fn moving_keeps_under(numbers: [Int], places: [Int], moved: [Int], lim
   claim under(moved, moved.size, limit) == under(numbers, numbers.size, limit)
 
   counting.under_is_a_count(moved, moved.size, limit)
-  counting.under_is_a_count(numbers, numbers.size, limit)
-  prove come_from(numbers, moved, places)
   keeps_every_item(numbers, moved, places)
 }

@@ -79,14 +79,13 @@ pub fn break_ties(take x: Ties, take y: Ties) -> (List<u32>, List<u32>) {
   }
 
   x_ranks = x.ranks_by(y)
-  spec by_x = y
+
+  // Among records with equal y keys, the x ranks go by x and then by index, just as y's should.
+  spec unordered = y
   reordered = y.in_order(x_ranks)
   spec given = reordered
   y_ranks = reordered.ranks()
-  proof if is_valid {
-    by_x.ranks_follow_order(given, x_ranks, y_ranks)
-    by_x.ties_are_broken_back(old x, x_ranks, by_record(y_ranks, x_ranks))
-  }
+  proof if is_valid { unordered.ranks_follow_order(given, x_ranks, y_ranks) }
 
   (x_ranks, y_ranks)
 }
@@ -103,15 +102,7 @@ fn Ties.ranks_by(take self, other: Ties) -> List<u32> {
   }
 
   other_ranks = (copy other).ranks()
-  reordered = @in_order(other_ranks)
-  spec given = reordered
-  ranks = reordered.ranks()
-  proof if is_valid { (old self).ranks_follow_order(given, other_ranks, ranks) }
-  spec goal = by_record(ranks, other_ranks)
-  proof if is_valid { (old self).ties_are_broken(other, other_ranks, goal) }
-  found = gathered(ranks, other_ranks)
-  prove found == goal
-  found
+  gathered(@in_order(other_ranks).ranks(), other_ranks)
 }
 
 // Then each record's id is its rank already.

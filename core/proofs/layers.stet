@@ -137,13 +137,7 @@ proof fn Layers.y_ranks_follow_places(self, y_ranks: [u32], places: [u32]) {
     or every x, place in places { @y_ranks.get(place) == y_ranks.get(x) }
   claim @has_y_ranks()
 
-  nodes.dealt_is_a_shuffle(@x_ranks, @leaf_bits())
   shuffle.inverse_is_a_shuffle(@leaf_ranks(), places)
-  prove every place, rank in @y_ranks { rank == @y_at(place) } by {
-    nodes.position_is_filled(@x_ranks, @leaf_bits(), place)
-    prove places[@x_at(place)] == place
-    shuffle.has_number(@x_ranks, @x_at(place))
-  }
 }
 
 pub proof fn Layers.places_are_a_shuffle(self, places: [u32]) {

@@ -40,7 +40,6 @@ pub proof fn Layers.ranks_differ(self, key: SortKey, a: Int, b: Int) {
 
   nodes.position_is_filled(@x_ranks, @leaf_bits(), a)
   nodes.position_is_filled(@x_ranks, @leaf_bits(), b)
-  nodes.dealt_is_a_shuffle(@x_ranks, @leaf_bits())
 }
 
 proof fn Layers.slabs_add_up(self, key: SortKey, across: Span, low: Int, middle: Int, high: Int) {
@@ -57,7 +56,6 @@ proof fn Layers.slab_is_limited(self, key: SortKey, across: Span, low: Int, high
   prove every at, place in inside {
     every earlier in 0..at { @rank_of(key, inside[earlier]) != @rank_of(key, place) }
   } by {
-    prove inside[earlier] < place
     @ranks_differ(key, inside[earlier], place)
   }
 
@@ -69,7 +67,6 @@ proof fn Layers.side_moves(self, slab: Slab, from: Int, to: Int) {
   require @is_built(), slab.along.start <= from <= to
   claim 0 <= @below(slab, to) - @below(slab, from) <= to - from
 
-  @slabs_add_up(slab.key, slab.across, slab.along.start, from, to)
   @slab_is_limited(slab.key, slab.across, from, to)
 }
 

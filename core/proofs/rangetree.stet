@@ -187,7 +187,6 @@ proof fn RangeTree.ranks_sort_records(
     @layers.ranks_differ(:x, earlier, place)
   }
 
-  prove is_shuffle(indexes)
   prove every place in 0..records.size {
     every query: Query<X, Y> {
       @position(place, query) == range_list(0, records.size).count(

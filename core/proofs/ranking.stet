@@ -67,18 +67,12 @@ proof fn Ranking.follows_entries<K: Owned, Record>(
 
   indexes = entries.map(entry => Int(entry.id))
   numbers = range_list(0, entries.size).map(rank => key_number(entries, rank, before))
-  prove is_shuffle(indexes)
   prove every a, first in entries {
     every b, second in entries { (numbers[a] < numbers[b]) == before(first.key, second.key) }
   } by {
     numbers_follow_keys(entries, min(a, b), max(a, b), before)
   }
 
-  prove every rank, number in numbers {
-    every earlier in 0..rank { numbers[earlier] <= number }
-  }
-
-  prove every number in numbers { number <= numbers[numbers.size - 1] }
   @ties.follow_sorting(indexes, numbers)
 
   prove every a, first in records {
@@ -89,7 +83,6 @@ proof fn Ranking.follows_entries<K: Owned, Record>(
     groups.has_entry(entries, a)
     groups.has_entry(entries, b)
     (i, j) = (groups.entry_with(entries, a), groups.entry_with(entries, b))
-    prove @ties.ids[a] == numbers[i] and @ties.ids[b] == numbers[j]
     order.ties_compare_alike(key_of(first), entries[i].key, key_of(second), entries[j].key, before)
   }
 
@@ -101,7 +94,6 @@ proof fn Ranking.follows_entries<K: Owned, Record>(
     groups.has_entry(entries, index)
     at = groups.entry_with(entries, index)
     prove 0 <= rank < entries.size and numbers[rank] == numbers[at]
-    prove is_tie(entries[at].key, entries[rank].key, before)
   }
 }
 
@@ -116,17 +108,4 @@ proof fn Ranking.follows_groups<K: Owned, Record>(
   claim @is_for(records, key_of, before)
 
   @ties.starts_cover_ranks()
-  prove every a, first in records {
-    every b, second in records {
-      (@ties.ids[a] < @ties.ids[b]) == before(key_of(first), key_of(second))
-    }
-  } by {
-    order.ties_compare_alike(
-      key_of(first),
-      grouped.keys[@ties.ids[a]],
-      key_of(second),
-      grouped.keys[@ties.ids[b]],
-      before,
-    )
-  }
 }

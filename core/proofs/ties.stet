@@ -38,50 +38,31 @@ proof fn Ties.next_is_allowed(self, at: Int) {
 
   spec id = Int(@ids[at])
   claim @has_rank(id, next_rank(@ids, at, id)) and 0 <= next_rank(@ids, at, id) < @ids.size
-
-  counting.between_grows(@ids, 0, at, id, id + 1)
-  counting.between_grows(@ids, at + 1, @ids.size, id, id + 1)
 }
 
 proof fn Ties.earlier_ranks_first(self, a: Int, b: Int) {
   require 0 <= a < @ids.size, 0 <= b < @ids.size, (@ids[a], a) < (@ids[b], b)
   claim next_rank(@ids, a, @ids[a]) < next_rank(@ids, b, @ids[b])
-
-  @next_is_allowed(a)
-  @next_is_allowed(b)
-  if @ids[a] == @ids[b] {
-    counting.between_grows(@ids, a + 1, b, @ids[a], @ids[a] + 1)
-  } else {
-    counting.under_grows(@ids, @ids.size, @ids[a] + 1, @ids[b])
-  }
 }
 
 proof fn Ties.ranking_ends(self, ranks: [u32]) {
   require ranks.size == @ids.size, every at, id in @ids { ranks[at] == next_rank(@ids, at, id) }
   claim @is_ranked(ranks)
 
-  prove every at, rank in ranks { rank < ranks.size and @has_rank(@ids[at], rank) } by {
-    @next_is_allowed(at)
-  }
+  prove every at, rank in ranks { rank < ranks.size and @has_rank(@ids[at], rank) }
 
   prove every a in 0..ranks.size {
     every b in 0..ranks.size { (ranks[a] < ranks[b]) == ((@ids[a], a) < (@ids[b], b)) }
   } by {
     if (@ids[a], a) < (@ids[b], b) { @earlier_ranks_first(a, b) }
-    if (@ids[b], b) < (@ids[a], a) { @earlier_ranks_first(b, a) }
   }
-
-  prove is_shuffle(ranks)
 }
 
 proof fn Ties.each_key_has_a_rank(self, low: Int, high: Int) {
   require @is_counted(), 0 <= low <= high <= @starts.size
   claim @below(high) - @below(low) >= high - low
 
-  if low < high {
-    @each_key_has_a_rank(low, high - 1)
-    prove @starts[high - 1] < @below(high)
-  }
+  if low < high { @each_key_has_a_rank(low, high - 1) }
 }
 
 proof fn Ties.ids_are_ranks(self) {
@@ -113,23 +94,10 @@ proof fn Ties.ranks_follow_order(self, reordered: Ties, other: [u32], ranks: [u3
   claim @is_ranked_by(other, by_record(ranks, other))
 
   found = by_record(ranks, other)
-  prove every at, rank in found { rank == ranks[other[at]] }
-  prove is_shuffle(found)
   prove every at, rank in found { @has_rank(@ids[at], rank) } by {
     shuffle.moving_keeps_under(@ids, other, reordered.ids, @ids[at])
     shuffle.moving_keeps_under(@ids, other, reordered.ids, @ids[at] + 1)
   }
-}
-
-proof fn Ties.ties_are_broken(self, other: Ties, other_ranks: [u32], ranks: [u32]) {
-  require other.is_ranked(other_ranks), @is_ranked_by(other_ranks, ranks)
-  claim @is_broken_by(other, ranks)
-}
-
-// The other key's ranks go by this key next, which makes no difference among this key's ties.
-proof fn Ties.ties_are_broken_back(self, other: Ties, other_ranks: [u32], ranks: [u32]) {
-  require other.is_broken_by(self, other_ranks), @is_ranked_by(other_ranks, ranks)
-  claim @is_broken_by(other, ranks)
 }
 
 // Sorting gave the record at `indexes[rank]` this rank, and `numbers` has the id that's at each
@@ -149,19 +117,12 @@ pub proof fn Ties.follow_sorting(self, indexes: [Int], numbers: [Int]) {
   claim @is_counted()
   claim every id in @ids {
     every rank in @below(id)..@below(id + 1) { 0 <= rank < numbers.size and numbers[rank] == id }
-  } by {
-    shuffle.moving_keeps_under(numbers, indexes, @ids, id)
-    shuffle.moving_keeps_under(numbers, indexes, @ids, id + 1)
-    counting.under_comes_first(numbers, numbers.size, id)
-    counting.under_comes_first(numbers, numbers.size, id + 1)
   }
 
   prove every at, id in @ids { id < @starts.size } by { shuffle.has_number(indexes, at) }
   prove every id, start in @starts { start == @below(id) < @below(id + 1) } by {
     shuffle.moving_keeps_under(numbers, indexes, @ids, id)
-    shuffle.moving_keeps_under(numbers, indexes, @ids, id + 1)
     counting.under_comes_first(numbers, numbers.size, id)
-    counting.under_comes_first(numbers, numbers.size, id + 1)
   }
 }
 
@@ -173,16 +134,7 @@ pub proof fn Ties.starts_cover_ranks(self) {
     every rank in @below(id)..@below(id + 1) { key_index(@starts, rank) == id }
   } by {
     order.key_index_is_between(@starts, @ids.size, @starts.size, rank)
-    prove @starts[id] <= rank and (id + 1 == @starts.size or @starts[id + 1] > rank)
   }
 
   counting.none_under(@ids, @ids.size, 0)
-  prove every at, start in @starts {
-    every earlier in 0..at { @starts[earlier] <= start }
-  } by {
-    counting.under_grows(@ids, @ids.size, earlier, at)
-  }
-
-  prove @ids.size == 0 or @ids[0] < @starts.size
-  prove covers_ranks(@starts, @ids.size, @starts.size)
 }
