@@ -1,7 +1,8 @@
 # rangetree
 A frozen index over records with two ordered keys. It counts the records inside a rectangle in
-O(log n) time, and lists k of them in O(log n + k), however the keys cluster. Building takes
-O(n log n) time and space. To change the records, build another tree.
+O(log n) time, lists k of them in O(log n + k), and gives a sorted page of k in O(log² n + k log k),
+however the keys cluster. Building takes O(n log n) time and space. To change the records, build
+another tree.
 
 Add it to your program with `stet add PATH/TO/THIS/FOLDER geo/rangetree`.
 
@@ -24,6 +25,16 @@ fn main() {
   for letter in archive.list(fifties, Interval.half_open("A", "G")) {
     Console.print(letter.surname)  // Darwin
   }
+
+  // The first page of 20, with the latest year first.
+  for letter in archive.page(fifties, Interval.all(), :x, :descending, skip: 0, limit: 20) {
+    Console.print("{letter.year} {letter.surname}")  // 1859 Darwin, and then 1853 Gaskell
+  }
+
+  middle = archive.count(Interval.all(), Interval.all()) / 2
+  if archive.record_at(Interval.all(), Interval.all(), :x, :ascending, middle) is some(median) {
+    Console.print("{median.year}")  // 1853
+  }
 }
 ```
 
@@ -37,10 +48,19 @@ demo/main.stet also counts landmarks in a viewport, and compares surnames in any
 | `count(x, y)` | Counts the records whose keys are inside both intervals. |
 | `list(x, y)` | Returns those records, borrowed from the tree. They aren't sorted. |
 | `each(x, y, visit)` | Visits them without making a list, and stops if `visit` fails. |
+| `page(x, y, key, direction, skip, limit)` | Sorts them, leaves out the first `skip`, and returns at most `limit`, borrowed from the tree. |
+| `record_at(x, y, key, direction, position)` | Returns the record that would begin a page with that skip, or none. |
 | `size()` | Counts all the records. |
 
 Records may have any type. The two keys may have different types, which must own their data, so use
 a Text and not a Str.
+
+A page's `key` is `:x` or `:y`, and its `direction` is `:ascending` or `:descending`. Ascending goes
+by that key, then by the other key, and then in the order that the records were given to the build.
+Keys are compared by the tree's own orders, and are equal if neither comes first. Descending is the
+exact reverse, ties included. A page that runs past the last match is short, and one that starts
+past it is empty. A skip, a limit or a position may be any Int that isn't negative, and a huge limit
+costs nothing by itself.
 
 | Interval | Its keys |
 |-|-|
@@ -53,7 +73,7 @@ a Text and not a Str.
 | `Interval { low: :exclusive(a), high: :inclusive(b) }` | Any mix of `:inclusive`, `:exclusive` and `:unbounded` |
 
 An interval whose edges are the wrong way round is empty, so a viewport that crosses the 180th
-meridian takes two queries. One with a NaN edge is empty too.
+meridian takes two queries. One with a NaN anywhere in an edge is empty too.
 
 Building fails with a `BuildError` if a key has a NaN, if your order says that a key comes before
 itself (as `<=` would), or if there are more than 2^32 records. Beyond that, an order of your own is
@@ -67,37 +87,55 @@ searches each key's B-tree once, and fractional cascading then takes it down eac
 time. A node has 256 children, so up to 16 million records take three layers. core/layers.stet
 describes the layout. If a key repeats a lot, as a date or a surname does, each value is kept once.
 
-These are rough times from bench/load.stet, for five million records on one core of a shared
-machine. A listing there has about 100 records, and a field of each is read.
+Ties are broken as the tree is built, so the ranks are already in a page's order. Two binary
+searches by counting find where a page starts and ends, and only its own records are listed and
+sorted. Finding a position takes O(log² n) time.
 
-| Keys | Build | Count | Listing |
-|-|-:|-:|-:|
-| Clustered longitudes and latitudes | 1.2 s | 1.4 µs | 3.3 µs |
-| Dates, and 50,000 surnames | 1.9 s | 1.3 µs | 3.4 µs |
-| The same, with surnames compared by `lower_ascii` | 6.5 s | 2.8 µs | 5.7 µs |
+These are rough times from bench/load.stet, for five million records on one core of a shared
+machine. A listing there has about 100 records, and a page has 50 from the middle of the matches.
+A field of each is read.
+
+| Keys | Build | Count | Listing | Page by x | Page by y | Position by x | Position by y |
+|-|-:|-:|-:|-:|-:|-:|-:|
+| Clustered longitudes and latitudes | 1.2 s | 1.1 µs | 2.5 µs | 6 µs | 7 µs | 4 µs | 5 µs |
+| Dates, and 50,000 surnames | 2.1 s | 1.4 µs | 3.4 µs | 7 µs | 10 µs | 5 µs | 7 µs |
+| The same, with surnames compared by `lower_ascii` | 6.5 s | 3.3 µs | 5.9 µs | 10 µs | 13 µs | 7 µs | 10 µs |
 
 Most of the last row is spent in the caller's order, which is called about 16 times for each record
 and 30 for each query. It's quicker to have `y` return the lowercase surname, and lower the edges.
 
-The index takes about 10 bytes for each record, or 17 beyond 16 million. That's on top of the
-records, which are rearranged in place, and the keys. bench/main.stet times other shapes and sizes.
+With 2.5 million matches, a page of 50 takes about 9 µs wherever it starts, and a page of all of
+them about 110 ms.
+
+Breaking ties adds up to about a tenth to the builds above. It adds 20 to 45% where the keys are
+plain Ints that have ties, since the rest of that build is so quick. The most that it can add to the
+calls of your order is half, for records that come already sorted.
+
+The index takes about 14 bytes for each record, or 21 beyond 16 million, and 4 of those are for
+pages. That's on top of the records, which are rearranged in place, and the keys. bench/main.stet
+times other shapes and sizes.
 
 ## What's proved and what's tested
 The proofs cover calls that return, and the key types and orders that this project's code uses.
 
-**Proved,** if the order is consistent, and it and the extractors have no effects:
+**Proved,** if the order is consistent, and it and the extractors have no effects and can't panic:
 - A tree holds the records that it was given, each once.
 - A count is what a full scan of those records gives, for any rectangle.
 - A listing finds where each record that a scan would select is kept, once, and finds no others.
   **Handing over the records that are kept there is only tested.**
+- A page is what you'd get by sorting the records that a scan selects, and cutting out that stretch.
+  It has as many records as it should, and just `skip + i` matches sort before its record i. That
+  holds for both keys and both directions, with ties, and for any skip and limit.
+- `record_at` returns the match that has that many before it, or none if there are too few.
 - A build fails only for the reason that its error gives.
 
 **Proved of a caller,** in test/caller_claims.stet:
 - An archive by year and surname, and a map by longitude and latitude, count what a scan with plain
   comparisons does. They're refused just when there are too many records, or a key is NaN.
+- A page of that archive is what sorting with plain comparisons gives.
 - Each named interval has the keys that the table above says, and `size` counts every record.
-- Building ends, even in an order that goes round in circles. Counting, visiting and listing end. A
-  panic counts as an end.
+- Building ends, even in an order that goes round in circles. Every query ends. A panic counts as
+  an end.
 - Counting and visiting allocate nothing, where the order and the visitor don't.
 
 **Only tested:**
@@ -107,15 +145,18 @@ The proofs cover calls that return, and the key types and orders that this proje
   of one million and 17 million records.
 - The bounds on time and space. The tests count the comparisons of a search and of a build, the
   entries that a listing reads and those that a tree stores, and put a time limit on queries of a
-  million records. Up to 200,000 keys are also ranked by an order that answers so as to do the most
-  harm. Where its own sort makes little progress, a build relies on the standard library's for its
-  n log n.
+  million records, including pages that start far in, share one key or cross a long gap. Up to
+  200,000 keys are also ranked by an order that answers so as to do the most harm. Where its own
+  sort makes little progress, a build relies on the standard library's for its n log n, and so does
+  a page for its k log k. What breaking ties adds to a build's time was measured by hand.
+- That a page doesn't panic. The tests that compare listings with a scan compare pages too.
 - That an error names the first bad key, and that a NaN inside a longer key is noticed.
 
 **Checked at run time:** the indexes and arithmetic that the compiler couldn't prove safe. That
 includes each rank, place and link that's stored in 32 bits, so one that didn't fit would panic, and
 not give a wrong answer. That they all fit for 2^32 records is neither proved nor tested. A rank or
 a place is less than the number of records. A link is at most twice the number of keys that are
-searched, and those come from the first quarter of the records.
+searched, and those come from the first quarter of the records. The counters that break ties may
+wrap, but are proved never to be read once they have.
 
 A tree can't change after it's built, since its fields are private and no method edits it.
