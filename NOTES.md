@@ -1,7 +1,16 @@
 # Notes
 
 ## Open questions
-None.
+1. Is it acceptable that `Interval` has a third field, `wraps`? An interval that wraps round has to
+   fit wherever an ordinary one does, including a caller's own variables, fields and parameters, so
+   it has to be the same type. And Stet can't add values to a type without some program noticing.
+   With a field, a program that builds intervals, reads their edges or matches on an edge needs no
+   change. But a pattern that names every field, `Interval { low, high }`, is refused until it ends
+   in `..`, an interval that's printed or saved shows the field, and a test's generated intervals
+   may wrap. A new kind of edge would instead break every `match` on an edge.
+2. Should an interval that wraps round select every key if its start comes before its end? It does,
+   since that's what "from the start upward, and up to the end" gives. So a caller whose viewport
+   may not cross the 180th meridian has to choose between `between` and `wrapping`.
 
 ## Rules that always hold
 1. A listing has every record that a full scan would select, once each, and no other. Records with
@@ -19,10 +28,18 @@ None.
    however many records match, are skipped or share a key.
 8. Nothing more than an order is asked of a key, whether to notice a NaN or for speed. So a build
    neither hashes keys nor compares them on several cores, and a caller's own order can hide a NaN.
+9. An interval that wraps round selects the keys from its start upward, and the keys up to its end,
+   in the tree's own order. A record that's in both parts is still selected once. It can be used
+   wherever an ordinary interval can, and rules 1 to 8 hold for it too.
+10. An interval wraps round only if the caller asks for that. Programs that use only ordinary
+    intervals keep their answers and their speed, and need no change (but see question 1).
 
 ## Other rules
 - An edge with a NaN anywhere in it selects nothing, in every query, even though a scan would find
-  the key (2, 0.0) to be at least (1, NaN).
+  the key (2, 0.0) to be at least (1, NaN). If the interval wraps round, its other edge then selects
+  nothing either.
+- An unbounded edge lets every key past, so an interval that has one and wraps round selects them
+  all.
 - Each key is extracted once for each record, while the tree is built. A build that fails stops
   extracting at the bad key.
 - `list` and `each` give the same order. Callers may rely on it repeating, but not on what it is.
