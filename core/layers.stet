@@ -8,7 +8,7 @@
 // node's positions in its layer are the same numbers as its x ranks, and no node has to be stored.
 // Only a layer's last node may be short. In the top layer, a point's position is its y rank, and
 // the bridges carry a span of those down to any node without another search.
-part listing, paging, proofs/layers, proofs/paging, proofs/paths, proofs/runs, proofs/walk
+part gaps, listing, paging, proofs/layers, proofs/paging, proofs/paths, proofs/runs, proofs/walk
 
 import masks
 import cpu/simd512
@@ -17,7 +17,7 @@ import ./bridges { Bridges, line_size, padded_digits }
 import ./counting { under }
 import ./nodes { Bits, Dealer, crossing, dealt, is_node, node_of, position_of, source_of }
 import ./shuffle { is_shuffle }
-import ./span { Span }
+import ./span { Ranks, Span }
 
 // Tests use fewer bits, to get many layers from a few points.
 type DigitBits = Int where 1 <= it <= 8

@@ -60,6 +60,40 @@ test "every rectangle of a small tree agrees with a scan" {
   }
 }
 
+// The gap may be inside the span, overlap an end of it, cover it or miss it.
+fn random_ranks(edit rng: random.Rng, size: Size) -> Ranks {
+  span = if rng.below(2) == 0 { Span { start: 0, end: size } } else { random_span(edit rng, size) }
+  Ranks { span, gap: if rng.below(4) == 0 { Span.empty() } else { random_span(edit rng, size) } }
+}
+
+// Returns the x ranks of the points that are selected, in order of y.
+fn Sample.scan(self, x: Ranks, y: Ranks) -> List<u32> {
+  var found = List<u32>()
+  for at, rank in @x_ranks {
+    if x.span.has(rank) and not x.gap.has(rank) and y.span.has(at) and not y.gap.has(at) {
+      found.push(rank)
+    }
+  }
+
+  found
+}
+
+test "ranks with gaps agree with a scan" {
+  (size, digit_bits) = each((0, 8), (1, 8), (4, 1), (13, 2), (257, 8), (3000, 2), (3000, 8))
+  sample = Sample.new(shuffled_ranks(size, size), digit_bits)
+
+  var rng = random.new(size)
+  for _ in 0..300 {
+    (x, y) = (random_ranks(edit rng, size), random_ranks(edit rng, size))
+    scanned = sample.scan(x, y)
+    expect sample.layers.count_in(x, y) == scanned.size
+
+    var listed = List<u32>()
+    _ = sample.layers.each_in(x, y, place => listed.push(u32(place)))
+    expect listed.sorted() == scanned.map(rank => sample.places[rank]).sorted()
+  }
+}
+
 test "every page of every rectangle of a small tree agrees with a scan" {
   size = each(0..=7)
   sample = Sample.new(shuffled_ranks(size, size), each(1, 2, 3))
