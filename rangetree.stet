@@ -17,7 +17,7 @@ import ./core/interval
 import ./core/layers { Layers }
 import ./core/order { is_order }
 import ./core/shuffle { index_of, is_shuffle }
-import ./core/span { Span }
+import ./core/span { Ranks }
 import ./core/ties { Ties, break_ties }
 
 // One end of an interval: `:inclusive(key)`, `:exclusive(key)` or `:unbounded`.
@@ -154,8 +154,8 @@ spec fn RangeTree.agrees_with_sort(
 // The layers were walked once, and that visited each selected place once, and no other. It doesn't
 // say what the walk's closure did with the places.
 spec fn RangeTree.has_listed(self, x: Interval<X>, y: Interval<Y>) -> Bool {
-  Layers.each.calls.size == 1
-    and any Layers.each returned visited {
+  Layers.each_in.calls.size == 1
+    and any Layers.each_in returned visited {
       every place: Size { visited.count_of(place) == Int(@selects(place, x, y)) }
     }
 }
@@ -267,8 +267,8 @@ pub fn RangeTree.count(self, x: Interval<X>, y: Interval<Y>) -> Size {
   claim if @is_built() { result == @selected_count(x, y) }
 
   (x_ranks, y_ranks) = @ranks(x, y)
-  proof if @is_built() { @spans_count_alike(x, y, x_ranks, y_ranks) }
-  @layers.count(x_ranks, y_ranks)
+  proof if @is_built() { @ranks_count_alike(x, y, x_ranks, y_ranks) }
+  @layers.count_in(x_ranks, y_ranks)
 }
 
 // Lists the records whose keys are inside both intervals. It borrows them from the tree, and copies
@@ -279,8 +279,8 @@ pub fn RangeTree.list(self, x: Interval<X>, y: Interval<Y>) -> List<read Record>
 
   (x_ranks, y_ranks) = @ranks(x, y)
   var found = List<read Record>()
-  found.reserve_exact(@layers.count(x_ranks, y_ranks))
-  _ = @layers.each(x_ranks, y_ranks, place => {
+  found.reserve_exact(@layers.count_in(x_ranks, y_ranks))
+  _ = @layers.each_in(x_ranks, y_ranks, place => {
     @records.prefetch(place)
     found.push(@records[place])
   })
@@ -299,7 +299,7 @@ pub fn RangeTree.each<Record, X: Owned, Y: Owned, E>(
   claim if succeeds and @is_built() { @has_listed(x, y) }
 
   (x_ranks, y_ranks) = @ranks(x, y)
-  _ = @layers.each(x_ranks, y_ranks, place => visit(@records[place]))
+  _ = @layers.each_in(x_ranks, y_ranks, place => visit(@records[place]))
 }
 
 // Sorts the records that `list` would return, leaves out the first `skip`, and returns at most
@@ -374,15 +374,16 @@ fn RangeTree.page_places(
   }
 
   (x_ranks, y_ranks) = @ranks(x, y)
-  proof if @is_built() { @spans_sort_alike(x, y, x_ranks, y_ranks, key, direction) }
+  proof if @is_built() { @ranks_sort_alike(x, y, x_ranks, y_ranks, key, direction) }
   @layers.page(x_ranks, y_ranks, key, direction, skip, limit)
 }
 
-fn RangeTree.ranks(self, x: Interval<X>, y: Interval<Y>) -> (Span, Span) {
-  claim if @is_built() { @are_spans_of(x, y, result.0, result.1) }
+fn RangeTree.ranks(self, x: Interval<X>, y: Interval<Y>) -> (Ranks, Ranks) {
+  claim if @is_built() { @are_ranks_of(x, y, result.0, result.1) }
 
-  spans = axis.ranks(@x_axis, x, @y_axis, y, (xs, ys) => @layers.prefetch(xs, ys))
-  prove if @is_built() { @are_spans_of(x, y, spans.0, spans.1) } by {
+  (x_span, y_span) = axis.ranks(@x_axis, x, @y_axis, y, (xs, ys) => @layers.prefetch(xs, ys))
+  ranks = (Ranks { span: x_span }, Ranks { span: y_span })
+  prove if @is_built() { @are_ranks_of(x, y, ranks.0, ranks.1) } by {
     prove every place in 0..@records.size {
       0 <= @layers.x_at(place) < @records.size and 0 <= @layers.y_at(place) < @records.size
     } by {
@@ -390,5 +391,5 @@ fn RangeTree.ranks(self, x: Interval<X>, y: Interval<Y>) -> (Span, Span) {
     }
   }
 
-  spans
+  ranks
 }

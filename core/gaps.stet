@@ -9,12 +9,12 @@ pub spec fn Layers.is_in(self, place: Int, x: Ranks, y: Ranks) -> Bool {
   x.has(@x_at(place)) and y.has(@y_at(place))
 }
 
-pub spec fn Layers.number_in(self, x: Ranks, y: Ranks) -> Int {
+pub spec fn Layers.selected_count(self, x: Ranks, y: Ranks) -> Int {
   range_list(0, @x_ranks.size).count(place => @is_in(place, x, y))
 }
 
 pub inline fn Layers.count_in(self, x: Ranks, y: Ranks) -> Size {
-  claim if @can_answer_in(x, y) { result == @number_in(x, y) }
+  claim if @can_answer_in(x, y) { result == @selected_count(x, y) }
 
   if x.gap.is_empty() and y.gap.is_empty() { return @count(x.span, y.span) }
 

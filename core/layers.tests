@@ -38,8 +38,8 @@ fn Sample.expect_same_as_scan(self, x: Span, y: Span) {
   expect listed.sorted() == scanned.map(rank => @places[rank]).sorted()
 }
 
-fn Sample.expect_page_of_scan(self, x: Span, y: Span, skip: Size, limit: Size) {
-  by_y = @x_ranks[y.start..y.end].filter(rank => x.start <= rank < x.end)
+fn Sample.expect_page_of_scan(self, x: Ranks, y: Ranks, skip: Size, limit: Size) {
+  by_y = @scan(x, y)
   for key in SortKey.all {
     rising = (if key is :x { by_y.sorted() } else { by_y }).map(rank => Size(@places[rank]))
     for direction in Direction.all {
@@ -91,6 +91,8 @@ test "ranks with gaps agree with a scan" {
     var listed = List<u32>()
     _ = sample.layers.each_in(x, y, place => listed.push(u32(place)))
     expect listed.sorted() == scanned.map(rank => sample.places[rank]).sorted()
+
+    sample.expect_page_of_scan(x, y, rng.below(scanned.size + 2), rng.below(2 << rng.below(12)))
   }
 }
 
@@ -101,6 +103,20 @@ test "every page of every rectangle of a small tree agrees with a scan" {
   for x in spans {
     for y in spans {
       for page in all_spans(min(x.size(), y.size()) + 1) {
+        sample.expect_page_of_scan(Ranks { span: x }, Ranks { span: y }, page.start, page.size())
+      }
+    }
+  }
+}
+
+test "every page of a small tree agrees with a scan, wherever its two gaps are" {
+  size = each(0..=6)
+  sample = Sample.new(shuffled_ranks(size, size), each(1, 3))
+  spans = all_spans(size)
+  with_gaps = spans.map(gap => Ranks { span: Span { start: 0, end: size }, gap })
+  for x in with_gaps {
+    for y in with_gaps {
+      for page in all_spans(sample.scan(x, y).size + 1) {
         sample.expect_page_of_scan(x, y, page.start, page.size())
       }
     }
@@ -116,7 +132,12 @@ test "pages of trees with up to six layers agree with a scan" {
   for _ in 0..20 {
     (x, y) = (random_span(edit rng, size), random_span(edit rng, size))
     skip = rng.below(sample.layers.count(x, y) + 2)
-    sample.expect_page_of_scan(x, y, skip, rng.below(2 << rng.below(12)))
+    sample.expect_page_of_scan(
+      Ranks { span: x },
+      Ranks { span: y },
+      skip,
+      rng.below(2 << rng.below(12)),
+    )
   }
 }
 

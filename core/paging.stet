@@ -10,19 +10,20 @@ pub type Direction = ascending | descending
 // A skip, a limit or a position. It may be larger than any Size.
 pub type Whole = Int where it >= 0
 
-// A rectangle, as its span of the key that's sorted by, and its span of the other.
-type Slab { key: SortKey, along: Span, across: Span }
+// A rectangle, as its span and gap of the key that's sorted by, and its ranks of the other.
+type Slab { key: SortKey, along: Span, gap: Span, across: Ranks }
 
-fn Slab.new(key: SortKey, x: Span, y: Span) -> Slab {
-  if key is :x { Slab { key, along: x, across: y } } else { Slab { key, along: y, across: x } }
+fn Slab.new(key: SortKey, x: Ranks, y: Ranks) -> Slab {
+  (along, across) = if key is :x { (x, y) } else { (y, x) }
+  Slab { key, along: along.span, gap: along.gap, across }
 }
 
-fn Slab.x(self) -> Span {
-  if @key is :x { @along } else { @across }
+fn Slab.x(self) -> Ranks {
+  if @key is :x { Ranks { span: @along, gap: @gap } } else { @across }
 }
 
-fn Slab.y(self) -> Span {
-  if @key is :x { @across } else { @along }
+fn Slab.y(self) -> Ranks {
+  if @key is :x { @across } else { Ranks { span: @along, gap: @gap } }
 }
 
 fn Slab.part(self, start: Size, end: Size) -> Slab { Slab { ..self, along: Span { start, end } } }
@@ -38,36 +39,32 @@ pub spec fn Layers.comes_first(self, a: Int, b: Int, key: SortKey, direction: Di
   }
 }
 
-pub spec fn Layers.selected_count(self, x: Span, y: Span) -> Int {
-  range_list(0, @x_ranks.size).count(place => @selects(place, x, y))
-}
-
 // How many of a rectangle's points come before the one at this place.
 pub spec fn Layers.position(
   self,
   place: Int,
-  x: Span,
-  y: Span,
+  x: Ranks,
+  y: Ranks,
   key: SortKey,
   direction: Direction,
 ) -> Int {
   opaque
 
   range_list(0, @x_ranks.size)
-    .count(other => @selects(other, x, y) and @comes_first(other, place, key, direction))
+    .count(other => @is_in(other, x, y) and @comes_first(other, place, key, direction))
 }
 
 // Returns the places of a page's points, in order.
 pub fn Layers.page(
   self,
-  x: Span,
-  y: Span,
+  x: Ranks,
+  y: Ranks,
   key: SortKey,
   direction: Direction,
   skip: Whole,
   limit: Whole,
 ) -> List<Size> {
-  spec is_valid = @can_answer(x, y)
+  spec is_valid = @can_answer_in(x, y)
   claim if is_valid {
     result.size == max(min(limit, @selected_count(x, y) - skip), 0)
   }
@@ -75,7 +72,7 @@ pub fn Layers.page(
   claim if is_valid {
     every at, place in result {
       place < @x_ranks.size
-        and @selects(place, x, y)
+        and @is_in(place, x, y)
         and @position(place, x, y, key, direction) == skip + at
     }
   }
@@ -89,7 +86,9 @@ pub fn Layers.page(
   below = if direction is :ascending { skip } else { total - skip - size }
   rest = whole.part(@cut(whole, below, total), whole.along.end)
   proof if is_valid {
-    @slabs_add_up(key, whole.across, whole.along.start, rest.along.start, whole.along.end)
+    @slabs_add_up(
+      key, whole.gap, whole.across, whole.along.start, rest.along.start, whole.along.end,
+    )
   }
 
   slab = rest.part(rest.along.start, @cut(rest, size, total - below))
@@ -98,7 +97,7 @@ pub fn Layers.page(
   proof if is_valid {
     prove every at, place in places {
       place < @x_ranks.size
-        and @selects(place, x, y)
+        and @is_in(place, x, y)
         and @position(place, x, y, key, :ascending) == below + at
         and @position(place, x, y, key, :descending) == total - 1 - below - at
     } by {
@@ -114,7 +113,7 @@ fn Layers.size_of(self, slab: Slab) -> Size {
   claim if @has_slab(slab) { result == @below(slab, slab.along.end) }
 
   proof if @has_slab(slab) { @slab_is_counted(slab) }
-  @count(slab.x(), slab.y())
+  @count_in(slab.x(), slab.y())
 }
 
 // Returns a rank that has just `wanted` of the slab's `total` points below it. No two points share
@@ -127,7 +126,7 @@ fn Layers.cut(self, slab: Slab, wanted: Size, total: Size) -> Size {
 
   var low = slab.along.start + wanted, high = slab.along.end - (total - wanted)
   proof if is_valid {
-    @slab_is_limited(slab.key, slab.across, slab.along.start, slab.along.end)
+    @slab_is_limited(slab.key, slab.gap, slab.across, slab.along.start, slab.along.end)
     @side_moves(slab, high, slab.along.end)
   }
 
@@ -174,14 +173,14 @@ fn Layers.sorted_places(self, slab: Slab, size: Size) -> List<Size> {
   places
 }
 
-fn Layers.places_in(self, x: Span, y: Span, size: Size) -> List<Size> {
-  claim if @can_answer(x, y) {
-    every place: Size { result.count_of(place) == Int(@selects(place, x, y)) }
+fn Layers.places_in(self, x: Ranks, y: Ranks, size: Size) -> List<Size> {
+  claim if @can_answer_in(x, y) {
+    every place: Size { result.count_of(place) == Int(@is_in(place, x, y)) }
   }
 
   var places = List<Size>()
   places.reserve_exact(size)
-  visited = @each(x, y, place => places.push(place))
+  visited = @each_in(x, y, place => places.push(place))
   prove places == visited
   places
 }

@@ -1,37 +1,40 @@
 // Shows that a slab's sides leave the right number of points outside it.
 part of layers
 
-// How many of the points in the slab's span of the other key have a rank from `low` up to `high`.
-spec fn Layers.between(self, key: SortKey, across: Span, low: Int, high: Int) -> Int {
+// How many of the points in the slab's ranks of the other key have a rank from `low` up to `high`,
+// outside the gap.
+spec fn Layers.between(self, key: SortKey, gap: Span, across: Ranks, low: Int, high: Int) -> Int {
   opaque
 
   claim result >= 0
 
-  range_list(0, @x_ranks.size).count(place => @is_between(place, key, across, low, high))
+  range_list(0, @x_ranks.size).count(place => @is_between(place, key, gap, across, low, high))
 }
 
 spec fn Layers.is_between(
   self,
   place: Int,
   key: SortKey,
-  across: Span,
+  gap: Span,
+  across: Ranks,
   low: Int,
   high: Int,
 ) -> Bool {
   other = if key is :x { @y_at(place) } else { @x_at(place) }
-  low <= @rank_of(key, place) < high and across.start <= other < across.end
+  rank = @rank_of(key, place)
+  low <= rank < high and not (gap.start <= rank < gap.end) and across.has(other)
 }
 
-spec fn Layers.has_slab(self, slab: Slab) -> Bool { @can_answer(slab.along, slab.across) }
+spec fn Layers.has_slab(self, slab: Slab) -> Bool { @can_answer(slab.along, slab.across.span) }
 
 // How many of the slab's points are below this rank.
 spec fn Layers.below(self, slab: Slab, rank: Int) -> Int {
-  @between(slab.key, slab.across, slab.along.start, rank)
+  @between(slab.key, slab.gap, slab.across, slab.along.start, rank)
 }
 
 spec fn Layers.holds(self, slab: Slab, place: Int) -> Bool {
   0 <= place < @x_ranks.size
-    and @is_between(place, slab.key, slab.across, slab.along.start, slab.along.end)
+    and @is_between(place, slab.key, slab.gap, slab.across, slab.along.start, slab.along.end)
 }
 
 pub proof fn Layers.ranks_differ(self, key: SortKey, a: Int, b: Int) {
@@ -42,17 +45,26 @@ pub proof fn Layers.ranks_differ(self, key: SortKey, a: Int, b: Int) {
   nodes.position_is_filled(@x_ranks, @leaf_bits(), b)
 }
 
-proof fn Layers.slabs_add_up(self, key: SortKey, across: Span, low: Int, middle: Int, high: Int) {
+proof fn Layers.slabs_add_up(
+  self,
+  key: SortKey,
+  gap: Span,
+  across: Ranks,
+  low: Int,
+  middle: Int,
+  high: Int,
+) {
   require low <= middle <= high
-  claim @between(key, across, low, high)
-    == @between(key, across, low, middle) + @between(key, across, middle, high)
+  claim @between(key, gap, across, low, high)
+    == @between(key, gap, across, low, middle) + @between(key, gap, across, middle, high)
 }
 
-proof fn Layers.slab_is_limited(self, key: SortKey, across: Span, low: Int, high: Int) {
+proof fn Layers.slab_is_limited(self, key: SortKey, gap: Span, across: Ranks, low: Int, high: Int) {
   require @is_built(), low <= high
-  claim @between(key, across, low, high) <= high - low
+  claim @between(key, gap, across, low, high) <= high - low
 
-  inside = range_list(0, @x_ranks.size).filter(place => @is_between(place, key, across, low, high))
+  inside =
+    range_list(0, @x_ranks.size).filter(place => @is_between(place, key, gap, across, low, high))
   prove every at, place in inside {
     every earlier in 0..at { @rank_of(key, inside[earlier]) != @rank_of(key, place) }
   } by {
@@ -67,17 +79,14 @@ proof fn Layers.side_moves(self, slab: Slab, from: Int, to: Int) {
   require @is_built(), slab.along.start <= from <= to
   claim 0 <= @below(slab, to) - @below(slab, from) <= to - from
 
-  @slab_is_limited(slab.key, slab.across, from, to)
+  @slab_is_limited(slab.key, slab.gap, slab.across, from, to)
 }
 
 proof fn Layers.slab_is_counted(self, slab: Slab) {
   require @has_slab(slab)
 
   spec (x, y) = (slab.x(), slab.y())
-  claim @x_ranks[y.start..y.end].count(rank => x.has(rank)) == @below(slab, slab.along.end)
   claim @selected_count(x, y) == @below(slab, slab.along.end)
-
-  @scan_by_place(x, y)
 }
 
 proof fn Layers.rank_is_stored(self, place: Size) {
@@ -133,7 +142,7 @@ proof fn Layers.members_count(self, slab: Slab, places: [Size], limit: Int, end:
   require limit <= slab.along.end, 0 <= end <= @x_ranks.size, @x_ranks.size <= 1 << 56
   claim places.count(each => each < end and @rank_of(slab.key, each) < limit)
     == range_list(0, end)
-      .count(place => @is_between(place, slab.key, slab.across, slab.along.start, limit))
+      .count(place => @is_between(place, slab.key, slab.gap, slab.across, slab.along.start, limit))
 
   if end == 0 { return }
   @members_count(slab, places, limit, end - 1)
@@ -144,23 +153,29 @@ proof fn Layers.members_count(self, slab: Slab, places: [Size], limit: Int, end:
 
 // A point's position among those of the whole rectangle, from either end.
 proof fn Layers.position_is_counted(self, whole: Slab, slab: Slab, place: Int) {
-  require @has_slab(whole), slab.key == whole.key, slab.across == whole.across, @holds(slab, place)
+  require @has_slab(whole),
+    slab.key == whole.key,
+    slab.gap == whole.gap,
+    slab.across == whole.across
+  require @holds(slab, place)
   require whole.along.start <= slab.along.start, slab.along.end <= whole.along.end
 
   spec (x, y) = (whole.x(), whole.y())
   spec lower = @below(whole, slab.along.start) + @below(slab, @rank_of(slab.key, place))
-  claim @selects(place, x, y) and @position(place, x, y, slab.key, :ascending) == lower
+  claim @is_in(place, x, y) and @position(place, x, y, slab.key, :ascending) == lower
   claim @position(place, x, y, slab.key, :descending) == @below(whole, whole.along.end) - 1 - lower
 
-  (key, across, rank) = (slab.key, slab.across, @rank_of(slab.key, place))
-  @slabs_add_up(key, across, whole.along.start, slab.along.start, rank)
-  @slabs_add_up(key, across, whole.along.start, rank, whole.along.end)
-  @slabs_add_up(key, across, rank, rank + 1, whole.along.end)
-  @slab_is_limited(key, across, rank, rank + 1)
-  prove @between(key, across, rank, rank + 1) >= 1 by {
+  (key, gap, across, rank) = (slab.key, slab.gap, slab.across, @rank_of(slab.key, place))
+  @slabs_add_up(key, gap, across, whole.along.start, slab.along.start, rank)
+  @slabs_add_up(key, gap, across, whole.along.start, rank, whole.along.end)
+  @slabs_add_up(key, gap, across, rank, rank + 1, whole.along.end)
+  @slab_is_limited(key, gap, across, rank, rank + 1)
+  prove @between(key, gap, across, rank, rank + 1) >= 1 by {
     prove range_list(0, @x_ranks.size)[place] == place
   }
 
-  prove @position(place, x, y, key, :ascending) == @between(key, across, whole.along.start, rank)
-  prove @position(place, x, y, key, :descending) == @between(key, across, rank + 1, whole.along.end)
+  prove @position(place, x, y, key, :ascending)
+    == @between(key, gap, across, whole.along.start, rank)
+  prove @position(place, x, y, key, :descending)
+    == @between(key, gap, across, rank + 1, whole.along.end)
 }

@@ -121,43 +121,40 @@ proof fn RangeTree.stages_join(
   }
 }
 
-// The layers select the same places for these spans as the axes do for the intervals.
-spec fn RangeTree.are_spans_of(
+// The layers select the same places for these ranks as the axes do for the intervals.
+spec fn RangeTree.are_ranks_of(
   self,
   x: Interval<X>,
   y: Interval<Y>,
-  x_ranks: Span,
-  y_ranks: Span,
+  x_ranks: Ranks,
+  y_ranks: Ranks,
 ) -> Bool {
-  @layers.can_answer(x_ranks, y_ranks) and every place in 0..@records.size {
-    @layers.selects(place, x_ranks, y_ranks) == @selects(place, x, y)
+  @layers.can_answer_in(x_ranks, y_ranks) and every place in 0..@records.size {
+    @layers.is_in(place, x_ranks, y_ranks) == @selects(place, x, y)
   }
 }
 
-proof fn RangeTree.spans_count_alike(
+proof fn RangeTree.ranks_count_alike(
   self,
   x: Interval<X>,
   y: Interval<Y>,
-  x_ranks: Span,
-  y_ranks: Span,
+  x_ranks: Ranks,
+  y_ranks: Ranks,
 ) {
-  require @is_built(), @are_spans_of(x, y, x_ranks, y_ranks)
-  claim @layers.x_ranks[y_ranks.start..y_ranks.end].count(rank => x_ranks.has(rank))
-    == @selected_count(x, y)
-
-  @layers.scan_by_place(x_ranks, y_ranks)
+  require @is_built(), @are_ranks_of(x, y, x_ranks, y_ranks)
+  claim @layers.selected_count(x_ranks, y_ranks) == @selected_count(x, y)
 }
 
-proof fn RangeTree.spans_sort_alike(
+proof fn RangeTree.ranks_sort_alike(
   self,
   x: Interval<X>,
   y: Interval<Y>,
-  x_ranks: Span,
-  y_ranks: Span,
+  x_ranks: Ranks,
+  y_ranks: Ranks,
   key: SortKey,
   direction: Direction,
 ) {
-  require @is_built(), @are_spans_of(x, y, x_ranks, y_ranks)
+  require @is_built(), @are_ranks_of(x, y, x_ranks, y_ranks)
   claim @layers.selected_count(x_ranks, y_ranks) == @selected_count(x, y)
   claim every place in 0..@records.size {
     @layers.position(place, x_ranks, y_ranks, key, direction)
