@@ -26,6 +26,10 @@ pub type Edge<K> = interval.Edge<K>
 // The values of one key that a query asks for. Write `Interval { low, high }` with any two edges,
 // or use `all`, `between`, `half_open`, `exactly`, `at_least`, `greater_than`, `at_most` or
 // `less_than`. An interval is empty if its edges are the wrong way round, or if one has a NaN.
+//
+// `Interval.wrapping(start, end)` wraps round: it has the keys of at least `start`, and those of at
+// most `end`. For other edges, write `Interval { low, high, wraps: true }`, where `low` is the
+// start.
 pub type Interval<K> = interval.Interval<K>
 
 // The key that a page is sorted by: `:x` or `:y`.
@@ -381,8 +385,7 @@ fn RangeTree.page_places(
 fn RangeTree.ranks(self, x: Interval<X>, y: Interval<Y>) -> (Ranks, Ranks) {
   claim if @is_built() { @are_ranks_of(x, y, result.0, result.1) }
 
-  (x_span, y_span) = axis.ranks(@x_axis, x, @y_axis, y, (xs, ys) => @layers.prefetch(xs, ys))
-  ranks = (Ranks { span: x_span }, Ranks { span: y_span })
+  ranks = axis.ranks(@x_axis, x, @y_axis, y, (xs, ys) => @layers.prefetch(xs, ys))
   prove if @is_built() { @are_ranks_of(x, y, ranks.0, ranks.1) } by {
     prove every place in 0..@records.size {
       0 <= @layers.x_at(place) < @records.size and 0 <= @layers.y_at(place) < @records.size

@@ -1,6 +1,6 @@
 // Turns one key into ranks. A record's rank is its place in that key's sorted order, and records
-// with equal keys get neighboring ranks. So an interval of keys is always a span of ranks, and the
-// tree never sees a key, a tie or a cluster.
+// with equal keys get neighboring ranks. So an interval of keys is always a span of ranks, or all
+// but a span if it wraps round, and the tree never sees a key, a tie or a cluster.
 part proofs/axis
 
 import ./extraction { UnorderedKey, is_unordered }
@@ -8,7 +8,7 @@ import ./interval { Edge, Interval }
 import ./levels { Levels, Search, lifted }
 import ./order { covers_ranks, is_order, key_index, splits_at, stands_for }
 import ./ranking { Ranking }
-import ./span { Span }
+import ./span { Ranks, Span }
 import ./ties { Ties }
 
 // `sorted_keys` and `starts` are those of a Ranking of `size` records.
@@ -65,9 +65,9 @@ pub spec fn Axis.selects(self, interval: Interval<K>, rank: Int) -> Bool {
   0 <= at < keys.size and interval.has(keys[at].key, @before)
 }
 
-// The span has each rank whose key is inside the interval, and no other.
-pub spec fn Axis.is_span_of(self, interval: Interval<K>, span: Span) -> Bool {
-  span.end <= @size and every rank in 0..@size { span.has(rank) == @selects(interval, rank) }
+// `found` has each rank whose key is inside the interval, and no other.
+pub spec fn Axis.are_ranks_of(self, interval: Interval<K>, found: Ranks) -> Bool {
+  found.span.end <= @size and every rank in 0..@size { found.has(rank) == @selects(interval, rank) }
 }
 
 // Also returns which records have equal keys. It extracts each key once, in order.
@@ -119,7 +119,7 @@ fn Axis.of(
 }
 
 // Returns the ranks of the keys that are inside each of two intervals. The two searches take turns,
-// so that they wait for memory together. `prefetch` is told roughly what the answer will be, while
+// so that they wait for memory together. `prefetch` is told roughly which spans they'll find, while
 // there's still some work left to do.
 pub inline fn ranks<X: Owned, Y: Owned>(
   x_axis: Axis<X>,
@@ -127,11 +127,11 @@ pub inline fn ranks<X: Owned, Y: Owned>(
   y_axis: Axis<Y>,
   y: Interval<Y>,
   prefetch: fn(Span, Span),
-) -> (Span, Span) {
+) -> (Ranks, Ranks) {
   spec is_ordered = x.is_ordered(x_axis.before) and y.is_ordered(y_axis.before)
-  claim if is_ordered and x_axis.is_sorted(x_axis.size) { x_axis.is_span_of(x, result.0) }
-  claim if is_ordered and y_axis.is_sorted(y_axis.size) { y_axis.is_span_of(y, result.1) }
-  claim if not is_ordered { result.0.end == 0 and result.1.end == 0 }
+  claim if is_ordered and x_axis.is_sorted(x_axis.size) { x_axis.are_ranks_of(x, result.0) }
+  claim if is_ordered and y_axis.is_sorted(y_axis.size) { y_axis.are_ranks_of(y, result.1) }
+  claim if not is_ordered { result.0.span.end == 0 and result.1.span.end == 0 }
 
   // Where a key stands for a group, a rough position among the keys says little about the rank.
   can_estimate = x_axis.starts.is_empty() and y_axis.starts.is_empty()
@@ -151,14 +151,18 @@ pub inline fn ranks<X: Owned, Y: Owned>(
 
   proof x_axis.search_ends(x_search, x)
   proof y_axis.search_ends(y_search, y)
-  (x_ranks, y_ranks) = (x_axis.span(x_search), y_axis.span(y_search))
-  if not can_estimate { prefetch(x_ranks, y_ranks) }
+  (x_span, y_span) = (x_axis.span(x_search), y_axis.span(y_search))
+  if not can_estimate { prefetch(x_span, y_span) }
 
   has_nan = x_axis.is_unordered(x.low)
     or x_axis.is_unordered(x.high)
     or y_axis.is_unordered(y.low)
     or y_axis.is_unordered(y.high)
-  if has_nan { (Span.empty(), Span.empty()) } else { (x_ranks, y_ranks) }
+  if has_nan {
+    return (Ranks { span: Span.empty() }, Ranks { span: Span.empty() })
+  }
+
+  (x_axis.ranks_of(x, x_span), y_axis.ranks_of(y, y_span))
 }
 
 inline fn Axis.narrow(self, edit search: Search, height: Size, interval: Interval<K>) {
@@ -170,8 +174,8 @@ inline fn Axis.narrow(self, edit search: Search, height: Size, interval: Interva
     edit search,
     height,
     is_cheap: @is_natural,
-    key => @is_too_low(key, interval.low),
-    key => not @is_too_high(key, interval.high),
+    key => @is_before_span(key, interval),
+    key => not @is_after_span(key, interval),
   )
 
   if height == 1 and not @starts.is_empty() {
@@ -182,6 +186,14 @@ inline fn Axis.narrow(self, edit search: Search, height: Size, interval: Interva
 
 inline fn Axis.span(self, search: Search) -> Span {
   Span { start: @rank_after(search.low), end: @rank_after(search.high) }
+}
+
+inline fn Axis.ranks_of(self, interval: Interval<K>, found: Span) -> Ranks {
+  if interval.wraps {
+    Ranks { span: Span { start: 0, end: @size }, gap: found }
+  } else {
+    Ranks { span: found }
+  }
 }
 
 // Counts the records that have one of the first `key_count` sorted keys.
@@ -201,6 +213,16 @@ fn Axis.is_unordered(self, edge: Edge<K>) -> Bool {
     :inclusive(key) | :exclusive(key) => @before(key, key)
     :unbounded => false
   }
+}
+
+// A search finds the span of an interval's keys. If it wraps round, that's the span of the keys
+// that it leaves out, which are too high for its end and too low for its start.
+inline fn Axis.is_before_span(self, key: K, interval: Interval<K>) -> Bool {
+  if interval.wraps { not @is_too_high(key, interval.high) } else { @is_too_low(key, interval.low) }
+}
+
+inline fn Axis.is_after_span(self, key: K, interval: Interval<K>) -> Bool {
+  if interval.wraps { not @is_too_low(key, interval.low) } else { @is_too_high(key, interval.high) }
 }
 
 inline fn Axis.is_too_low(self, key: K, low: Edge<K>) -> Bool {

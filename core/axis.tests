@@ -5,15 +5,14 @@ type SmallKey = Int where 0 <= it < 6
 
 fn rising(a: Int, b: Int) -> Bool { a < b }
 
-fn Axis.ranks(self, interval: Interval<K>) -> Span {
+fn Axis.ranks(self, interval: Interval<K>) -> Ranks {
   ranks(self, interval, self, interval, (_, _) => {}).0
 }
 
 fn keys_in(interval: Interval<Int>) -> List<Int> {
   keys: List<Int> = [30, 20, 10, 20, 40]
   (axis, _) = Axis.new(keys, key => key, rising)
-  span = axis.ranks(interval)
-  copy keys.sorted()[span.start..span.end]
+  axis.ranks(interval).pieces().flat_map(span => copy keys.sorted()[span.start..span.end])
 }
 
 test keys_in {
@@ -30,6 +29,11 @@ test keys_in {
   Interval.greater_than(20)  => [30, 40]
   Interval.at_most(20)       => [10, 20, 20]
   Interval.less_than(20)     => [10]
+  Interval.wrapping(40, 20)  => [10, 20, 20, 40]
+  Interval.wrapping(39, 11)  => [10, 40]
+  Interval.wrapping(41, 9)   => []
+  Interval.wrapping(20, 20)  => [10, 20, 20, 30, 40]
+  Interval.wrapping(20, 30)  => [10, 20, 20, 30, 40]
 }
 
 test "equal keys get neighboring ranks" {
@@ -43,8 +47,8 @@ test "a span has the ranks of just the keys inside its interval" (
   high: SmallKey,
 ) {
   (axis, ties) = Axis.new(keys, key => Int(key), rising)
-  closed = axis.ranks(Interval.between(Int(low), Int(high)))
-  open = axis.ranks(Interval { low: :exclusive(Int(low)), high: :exclusive(Int(high)) })
+  closed = axis.ranks(Interval.between(Int(low), Int(high))).span
+  open = axis.ranks(Interval { low: :exclusive(Int(low)), high: :exclusive(Int(high)) }).span
   for index, rank in ties.ranks() {
     expect closed.has(rank) == (low <= keys[index] <= high)
     expect open.has(rank) == (low < keys[index] < high)

@@ -2,8 +2,9 @@
 
 pub type Edge<K> = inclusive(K) | exclusive(K) | unbounded
 
-// The keys from `low` up to `high`. If `high` comes before `low`, there are none.
-pub data Interval<K> { low: Edge<K> = :unbounded, high: Edge<K> = :unbounded }
+// The keys from `low` up to `high`. If `high` comes before `low`, there are none. One that `wraps`
+// has the keys from `low` upward, and also the keys up to `high`.
+pub data Interval<K> { low: Edge<K> = :unbounded, high: Edge<K> = :unbounded, wraps: Bool = false }
 
 // Whether a scan would select this key. Only claims use it, and it shares no code with a search.
 pub spec fn Interval.has(self, key: K, before: fn(K, K) -> Bool) -> Bool {
@@ -19,7 +20,8 @@ pub spec fn Interval.has(self, key: K, before: fn(K, K) -> Bool) -> Bool {
     :unbounded => true
   }
 
-  @is_ordered(before) and clears_low and clears_high
+  @is_ordered(before)
+    and if @wraps { clears_low or clears_high } else { clears_low and clears_high }
 }
 
 // Neither edge comes before itself, as one with a NaN does.
@@ -38,6 +40,12 @@ pub fn Interval.between(take low: K, take high: K) -> Interval<K> {
 // Includes `low` but not `high`, so that intervals which meet end to end share no key.
 pub fn Interval.half_open(take low: K, take high: K) -> Interval<K> {
   Interval { low: :inclusive(low), high: :exclusive(high) }
+}
+
+// The keys of at least `start`, and those of at most `end`. Unless `end` comes before `start`,
+// that's every key.
+pub fn Interval.wrapping(take start: K, take end: K) -> Interval<K> {
+  Interval { low: :inclusive(start), high: :inclusive(end), wraps: true }
 }
 
 pub fn Interval.exactly<K: Copy>(key: K) -> Interval<K> { Interval.between(key, key) }

@@ -1,4 +1,5 @@
-// Compares the package with a full scan, which is written from SPEC.md and calls none of its code.
+// Compares the package with a full scan, which is written from SPEC.md and NOTES.md, and calls
+// none of its code.
 import random
 import rangetree { Direction, Edge, Interval, RangeTree, SortKey }
 
@@ -17,7 +18,7 @@ fn is_inside(key: Int, interval: Interval<Int>) -> Bool {
     :unbounded => true
   }
 
-  clears_low and clears_high
+  if interval.wraps { clears_low or clears_high } else { clears_low and clears_high }
 }
 
 fn expect_same_as_scan(
@@ -80,18 +81,19 @@ test "any keys and edges agree with a scan" (
   expect_same_as_scan(tree_of(points), points, x, y)
 }
 
-fn all_intervals(keys: [Int]) -> List<Interval<Int>> {
+fn all_intervals(keys: [Int], wraps: Bool) -> List<Interval<Int>> {
   var edges: List<Edge<Int>> = [:unbounded]
   for key in keys { edges.extend([:inclusive(key), :exclusive(key)]) }
-  edges.flat_map(low => edges.map(high => Interval { low, high }))
+  edges.flat_map(low => edges.map(high => Interval { low, high, wraps }))
 }
 
 test "every pair of edges agrees with a scan, where ties cross the leaves" {
   points = List.filled_by(150, id => Point { id, x: id % 2 * 2, y: id % 3 })
   tree = tree_of(points)
-  intervals = all_intervals([0, 1, 2])
-  for x in intervals {
-    for y in intervals { expect_same_as_scan(tree, points, x, y) }
+  xs = all_intervals([0, 1, 2], wraps: each(false, true))
+  ys = all_intervals([0, 1, 2], wraps: each(false, true))
+  for x in xs {
+    for y in ys { expect_same_as_scan(tree, points, x, y) }
   }
 }
 
@@ -117,6 +119,11 @@ fn random_interval(keys: [Int], edit rng: random.Rng) -> Interval<Int> {
   Interval { low: random_edge(min(a, b), edit rng), high: random_edge(max(a, b), edit rng) }
 }
 
+fn random_wrapping(keys: [Int], edit rng: random.Rng) -> Interval<Int> {
+  Interval { low, high, .. } = random_interval(keys, edit rng)
+  Interval { low: high, high: low, wraps: true }
+}
+
 fn random_edge(key: Int, edit rng: random.Rng) -> Edge<Int> {
   match rng.below(5) {
     0 => :unbounded
@@ -138,6 +145,11 @@ test "skewed keys agree with a scan" (shape: Shape, seed: u32) {
   for _ in 0..10 {
     expect_same_as_scan(tree, points, random_interval(xs, edit rng), random_interval(ys, edit rng))
   }
+
+  (x, y) = (random_wrapping(xs, edit rng), random_wrapping(ys, edit rng))
+  expect_same_as_scan(tree, points, x, y)
+  expect_same_as_scan(tree, points, x, random_interval(ys, edit rng))
+  expect_same_as_scan(tree, points, random_interval(xs, edit rng), y)
 }
 
 // Whether equal keys are grouped depends on the first records, so the later ones may be unlike

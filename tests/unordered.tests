@@ -60,7 +60,13 @@ test "an order that isn't strict is refused" {
 test "a NaN edge selects nothing" {
   tree = tree_of([(1.0, 1.0), (2.0, 2.0)])
   edge = each(Edge.inclusive(nan), Edge.exclusive(nan))
-  interval = each(Interval { low: edge }, Interval { high: edge })
+  interval = each(
+    Interval { low: edge },
+    Interval { high: edge },
+    Interval { low: edge, high: :inclusive(2.0), wraps: true },
+    Interval { low: :inclusive(1.0), high: edge, wraps: true },
+  )
+
   expect tree.count(interval, Interval.all()) == 0
     and tree.list(interval, Interval.all()).is_empty()
   expect tree.count(Interval.all(), interval) == 0
@@ -72,9 +78,16 @@ test "a NaN edge selects nothing" {
   expect tree.record_at(x, y, key, :descending, 0) is none
 }
 
+test "a NaN edge selects nothing, even if the other key's interval wraps round" {
+  tree = tree_of([(1.0, 1.0), (2.0, 2.0)])
+  expect tree.count(Interval.wrapping(2.0, 1.0), Interval.at_most(nan)) == 0
+  expect tree.count(Interval.at_most(nan), Interval.wrapping(2.0, 1.0)) == 0
+}
+
 test "an edge with a NaN inside it selects nothing, even if its first part would decide" {
   tree = RangeTree.new([(1, 0.0), (2, 0.0)], x: key => key, y: _ => 0)
   expect tree.count(Interval.at_least((1, nan)), Interval.all()) == 0
+  expect tree.count(Interval.wrapping((2, nan), (1, 0.0)), Interval.all()) == 0
   expect tree.page(Interval.at_least((1, nan)), Interval.all(), :x, :ascending, 0, 2).is_empty()
 }
 
@@ -89,13 +102,14 @@ test "the two zeros are equal, and the infinities are keys like any other" {
 fn at_random(a: Int, b: Int) -> Bool { a != b and (a * 31 + b * 17) % 7 < 3 }
 
 test "an inconsistent order gives answers that mean nothing, but loses no record" {
-  kinds = each(9, 5000)
+  (kinds, x_wraps, y_wraps) = (each(9, 5000), each(false, true), each(false, true))
   tree =
     RangeTree.with_order(List.filled_by(5000, n => n), n => n % kinds, at_random, n => n, at_random)
   expect tree.list(Interval.all(), Interval.all()).map(n => Int(n)).sorted()
     == List.filled_by(5000, n => n)
   for n in 0..50 {
-    (x, y) = (Interval.between(n, 3 * n), Interval.half_open(n + 1, n / 2))
+    x = Interval { ..Interval.between(n, 3 * n), wraps: x_wraps }
+    y = Interval { ..Interval.half_open(n + 1, n / 2), wraps: y_wraps }
     expect tree.count(x, y) == tree.list(x, y).size
     for key in SortKey.all {
       expect tree.page(x, y, key, :ascending, 0, 5000).map(record => Int(record)).sorted()

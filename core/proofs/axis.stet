@@ -1,17 +1,17 @@
 part of axis
 
 spec fn Axis.low_point(self, interval: Interval<K>) -> Int {
-  @sorted_keys.keys.count(held => @is_too_low(held.key, interval.low))
+  @sorted_keys.keys.count(held => @is_before_span(held.key, interval))
 }
 
 spec fn Axis.high_point(self, interval: Interval<K>) -> Int {
-  @sorted_keys.keys.count(held => not @is_too_high(held.key, interval.high))
+  @sorted_keys.keys.count(held => not @is_after_span(held.key, interval))
 }
 
 spec fn Axis.is_split_by(self, interval: Interval<K>) -> Bool {
   keys = @sorted_keys.keys
-  splits_at(keys, held => @is_too_low(held.key, interval.low), @low_point(interval))
-    and splits_at(keys, held => not @is_too_high(held.key, interval.high), @high_point(interval))
+  splits_at(keys, held => @is_before_span(held.key, interval), @low_point(interval))
+    and splits_at(keys, held => not @is_after_span(held.key, interval), @high_point(interval))
 }
 
 // The search has been through the levels down to this height. It's in range whatever the order is.
@@ -36,20 +36,22 @@ proof fn Axis.edges_split(self, interval: Interval<K>) {
 
   keys = @sorted_keys.keys
 
-  order.partition_splits(keys, held => @is_too_low(held.key, interval.low))
-  order.partition_splits(keys, held => not @is_too_high(held.key, interval.high))
+  order.partition_splits(keys, held => @is_before_span(held.key, interval))
+  order.partition_splits(keys, held => not @is_after_span(held.key, interval))
 }
 
-// A search that has been through every level gives the interval's span.
+// A search that has been through every level gives the interval's ranks.
 proof fn Axis.search_ends(self, search: Search, interval: Interval<K>) {
   require @has_searched(search, 0, interval)
 
   spec is_valid = @is_sorted(@size) and interval.is_ordered(@before)
-  claim if is_valid { @is_span_of(interval, @span(search)) }
+  claim if is_valid { @are_ranks_of(interval, @ranks_of(interval, @span(search))) }
 
   if not is_valid { return }
   @edges_split(interval)
-  prove every rank in 0..@size { @span(search).has(rank) == @selects(interval, rank) } by {
+  prove every rank in 0..@size {
+    @ranks_of(interval, @span(search)).has(rank) == @selects(interval, rank)
+  } by {
     order.key_index_is_between(@starts, @size, @sorted_keys.keys.size, rank)
   }
 }
