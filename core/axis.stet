@@ -118,9 +118,8 @@ fn Axis.of(
   (Axis { sorted_keys, starts, size: ties.ids.size, before, is_natural }, ties)
 }
 
-// Returns the ranks of the keys that are inside each of two intervals. The two searches take turns,
-// so that they wait for memory together. `prefetch` is told roughly which spans they'll find, while
-// there's still some work left to do.
+// Returns the ranks of the keys that are inside each of two intervals. `prefetch` is told roughly
+// where they start and end, while there's still some work left to do.
 pub inline fn ranks<X: Owned, Y: Owned>(
   x_axis: Axis<X>,
   x: Interval<X>,
@@ -132,6 +131,38 @@ pub inline fn ranks<X: Owned, Y: Owned>(
   claim if is_ordered and x_axis.is_sorted(x_axis.size) { x_axis.are_ranks_of(x, result.0) }
   claim if is_ordered and y_axis.is_sorted(y_axis.size) { y_axis.are_ranks_of(y, result.1) }
   claim if not is_ordered { result.0.span.end == 0 and result.1.span.end == 0 }
+
+  // Ordinary intervals get their own copy of the search. Asking at each comparison whether they
+  // wrap round would add a tenth to a count.
+  (x_span, y_span) = if x.wraps or y.wraps {
+    spans(x_axis, x, y_axis, y, may_wrap: true, prefetch)
+  } else {
+    spans(x_axis, x, y_axis, y, may_wrap: false, prefetch)
+  }
+
+  has_nan = x_axis.is_unordered(x.low)
+    or x_axis.is_unordered(x.high)
+    or y_axis.is_unordered(y.low)
+    or y_axis.is_unordered(y.high)
+  if has_nan {
+    return (Ranks { span: Span.empty() }, Ranks { span: Span.empty() })
+  }
+
+  (x_axis.ranks_of(x, x_span), y_axis.ranks_of(y, y_span))
+}
+
+// Finds the span of each interval's keys. If one wraps round, it finds the keys that are left out.
+// The two searches take turns, so that they wait for memory together.
+inline fn spans<X: Owned, Y: Owned>(
+  x_axis: Axis<X>,
+  x: Interval<X>,
+  y_axis: Axis<Y>,
+  y: Interval<Y>,
+  may_wrap: Bool,
+  prefetch: fn(Span, Span),
+) -> (Span, Span) {
+  proved require may_wrap or not (x.wraps or y.wraps)
+  claim x_axis.has_found(x, result.0) and y_axis.has_found(y, result.1)
 
   // Where a key stands for a group, a rough position among the keys says little about the rank.
   can_estimate = x_axis.starts.is_empty() and y_axis.starts.is_empty()
@@ -145,27 +176,19 @@ pub inline fn ranks<X: Owned, Y: Owned>(
     invariant x_axis.has_searched(x_search, height, x) and y_axis.has_searched(y_search, height, y)
 
     if height == 0 and can_estimate { prefetch(x_search.next_nodes(), y_search.next_nodes()) }
-    y_axis.narrow(edit y_search, height, y)
-    x_axis.narrow(edit x_search, height, x)
+    y_axis.narrow(edit y_search, height, y, may_wrap and y.wraps)
+    x_axis.narrow(edit x_search, height, x, may_wrap and x.wraps)
   }
 
   proof x_axis.search_ends(x_search, x)
   proof y_axis.search_ends(y_search, y)
   (x_span, y_span) = (x_axis.span(x_search), y_axis.span(y_search))
   if not can_estimate { prefetch(x_span, y_span) }
-
-  has_nan = x_axis.is_unordered(x.low)
-    or x_axis.is_unordered(x.high)
-    or y_axis.is_unordered(y.low)
-    or y_axis.is_unordered(y.high)
-  if has_nan {
-    return (Ranks { span: Span.empty() }, Ranks { span: Span.empty() })
-  }
-
-  (x_axis.ranks_of(x, x_span), y_axis.ranks_of(y, y_span))
+  (x_span, y_span)
 }
 
-inline fn Axis.narrow(self, edit search: Search, height: Size, interval: Interval<K>) {
+inline fn Axis.narrow(self, edit search: Search, height: Size, interval: Interval<K>, wraps: Bool) {
+  proved require wraps == interval.wraps
   claim if @has_searched(old search, height + 1, interval) {
     @has_searched(search, height, interval)
   }
@@ -174,8 +197,8 @@ inline fn Axis.narrow(self, edit search: Search, height: Size, interval: Interva
     edit search,
     height,
     is_cheap: @is_natural,
-    key => @is_before_span(key, interval),
-    key => not @is_after_span(key, interval),
+    key => @is_before_span(key, interval, wraps),
+    key => not @is_after_span(key, interval, wraps),
   )
 
   if height == 1 and not @starts.is_empty() {
@@ -215,14 +238,14 @@ fn Axis.is_unordered(self, edge: Edge<K>) -> Bool {
   }
 }
 
-// A search finds the span of an interval's keys. If it wraps round, that's the span of the keys
-// that it leaves out, which are too high for its end and too low for its start.
-inline fn Axis.is_before_span(self, key: K, interval: Interval<K>) -> Bool {
-  if interval.wraps { not @is_too_high(key, interval.high) } else { @is_too_low(key, interval.low) }
+// The keys that an interval leaves out if it wraps round are those that are both too high for its
+// end and too low for its start.
+inline fn Axis.is_before_span(self, key: K, interval: Interval<K>, wraps: Bool) -> Bool {
+  if wraps { not @is_too_high(key, interval.high) } else { @is_too_low(key, interval.low) }
 }
 
-inline fn Axis.is_after_span(self, key: K, interval: Interval<K>) -> Bool {
-  if interval.wraps { not @is_too_low(key, interval.low) } else { @is_too_high(key, interval.high) }
+inline fn Axis.is_after_span(self, key: K, interval: Interval<K>, wraps: Bool) -> Bool {
+  if wraps { not @is_too_low(key, interval.low) } else { @is_too_high(key, interval.high) }
 }
 
 inline fn Axis.is_too_low(self, key: K, low: Edge<K>) -> Bool {

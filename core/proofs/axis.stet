@@ -1,17 +1,21 @@
 part of axis
 
 spec fn Axis.low_point(self, interval: Interval<K>) -> Int {
-  @sorted_keys.keys.count(held => @is_before_span(held.key, interval))
+  @sorted_keys.keys.count(held => @is_before_span(held.key, interval, interval.wraps))
 }
 
 spec fn Axis.high_point(self, interval: Interval<K>) -> Int {
-  @sorted_keys.keys.count(held => not @is_after_span(held.key, interval))
+  @sorted_keys.keys.count(held => not @is_after_span(held.key, interval, interval.wraps))
 }
 
 spec fn Axis.is_split_by(self, interval: Interval<K>) -> Bool {
   keys = @sorted_keys.keys
-  splits_at(keys, held => @is_before_span(held.key, interval), @low_point(interval))
-    and splits_at(keys, held => not @is_after_span(held.key, interval), @high_point(interval))
+  splits_at(keys, held => @is_before_span(held.key, interval, interval.wraps), @low_point(interval))
+    and splits_at(
+      keys,
+      held => not @is_after_span(held.key, interval, interval.wraps),
+      @high_point(interval),
+    )
 }
 
 // The search has been through the levels down to this height. It's in range whatever the order is.
@@ -19,6 +23,12 @@ spec fn Axis.has_searched(self, search: Search, height: Int, interval: Interval<
   search.low <= search.high <= lifted(@sorted_keys.keys.size, height)
     and (not @is_split_by(interval)
       or search.has_reached(height, @low_point(interval), @high_point(interval)))
+}
+
+// The span gives the interval's ranks, unless the order or an edge is at fault.
+spec fn Axis.has_found(self, interval: Interval<K>, span: Span) -> Bool {
+  not (@is_sorted(@size) and interval.is_ordered(@before))
+    or @are_ranks_of(interval, @ranks_of(interval, span))
 }
 
 proof fn Axis.search_starts(self, height: Int, interval: Interval<K>) {
@@ -36,8 +46,8 @@ proof fn Axis.edges_split(self, interval: Interval<K>) {
 
   keys = @sorted_keys.keys
 
-  order.partition_splits(keys, held => @is_before_span(held.key, interval))
-  order.partition_splits(keys, held => not @is_after_span(held.key, interval))
+  order.partition_splits(keys, held => @is_before_span(held.key, interval, interval.wraps))
+  order.partition_splits(keys, held => not @is_after_span(held.key, interval, interval.wraps))
 }
 
 // A search that has been through every level gives the interval's ranks.
