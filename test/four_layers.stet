@@ -40,4 +40,25 @@ fn main() {
       fail Mismatch { left, right, bottom, top }
     }
   }
+
+  check_corners(tree, left: size - 100_000, right: 300_000, bottom: size - 200_000, top: 50_000)
+}
+
+// Both keys wrap round, and the first part of x reaches past the root's first child.
+fn check_corners(tree: RangeTree<u32, u32, u32>, left: u32, right: u32, bottom: u32, top: u32) {
+  var scanned = List<u32>()
+  for (start, end) in [(0, Int(right) + 1), (Int(left), size)] {
+    for record in start..end {
+      if not (top < y_of(u32(record)) < bottom) { scanned.push(u32(record)) }
+    }
+  }
+
+  (x, y) = (Interval.wrapping(left, right), Interval.wrapping(bottom, top))
+  if tree.count(x, y) != scanned.size
+      or tree.list(x, y).map(record => u32(record)).sorted() != scanned
+      or tree.page(x, y, :x, :ascending, 9, size).map(record => u32(record)) != scanned[9..]
+      or tree.page(x, y, :y, :ascending, 9, size).map(record => u32(record))
+        != scanned.sorted_by(y_of)[9..] {
+    fail Mismatch { left, right, bottom, top }
+  }
 }

@@ -79,6 +79,11 @@ fn check_pages_of_repeating_keys() {
   expect_page(tree.page(x, y, :x, :ascending, skip: 400_000, limit: 3), [800, 7800, 14_800])
   expect_page(tree.page(x, y, :y, :ascending, skip: 400_000, limit: 3), [12_500, 19_500, 26_500])
   expect_page(tree.page(x, y, :y, :descending, skip: 0, limit: 3), [999_899, 992_899, 985_899])
+
+  ends = Interval.wrapping(900, 99)
+  expect_equal("count", tree.count(ends, y), 114_286)
+  expect_page(tree.page(ends, y, :x, :ascending, skip: 100_000, limit: 3), [997_974, 975, 7975])
+  expect_page(tree.page(ends, y, :y, :ascending, skip: 100_000, limit: 3), [997_099, 6900, 13_900])
 }
 
 fn check_pages_of_one_spot(key: SortKey) {
@@ -110,11 +115,48 @@ fn check_pages_across_a_gap(key: SortKey) {
   })
 }
 
+// On a diagonal, both intervals leave out the middle half, so the matches fill two far corners.
+fn check_wrapping() {
+  tree = RangeTree.new(List.filled_by(size, n => n), x: n => n, y: n => n)
+  outer = Interval.wrapping(3 * quarter, quarter - 1)
+  run_batch("large counts that wrap round", count: page_count, query: n => {
+    expect_equal(
+      "count",
+      tree.count(outer, Interval.wrapping(3 * quarter + n, quarter)),
+      2 * quarter - n,
+    )
+  })
+
+  // Half of the records match each key, and only the two on the edges match both.
+  run_batch("short listings that wrap round", count: page_count, query: n => {
+    (low, high) = (quarter + n, 3 * quarter - n)
+    found = tree.list(Interval.wrapping(high, low), Interval.between(low, high))
+    expect_equal("length", found.size, 2)
+    expect_equal("least", min(found[0], found[1]), low)
+    expect_equal("greatest", max(found[0], found[1]), high)
+  })
+
+  for key in SortKey.all {
+    run_batch("pages and positions that wrap round by {key.name}", count: page_count, query: n => {
+      expect_page(tree.page(outer, outer, key, :ascending, quarter - 1, 2), [
+        quarter - 1,
+        3 * quarter,
+      ])
+      expect_equal(
+        "record",
+        tree.record_at(outer, outer, key, :descending, quarter + n) else -1,
+        quarter - 1 - n,
+      )
+    })
+  }
+}
+
 fn main() {
   check_grid()
   check_diagonal()
   check_one_spot()
   check_pages_of_repeating_keys()
+  check_wrapping()
   for key in SortKey.all {
     check_pages_of_one_spot(key)
     check_pages_across_a_gap(key)
