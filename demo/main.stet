@@ -1,4 +1,4 @@
-// Counts the landmarks in a map's viewport, and shows a page of an archive's letters by date.
+// Counts the landmarks in two viewports of a map, and shows a page of an archive's letters by date.
 import rangetree { Interval, RangeTree, ascending }
 import time { Date }
 
@@ -10,11 +10,17 @@ fn show_map() {
     Landmark { name: "Eiffel Tower", longitude: 2.29, latitude: 48.86 },
     Landmark { name: "Colosseum", longitude: 12.49, latitude: 41.89 },
     Landmark { name: "Taj Mahal", longitude: 78.04, latitude: 27.18 },
+    Landmark { name: "Sky Tower", longitude: 174.76, latitude: -36.85 },
+    Landmark { name: "Mount Vaea", longitude: -171.77, latitude: -13.86 },
   ]
 
   map = RangeTree.new(landmarks, x: place => place.longitude, y: place => place.latitude)
   in_view = map.count(Interval.between(-10.0, 20.0), Interval.between(45.0, 60.0))
   Console.print("{in_view} of {map.size()} landmarks are in view.")
+
+  // This viewport goes east from 170, over the 180th meridian, to -170.
+  in_pacific = map.count(Interval.wrapping(170.0, -170.0), Interval.between(-45.0, 0.0))
+  Console.print("{in_pacific} are in view over the 180th meridian.")
 }
 
 data Letter { sent: Date, surname: Text }
