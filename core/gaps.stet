@@ -16,14 +16,11 @@ pub spec fn Layers.selected_count(self, x: Ranks, y: Ranks) -> Int {
 pub inline fn Layers.count_in(self, x: Ranks, y: Ranks) -> Size {
   claim if @can_answer_in(x, y) { result == @selected_count(x, y) }
 
+  proof if @can_answer_in(x, y) { @pieces_add_up(x, y) }
   if x.gap.is_empty() and y.gap.is_empty() { return @count(x.span, y.span) }
 
-  var total = 0
-  for x_piece in x.pieces() {
-    for y_piece in y.pieces() { total += @count(x_piece, y_piece) }
-  }
-
-  total
+  ([left, right], [bottom, top]) = (x.pieces(), y.pieces())
+  @count(left, bottom) + @count(left, top) + @count(right, bottom) + @count(right, top)
 }
 
 // Calls `visit` with the place of each point.
@@ -35,13 +32,8 @@ pub inline fn Layers.each_in<E>(self, x: Ranks, y: Ranks, visit: fn(Size) fails 
 
   if x.gap.is_empty() and y.gap.is_empty() { return @each(x.span, y.span, visit) }
 
-  var visited: Visited = proof_only([])
-  for x_piece in x.pieces() {
-    for y_piece in y.pieces() {
-      in_piece = @each(x_piece, y_piece, visit)
-      visited = proof_only(visited + in_piece)
-    }
-  }
-
-  visited
+  ([left, right], [bottom, top]) = (x.pieces(), y.pieces())
+  on_left = (@each(left, bottom, visit), @each(left, top, visit))
+  on_right = (@each(right, bottom, visit), @each(right, top, visit))
+  proof_only(on_left.0 + on_left.1 + on_right.0 + on_right.1)
 }

@@ -8,7 +8,15 @@
 // node's positions in its layer are the same numbers as its x ranks, and no node has to be stored.
 // Only a layer's last node may be short. In the top layer, a point's position is its y rank, and
 // the bridges carry a span of those down to any node without another search.
-part gaps, listing, paging, proofs/layers, proofs/paging, proofs/paths, proofs/runs, proofs/walk
+part gaps
+part listing
+part paging
+part proofs/gaps
+part proofs/layers
+part proofs/paging
+part proofs/paths
+part proofs/runs
+part proofs/walk
 
 import masks
 import cpu/simd512

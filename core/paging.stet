@@ -127,6 +127,7 @@ fn Layers.cut(self, slab: Slab, wanted: Size, total: Size) -> Size {
   var low = slab.along.start + wanted, high = slab.along.end - (total - wanted)
   proof if is_valid {
     @slab_is_limited(slab.key, slab.gap, slab.across, slab.along.start, slab.along.end)
+    @side_moves(slab, slab.along.start, low)
     @side_moves(slab, high, slab.along.end)
   }
 
@@ -173,6 +174,7 @@ fn Layers.sorted_places(self, slab: Slab, size: Size) -> List<Size> {
   places
 }
 
+// It goes through the rectangles itself, since `each_in`'s claim says nothing of a closure's list.
 fn Layers.places_in(self, x: Ranks, y: Ranks, size: Size) -> List<Size> {
   claim if @can_answer_in(x, y) {
     every place: Size { result.count_of(place) == Int(@is_in(place, x, y)) }
@@ -180,9 +182,28 @@ fn Layers.places_in(self, x: Ranks, y: Ranks, size: Size) -> List<Size> {
 
   var places = List<Size>()
   places.reserve_exact(size)
-  visited = @each_in(x, y, place => places.push(place))
-  prove places == visited
+  if x.gap.is_empty() and y.gap.is_empty() {
+    @add_places(edit places, x.span, y.span)
+    return places
+  }
+
+  ([left, right], [bottom, top]) = (x.pieces(), y.pieces())
+  @add_places(edit places, left, bottom)
+  @add_places(edit places, left, top)
+  @add_places(edit places, right, bottom)
+  @add_places(edit places, right, top)
   places
+}
+
+fn Layers.add_places(self, edit places: List<Size>, x: Span, y: Span) {
+  claim if @can_answer(x, y) {
+    every place: Size {
+      places.count_of(place) == (old places).count_of(place) + Int(@selects(place, x, y))
+    }
+  }
+
+  visited = @each(x, y, place => places.push(place))
+  prove places == old places + visited
 }
 
 inline fn Layers.rank_at(self, key: SortKey, place: Size) -> u32 {

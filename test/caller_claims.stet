@@ -162,6 +162,39 @@ fn count_landmarks(landmarks: [Landmark], west: F64, east: F64, south: F64, nort
   map.count(Interval.between(west, east), Interval.between(south, north))
 }
 
+// The viewport goes east from `west`, over the 180th meridian, to `east`.
+fn count_over_meridian(landmarks: [Landmark], west: F64, east: F64, south: F64, north: F64) -> Size
+    fails BuildError {
+  spec has_nan = landmarks.any(place => place.longitude.is_nan() or place.latitude.is_nan())
+  claim fails == (has_nan or landmarks.size > max_records)
+  claim if succeeds and not west.is_nan() and not east.is_nan() {
+    result == landmarks.count(
+      place => (place.longitude >= west or place.longitude <= east)
+        and south <= place.latitude <= north
+    )
+  }
+
+  claim if succeeds and (west.is_nan() or east.is_nan()) { result == 0 }
+
+  map = RangeTree.new(copy landmarks, x: place => place.longitude, y: place => place.latitude)
+  map.count(Interval.wrapping(west, east), Interval.between(south, north))
+}
+
+// Returns how many letters are between two years, and how many are in the rest of the way round.
+fn split_letters(letters: [Letter], from: Int, until: Int) -> (Size, Size) fails BuildError {
+  claim fails == (letters.size > max_records)
+
+  // No letter is lost or counted twice, whichever year comes first.
+  claim if succeeds { result.0 + result.1 == letters.size }
+
+  archive = RangeTree.new(copy letters, x: letter => letter.year, y: letter => letter.surname)
+  rest = Interval { low: :inclusive(until), high: :exclusive(from), wraps: true }
+  (
+    archive.count(Interval.half_open(from, until), Interval.all()),
+    archive.count(rest, Interval.all()),
+  )
+}
+
 data WrongAnswer {}
 
 fn main() {
@@ -178,7 +211,9 @@ fn main() {
 
   if count_letters(letters, 1850, 1860, "A", "F") != 1
       or share_of_letters(letters, :since, 1853) != (2, 3)
-      or count_landmarks(landmarks, -10.0, 20.0, 45.0, 60.0) != 1 {
+      or count_landmarks(landmarks, -10.0, 20.0, 45.0, 60.0) != 1
+      or count_over_meridian(landmarks, 70.0, -170.0, 0.0, 60.0) != 1
+      or split_letters(letters, 1847, 1859) != (2, 1) {
     fail WrongAnswer {}
   }
 
