@@ -271,7 +271,6 @@ pub fn RangeTree.count(self, x: Interval<X>, y: Interval<Y>) -> Size {
   claim if @is_built() { result == @selected_count(x, y) }
 
   (x_ranks, y_ranks) = @ranks(x, y)
-  proof if @is_built() { @ranks_count_alike(x, y, x_ranks, y_ranks) }
   @layers.count_in(x_ranks, y_ranks)
 }
 

@@ -134,17 +134,6 @@ spec fn RangeTree.are_ranks_of(
   }
 }
 
-proof fn RangeTree.ranks_count_alike(
-  self,
-  x: Interval<X>,
-  y: Interval<Y>,
-  x_ranks: Ranks,
-  y_ranks: Ranks,
-) {
-  require @is_built(), @are_ranks_of(x, y, x_ranks, y_ranks)
-  claim @layers.selected_count(x_ranks, y_ranks) == @selected_count(x, y)
-}
-
 proof fn RangeTree.ranks_sort_alike(
   self,
   x: Interval<X>,
