@@ -38,7 +38,8 @@ fn main() {
 }
 ```
 
-demo/main.stet also counts landmarks in a viewport, and compares surnames in any case.
+demo/main.stet also counts landmarks in two viewports, one of them over the 180th meridian, and
+compares surnames in any case.
 
 ## Calls
 | Call | What it does |
@@ -71,9 +72,24 @@ costs nothing by itself.
 | `Interval.at_least(a)`, `Interval.greater_than(a)` | a ≤ key, a < key |
 | `Interval.at_most(b)`, `Interval.less_than(b)` | key ≤ b, key < b |
 | `Interval { low: :exclusive(a), high: :inclusive(b) }` | Any mix of `:inclusive`, `:exclusive` and `:unbounded` |
+| `Interval.wrapping(a, b)` | a ≤ key, or key ≤ b |
+| `Interval { low: :inclusive(a), high: :exclusive(b), wraps: true }` | a ≤ key, or key < b, and likewise for other edges |
 
-An interval whose edges are the wrong way round is empty, so a viewport that crosses the 180th
-meridian takes two queries. One with a NaN anywhere in an edge is empty too.
+An ordinary interval whose edges are the wrong way round is empty. Any interval with a NaN anywhere
+in an edge is empty too.
+
+An interval that wraps round has the keys from its start (`low`) upward, and the keys up to its end
+(`high`), in the tree's own order. So `Interval.wrapping(170.0, -170.0)` is a viewport over the
+180th meridian, and `Interval.wrapping(11, 2)` is November to February. Use it for either key or
+both, in any query. No key is adjusted, so 180 and -180 are different keys, and a page that ascends
+by longitude still puts -175 before 175. If its start comes before its end, or an edge is
+`:unbounded`, it has every key. So for a viewport that may or may not cross the meridian, write:
+
+```stet
+longitudes = if west <= east { Interval.between(west, east) } else { Interval.wrapping(west, east) }
+```
+
+Code that takes an interval apart has to allow for `wraps`, as in `Interval { low, high, wraps }`.
 
 Building fails with a `BuildError` if a key has a NaN, if your order says that a key comes before
 itself (as `<=` would), or if there are more than 2^32 records. Beyond that, an order of your own is
@@ -90,6 +106,10 @@ describes the layout. If a key repeats a lot, as a date or a surname does, each 
 Ties are broken as the tree is built, so the ranks are already in a page's order. Two binary
 searches by counting find where a page starts and ends, and only its own records are listed and
 sorted. Finding a position takes O(log² n) time.
+
+An interval that wraps round takes one search too, for the ranks that it leaves out. The query then
+covers two rectangles, or four if both keys wrap, so its bounds are the same. On five million
+records, a count or a page that wraps both keys takes about half as long again as an ordinary one.
 
 These are rough times from bench/load.stet, for five million records on one core of a shared
 machine. A listing there has about 100 records, and a page has 50 from the middle of the matches.
@@ -120,7 +140,8 @@ The proofs cover calls that return, and the key types and orders that this proje
 
 **Proved,** if the order is consistent, and it and the extractors have no effects and can't panic:
 - A tree holds the records that it was given, each once.
-- A count is what a full scan of those records gives, for any rectangle.
+- A count is what a full scan of those records gives, for any rectangle. Here and below, that
+  includes one whose intervals wrap round.
 - A listing finds where each record that a scan would select is kept, once, and finds no others.
   **Handing over the records that are kept there is only tested.**
 - A page is what you'd get by sorting the records that a scan selects, and cutting out that stretch.
@@ -132,6 +153,8 @@ The proofs cover calls that return, and the key types and orders that this proje
 **Proved of a caller,** in test/caller_claims.stet:
 - An archive by year and surname, and a map by longitude and latitude, count what a scan with plain
   comparisons does. They're refused just when there are too many records, or a key is NaN.
+- A viewport over the 180th meridian counts what a scan does too, or nothing if its east or west
+  is NaN. The letters in a range of years, and in the rest of the way round, add up to all of them.
 - A page of that archive is what sorting with plain comparisons gives.
 - Each named interval has the keys that the table above says, and `size` counts every record.
 - Building ends, even in an order that goes round in circles. Every query ends. A panic counts as
@@ -141,14 +164,15 @@ The proofs cover calls that return, and the key types and orders that this proje
 **Only tested:**
 - That `list` and `each` hand over the records that were found, in the same order. So the tests
   compare whole listings and counts with a scan. They try every rectangle of small trees, sizes
-  around powers of two, every kind of edge, tied and skewed keys, small maps and archives, and trees
-  of one million and 17 million records.
+  around powers of two, every kind of edge, intervals that wrap round, tied and skewed keys, small
+  maps and archives, and trees of one million and 17 million records.
 - The bounds on time and space. The tests count the comparisons of a search and of a build, the
   entries that a listing reads and those that a tree stores, and put a time limit on queries of a
-  million records, including pages that start far in, share one key or cross a long gap. Up to
-  200,000 keys are also ranked by an order that answers so as to do the most harm. Where its own
-  sort makes little progress, a build relies on the standard library's for its n log n, and so does
-  a page for its k log k. What breaking ties adds to a build's time was measured by hand.
+  million records, including pages that start far in, share one key or cross a long gap, and queries
+  that wrap round. Up to 200,000 keys are also ranked by an order that answers so as to do the most
+  harm. Where its own sort makes little progress, a build relies on the standard library's for its
+  n log n, and so does a page for its k log k. What breaking ties adds to a build's time was
+  measured by hand, and so was that wrapping hasn't slowed ordinary intervals.
 - That a page doesn't panic. The tests that compare listings with a scan compare pages too.
 - That an error names the first bad key, and that a NaN inside a longer key is noticed.
 

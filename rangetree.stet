@@ -25,11 +25,11 @@ pub type Edge<K> = interval.Edge<K>
 
 // The values of one key that a query asks for. Write `Interval { low, high }` with any two edges,
 // or use `all`, `between`, `half_open`, `exactly`, `at_least`, `greater_than`, `at_most` or
-// `less_than`. An interval is empty if its edges are the wrong way round, or if one has a NaN.
+// `less_than`. It's empty if an edge has a NaN, or if they're the wrong way round and it doesn't
+// wrap.
 //
 // `Interval.wrapping(start, end)` wraps round: it has the keys of at least `start`, and those of at
-// most `end`. For other edges, write `Interval { low, high, wraps: true }`, where `low` is the
-// start.
+// most `end`. For other edges, write `Interval { low: start, high: end, wraps: true }`.
 pub type Interval<K> = interval.Interval<K>
 
 // The key that a page is sorted by: `:x` or `:y`.
