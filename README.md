@@ -136,25 +136,29 @@ pages. That's on top of the records, which are rearranged in place, and the keys
 times other shapes and sizes.
 
 ## What's proved and what's tested
-The proofs cover calls that return, and the key types and orders that this project's code uses.
+The proofs say that an answer is right. They don't rule out a panic in its place. They cover the key
+types and orders that this project's code uses, and assume that:
+- Each order is consistent. A plain `<` or `>` on floats isn't, because of NaN, so use `ascending`.
+- The orders and the extractors have no effects, and can't panic.
 
-**Proved,** if the order is consistent, and it and the extractors have no effects and can't panic:
+**Proved:**
 - A tree holds the records that it was given, each once.
-- A count is what a full scan of those records gives, for any rectangle. Here and below, that
-  includes one whose intervals wrap round.
-- A listing finds where each record that a scan would select is kept, once, and finds no others.
-  **Handing over the records that are kept there is only tested.**
+- A count is what a full scan of those records gives, for any rectangle. Here and below, intervals
+  may wrap round, and one with a NaN in an edge selects nothing.
+- `list` and `each` find every record that a scan would select, once, and no others. **Handing you
+  the records that they found is only tested.** The proof for `each` leaves out a visitor that calls
+  `list` or `each` itself.
 - A page is what you'd get by sorting the records that a scan selects, and cutting out that stretch.
-  It has as many records as it should, and just `skip + i` matches sort before its record i. That
-  holds for both keys and both directions, with ties, and for any skip and limit.
-- `record_at` returns the match that has that many before it, or none if there are too few.
+  That holds for both keys and both directions, with ties, and for any skip and limit.
+- `record_at` returns the match at that position in the sorted order, or none if there are too few.
 - A build fails only for the reason that its error gives.
 
-**Proved of a caller,** in test/caller_claims.stet:
+**Proved of some sample callers,** in test/caller_claims.stet:
 - An archive by year and surname, and a map by longitude and latitude, count what a scan with plain
   comparisons does. They're refused just when there are too many records, or a key is NaN.
 - A viewport over the 180th meridian counts what a scan does too, or nothing if its east or west
-  is NaN. The letters in a range of years, and in the rest of the way round, add up to all of them.
+  is NaN. The archive's counts for a range of years, and for the wrapping interval that has all the
+  other years, add up to its number of records.
 - A page of that archive is what sorting with plain comparisons gives.
 - Each named interval has the keys that the table above says, and `size` counts every record.
 - Building ends, even in an order that goes round in circles. Every query ends. A panic counts as
@@ -173,7 +177,7 @@ The proofs cover calls that return, and the key types and orders that this proje
   harm. Where its own sort makes little progress, a build relies on the standard library's for its
   n log n, and so does a page for its k log k. What breaking ties adds to a build's time was
   measured by hand, and so was that wrapping hasn't slowed ordinary intervals.
-- That a page doesn't panic. The tests that compare listings with a scan compare pages too.
+- That no build or query panics. The tests that compare listings with a scan compare pages too.
 - That an error names the first bad key, and that a NaN inside a longer key is noticed.
 
 **Checked at run time:** the indexes and arithmetic that the compiler couldn't prove safe. That
