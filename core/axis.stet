@@ -13,7 +13,7 @@ import ./ties { Ties }
 
 // `sorted_keys` and `starts` are those of a Ranking of `size` records.
 pub type Axis<K: Owned> {
-  sorted_keys: Levels<K>,
+  pub readonly sorted_keys: Levels<K>,
   starts: List<u32>,
   size: Size,
   pub readonly before: fn(K, K) -> Bool,

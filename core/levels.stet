@@ -15,7 +15,7 @@ const node_size = fan_out - 1
 // The levels go from the bottom up. `keys` has them all, in the order that they were pushed.
 pub type Levels<K: Owned> {
   levels: List<List<K>>,
-  size: Size,
+  pub readonly size: Size,
   pub readonly keys: ProofOnly<List<Held<K>>>,
 }
   claim @keys.size == @size and @levels.size <= 15 and lifted(@size, @levels.size) == 0
