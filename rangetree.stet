@@ -15,7 +15,7 @@ import ./core/counting
 import ./core/extraction { is_unordered }
 import ./core/interval
 import ./core/layers { Layers }
-import ./core/order { is_order }
+import ./core/order { is_order, keeps_repeats_once }
 import ./core/shuffle { index_of, is_shuffle }
 import ./core/span { Ranks }
 import ./core/ties { Ties, break_ties }
@@ -176,6 +176,11 @@ pub fn RangeTree.new<Record, X: Ordered + Owned, Y: Ordered + Owned>(
       and result.agrees_with_sort(records, x, axis.ascending, y, axis.ascending)
   }
 
+  claim if succeeds and has_orders {
+    keeps_repeats_once(result.x_axis.sorted_keys.size, records, x, axis.ascending)
+      and keeps_repeats_once(result.y_axis.sorted_keys.size, records, y, axis.ascending)
+  }
+
   claim if fails problem {
     problem.is_true_of(records, x, axis.ascending, y, axis.ascending)
   }
@@ -207,6 +212,11 @@ pub fn RangeTree.with_order(
   claim if succeeds and has_orders {
     result.agrees_with_scan(records, x, x_before, y, y_before)
       and result.agrees_with_sort(records, x, x_before, y, y_before)
+  }
+
+  claim if succeeds and has_orders {
+    keeps_repeats_once(result.x_axis.sorted_keys.size, records, x, x_before)
+      and keeps_repeats_once(result.y_axis.sorted_keys.size, records, y, y_before)
   }
 
   claim if fails problem { problem.is_true_of(records, x, x_before, y, y_before) }

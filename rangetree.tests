@@ -80,3 +80,62 @@ test "names that the caller's order doesn't tell apart are kept once, and record
   expect tree.page(Interval.all(), Interval.all(), :y, :ascending, 0, 8).map(name => copy name)
     == [1, 3, 5, 7, 0, 2, 4, 6].map(index => names[index])
 }
+
+type Spread = even | skewed | one_common
+type Order = as_drawn | rising | falling | at_random
+
+// The keys of one column of records. `spare` says how many more values there are than a quarter of
+// the records, so that many columns are just on one side of the rule or the other.
+data Column { spare: Spare, divisor: Divisor, spread: Spread, order: Order }
+type Spare = Int where -2 <= it <= 2
+type Divisor = Int where 1 <= it <= 40
+type RecordCount = Int where 0 <= it <= 5000
+
+fn Column.keys(self, size: Size, edit rng: random.Rng) -> List<Int> {
+  values = max(size / 4 / @divisor + @spare, 1)
+  var keys = List.filled_by(size, at => match @spread {
+    :even => at % values
+    :skewed => if at < values { at } else { rng.below(rng.between(1, values)) }
+    :one_common => min(at, values - 1)
+  })
+
+  match @order {
+    :as_drawn => {}
+    :rising => keys.sort()
+    :falling => keys = keys.sorted().reversed()
+    :at_random => rng.shuffle(edit keys)
+  }
+
+  keys
+}
+
+fn expect_kept_once(kept: Size, keys: [Int]) {
+  values = Set.of(keys).size
+  expect kept == values or (keys.size < 4 * values and kept == keys.size)
+}
+
+fn has_lower_tens(a: Int, b: Int) -> Bool { a / 10 < b / 10 }
+
+test "any key with four records for each value is kept once, whatever the other key is" (
+  size: RecordCount,
+  x: Column,
+  y: Column,
+  seed: u32,
+) {
+  var rng = random.new(seed)
+  xs = x.keys(size, edit rng)
+  ys = y.keys(size, edit rng)
+  natural = RangeTree.new(numbers(size), x: n => xs[n], y: n => ys[n])
+  by_tens = RangeTree.with_order(
+    numbers(size),
+    x: n => 10 * xs[n] + n % 10,
+    x_before: has_lower_tens,
+    y: n => 10 * ys[n] + n % 7,
+    y_before: has_lower_tens,
+  )
+
+  for tree in [natural, by_tens] {
+    expect_kept_once(tree.kept_keys().0, xs)
+    expect_kept_once(tree.kept_keys().1, ys)
+  }
+}

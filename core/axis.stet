@@ -6,7 +6,7 @@ part proofs/axis
 import ./extraction { UnorderedKey, is_unordered }
 import ./interval { Edge, Interval }
 import ./levels { Levels, Search, lifted }
-import ./order { covers_ranks, is_order, key_index, splits_at, stands_for }
+import ./order { covers_ranks, is_order, keeps_repeats_once, key_index, splits_at, stands_for }
 import ./ranking { Ranking }
 import ./span { Ranks, Span }
 import ./ties { Ties }
@@ -76,7 +76,11 @@ pub fn Axis.new<K: Owned, Record>(
   key_of: fn(Record) -> K,
   take before: fn(K, K) -> Bool,
 ) -> (Axis<K>, Ties) {
-  claim if succeeds and is_order(before) { result.0.is_for(result.1, records, key_of, before) }
+  claim if succeeds and is_order(before) {
+    result.0.is_for(result.1, records, key_of, before)
+      and keeps_repeats_once(result.0.sorted_keys.size, records, key_of, before)
+  }
+
   claim if fails UnorderedKey { index } { is_unordered(index, records, key_of, before) }
 
   Axis.of(ranking_of(records, key_of, before), before, is_natural: false)
@@ -89,6 +93,7 @@ pub fn Axis.natural<K: Ordered + Owned, Record>(
 ) -> (Axis<K>, Ties) {
   claim if succeeds and is_order<K>(ascending) {
     result.0.is_for(result.1, records, key_of, ascending)
+      and keeps_repeats_once(result.0.sorted_keys.size, records, key_of, ascending)
   }
 
   claim if fails UnorderedKey { index } { is_unordered(index, records, key_of, ascending) }

@@ -31,6 +31,38 @@ pub proof fn ties_compare_alike<K>(a: K, like_a: K, b: K, like_b: K, before: fn(
   claim before(a, b) == before(like_a, like_b)
 }
 
+// How many distinct values a key has. Each is counted at the first record that has it.
+pub spec fn value_count<K: Owned, Record>(
+  records: [Record],
+  key_of: fn(Record) -> K,
+  before: fn(K, K) -> Bool,
+) -> Int {
+  range_list(0, records.size).count(index => has_new_value(index, records, key_of, before))
+}
+
+pub spec fn has_new_value<K: Owned, Record>(
+  index: Int,
+  records: [Record],
+  key_of: fn(Record) -> K,
+  before: fn(K, K) -> Bool,
+) -> Bool {
+  0 <= index < records.size and every earlier in 0..index {
+    before(key_of(records[earlier]), key_of(records[index]))
+      or before(key_of(records[index]), key_of(records[earlier]))
+  }
+}
+
+// If there are at least four records for each distinct value, just one key is kept for each.
+pub spec fn keeps_repeats_once<K: Owned, Record>(
+  kept: Int,
+  records: [Record],
+  key_of: fn(Record) -> K,
+  before: fn(K, K) -> Bool,
+) -> Bool {
+  values = value_count(records, key_of, before)
+  records.size < 4 * values or kept == values
+}
+
 // `f` holds for the items before `point`, and for no others.
 pub spec fn splits_at<T: Exact>(items: [T], f: fn(T) -> Bool, point: Int) -> Bool {
   0 <= point <= items.size and every i, item in items { f(item) == (i < point) }

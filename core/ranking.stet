@@ -5,7 +5,7 @@ import ./arrange { lookahead }
 import ./extraction { UnorderedKey, checked_key, is_unordered }
 import ./groups { Grouped, group, has_each_id, is_sample }
 import ./levels { Levels }
-import ./order { Held, are_sorted, covers_ranks, is_order, is_tie, stands_for }
+import ./order { Held, are_sorted, covers_ranks, is_order, is_tie, keeps_repeats_once, stands_for }
 import ./samplesort { Entry, can_sort, is_sorted, sort }
 import ./shuffle { is_shuffle }
 import ./ties { Ties }
@@ -41,7 +41,11 @@ pub fn Ranking.new<K: Owned, Record>(
   key_of: fn(Record) -> K,
   before: fn(K, K) -> Bool,
 ) -> Ranking<K> fails UnorderedKey {
-  claim if succeeds and is_order(before) { result.is_for(records, key_of, before) }
+  claim if succeeds and is_order(before) {
+    result.is_for(records, key_of, before)
+      and keeps_repeats_once(result.sorted_keys.size, records, key_of, before)
+  }
+
   claim if fails UnorderedKey { index } { is_unordered(index, records, key_of, before) }
 
   var entries = List<Entry<K>>()
