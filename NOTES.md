@@ -11,6 +11,11 @@
 2. Should an interval that wraps round select every key if its start comes before its end? It does,
    since that's what "from the start upward, and up to the end" gives. So a caller whose viewport
    may not cross the 180th meridian has to choose between `between` and `wrapping`.
+3. May a tree grow by up to 256 bytes for a key that takes one byte or none, such as a u8 or a Bool?
+   The ticket asks both that repeated values are kept once and that no tree is larger. A value
+   that's kept once needs a 4-byte rank beside it, so with four or more records for each value, but
+   under five, that takes more than a byte for each record did. Rule 11 wins, so that it has no
+   exception. The worst case is 1,024 records with 256 values, which grows by 1%.
 
 ## Rules that always hold
 1. A listing has every record that a full scan would select, once each, and no other. Records with
@@ -33,6 +38,9 @@
    wherever an ordinary interval can, and rules 1 to 8 hold for it too.
 10. An interval wraps round only if the caller asks for that. Programs that use only ordinary
     intervals keep their answers and their speed, and need no change (but see question 1).
+11. If a key has, on average, at least four records for each of its distinct values, the built tree
+    keeps each value once. That holds for each key by itself, for any number of records, in any
+    order. Values are the same if neither comes first in the tree's order.
 
 ## Other rules
 - An edge with a NaN anywhere in it selects nothing, in every query, even though a scan would find

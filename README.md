@@ -101,7 +101,13 @@ miss other records, and a NaN edge can select them all.
 Each key is replaced by its rank, so ties and clusters don't affect the tree's shape. A query
 searches each key's B-tree once, and fractional cascading then takes it down each layer in constant
 time. A node has 256 children, so up to 16 million records take three layers. core/layers.stet
-describes the layout. If a key repeats a lot, as a date or a surname does, each value is kept once.
+describes the layout.
+
+If a key has, on average, at least four records for each of its distinct values, the tree keeps each
+value once. That holds for each key by itself, for any number of records, and whatever order they
+come in. Values are the same if neither comes first in the tree's order. A key that repeats less may
+be kept once for each value, or once for each record. The rule is about the built tree, and a build
+may hold every record's key while it sorts them.
 
 Ties are broken as the tree is built, so the ranks are already in a page's order. Two binary
 searches by counting find where a page starts and ends, and only its own records are listed and
@@ -132,8 +138,9 @@ plain Ints that have ties, since the rest of that build is so quick. The most th
 calls of your order is half, for records that come already sorted.
 
 The index takes about 14 bytes for each record, or 21 beyond 16 million, and 4 of those are for
-pages. That's on top of the records, which are rearranged in place, and the keys. bench/main.stet
-times other shapes and sizes.
+pages. That's on top of the records, which are rearranged in place, and the keys. A value that's
+kept once takes 4 bytes more than its key. So a million records with 50,000 short names take about
+16 bytes each, for the index and its keys. bench/main.stet times other shapes and sizes.
 
 ## What's proved and what's tested
 The proofs say that an answer is right. They don't rule out a panic in its place. They cover the key
@@ -151,6 +158,8 @@ types and orders that this project's code uses, and assume that:
 - A page is what you'd get by sorting the records that a scan selects, and cutting out that stretch.
   That holds for both keys and both directions, with ties, and for any skip and limit.
 - `record_at` returns the match at that position in the sorted order, or none if there are too few.
+- If a key has at least four records for each distinct value, the tree keeps just as many keys as
+  there are values. The bytes that they take are only tested.
 - A build fails only for the reason that its error gives.
 
 **Proved of some sample callers,** in test/caller_claims.stet:

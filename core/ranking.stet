@@ -10,11 +10,14 @@ import ./samplesort { Entry, can_sort, is_sorted, sort }
 import ./shuffle { is_shuffle }
 import ./ties { Ties }
 
-// The first 64th of the keys shows whether they repeat enough to be worth grouping.
+// If the first 64th of the keys repeat a lot, it's quicker to group them all than to sort them.
 const sample_shift = 6
 
-// If the keys were grouped, each is stored once, and `starts` has the first rank of each. Otherwise
-// `starts` is empty, and there's a key for each rank.
+// With at least this many records for each distinct key, each is stored once, even after a sort.
+const many_repeats = 4
+
+// If each distinct key is stored once, `starts` has the first rank of each. Otherwise `starts` is
+// empty, and there's a key for each rank.
 pub data Ranking<K: Owned> { sorted_keys: Levels<K>, starts: List<u32>, ties: Ties }
 
 // The keys are in order, and a record's key is at every rank that its ties allow it.
@@ -103,20 +106,20 @@ fn Ranking.of_sorted(take entries: List<Entry<K>>, before: fn(K, K) -> Bool) -> 
   claim result.has_entries(entries, before)
 
   ties = ties_of(entries, before)
-  var sorted_keys = Levels<K>.new(entries.size)
-  for at, entry in take entries {
-    invariant sorted_keys.keys.size == at
-      and every i, held in sorted_keys.keys { identical(held.key, (old entries)[i].key) }
+  starts = if entries.size >= many_repeats * ties.starts.size { copy ties.starts } else { [] }
+  var sorted_keys = Levels<K>.new(if starts.is_empty() { entries.size } else { starts.size })
+  for rank, entry in take entries {
+    invariant are_kept(sorted_keys.keys, old entries, rank, starts)
 
-    sorted_keys.push(entry.key)
+    if starts.is_empty() or starts.get(sorted_keys.size) == rank { sorted_keys.push(entry.key) }
   }
 
-  Ranking { sorted_keys, starts: [], ties }
+  Ranking { sorted_keys, starts, ties }
 }
 
 // The entries are sorted, so equal keys are neighbors.
 fn ties_of<K>(entries: [Entry<K>], before: fn(K, K) -> Bool) -> Ties {
-  claim result.ids.size == entries.size
+  claim result.ids.size == entries.size and are_rising_ranks(result.starts, entries.size)
   claim if has_each_id(entries) {
     are_numbered(entries, entries.size, result.ids, result.starts, before)
   }
@@ -124,6 +127,8 @@ fn ties_of<K>(entries: [Entry<K>], before: fn(K, K) -> Bool) -> Ties {
   var ids = List.filled(entries.size, u32(0)), starts = List<u32>()
   starts.reserve_exact(entries.size)
   for rank, entry in entries {
+    invariant are_rising_ranks(starts, rank)
+
     // An id is the number of times that the key has changed so far.
     invariant if has_each_id(entries) { are_numbered(entries, rank, ids, starts, before) }
 

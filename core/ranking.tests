@@ -43,9 +43,7 @@ test "the ranks sort the keys in n log n comparisons, and each is extracted once
   expect ranking.ties.ranks().sorted() == List.filled_by(size, rank => u32(rank))
   expect ranking.ties.ranks().map(rank => sorted[rank]) == keys
   expect comparisons <= 3 * size * size.bit_width()
-  if size == 20_000 {
-    expect ranking.starts.is_empty() == (pattern is :distinct | :distinct_then_few)
-  }
+  if size == 20_000 { expect ranking.starts.is_empty() == (pattern is :distinct) }
 
   firsts = List.filled_by(size, rank => u32(rank))
   expect ranking.ties.starts == firsts.filter(rank => rank == 0 or sorted[rank - 1] < sorted[rank])

@@ -37,11 +37,30 @@ proof fn numbers_follow_keys<K>(entries: [Entry<K>], a: Int, b: Int, before: fn(
   if a < b { numbers_follow_keys(entries, a, b - 1, before) }
 }
 
+spec fn are_rising_ranks(ranks: [u32], end: Int) -> Bool {
+  every at, rank in ranks {
+    rank < end and every earlier in 0..at { ranks[earlier] < rank }
+  }
+}
+
+// Of the first `count` entries, these are the keys at `starts`, or all the keys if that's empty.
+spec fn are_kept<K>(keys: [Held<K>], entries: [Entry<K>], count: Int, starts: [u32]) -> Bool {
+  count <= entries.size
+    and if starts.is_empty() {
+      keys.size == count and every at, held in keys { identical(held.key, entries[at].key) }
+    } else {
+      keys.size <= starts.size and every at, start in starts {
+        (at < keys.size) == (start < count)
+          and (at >= keys.size or identical(keys[at].key, entries[start].key))
+      }
+    }
+}
+
 spec fn Ranking.has_entries(self, entries: [Entry<K>], before: fn(K, K) -> Bool) -> Bool {
-  keys = @sorted_keys.keys
-  @starts.is_empty()
-    and @ties.ids.size == keys.size == entries.size
-    and (every at, held in keys { identical(held.key, entries[at].key) })
+  (@starts == @ties.starts or (@starts.is_empty() and entries.size < 4 * @ties.starts.size))
+    and @ties.ids.size == entries.size
+    and are_rising_ranks(@starts, entries.size)
+    and are_kept(@sorted_keys.keys, entries, entries.size, @starts)
     and (not has_each_id(entries)
       or are_numbered(entries, entries.size, @ties.ids, @ties.starts, before))
 }
@@ -64,6 +83,7 @@ proof fn Ranking.follows_entries<K: Owned, Record>(
   require @has_entries(entries, before), entries.size == records.size
   require is_sample(entries, records, key_of, before), is_sorted(entries, before)
   claim @is_for(records, key_of, before)
+  claim keeps_repeats_once(@sorted_keys.size, records, key_of, before)
 
   indexes = entries.map(entry => Int(entry.id))
   numbers = range_list(0, entries.size).map(rank => key_number(entries, rank, before))
@@ -86,6 +106,8 @@ proof fn Ranking.follows_entries<K: Owned, Record>(
     order.ties_compare_alike(key_of(first), entries[i].key, key_of(second), entries[j].key, before)
   }
 
+  @ties.starts_cover_ranks()
+  @ties.has_a_start_for_each_value(records, key_of, before)
   prove every index, id in @ties.ids {
     every rank in @ties.below(id)..@ties.below(id + 1) {
       stands_for(@sorted_keys.keys, @starts, rank, key_of(records[index]), before)
@@ -106,6 +128,8 @@ proof fn Ranking.follows_groups<K: Owned, Record>(
 ) {
   require @has_groups(grouped), grouped.is_for(records, key_of, before), is_order(before)
   claim @is_for(records, key_of, before)
+  claim keeps_repeats_once(@sorted_keys.size, records, key_of, before)
 
   @ties.starts_cover_ranks()
+  @ties.has_a_start_for_each_value(records, key_of, before)
 }

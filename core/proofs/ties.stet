@@ -138,3 +138,64 @@ pub proof fn Ties.starts_cover_ranks(self) {
 
   counting.none_under(@ids, @ids.size, 0)
 }
+
+// One of the first `end` records has this id.
+spec fn Ties.has_met(self, id: Int, end: Int) -> Bool {
+  any at in 0..min(end, @ids.size) { @ids[at] == id }
+}
+
+// How many of the ids below `limit` the first `end` records have.
+spec fn Ties.met_count(self, limit: Int, end: Int) -> Int {
+  if limit <= 0 { 0 } else { @met_count(limit - 1, end) + Int(@has_met(limit - 1, end)) }
+}
+
+proof fn Ties.meets_none_then_all(self, limit: Int) {
+  require @is_counted(), 0 <= limit <= @starts.size
+  claim @met_count(limit, 0) == 0 and @met_count(limit, @ids.size) == limit
+
+  if limit == 0 { return }
+  @meets_none_then_all(limit - 1)
+  counting.count_of_is_a_step(@ids, @ids.size, limit - 1)
+}
+
+proof fn Ties.meets_one_more(self, limit: Int, at: Int) {
+  require 0 <= at < @ids.size, limit >= 0
+  claim @met_count(limit, at + 1)
+    == @met_count(limit, at) + Int(@ids[at] < limit and not @has_met(@ids[at], at))
+
+  if limit > 0 { @meets_one_more(limit - 1, at) }
+}
+
+proof fn Ties.meets_new_values<K: Owned, Record>(
+  self,
+  end: Int,
+  records: [Record],
+  key_of: fn(Record) -> K,
+  before: fn(K, K) -> Bool,
+) {
+  require @is_for(records, key_of, before), 0 <= end <= records.size
+  claim @met_count(@starts.size, end)
+    == range_list(0, end).count(index => has_new_value(index, records, key_of, before))
+
+  if end == 0 {
+    @meets_none_then_all(@starts.size)
+    return
+  }
+
+  @meets_new_values(end - 1, records, key_of, before)
+  @meets_one_more(@starts.size, end - 1)
+  prove has_new_value(end - 1, records, key_of, before) != @has_met(@ids[end - 1], end - 1)
+}
+
+pub proof fn Ties.has_a_start_for_each_value<K: Owned, Record>(
+  self,
+  records: [Record],
+  key_of: fn(Record) -> K,
+  before: fn(K, K) -> Bool,
+) {
+  require @is_for(records, key_of, before)
+  claim @starts.size == value_count(records, key_of, before)
+
+  @meets_none_then_all(@starts.size)
+  @meets_new_values(records.size, records, key_of, before)
+}
