@@ -41,6 +41,7 @@
 11. If a key has, on average, at least four records for each of its distinct values, the built tree
     keeps each value once. That holds for each key by itself, for any number of records, in any
     order. Values are the same if neither comes first in the tree's order.
+12. A visitor can make any query, of the same tree or another, wherever its program is.
 
 ## Other rules
 - An edge with a NaN anywhere in it selects nothing, in every query, even though a scan would find

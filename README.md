@@ -48,7 +48,7 @@ compares surnames in any case.
 | `RangeTree.with_order(records, x, x_before, y, y_before)` | The same, with your own named functions to say whether one key comes strictly before another. Pass `ascending` for a key that needs only `<`. |
 | `count(x, y)` | Counts the records whose keys are inside both intervals. |
 | `list(x, y)` | Returns those records, borrowed from the tree. They aren't sorted. |
-| `each(x, y, visit)` | Visits them without making a list, and stops if `visit` fails. |
+| `each(x, y, visit)` | Visits them without making a list, and stops if `visit` fails. The visitor may make any query, of this tree or another. |
 | `page(x, y, key, direction, skip, limit)` | Sorts them, leaves out the first `skip`, and returns at most `limit`, borrowed from the tree. |
 | `record_at(x, y, key, direction, position)` | Returns the record that would begin a page with that skip, or none. |
 | `size()` | Counts all the records. |
@@ -153,8 +153,8 @@ types and orders that this project's code uses, and assume that:
 - A count is what a full scan of those records gives, for any rectangle. Here and below, intervals
   may wrap round, and one with a NaN in an edge selects nothing.
 - `list` and `each` find every record that a scan would select, once, and no others. **Handing you
-  the records that they found is only tested.** The proof for `each` leaves out a visitor that calls
-  `list` or `each` itself.
+  the records that they found is only tested.** What's proved of a visit is about the records
+  that it finds itself, and leaves out any queries that its visitor makes.
 - A page is what you'd get by sorting the records that a scan selects, and cutting out that stretch.
   That holds for both keys and both directions, with ties, and for any skip and limit.
 - `record_at` returns the match at that position in the sorted order, or none if there are too few.
@@ -187,6 +187,7 @@ types and orders that this project's code uses, and assume that:
   n log n, and so does a page for its k log k. What breaking ties adds to a build's time was
   measured by hand, and so was that wrapping hasn't slowed ordinary intervals.
 - That no build or query panics. The tests that compare listings with a scan compare pages too.
+- That a visitor can make any query, and that this doesn't disturb the visit.
 - That an error names the first bad key, and that a NaN inside a longer key is noticed.
 
 **Checked at run time:** the indexes and arithmetic that the compiler couldn't prove safe. That

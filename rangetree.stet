@@ -302,14 +302,15 @@ pub fn RangeTree.list(self, x: Interval<X>, y: Interval<Y>) -> List<read Record>
 }
 
 // Visits the records that `list` would return, in the same order, without making a list. To stop
-// early, have `visit` fail.
+// early, have `visit` fail. It may make any query, of this tree or another.
 pub fn RangeTree.each<Record, X: Owned, Y: Owned, E>(
   self,
   x: Interval<X>,
   y: Interval<Y>,
   visit: fn(Record) fails E,
 ) fails E {
-  claim if succeeds and @is_built() { @has_listed(x, y) }
+  // A walk that the visitor starts is that query's own, and isn't counted here.
+  claim if succeeds and @is_built() { @has_listed(x, y) } except [visit]
 
   (x_ranks, y_ranks) = @ranks(x, y)
   _ = @layers.each_in(x_ranks, y_ranks, place => visit(@records[place]))
