@@ -53,8 +53,10 @@ compares surnames in any case.
 | `record_at(x, y, key, direction, position)` | Returns the record that would begin a page with that skip, or none. |
 | `size()` | Counts all the records. |
 
-Records may have any type. The two keys may have different types, which must own their data, so use
-a Text and not a Str.
+Records may have any type that can be dropped. The compiler refuses a record or a key whose type
+says `must finish`, or that holds such a value. Keep those records in a list of your own, and build
+the tree from their indexes. The two keys may have different types, which must own their data, so
+use a Text and not a Str.
 
 A page's `key` is `:x` or `:y`, and its `direction` is `:ascending` or `:descending`. Ascending goes
 by that key, then by the other key, and then in the order that the records were given to the build.
@@ -77,6 +79,15 @@ costs nothing by itself.
 
 An ordinary interval whose edges are the wrong way round is empty. Any interval with a NaN anywhere
 in an edge is empty too.
+
+An edge has the key's type, so it has to be inside that type's range. With a key of
+`type Month = Int where 1 <= it <= 12`, `Interval.half_open(month, month + 1)` stops your program in
+December, with "not a valid Month". To reach the last value, use an edge that includes it, or none:
+
+```stet
+in_month = tree.count(Interval.exactly(month), Interval.all())
+from_month_on = tree.count(Interval.at_least(month), Interval.all())  // Or between(month, 12)
+```
 
 An interval that wraps round has the keys from its start (`low`) upward, and the keys up to its end
 (`high`), in the tree's own order. So `Interval.wrapping(170.0, -170.0)` is a viewport over the

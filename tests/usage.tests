@@ -136,6 +136,18 @@ test "an interval runs from low to high in the caller's order" {
   expect tree.count(Interval.between(2012, 2020), Interval.all()) == 0
 }
 
+type Month = Int where 1 <= it <= 12
+
+test "the last value of a key's type can be asked for, with no edge outside its range" {
+  months: List<Month> = [1, 6, 12]
+  tree = RangeTree<Month, Month, Int>.new(copy months, x: month => month, y: _ => 0)
+  for at, month in months {
+    expect tree.count(Interval.exactly(month), Interval.all()) == 1
+    expect tree.count(Interval.between(month, 12), Interval.all()) == months.size - at
+    expect tree.count(Interval.at_least(month), Interval.all()) == months.size - at
+  }
+}
+
 // This wouldn't compile if the package asked more of a key, such as a trait that gave its hash.
 fn diagonal_of<K: Ordered + Owned + Copy>(keys: [K]) -> RangeTree<K, K, K> {
   RangeTree.new(copy keys, x: key => key, y: key => key)
