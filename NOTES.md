@@ -1,17 +1,7 @@
 # Notes
 
 ## Open questions
-1. Is it acceptable that `Interval` has a third field, `wraps`? An interval that wraps round has to
-   fit wherever an ordinary one does, including a caller's own variables, fields and parameters, so
-   it has to be the same type. And Stet can't add values to a type without some program noticing.
-   With a field, a program that builds intervals, reads their edges or matches on an edge needs no
-   change. But a pattern that names every field, `Interval { low, high }`, is refused until it ends
-   in `..`, an interval that's printed or saved shows the field, and a test's generated intervals
-   may wrap. A new kind of edge would instead break every `match` on an edge.
-2. Should an interval that wraps round select every key if its start comes before its end? It does,
-   since that's what "from the start upward, and up to the end" gives. So a caller whose viewport
-   may not cross the 180th meridian has to choose between `between` and `wrapping`.
-3. May a tree grow by up to 256 bytes for a key that takes one byte or none, such as a u8 or a Bool?
+1. May a tree grow by up to 256 bytes for a key that takes one byte or none, such as a u8 or a Bool?
    The ticket asks both that repeated values are kept once and that no tree is larger. A value
    that's kept once needs a 4-byte rank beside it, so with four or more records for each value, but
    under five, that takes more than a byte for each record did. Rule 11 wins, so that it has no
@@ -33,11 +23,14 @@
    however many records match, are skipped or share a key.
 8. Nothing more than an order is asked of a key, whether to notice a NaN or for speed. So a build
    neither hashes keys nor compares them on several cores, and a caller's own order can hide a NaN.
+   That order is trusted, and README.md's warning about floats and NaN is enough.
 9. An interval that wraps round selects the keys from its start upward, and the keys up to its end,
-   in the tree's own order. A record that's in both parts is still selected once. It can be used
-   wherever an ordinary interval can, and rules 1 to 8 hold for it too.
+   in the tree's own order. So if its start comes before its end, it selects every key, and a record
+   that's in both parts is still selected once. It can be used wherever an ordinary interval can,
+   and rules 1 to 8 hold for it too.
 10. An interval wraps round only if the caller asks for that. Programs that use only ordinary
-    intervals keep their answers and their speed, and need no change (but see question 1).
+    intervals keep their answers and their speed. `Interval` keeps its third field, `wraps`,
+    although a pattern that names every field has to allow for it.
 11. If a key has, on average, at least four records for each of its distinct values, the built tree
     keeps each value once. That holds for each key by itself, for any number of records, in any
     order. Values are the same if neither comes first in the tree's order.
