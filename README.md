@@ -77,8 +77,9 @@ costs nothing by itself.
 | `Interval.wrapping(a, b)` | a ≤ key, or key ≤ b |
 | `Interval { low: :inclusive(a), high: :exclusive(b), wraps: true }` | a ≤ key, or key < b, and likewise for other edges |
 
-An ordinary interval whose edges are the wrong way round is empty. Any interval with a NaN anywhere
-in an edge is empty too.
+An ordinary interval whose edges are the wrong way round is empty. An interval with a NaN anywhere
+in an edge is empty too, in every query. That holds even if it wraps round and its other edge is
+good, and even though a scan would find the key (2, 0.0) to be at least (1, NaN).
 
 An edge has the key's type, so it has to be inside that type's range. With a key of
 `type Month = Int where 1 <= it <= 12`, `Interval.half_open(month, month + 1)` stops your program in
