@@ -35,6 +35,27 @@ test "a bad x is named before an earlier bad y, and no key is extracted after it
   expect is_named and extracted == bad + 1
 }
 
+test "a bad y is found once every x has been extracted, and the error says where and why" {
+  var x_calls = 0, y_calls = 0, message = ""
+  _ = RangeTree.new(
+    List.filled_by(6, at => at),
+    x: at => {
+      x_calls += 1
+      at
+    },
+    y: at => {
+      y_calls += 1
+      if at is 3 | 5 { nan } else { 0.0 }
+    },
+  ) catch e {
+    message = "{e}"
+  }
+
+  expect (x_calls, y_calls) == (6, 4)
+  expect message
+    == "can't order the y key of the record at index 3: it has a NaN, or the order says that it comes before itself"
+}
+
 test "a NaN inside a key is refused too" {
   expect RangeTree.new([1.0, nan], x: n => (0, n), y: _ => 0) fails :unordered_x(1)
 }

@@ -39,6 +39,19 @@ test "changing the caller's records doesn't change the tree" {
   expect tree.list(Interval.at_least(1860), Interval.all()).map(letter => letter.year) == [1871]
 }
 
+test "a copy of a tree still answers once the original has been replaced" {
+  var tree = RangeTree.new(List.filled_by(1000, n => Int(n)), x: n => n % 10, y: n => n / 10)
+  (x, y) = (Interval.wrapping(9, 0), Interval.between(40, 41))
+  listed = tree.list(x, y).map(n => Int(n))
+
+  kept = copy tree
+  tree = RangeTree.new(List<Int>(), x: n => n % 10, y: n => n / 10)
+  expect tree.size() == 0 and kept.size() == 1000
+  expect kept.count(x, y) == 4
+  expect kept.list(x, y).map(n => Int(n)) == listed
+  expect kept.page(x, y, :x, :ascending, 0, 9).map(n => Int(n)) == [400, 410, 409, 419]
+}
+
 test "each key is extracted once" {
   var calls = 0
   tree = RangeTree.new(letters(), x: letter => letter.year, y: _ => {
