@@ -177,8 +177,8 @@ pub fn RangeTree.new<Record, X: Ordered + Owned, Y: Ordered + Owned>(
   }
 
   claim if succeeds and has_orders {
-    keeps_repeats_once(result.x_axis.sorted_keys.size, records, x, axis.ascending)
-      and keeps_repeats_once(result.y_axis.sorted_keys.size, records, y, axis.ascending)
+    keeps_repeats_once(result.x_axis.sorted.size(), records, x, axis.ascending)
+      and keeps_repeats_once(result.y_axis.sorted.size(), records, y, axis.ascending)
   }
 
   claim if fails problem {
@@ -215,8 +215,8 @@ pub fn RangeTree.with_order(
   }
 
   claim if succeeds and has_orders {
-    keeps_repeats_once(result.x_axis.sorted_keys.size, records, x, x_before)
-      and keeps_repeats_once(result.y_axis.sorted_keys.size, records, y, y_before)
+    keeps_repeats_once(result.x_axis.sorted.size(), records, x, x_before)
+      and keeps_repeats_once(result.y_axis.sorted.size(), records, y, y_before)
   }
 
   claim if fails problem { problem.is_true_of(records, x, x_before, y, y_before) }

@@ -2,9 +2,7 @@
 import random
 import sim
 
-fn RangeTree.kept_keys(self) -> (Size, Size) {
-  (@x_axis.sorted_keys.size, @y_axis.sorted_keys.size)
-}
+fn RangeTree.kept_keys(self) -> (Size, Size) { (@x_axis.sorted.size(), @y_axis.sorted.size()) }
 
 // The bytes that the index and its keys take, without the records.
 fn index_size<X: Owned + Copy, Y: Owned + Copy>(tree: RangeTree<Int, X, Y>) -> Int {

@@ -5,31 +5,22 @@ part proofs/axis
 
 import ./extraction { UnorderedKey, is_unordered }
 import ./interval { Edge, Interval }
-import ./levels { Levels, Search, lifted }
-import ./order { covers_ranks, is_order, keeps_repeats_once, key_index, splits_at, stands_for }
+import ./levels { Search, lifted }
+import ./order { is_order, keeps_repeats_once, splits_at }
 import ./ranking { Ranking }
+import ./sorted_keys { SortedKeys }
 import ./span { Ranks, Span }
 import ./ties { Ties }
 
-// `sorted_keys` and `starts` are those of a Ranking of `size` records.
+// One key's sorted values, and the order that a query searches them by.
 pub type Axis<K: Owned> {
-  pub readonly sorted_keys: Levels<K>,
-  starts: List<u32>,
-  size: Size,
+  pub readonly sorted: SortedKeys<K>,
   pub readonly before: fn(K, K) -> Bool,
   is_natural: Bool,
 }
 
-// There's a key for each of `size` ranks, and they're sorted in an order that's consistent.
-pub spec fn Axis.is_sorted(self, size: Int) -> Bool {
-  keys = @sorted_keys.keys
-  @size == size
-    and covers_ranks(@starts, size, keys.size)
-    and is_order(@before)
-    and every i in 0..keys.size {
-      every j in 0..=i { not @before(keys[i].key, keys[j].key) }
-    }
-}
+// The keys are sorted by the order that's stored for queries, and it's consistent.
+pub spec fn Axis.can_search(self) -> Bool { is_order(@before) and @sorted.is_sorted(@before) }
 
 // The order that's stored for queries gives the same answers as `before`.
 pub spec fn Axis.has_order(self, before: fn(K, K) -> Bool) -> Bool {
@@ -38,12 +29,7 @@ pub spec fn Axis.has_order(self, before: fn(K, K) -> Bool) -> Bool {
   }
 }
 
-// The key that has this rank is equal to `key`.
-pub spec fn Axis.has_key(self, rank: Int, key: K) -> Bool {
-  stands_for(@sorted_keys.keys, @starts, rank, key, @before)
-}
-
-// The keys are sorted, and a record's key is at every rank that its ties allow it.
+// It has these records' keys, and searches them by the order that they were sorted in.
 pub spec fn Axis.is_for<K: Owned, Record>(
   self,
   ties: Ties,
@@ -51,23 +37,19 @@ pub spec fn Axis.is_for<K: Owned, Record>(
   key_of: fn(Record) -> K,
   before: fn(K, K) -> Bool,
 ) -> Bool {
-  @is_sorted(records.size)
-    and @has_order(before)
-    and ties.is_for(records, key_of, before)
-    and every index, id in ties.ids {
-      every rank in ties.below(id)..ties.below(id + 1) { @has_key(rank, key_of(records[index])) }
-    }
+  @can_search() and @has_order(before) and @sorted.is_for(ties, records, key_of, before)
 }
 
 // Whether a scan would select the key that has this rank.
 pub spec fn Axis.selects(self, interval: Interval<K>, rank: Int) -> Bool {
-  (keys, at) = (@sorted_keys.keys, key_index(@starts, rank))
+  (keys, at) = (@sorted.levels.keys, @sorted.key_index(rank))
   0 <= at < keys.size and interval.has(keys[at].key, @before)
 }
 
 // `found` has each rank whose key is inside the interval, and no other.
 pub spec fn Axis.are_ranks_of(self, interval: Interval<K>, found: Ranks) -> Bool {
-  found.span.end <= @size and every rank in 0..@size { found.has(rank) == @selects(interval, rank) }
+  size = @sorted.rank_count
+  found.span.end <= size and every rank in 0..size { found.has(rank) == @selects(interval, rank) }
 }
 
 // Also returns which records have equal keys. It extracts each key once, in order.
@@ -78,7 +60,7 @@ pub fn Axis.new<K: Owned, Record>(
 ) -> (Axis<K>, Ties) {
   claim if succeeds and is_order(before) {
     result.0.is_for(result.1, records, key_of, before)
-      and keeps_repeats_once(result.0.sorted_keys.size, records, key_of, before)
+      and keeps_repeats_once(result.0.sorted.size(), records, key_of, before)
   }
 
   claim if fails UnorderedKey { index } { is_unordered(index, records, key_of, before) }
@@ -93,7 +75,7 @@ pub fn Axis.natural<K: Ordered + Owned, Record>(
 ) -> (Axis<K>, Ties) {
   claim if succeeds and is_order<K>(ascending) {
     result.0.is_for(result.1, records, key_of, ascending)
-      and keeps_repeats_once(result.0.sorted_keys.size, records, key_of, ascending)
+      and keeps_repeats_once(result.0.sorted.size(), records, key_of, ascending)
   }
 
   claim if fails UnorderedKey { index } { is_unordered(index, records, key_of, ascending) }
@@ -119,8 +101,8 @@ fn Axis.of(
   take before: fn(K, K) -> Bool,
   is_natural: Bool,
 ) -> (Axis<K>, Ties) {
-  Ranking { sorted_keys, starts, ties } = take ranking
-  (Axis { sorted_keys, starts, size: ties.ids.size, before, is_natural }, ties)
+  Ranking { sorted, ties } = take ranking
+  (Axis { sorted, before, is_natural }, ties)
 }
 
 // Returns the ranks of the keys that are inside each of two intervals. `prefetch` is told roughly
@@ -133,8 +115,8 @@ pub inline fn ranks<X: Owned, Y: Owned>(
   prefetch: fn(Span, Span),
 ) -> (Ranks, Ranks) {
   spec is_ordered = x.is_ordered(x_axis.before) and y.is_ordered(y_axis.before)
-  claim if is_ordered and x_axis.is_sorted(x_axis.size) { x_axis.are_ranks_of(x, result.0) }
-  claim if is_ordered and y_axis.is_sorted(y_axis.size) { y_axis.are_ranks_of(y, result.1) }
+  claim if is_ordered and x_axis.can_search() { x_axis.are_ranks_of(x, result.0) }
+  claim if is_ordered and y_axis.can_search() { y_axis.are_ranks_of(y, result.1) }
   claim if not is_ordered { result.0.span.end == 0 and result.1.span.end == 0 }
 
   // Ordinary intervals get their own copy of the search. Asking at each comparison whether they
@@ -169,11 +151,11 @@ inline fn spans<X: Owned, Y: Owned>(
   proved require may_wrap or not (x.wraps or y.wraps)
   claim x_axis.has_found(x, result.0) and y_axis.has_found(y, result.1)
 
-  // Where a key stands for a group, a rough position among the keys says little about the rank.
-  can_estimate = x_axis.starts.is_empty() and y_axis.starts.is_empty()
+  // Where a key stands for many ranks, a rough position among the keys says little about the rank.
+  can_estimate = x_axis.sorted.layout is :each_rank and y_axis.sorted.layout is :each_rank
 
   var x_search = Search {}, y_search = Search {}
-  top = max(x_axis.sorted_keys.height(), y_axis.sorted_keys.height())
+  top = max(x_axis.sorted.levels.height(), y_axis.sorted.levels.height())
   proof x_axis.search_starts(top, x)
   proof y_axis.search_starts(top, y)
   for height in reverse 0..top {
@@ -198,7 +180,7 @@ inline fn Axis.narrow(self, edit search: Search, height: Size, interval: Interva
     @has_searched(search, height, interval)
   }
 
-  @sorted_keys.narrow(
+  @sorted.levels.narrow(
     edit search,
     height,
     is_cheap: @is_natural,
@@ -206,32 +188,21 @@ inline fn Axis.narrow(self, edit search: Search, height: Size, interval: Interva
     key => not @is_after_span(key, interval, wraps),
   )
 
-  if height == 1 and not @starts.is_empty() {
+  if height == 1 and @sorted.layout is :each_value(starts) {
     nodes = search.next_nodes()
-    for at in [nodes.start, nodes.end] { @starts.prefetch(at) }
+    for at in [nodes.start, nodes.end] { starts.prefetch(at) }
   }
 }
 
 inline fn Axis.span(self, search: Search) -> Span {
-  Span { start: @rank_after(search.low), end: @rank_after(search.high) }
+  Span { start: @sorted.rank_after(search.low), end: @sorted.rank_after(search.high) }
 }
 
 inline fn Axis.ranks_of(self, interval: Interval<K>, found: Span) -> Ranks {
   if interval.wraps {
-    Ranks { span: Span { start: 0, end: @size }, gap: found }
+    Ranks { span: Span { start: 0, end: @sorted.rank_count }, gap: found }
   } else {
     Ranks { span: found }
-  }
-}
-
-// Counts the records that have one of the first `key_count` sorted keys.
-inline fn Axis.rank_after(self, key_count: Size) -> Size {
-  if @starts.is_empty() {
-    key_count
-  } else if key_count < @starts.size {
-    @starts[key_count]
-  } else {
-    @size
   }
 }
 

@@ -75,44 +75,20 @@ pub proof fn partition_splits<T: Exact>(items: [T], f: fn(T) -> Bool) {
   if items.size > 0 { partition_splits(items[..items.size - 1], f) }
 }
 
-// The sorted keys share out all of `size` ranks, in order. `starts` has the first rank of each key,
-// or is empty if there's a key for each rank.
-pub spec fn covers_ranks(starts: [u32], size: Int, key_count: Int) -> Bool {
-  if starts.is_empty() { return key_count == size }
-
-  starts.size == key_count and starts[0] == 0 and every at, start in starts {
+// `starts` has the first rank of each value, and between them they share out all of `size` ranks.
+pub spec fn covers_ranks(starts: [u32], size: Int) -> Bool {
+  (if starts.is_empty() { size == 0 } else { starts[0] == 0 }) and every at, start in starts {
     start <= size and every earlier in 0..at { starts[earlier] <= start }
   }
 }
 
-// Which of the sorted keys stands for this rank.
-pub spec fn key_index(starts: [u32], rank: Int) -> Int {
-  if starts.is_empty() { rank } else { starts.count(start => start <= rank) - 1 }
-}
+// The index of the last start that isn't after this rank.
+pub spec fn last_start(starts: [u32], rank: Int) -> Int { starts.count(start => start <= rank) - 1 }
 
-pub proof fn key_index_is_between(starts: [u32], size: Int, key_count: Int, rank: Int) {
-  require covers_ranks(starts, size, key_count), 0 <= rank < size
-  claim 0 <= key_index(starts, rank) < key_count
-  claim every at, start in starts { (start <= rank) == (at <= key_index(starts, rank)) }
+pub proof fn last_start_is_between(starts: [u32], size: Int, rank: Int) {
+  require covers_ranks(starts, size), 0 <= rank < size
+  claim 0 <= last_start(starts, rank) < starts.size
+  claim every at, start in starts { (start <= rank) == (at <= last_start(starts, rank)) }
 
   partition_splits(starts, start => start <= rank)
-}
-
-// No key comes before an earlier one, or before itself.
-pub spec fn are_sorted<K>(keys: [Held<K>], before: fn(K, K) -> Bool) -> Bool {
-  every i in 0..keys.size {
-    every j in 0..=i { not before(keys[i].key, keys[j].key) }
-  }
-}
-
-// The sorted key for this rank is equal to `key`.
-pub spec fn stands_for<K>(
-  keys: [Held<K>],
-  starts: [u32],
-  rank: Int,
-  key: K,
-  before: fn(K, K) -> Bool,
-) -> Bool {
-  at = key_index(starts, rank)
-  0 <= at < keys.size and is_tie(key, keys[at].key, before)
 }

@@ -5,9 +5,9 @@ import ./arrange { lookahead }
 import ./extraction { UnorderedKey, checked_key, is_unordered }
 import ./groups { Grouped, group, has_each_id, is_sample }
 import ./levels { Levels }
-import ./order { Held, are_sorted, covers_ranks, is_order, is_tie, keeps_repeats_once, stands_for }
+import ./order { Held, is_order, keeps_repeats_once }
 import ./samplesort { Entry, can_sort, is_sorted, sort }
-import ./shuffle { is_shuffle }
+import ./sorted_keys { Layout, SortedKeys }
 import ./ties { Ties }
 
 // If the first 64th of the keys repeat a lot, it's quicker to group them all than to sort them.
@@ -16,27 +16,8 @@ const sample_shift = 6
 // With at least this many records for each distinct key, each is stored once, even after a sort.
 const many_repeats = 4
 
-// If each distinct key is stored once, `starts` has the first rank of each. Otherwise `starts` is
-// empty, and there's a key for each rank.
-pub data Ranking<K: Owned> { sorted_keys: Levels<K>, starts: List<u32>, ties: Ties }
-
-// The keys are in order, and a record's key is at every rank that its ties allow it.
-pub spec fn Ranking.is_for<K: Owned, Record>(
-  self,
-  records: [Record],
-  key_of: fn(Record) -> K,
-  before: fn(K, K) -> Bool,
-) -> Bool {
-  keys = @sorted_keys.keys
-  @ties.is_for(records, key_of, before)
-    and covers_ranks(@starts, records.size, keys.size)
-    and are_sorted(keys, before)
-    and every index, id in @ties.ids {
-      every rank in @ties.below(id)..@ties.below(id + 1) {
-        stands_for(keys, @starts, rank, key_of(records[index]), before)
-      }
-    }
-}
+// The keys in order, and which records have equal ones.
+pub data Ranking<K: Owned> { sorted: SortedKeys<K>, ties: Ties }
 
 // Calls `key_of` once for each record, in order.
 pub fn Ranking.new<K: Owned, Record>(
@@ -45,8 +26,8 @@ pub fn Ranking.new<K: Owned, Record>(
   before: fn(K, K) -> Bool,
 ) -> Ranking<K> fails UnorderedKey {
   claim if succeeds and is_order(before) {
-    result.is_for(records, key_of, before)
-      and keeps_repeats_once(result.sorted_keys.size, records, key_of, before)
+    result.sorted.is_for(result.ties, records, key_of, before)
+      and keeps_repeats_once(result.sorted.size(), records, key_of, before)
   }
 
   claim if fails UnorderedKey { index } { is_unordered(index, records, key_of, before) }
@@ -106,15 +87,43 @@ fn Ranking.of_sorted(take entries: List<Entry<K>>, before: fn(K, K) -> Bool) -> 
   claim result.has_entries(entries, before)
 
   ties = ties_of(entries, before)
-  starts = if entries.size >= many_repeats * ties.starts.size { copy ties.starts } else { [] }
-  var sorted_keys = Levels<K>.new(if starts.is_empty() { entries.size } else { starts.size })
-  for rank, entry in take entries {
-    invariant are_kept(sorted_keys.keys, old entries, rank, starts)
-
-    if starts.is_empty() or starts.get(sorted_keys.size) == rank { sorted_keys.push(entry.key) }
+  rank_count = entries.size
+  (levels, layout) = if rank_count >= many_repeats * ties.starts.size {
+    (keys_at(entries, ties.starts), Layout.each_value(copy ties.starts))
+  } else {
+    (all_keys(entries), Layout.each_rank)
   }
 
-  Ranking { sorted_keys, starts, ties }
+  Ranking { sorted: SortedKeys { levels, layout, rank_count }, ties }
+}
+
+fn all_keys<K: Owned>(take entries: List<Entry<K>>) -> Levels<K> {
+  claim are_first_keys(result.keys, entries, entries.size)
+
+  var levels = Levels<K>.new(entries.size)
+  for rank, entry in take entries {
+    invariant are_first_keys(levels.keys, old entries, rank)
+
+    levels.push(entry.key)
+  }
+
+  levels
+}
+
+// Keeps the keys at these ranks. It takes every entry in turn, since a key may not be copyable.
+// list.
+fn keys_at<K: Owned>(take entries: List<Entry<K>>, ranks: [u32]) -> Levels<K> {
+  proved require are_rising_ranks(ranks, entries.size)
+  claim are_keys_at(result.keys, entries, entries.size, ranks)
+
+  var levels = Levels<K>.new(ranks.size)
+  for rank, entry in take entries {
+    invariant are_keys_at(levels.keys, old entries, rank, ranks)
+
+    if ranks.get(levels.size) == rank { levels.push(entry.key) }
+  }
+
+  levels
 }
 
 // The entries are sorted, so equal keys are neighbors.
@@ -144,13 +153,14 @@ fn Ranking.of_groups(take grouped: Grouped<K>) -> Ranking<K> {
   claim result.has_groups(grouped)
 
   Grouped { keys, ties } = take grouped
-  var sorted_keys = Levels<K>.new(keys.size)
+  var levels = Levels<K>.new(keys.size)
   for at, key in take keys {
-    invariant sorted_keys.keys.size == at
-      and every i, held in sorted_keys.keys { identical(held.key, (old grouped).keys[i]) }
+    invariant levels.keys.size == at
+      and every i, held in levels.keys { identical(held.key, (old grouped).keys[i]) }
 
-    sorted_keys.push(key)
+    levels.push(key)
   }
 
-  Ranking { sorted_keys, starts: copy ties.starts, ties }
+  layout = Layout.each_value(copy ties.starts)
+  Ranking { sorted: SortedKeys { levels, layout, rank_count: ties.ids.size }, ties }
 }

@@ -43,11 +43,13 @@ test "the ranks sort the keys in n log n comparisons, and each is extracted once
   expect ranking.ties.ranks().sorted() == List.filled_by(size, rank => u32(rank))
   expect ranking.ties.ranks().map(rank => sorted[rank]) == keys
   expect comparisons <= 3 * size * size.bit_width()
-  if size == 20_000 { expect ranking.starts.is_empty() == (pattern is :distinct) }
+  if size == 20_000 {
+    expect (ranking.sorted.layout is :each_rank) == (pattern is :distinct)
+  }
 
   firsts = List.filled_by(size, rank => u32(rank))
   expect ranking.ties.starts == firsts.filter(rank => rank == 0 or sorted[rank - 1] < sorted[rank])
-  if not ranking.starts.is_empty() { expect ranking.starts == ranking.ties.starts }
+  if ranking.sorted.layout is :each_value(starts) { expect starts == ranking.ties.starts }
 }
 
 test "a common key takes few comparisons, however many others there are" {
@@ -79,7 +81,7 @@ test "an order that answers so as to do the most harm gets no more than n log n 
   keys = adversary.values()
   (replayed, comparisons) = ranking_of(keys)
   expect comparisons == adversary.comparisons and replayed.ties == ranking.ties
-  expect ranking.starts.is_empty() == not has_ties
+  expect (ranking.sorted.layout is :each_rank) == not has_ties
 
   // This fails if the sort has changed, and the adversary no longer knows how to hurt it.
   if tactic is :both_sides and not has_ties { expect comparisons > limit / 2 }

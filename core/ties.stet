@@ -4,7 +4,7 @@ part proofs/ties
 
 import ./arrange { gathered, lookahead, scattered }
 import ./counting { under }
-import ./order { covers_ranks, has_new_value, key_index, value_count }
+import ./order { covers_ranks, has_new_value, last_start, value_count }
 import ./shuffle { is_shuffle }
 
 // Says which records have equal keys. The distinct keys are numbered in order. `ids` has each

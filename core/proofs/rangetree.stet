@@ -5,8 +5,9 @@ spec fn RangeTree.is_built(self) -> Bool {
   size = @records.size
   @layers.is_built()
     and @layers.x_ranks.size == size
-    and @x_axis.is_sorted(size)
-    and @y_axis.is_sorted(size)
+    and @x_axis.can_search()
+    and @y_axis.can_search()
+    and @x_axis.sorted.rank_count == @y_axis.sorted.rank_count == size
 }
 
 // Whether the keys that are stored for this place are inside both intervals.

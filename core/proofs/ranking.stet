@@ -43,32 +43,38 @@ spec fn are_rising_ranks(ranks: [u32], end: Int) -> Bool {
   }
 }
 
-// Of the first `count` entries, these are the keys at `starts`, or all the keys if that's empty.
-spec fn are_kept<K>(keys: [Held<K>], entries: [Entry<K>], count: Int, starts: [u32]) -> Bool {
-  count <= entries.size
-    and if starts.is_empty() {
-      keys.size == count and every at, held in keys { identical(held.key, entries[at].key) }
-    } else {
-      keys.size <= starts.size and every at, start in starts {
-        (at < keys.size) == (start < count)
-          and (at >= keys.size or identical(keys[at].key, entries[start].key))
-      }
-    }
+// These are the keys of the first `count` entries.
+spec fn are_first_keys<K>(keys: [Held<K>], entries: [Entry<K>], count: Int) -> Bool {
+  keys.size == count <= entries.size
+    and every at, held in keys { identical(held.key, entries[at].key) }
+}
+
+// Of the first `count` entries, these are the keys at `ranks`.
+spec fn are_keys_at<K>(keys: [Held<K>], entries: [Entry<K>], count: Int, ranks: [u32]) -> Bool {
+  count <= entries.size and keys.size <= ranks.size and every at, rank in ranks {
+    (at < keys.size) == (rank < count)
+      and (at >= keys.size or identical(keys[at].key, entries[rank].key))
+  }
 }
 
 spec fn Ranking.has_entries(self, entries: [Entry<K>], before: fn(K, K) -> Bool) -> Bool {
-  (@starts == @ties.starts or (@starts.is_empty() and entries.size < 4 * @ties.starts.size))
-    and @ties.ids.size == entries.size
-    and are_rising_ranks(@starts, entries.size)
-    and are_kept(@sorted_keys.keys, entries, entries.size, @starts)
-    and (not has_each_id(entries)
-      or are_numbered(entries, entries.size, @ties.ids, @ties.starts, before))
+  (keys, size) = (@sorted.levels.keys, entries.size)
+  has_keys = match @sorted.layout {
+    :each_rank => size < 4 * @ties.starts.size and are_first_keys(keys, entries, size)
+    :each_value(starts) => starts == @ties.starts and are_keys_at(keys, entries, size, starts)
+  }
+
+  has_keys
+    and @sorted.rank_count == @ties.ids.size == size
+    and are_rising_ranks(@ties.starts, size)
+    and (not has_each_id(entries) or are_numbered(entries, size, @ties.ids, @ties.starts, before))
 }
 
 spec fn Ranking.has_groups(self, grouped: Grouped<K>) -> Bool {
-  keys = @sorted_keys.keys
+  keys = @sorted.levels.keys
   @ties == grouped.ties
-    and @starts == @ties.starts
+    and (@sorted.layout is :each_value(starts) and starts == @ties.starts)
+    and @sorted.rank_count == @ties.ids.size
     and keys.size == grouped.keys.size
     and every at, held in keys { identical(held.key, grouped.keys[at]) }
 }
@@ -82,8 +88,8 @@ proof fn Ranking.follows_entries<K: Owned, Record>(
 ) {
   require @has_entries(entries, before), entries.size == records.size
   require is_sample(entries, records, key_of, before), is_sorted(entries, before)
-  claim @is_for(records, key_of, before)
-  claim keeps_repeats_once(@sorted_keys.size, records, key_of, before)
+  claim @sorted.is_for(@ties, records, key_of, before)
+  claim keeps_repeats_once(@sorted.size(), records, key_of, before)
 
   indexes = entries.map(entry => Int(entry.id))
   numbers = range_list(0, entries.size).map(rank => key_number(entries, rank, before))
@@ -110,7 +116,7 @@ proof fn Ranking.follows_entries<K: Owned, Record>(
   @ties.has_a_start_for_each_value(records, key_of, before)
   prove every index, id in @ties.ids {
     every rank in @ties.below(id)..@ties.below(id + 1) {
-      stands_for(@sorted_keys.keys, @starts, rank, key_of(records[index]), before)
+      @sorted.has_key(rank, key_of(records[index]), before)
     }
   } by {
     groups.has_entry(entries, index)
@@ -127,8 +133,8 @@ proof fn Ranking.follows_groups<K: Owned, Record>(
   before: fn(K, K) -> Bool,
 ) {
   require @has_groups(grouped), grouped.is_for(records, key_of, before), is_order(before)
-  claim @is_for(records, key_of, before)
-  claim keeps_repeats_once(@sorted_keys.size, records, key_of, before)
+  claim @sorted.is_for(@ties, records, key_of, before)
+  claim keeps_repeats_once(@sorted.size(), records, key_of, before)
 
   @ties.starts_cover_ranks()
   @ties.has_a_start_for_each_value(records, key_of, before)

@@ -129,11 +129,11 @@ pub proof fn Ties.follow_sorting(self, indexes: [Int], numbers: [Int]) {
 // `starts` can stand for the ranks of keys that are each stored once.
 pub proof fn Ties.starts_cover_ranks(self) {
   require @is_counted()
-  claim covers_ranks(@starts, @ids.size, @starts.size)
+  claim covers_ranks(@starts, @ids.size)
   claim every id in @ids {
-    every rank in @below(id)..@below(id + 1) { key_index(@starts, rank) == id }
+    every rank in @below(id)..@below(id + 1) { last_start(@starts, rank) == id }
   } by {
-    order.key_index_is_between(@starts, @ids.size, @starts.size, rank)
+    order.last_start_is_between(@starts, @ids.size, rank)
   }
 
   counting.none_under(@ids, @ids.size, 0)
