@@ -88,6 +88,8 @@ pub fn ascending<K: Ordered>(a: K, b: K) -> Bool {
   not (b <= a)
 }
 
+// This is here for the prover. It can't follow a stored order into a ranking, even in a closure,
+// unless the order has first been passed as a `pure fn`.
 fn ranking_of<K: Owned, Record>(
   records: [Record],
   key_of: fn(Record) -> K,

@@ -13,6 +13,12 @@ import ./ties { Ties }
 // The number of keys that are looked up side by side.
 const batch_size = 64
 
+// Keys are looked up in rounds. Each reads four times as far as the one before, and the last reads
+// to the end. So the sample that comes before them all is the first 64th of the records.
+const round_count = 3
+const round_shift = 2
+pub const sample_shift = round_count * round_shift
+
 // The distinct keys in order, and which of them each record has.
 pub data Grouped<K: Owned> { keys: List<K>, ties: Ties }
 
@@ -36,8 +42,9 @@ pub spec fn is_rising<K>(keys: [K], before: fn(K, K) -> Bool) -> Bool {
   }
 }
 
-// There's an entry for each of the first records, which has its key, and its index as an id.
-pub spec fn is_sample<K: Owned, Record>(
+// There's an entry for each of the first records, or for all of them. It has the record's key, and
+// its index as an id.
+pub spec fn are_entries_of<K: Owned, Record>(
   entries: [Entry<K>],
   records: [Record],
   key_of: fn(Record) -> K,
@@ -63,7 +70,7 @@ pub fn group<K: Owned, Record>(
 ) -> Grouped<K> fails UnorderedKey {
   require sample.size <= records.size >> 2
 
-  spec is_valid = is_sample(old sample, records, key_of, before)
+  spec is_valid = are_entries_of(old sample, records, key_of, before)
   claim if succeeds and is_valid { result.is_for(records, key_of, before) }
   claim if fails UnorderedKey { index } { is_unordered(index, records, key_of, before) }
 
@@ -72,8 +79,8 @@ pub fn group<K: Owned, Record>(
   of_record.reserve_exact(size - sample.size)
   var groups = Groups { of_record, strangers: sample }
 
-  // Each round reads four times as far as the last, and learns new keys for the next.
-  for round in 0..3 {
+  // Each round learns new keys for the next.
+  for rounds_left in reverse 0..round_count {
     invariant if is_valid { groups.tracks(records, key_of, before) }
 
     spec earlier = groups
@@ -82,7 +89,7 @@ pub fn group<K: Owned, Record>(
       groups.settling_keeps_track(earlier, records, key_of, before)
     }
 
-    count = max((size >> (4 - 2 * round)) - groups.of_record.size, 0)
+    count = max((size >> (rounds_left * round_shift)) - groups.of_record.size, 0)
 
     // Searching is wasted if it finds few keys, as when the records are already in order.
     if groups.add_by_search(count, records, key_of, before) < count / 4 { break }

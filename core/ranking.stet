@@ -3,15 +3,12 @@ part proofs/ranking
 
 import ./arrange { lookahead }
 import ./extraction { UnorderedKey, checked_key, is_unordered }
-import ./groups { Grouped, group, has_each_id, is_sample }
+import ./groups { Grouped, are_entries_of, group, has_each_id, sample_shift }
 import ./levels { Levels }
 import ./order { Held, is_order, keeps_repeats_once }
 import ./samplesort { Entry, can_sort, is_sorted, sort }
 import ./sorted_keys { Layout, SortedKeys }
 import ./ties { Ties }
-
-// If the first 64th of the keys repeat a lot, it's quicker to group them all than to sort them.
-const sample_shift = 6
 
 // With at least this many records for each distinct key, each is stored once, even after a sort.
 const many_repeats = 4
@@ -40,6 +37,7 @@ pub fn Ranking.new<K: Owned, Record>(
     repeats += Int(not before(entries[at - 1].key, entries[at].key))
   }
 
+  // If the keys of the sample repeat a lot, it's quicker to group them all than to sort them.
   if repeats > entries.size / 4 {
     grouped = group(entries, records, key_of, before)
     spec given = grouped
@@ -65,17 +63,17 @@ fn sort_up_to<K: Owned, Record>(
 ) fails UnorderedKey {
   require entries.size <= size
 
-  spec is_valid = is_sample(old entries, records, key_of, before)
+  spec is_valid = are_entries_of(old entries, records, key_of, before)
   claim if succeeds { entries.size == size }
   claim if succeeds and is_valid {
-    is_sample(entries, records, key_of, before) and is_sorted(entries, before)
+    are_entries_of(entries, records, key_of, before) and is_sorted(entries, before)
   }
 
   claim if fails UnorderedKey { index } { is_unordered(index, records, key_of, before) }
 
   entries.reserve_exact(size - entries.size)
   for index in entries.size..size {
-    invariant if is_valid { is_sample(entries, records, key_of, before) }
+    invariant if is_valid { are_entries_of(entries, records, key_of, before) }
 
     entries.push(Entry { key: checked_key(index, records, key_of, before), id: u32(index) })
   }

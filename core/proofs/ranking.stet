@@ -87,7 +87,7 @@ proof fn Ranking.follows_entries<K: Owned, Record>(
   before: fn(K, K) -> Bool,
 ) {
   require @has_entries(entries, before), entries.size == records.size
-  require is_sample(entries, records, key_of, before), is_sorted(entries, before)
+  require are_entries_of(entries, records, key_of, before), is_sorted(entries, before)
   claim @sorted.is_for(@ties, records, key_of, before)
   claim keeps_repeats_once(@sorted.size(), records, key_of, before)
 
