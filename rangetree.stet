@@ -17,7 +17,7 @@ import ./core/interval
 import ./core/layers { Layers }
 import ./core/order { is_order, keeps_repeats_once }
 import ./core/shuffle { index_of, is_shuffle }
-import ./core/span { Ranks }
+import ./core/span { Region }
 import ./core/ties { Ties, break_ties }
 
 // One end of an interval: `:inclusive(key)`, `:exclusive(key)` or `:unbounded`.
@@ -158,8 +158,8 @@ spec fn RangeTree.agrees_with_sort(
 // The layers were walked once, and that visited each selected place once, and no other. It doesn't
 // say what the walk's closure did with the places.
 spec fn RangeTree.has_listed(self, x: Interval<X>, y: Interval<Y>) -> Bool {
-  Layers.each_in.calls.size == 1
-    and any Layers.each_in returned visited {
+  Layers.each_with_gaps.calls.size == 1
+    and any Layers.each_with_gaps returned visited {
       every place: Size { visited.count_of(place) == Int(@selects(place, x, y)) }
     }
 }
@@ -280,8 +280,7 @@ pub fn RangeTree.size(self) -> Size { @records.size }
 pub fn RangeTree.count(self, x: Interval<X>, y: Interval<Y>) -> Size {
   claim if @is_built() { result == @selected_count(x, y) }
 
-  (x_ranks, y_ranks) = @ranks(x, y)
-  @layers.count_in(x_ranks, y_ranks)
+  @layers.count_with_gaps(@region(x, y))
 }
 
 // Lists the records whose keys are inside both intervals. It borrows them from the tree, and copies
@@ -290,10 +289,10 @@ pub fn RangeTree.list(self, x: Interval<X>, y: Interval<Y>) -> List<read Record>
   from self
   claim if @is_built() { @has_listed(x, y) }
 
-  (x_ranks, y_ranks) = @ranks(x, y)
+  region = @region(x, y)
   var found = List<read Record>()
-  found.reserve_exact(@layers.count_in(x_ranks, y_ranks))
-  _ = @layers.each_in(x_ranks, y_ranks, place => {
+  found.reserve_exact(@layers.count_with_gaps(region))
+  _ = @layers.each_with_gaps(region, place => {
     @records.prefetch(place)
     found.push(@records[place])
   })
@@ -312,8 +311,7 @@ pub fn RangeTree.each<Record, X: Owned, Y: Owned, E>(
   // A walk that the visitor starts is that query's own, and isn't counted here.
   claim if succeeds and @is_built() { @has_listed(x, y) } except [visit]
 
-  (x_ranks, y_ranks) = @ranks(x, y)
-  _ = @layers.each_in(x_ranks, y_ranks, place => visit(@records[place]))
+  _ = @layers.each_with_gaps(@region(x, y), place => visit(@records[place]))
 }
 
 // Sorts the records that `list` would return, leaves out the first `skip`, and returns at most
@@ -387,16 +385,17 @@ fn RangeTree.page_places(
     }
   }
 
-  (x_ranks, y_ranks) = @ranks(x, y)
-  proof if @is_built() { @ranks_sort_alike(x, y, x_ranks, y_ranks, key, direction) }
-  @layers.page(x_ranks, y_ranks, key, direction, skip, limit)
+  region = @region(x, y)
+  proof if @is_built() { @region_sorts_alike(x, y, region, key, direction) }
+  @layers.page(region, key, direction, skip, limit)
 }
 
-fn RangeTree.ranks(self, x: Interval<X>, y: Interval<Y>) -> (Ranks, Ranks) {
-  claim if @is_built() { @are_ranks_of(x, y, result.0, result.1) }
+// Returns the ranks of the keys that are inside each interval.
+fn RangeTree.region(self, x: Interval<X>, y: Interval<Y>) -> Region {
+  claim if @is_built() { @is_region_of(x, y, result) }
 
-  ranks = axis.ranks(@x_axis, x, @y_axis, y, (xs, ys) => @layers.prefetch(xs, ys))
-  prove if @is_built() { @are_ranks_of(x, y, ranks.0, ranks.1) } by {
+  region = axis.region(@x_axis, x, @y_axis, y, (xs, ys) => @layers.prefetch(xs, ys))
+  prove if @is_built() { @is_region_of(x, y, region) } by {
     prove every place in 0..@records.size {
       0 <= @layers.x_at(place) < @records.size and 0 <= @layers.y_at(place) < @records.size
     } by {
@@ -404,5 +403,5 @@ fn RangeTree.ranks(self, x: Interval<X>, y: Interval<Y>) -> (Ranks, Ranks) {
     }
   }
 
-  ranks
+  region
 }

@@ -9,7 +9,7 @@ import ./levels { Search, lifted }
 import ./order { is_order, keeps_repeats_once, splits_at }
 import ./ranking { Ranking }
 import ./sorted_keys { SortedKeys }
-import ./span { Ranks, Span }
+import ./span { Ranks, Region, Span }
 import ./ties { Ties }
 
 // One key's sorted values, and the order that a query searches them by.
@@ -109,17 +109,17 @@ fn Axis.of(
 
 // Returns the ranks of the keys that are inside each of two intervals. `prefetch` is told roughly
 // where they start and end, while there's still some work left to do.
-pub inline fn ranks<X: Owned, Y: Owned>(
+pub inline fn region<X: Owned, Y: Owned>(
   x_axis: Axis<X>,
   x: Interval<X>,
   y_axis: Axis<Y>,
   y: Interval<Y>,
   prefetch: fn(Span, Span),
-) -> (Ranks, Ranks) {
+) -> Region {
   spec is_ordered = x.is_ordered(x_axis.before) and y.is_ordered(y_axis.before)
-  claim if is_ordered and x_axis.can_search() { x_axis.are_ranks_of(x, result.0) }
-  claim if is_ordered and y_axis.can_search() { y_axis.are_ranks_of(y, result.1) }
-  claim if not is_ordered { result.0.span.end == 0 and result.1.span.end == 0 }
+  claim if is_ordered and x_axis.can_search() { x_axis.are_ranks_of(x, result.x) }
+  claim if is_ordered and y_axis.can_search() { y_axis.are_ranks_of(y, result.y) }
+  claim if not is_ordered { result.x.span.end == 0 and result.y.span.end == 0 }
 
   // Ordinary intervals get their own copy of the search. Asking at each comparison whether they
   // wrap round would add a tenth to a count.
@@ -134,10 +134,10 @@ pub inline fn ranks<X: Owned, Y: Owned>(
     or y_axis.is_unordered(y.low)
     or y_axis.is_unordered(y.high)
   if has_nan {
-    return (Ranks { span: Span.empty() }, Ranks { span: Span.empty() })
+    return Region { x: Ranks { span: Span.empty() }, y: Ranks { span: Span.empty() } }
   }
 
-  (x_axis.ranks_of(x, x_span), y_axis.ranks_of(y, y_span))
+  Region { x: x_axis.ranks_of(x, x_span), y: y_axis.ranks_of(y, y_span) }
 }
 
 // Finds the span of each interval's keys. If one wraps round, it finds the keys that are left out.

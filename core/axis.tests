@@ -6,7 +6,7 @@ type SmallKey = Int where 0 <= it < 6
 fn rising(a: Int, b: Int) -> Bool { a < b }
 
 fn Axis.ranks(self, interval: Interval<K>) -> Ranks {
-  ranks(self, interval, self, interval, (_, _) => {}).0
+  region(self, interval, self, interval, (_, _) => {}).x
 }
 
 fn keys_in(interval: Interval<Int>) -> List<Int> {

@@ -25,7 +25,7 @@ import ./bridges { Bridges, line_size, padded_digits }
 import ./counting { under }
 import ./nodes { Bits, Dealer, crossing, dealt, is_node, node_of, position_of, source_of }
 import ./shuffle { is_shuffle }
-import ./span { Ranks, Span }
+import ./span { Ranks, Region, Span }
 
 // Tests use fewer bits, to get many layers from a few points.
 type DigitBits = Int where 1 <= it <= 8

@@ -44,7 +44,7 @@ fn Sample.expect_page_of_scan(self, x: Ranks, y: Ranks, skip: Size, limit: Size)
     rising = (if key is :x { by_y.sorted() } else { by_y }).map(rank => Size(@places[rank]))
     for direction in Direction.all {
       sorted = if direction is :ascending { rising } else { rising.reversed() }
-      expect @layers.page(x, y, key, direction, skip, limit)
+      expect @layers.page(Region { x, y }, key, direction, skip, limit)
         == sorted[min(skip, sorted.size)..].first_items(limit)
     }
   }
@@ -86,10 +86,10 @@ test "ranks with gaps agree with a scan" {
   for _ in 0..300 {
     (x, y) = (random_ranks(edit rng, size), random_ranks(edit rng, size))
     scanned = sample.scan(x, y)
-    expect sample.layers.count_in(x, y) == scanned.size
+    expect sample.layers.count_with_gaps(Region { x, y }) == scanned.size
 
     var listed = List<u32>()
-    _ = sample.layers.each_in(x, y, place => listed.push(u32(place)))
+    _ = sample.layers.each_with_gaps(Region { x, y }, place => listed.push(u32(place)))
     expect listed.sorted() == scanned.map(rank => sample.places[rank]).sorted()
 
     sample.expect_page_of_scan(x, y, rng.below(scanned.size + 2), rng.below(2 << rng.below(12)))

@@ -13,17 +13,14 @@ pub type Whole = Int where it >= 0
 // A rectangle, as its span and gap of the key that's sorted by, and its ranks of the other.
 type Slab { key: SortKey, along: Span, gap: Span, across: Ranks }
 
-fn Slab.new(key: SortKey, x: Ranks, y: Ranks) -> Slab {
-  (along, across) = if key is :x { (x, y) } else { (y, x) }
+fn Slab.new(key: SortKey, region: Region) -> Slab {
+  (along, across) = if key is :x { (region.x, region.y) } else { (region.y, region.x) }
   Slab { key, along: along.span, gap: along.gap, across }
 }
 
-fn Slab.x(self) -> Ranks {
-  if @key is :x { Ranks { span: @along, gap: @gap } } else { @across }
-}
-
-fn Slab.y(self) -> Ranks {
-  if @key is :x { @across } else { Ranks { span: @along, gap: @gap } }
+fn Slab.region(self) -> Region {
+  along = Ranks { span: @along, gap: @gap }
+  if @key is :x { Region { x: along, y: @across } } else { Region { x: @across, y: along } }
 }
 
 fn Slab.part(self, start: Size, end: Size) -> Slab { Slab { ..self, along: Span { start, end } } }
@@ -43,41 +40,40 @@ pub spec fn Layers.comes_first(self, a: Int, b: Int, key: SortKey, direction: Di
 pub spec fn Layers.position(
   self,
   place: Int,
-  x: Ranks,
-  y: Ranks,
+  region: Region,
   key: SortKey,
   direction: Direction,
 ) -> Int {
   opaque
 
-  range_list(0, @x_ranks.size)
-    .count(other => @is_in(other, x, y) and @comes_first(other, place, key, direction))
+  range_list(0, @x_ranks.size).count(
+    other => @selects_with_gaps(other, region) and @comes_first(other, place, key, direction)
+  )
 }
 
 // Returns the places of a page's points, in order.
 pub fn Layers.page(
   self,
-  x: Ranks,
-  y: Ranks,
+  region: Region,
   key: SortKey,
   direction: Direction,
   skip: Whole,
   limit: Whole,
 ) -> List<Size> {
-  spec is_valid = @can_answer_in(x, y)
+  spec is_valid = @can_answer_with_gaps(region)
   claim if is_valid {
-    result.size == max(min(limit, @selected_count(x, y) - skip), 0)
+    result.size == max(min(limit, @selected_count(region) - skip), 0)
   }
 
   claim if is_valid {
     every at, place in result {
       place < @x_ranks.size
-        and @is_in(place, x, y)
-        and @position(place, x, y, key, direction) == skip + at
+        and @selects_with_gaps(place, region)
+        and @position(place, region, key, direction) == skip + at
     }
   }
 
-  whole = Slab.new(key, x, y)
+  whole = Slab.new(key, region)
   total = @size_of(whole)
   proof if is_valid { @slab_is_counted(whole) }
   size = min(limit, total - skip)
@@ -97,9 +93,9 @@ pub fn Layers.page(
   proof if is_valid {
     prove every at, place in places {
       place < @x_ranks.size
-        and @is_in(place, x, y)
-        and @position(place, x, y, key, :ascending) == below + at
-        and @position(place, x, y, key, :descending) == total - 1 - below - at
+        and @selects_with_gaps(place, region)
+        and @position(place, region, key, :ascending) == below + at
+        and @position(place, region, key, :descending) == total - 1 - below - at
     } by {
       @position_is_counted(whole, slab, place)
     }
@@ -113,7 +109,7 @@ fn Layers.size_of(self, slab: Slab) -> Size {
   claim if @has_slab(slab) { result == @below(slab, slab.along.end) }
 
   proof if @has_slab(slab) { @slab_is_counted(slab) }
-  @count_in(slab.x(), slab.y())
+  @count_with_gaps(slab.region())
 }
 
 // Returns a rank that has just `wanted` of the slab's `total` points below it. No two points share
@@ -163,7 +159,7 @@ fn Layers.sorted_places(self, slab: Slab, size: Size) -> List<Size> {
     }
   }
 
-  listed = @places_in(slab.x(), slab.y(), size)
+  listed = @places_with_gaps(slab.region(), size)
   var found = listed.map(place => (@rank_at(slab.key, place), u32(place)))
   prove found.map(point => Size(point.1)) == listed
 
@@ -172,38 +168,6 @@ fn Layers.sorted_places(self, slab: Slab, size: Size) -> List<Size> {
   proof if is_valid { @sorting_counts(slab, places) }
 
   places
-}
-
-// It goes through the rectangles itself, since `each_in`'s claim says nothing of a closure's list.
-fn Layers.places_in(self, x: Ranks, y: Ranks, size: Size) -> List<Size> {
-  claim if @can_answer_in(x, y) {
-    every place: Size { result.count_of(place) == Int(@is_in(place, x, y)) }
-  }
-
-  var places = List<Size>()
-  places.reserve_exact(size)
-  if x.gap.is_empty() and y.gap.is_empty() {
-    @add_places(edit places, x.span, y.span)
-    return places
-  }
-
-  ([left, right], [bottom, top]) = (x.pieces(), y.pieces())
-  @add_places(edit places, left, bottom)
-  @add_places(edit places, left, top)
-  @add_places(edit places, right, bottom)
-  @add_places(edit places, right, top)
-  places
-}
-
-fn Layers.add_places(self, edit places: List<Size>, x: Span, y: Span) {
-  claim if @can_answer(x, y) {
-    every place: Size {
-      places.count_of(place) == (old places).count_of(place) + Int(@selects(place, x, y))
-    }
-  }
-
-  visited = @each(x, y, place => places.push(place))
-  prove places == old places + visited
 }
 
 inline fn Layers.rank_at(self, key: SortKey, place: Size) -> u32 {

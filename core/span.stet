@@ -24,3 +24,18 @@ pub inline fn Ranks.pieces(self) -> [Span; 2] {
     Span { start: @gap.end.clamp(start, end), end },
   ]
 }
+
+// The points whose x and y are both among these ranks.
+pub data Region { x: Ranks, y: Ranks }
+
+// Calls `f` with the x and y of rectangles that fill the region, and share no point. The four calls
+// are written out, so that a caller's proof needs no invariant for them.
+pub inline fn Region.each_rectangle<E>(self, f: fn(Span, Span) fails E) fails E {
+  if @x.gap.is_empty() and @y.gap.is_empty() { return f(@x.span, @y.span) }
+
+  ([left, right], [bottom, top]) = (@x.pieces(), @y.pieces())
+  f(left, bottom)
+  f(left, top)
+  f(right, bottom)
+  f(right, top)
+}

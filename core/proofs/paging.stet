@@ -85,8 +85,7 @@ proof fn Layers.side_moves(self, slab: Slab, from: Int, to: Int) {
 proof fn Layers.slab_is_counted(self, slab: Slab) {
   require @has_slab(slab)
 
-  spec (x, y) = (slab.x(), slab.y())
-  claim @selected_count(x, y) == @below(slab, slab.along.end)
+  claim @selected_count(slab.region()) == @below(slab, slab.along.end)
 }
 
 proof fn Layers.rank_is_stored(self, place: Size) {
@@ -160,10 +159,12 @@ proof fn Layers.position_is_counted(self, whole: Slab, slab: Slab, place: Int) {
   require @holds(slab, place)
   require whole.along.start <= slab.along.start, slab.along.end <= whole.along.end
 
-  spec (x, y) = (whole.x(), whole.y())
+  spec region = whole.region()
   spec lower = @below(whole, slab.along.start) + @below(slab, @rank_of(slab.key, place))
-  claim @is_in(place, x, y) and @position(place, x, y, slab.key, :ascending) == lower
-  claim @position(place, x, y, slab.key, :descending) == @below(whole, whole.along.end) - 1 - lower
+  claim @selects_with_gaps(place, region)
+    and @position(place, region, slab.key, :ascending) == lower
+  claim @position(place, region, slab.key, :descending)
+    == @below(whole, whole.along.end) - 1 - lower
 
   (key, gap, across, rank) = (slab.key, slab.gap, slab.across, @rank_of(slab.key, place))
   @slabs_add_up(key, gap, across, whole.along.start, slab.along.start, rank)
@@ -174,8 +175,8 @@ proof fn Layers.position_is_counted(self, whole: Slab, slab: Slab, place: Int) {
     prove range_list(0, @x_ranks.size)[place] == place
   }
 
-  prove @position(place, x, y, key, :ascending)
+  prove @position(place, region, key, :ascending)
     == @between(key, gap, across, whole.along.start, rank)
-  prove @position(place, x, y, key, :descending)
+  prove @position(place, region, key, :descending)
     == @between(key, gap, across, rank + 1, whole.along.end)
 }

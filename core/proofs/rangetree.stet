@@ -122,32 +122,25 @@ proof fn RangeTree.stages_join(
   }
 }
 
-// The layers select the same places for these ranks as the axes do for the intervals.
-spec fn RangeTree.are_ranks_of(
-  self,
-  x: Interval<X>,
-  y: Interval<Y>,
-  x_ranks: Ranks,
-  y_ranks: Ranks,
-) -> Bool {
-  @layers.can_answer_in(x_ranks, y_ranks) and every place in 0..@records.size {
-    @layers.is_in(place, x_ranks, y_ranks) == @selects(place, x, y)
+// The layers select the same places for this region as the axes do for the intervals.
+spec fn RangeTree.is_region_of(self, x: Interval<X>, y: Interval<Y>, region: Region) -> Bool {
+  @layers.can_answer_with_gaps(region) and every place in 0..@records.size {
+    @layers.selects_with_gaps(place, region) == @selects(place, x, y)
   }
 }
 
-proof fn RangeTree.ranks_sort_alike(
+proof fn RangeTree.region_sorts_alike(
   self,
   x: Interval<X>,
   y: Interval<Y>,
-  x_ranks: Ranks,
-  y_ranks: Ranks,
+  region: Region,
   key: SortKey,
   direction: Direction,
 ) {
-  require @is_built(), @are_ranks_of(x, y, x_ranks, y_ranks)
-  claim @layers.selected_count(x_ranks, y_ranks) == @selected_count(x, y)
+  require @is_built(), @is_region_of(x, y, region)
+  claim @layers.selected_count(region) == @selected_count(x, y)
   claim every place in 0..@records.size {
-    @layers.position(place, x_ranks, y_ranks, key, direction)
+    @layers.position(place, region, key, direction)
       == @position(place, Query { x, y, key, direction })
   }
 }
