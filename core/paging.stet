@@ -1,7 +1,8 @@
-// Finds a page of a rectangle's points, sorted by one of their ranks.
+// Finds a page of a region's points, sorted by one of their ranks.
 //
-// A page's points are all those in one slab of the rectangle. So two binary searches by `count`
-// find the slab's sides, and then only its points are listed and sorted.
+// A page's points are all those in one slab of the region, which is a span of the ranks that it's
+// sorted by. So two binary searches by counting find the slab's sides, and then only its points are
+// listed and sorted.
 part of layers
 
 pub type SortKey = x | y
@@ -10,20 +11,19 @@ pub type Direction = ascending | descending
 // A skip, a limit or a position. It may be larger than any Size.
 pub type Whole = Int where it >= 0
 
-// A rectangle, as its span and gap of the key that's sorted by, and its ranks of the other.
-type Slab { key: SortKey, along: Span, gap: Span, across: Ranks }
+// A region, as its ranks of the key that's sorted by, and its ranks of the other.
+type Sweep { key: SortKey, along: Ranks, across: Ranks }
 
-fn Slab.new(key: SortKey, region: Region) -> Slab {
+fn Sweep.new(key: SortKey, region: Region) -> Sweep {
   (along, across) = if key is :x { (region.x, region.y) } else { (region.y, region.x) }
-  Slab { key, along: along.span, gap: along.gap, across }
+  Sweep { key, along, across }
 }
 
-fn Slab.region(self) -> Region {
-  along = Ranks { span: @along, gap: @gap }
+// The part of the region that's in a slab.
+fn Sweep.region(self, slab: Span) -> Region {
+  along = Ranks { ..@along, span: slab }
   if @key is :x { Region { x: along, y: @across } } else { Region { x: @across, y: along } }
 }
-
-fn Slab.part(self, start: Size, end: Size) -> Slab { Slab { ..self, along: Span { start, end } } }
 
 pub spec fn Layers.rank_of(self, key: SortKey, place: Int) -> Int {
   if key is :x { @x_at(place) } else { @y_at(place) }
@@ -36,7 +36,7 @@ pub spec fn Layers.comes_first(self, a: Int, b: Int, key: SortKey, direction: Di
   }
 }
 
-// How many of a rectangle's points come before the one at this place.
+// How many of a region's points come before the one at this place.
 pub spec fn Layers.position(
   self,
   place: Int,
@@ -73,23 +73,19 @@ pub fn Layers.page(
     }
   }
 
-  whole = Slab.new(key, region)
-  total = @size_of(whole)
-  proof if is_valid { @slab_is_counted(whole) }
+  sweep = Sweep.new(key, region)
+  whole = sweep.along.span
+  total = @size_of(sweep, whole)
+  proof if is_valid { @slab_is_counted(sweep, whole) }
   size = min(limit, total - skip)
   if size <= 0 { return [] }
 
   below = if direction is :ascending { skip } else { total - skip - size }
-  rest = whole.part(@cut(whole, below, total), whole.along.end)
-  proof if is_valid {
-    @slabs_add_up(
-      key, whole.gap, whole.across, whole.along.start, rest.along.start, whole.along.end,
-    )
-  }
+  rest = Span { start: @cut(sweep, whole, below, total), end: whole.end }
+  proof if is_valid { @slabs_add_up(sweep, whole.start, rest.start, whole.end) }
+  slab = Span { start: rest.start, end: @cut(sweep, rest, size, total - below) }
 
-  slab = rest.part(rest.along.start, @cut(rest, size, total - below))
-
-  var places = @sorted_places(slab, size)
+  var places = @sorted_places(sweep, slab, size)
   proof if is_valid {
     prove every at, place in places {
       place < @x_ranks.size
@@ -97,7 +93,7 @@ pub fn Layers.page(
         and @position(place, region, key, :ascending) == below + at
         and @position(place, region, key, :descending) == total - 1 - below - at
     } by {
-      @position_is_counted(whole, slab, place)
+      @position_is_counted(sweep, slab, place)
     }
   }
 
@@ -105,42 +101,43 @@ pub fn Layers.page(
   places
 }
 
-fn Layers.size_of(self, slab: Slab) -> Size {
-  claim if @has_slab(slab) { result == @below(slab, slab.along.end) }
+fn Layers.size_of(self, sweep: Sweep, slab: Span) -> Size {
+  claim if @has_slab(sweep, slab) { result == @between(sweep, slab.start, slab.end) }
 
-  proof if @has_slab(slab) { @slab_is_counted(slab) }
-  @count_with_gaps(slab.region())
+  proof if @has_slab(sweep, slab) { @slab_is_counted(sweep, slab) }
+  @count_with_gaps(sweep.region(slab))
 }
 
 // Returns a rank that has just `wanted` of the slab's `total` points below it. No two points share
 // a rank, so a guess that's wrong by some points is wrong by at least as many ranks.
-fn Layers.cut(self, slab: Slab, wanted: Size, total: Size) -> Size {
-  spec is_valid = @has_slab(slab) and wanted <= total and total == @below(slab, slab.along.end)
+fn Layers.cut(self, sweep: Sweep, slab: Span, wanted: Size, total: Size) -> Size {
+  spec is_valid =
+    @has_slab(sweep, slab) and wanted <= total and total == @between(sweep, slab.start, slab.end)
   claim if is_valid {
-    slab.along.start <= result <= slab.along.end and @below(slab, result) == wanted
+    slab.start <= result <= slab.end and @between(sweep, slab.start, result) == wanted
   }
 
-  var low = slab.along.start + wanted, high = slab.along.end - (total - wanted)
+  var low = slab.start + wanted, high = slab.end - (total - wanted)
   proof if is_valid {
-    @slab_is_limited(slab.key, slab.gap, slab.across, slab.along.start, slab.along.end)
-    @side_moves(slab, slab.along.start, low)
-    @side_moves(slab, high, slab.along.end)
+    @slab_is_limited(sweep, slab.start, slab.end)
+    @side_moves(sweep, slab.start, slab.start, low)
+    @side_moves(sweep, slab.start, high, slab.end)
   }
 
   while low < high {
     decreases high - low
     invariant if is_valid {
-      slab.along.start <= low <= high <= slab.along.end
-        and @below(slab, low) <= wanted <= @below(slab, high)
+      slab.start <= low <= high <= slab.end
+        and @between(sweep, slab.start, low) <= wanted <= @between(sweep, slab.start, high)
     }
 
     middle = (low + high) / 2
-    excess = @size_of(slab.part(slab.along.start, middle)) - wanted
+    excess = @size_of(sweep, Span { start: slab.start, end: middle }) - wanted
     if excess == 0 { return middle }
     proof if is_valid {
-      @side_moves(slab, low, middle)
-      @side_moves(slab, middle, high)
-      @side_moves(slab, min(middle, middle - excess), max(middle, middle - excess))
+      @side_moves(sweep, slab.start, low, middle)
+      @side_moves(sweep, slab.start, middle, high)
+      @side_moves(sweep, slab.start, min(middle, middle - excess), max(middle, middle - excess))
     }
 
     if excess < 0 { low = middle - excess } else { high = middle - excess }
@@ -150,22 +147,17 @@ fn Layers.cut(self, slab: Slab, wanted: Size, total: Size) -> Size {
 }
 
 // Returns the places of a slab's points, lowest rank first. `size` is how many there are.
-fn Layers.sorted_places(self, slab: Slab, size: Size) -> List<Size> {
-  spec is_valid = @has_slab(slab)
-  claim if is_valid { result.size == @below(slab, slab.along.end) }
-  claim if is_valid {
-    every at, place in result {
-      @holds(slab, place) and @below(slab, @rank_of(slab.key, place)) == at
-    }
-  }
+fn Layers.sorted_places(self, sweep: Sweep, slab: Span, size: Size) -> List<Size> {
+  spec is_valid = @has_slab(sweep, slab)
+  claim if is_valid { @are_sorted_places(result, sweep, slab) }
 
-  listed = @places_with_gaps(slab.region(), size)
-  var found = listed.map(place => (@rank_at(slab.key, place), u32(place)))
+  listed = @places_with_gaps(sweep.region(slab), size)
+  var found = listed.map(place => (@rank_at(sweep.key, place), u32(place)))
   prove found.map(point => Size(point.1)) == listed
 
   found.sort_by_int(point => point.0)
   places = found.map(point => Size(point.1))
-  proof if is_valid { @sorting_counts(slab, places) }
+  proof if is_valid { @sorting_counts(sweep, slab, places) }
 
   places
 }

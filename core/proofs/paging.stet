@@ -1,40 +1,34 @@
 // Shows that a slab's sides leave the right number of points outside it.
 part of layers
 
-// How many of the points in the slab's ranks of the other key have a rank from `low` up to `high`,
-// outside the gap.
-spec fn Layers.between(self, key: SortKey, gap: Span, across: Ranks, low: Int, high: Int) -> Int {
+// How many points a slab from `low` up to `high` has.
+spec fn Layers.between(self, sweep: Sweep, low: Int, high: Int) -> Int {
   opaque
 
   claim result >= 0
 
-  range_list(0, @x_ranks.size).count(place => @is_between(place, key, gap, across, low, high))
+  range_list(0, @x_ranks.size).count(place => @is_between(place, sweep, low, high))
 }
 
-spec fn Layers.is_between(
-  self,
-  place: Int,
-  key: SortKey,
-  gap: Span,
-  across: Ranks,
-  low: Int,
-  high: Int,
-) -> Bool {
-  other = if key is :x { @y_at(place) } else { @x_at(place) }
-  rank = @rank_of(key, place)
-  low <= rank < high and not (gap.start <= rank < gap.end) and across.has(other)
+spec fn Layers.is_between(self, place: Int, sweep: Sweep, low: Int, high: Int) -> Bool {
+  other = if sweep.key is :x { @y_at(place) } else { @x_at(place) }
+  (rank, gap) = (@rank_of(sweep.key, place), sweep.along.gap)
+  low <= rank < high and not (gap.start <= rank < gap.end) and sweep.across.has(other)
 }
 
-spec fn Layers.has_slab(self, slab: Slab) -> Bool { @can_answer(slab.along, slab.across.span) }
-
-// How many of the slab's points are below this rank.
-spec fn Layers.below(self, slab: Slab, rank: Int) -> Int {
-  @between(slab.key, slab.gap, slab.across, slab.along.start, rank)
+spec fn Layers.has_slab(self, sweep: Sweep, slab: Span) -> Bool {
+  @can_answer(slab, sweep.across.span)
 }
 
-spec fn Layers.holds(self, slab: Slab, place: Int) -> Bool {
-  0 <= place < @x_ranks.size
-    and @is_between(place, slab.key, slab.gap, slab.across, slab.along.start, slab.along.end)
+spec fn Layers.holds(self, sweep: Sweep, slab: Span, place: Int) -> Bool {
+  0 <= place < @x_ranks.size and @is_between(place, sweep, slab.start, slab.end)
+}
+
+// The list has each of the slab's places, after as many as have a lower rank.
+spec fn Layers.are_sorted_places(self, places: [Size], sweep: Sweep, slab: Span) -> Bool {
+  places.size == @between(sweep, slab.start, slab.end) and every at, place in places {
+    @holds(sweep, slab, place) and @between(sweep, slab.start, @rank_of(sweep.key, place)) == at
+  }
 }
 
 pub proof fn Layers.ranks_differ(self, key: SortKey, a: Int, b: Int) {
@@ -45,47 +39,38 @@ pub proof fn Layers.ranks_differ(self, key: SortKey, a: Int, b: Int) {
   nodes.position_is_filled(@x_ranks, @leaf_bits(), b)
 }
 
-proof fn Layers.slabs_add_up(
-  self,
-  key: SortKey,
-  gap: Span,
-  across: Ranks,
-  low: Int,
-  middle: Int,
-  high: Int,
-) {
+proof fn Layers.slabs_add_up(self, sweep: Sweep, low: Int, middle: Int, high: Int) {
   require low <= middle <= high
-  claim @between(key, gap, across, low, high)
-    == @between(key, gap, across, low, middle) + @between(key, gap, across, middle, high)
+  claim @between(sweep, low, high) == @between(sweep, low, middle) + @between(sweep, middle, high)
 }
 
-proof fn Layers.slab_is_limited(self, key: SortKey, gap: Span, across: Ranks, low: Int, high: Int) {
+proof fn Layers.slab_is_limited(self, sweep: Sweep, low: Int, high: Int) {
   require @is_built(), low <= high
-  claim @between(key, gap, across, low, high) <= high - low
+  claim @between(sweep, low, high) <= high - low
 
-  inside =
-    range_list(0, @x_ranks.size).filter(place => @is_between(place, key, gap, across, low, high))
+  inside = range_list(0, @x_ranks.size).filter(place => @is_between(place, sweep, low, high))
   prove every at, place in inside {
-    every earlier in 0..at { @rank_of(key, inside[earlier]) != @rank_of(key, place) }
+    every earlier in 0..at {
+      @rank_of(sweep.key, inside[earlier]) != @rank_of(sweep.key, place)
+    }
   } by {
-    @ranks_differ(key, inside[earlier], place)
+    @ranks_differ(sweep.key, inside[earlier], place)
   }
 
-  pigeonhole_in_range(inside, place => @rank_of(key, place), low, high)
+  pigeonhole_in_range(inside, place => @rank_of(sweep.key, place), low, high)
 }
 
-// Moving a side by some ranks moves at most that many points past it.
-proof fn Layers.side_moves(self, slab: Slab, from: Int, to: Int) {
-  require @is_built(), slab.along.start <= from <= to
-  claim 0 <= @below(slab, to) - @below(slab, from) <= to - from
+// Moving a slab's far side by some ranks moves at most that many points past it.
+proof fn Layers.side_moves(self, sweep: Sweep, start: Int, from: Int, to: Int) {
+  require @is_built(), start <= from <= to
+  claim 0 <= @between(sweep, start, to) - @between(sweep, start, from) <= to - from
 
-  @slab_is_limited(slab.key, slab.gap, slab.across, from, to)
+  @slab_is_limited(sweep, from, to)
 }
 
-proof fn Layers.slab_is_counted(self, slab: Slab) {
-  require @has_slab(slab)
-
-  claim @selected_count(slab.region()) == @below(slab, slab.along.end)
+proof fn Layers.slab_is_counted(self, sweep: Sweep, slab: Span) {
+  require @has_slab(sweep, slab)
+  claim @selected_count(sweep.region(slab)) == @between(sweep, slab.start, slab.end)
 }
 
 proof fn Layers.rank_is_stored(self, place: Size) {
@@ -100,83 +85,83 @@ proof fn Layers.rank_is_stored(self, place: Size) {
 }
 
 // A list that has each of a slab's places once, in order, has each at its position in the slab.
-proof fn Layers.sorting_counts(self, slab: Slab, places: [Size]) {
+proof fn Layers.sorting_counts(self, sweep: Sweep, slab: Span, places: [Size]) {
   require @is_built()
-  require every place: Size { places.count_of(place) == Int(@holds(slab, place)) }
+  require every place: Size { places.count_of(place) == Int(@holds(sweep, slab, place)) }
   require every at, place in places {
     every earlier in 0..at {
-      @rank_of(slab.key, places[earlier]) <= @rank_of(slab.key, place)
+      @rank_of(sweep.key, places[earlier]) <= @rank_of(sweep.key, place)
     }
   }
 
-  claim places.size == @below(slab, slab.along.end)
-  claim every at, place in places {
-    @holds(slab, place) and @below(slab, @rank_of(slab.key, place)) == at
-  }
+  claim @are_sorted_places(places, sweep, slab)
 
-  prove every place in places { @holds(slab, place) } by { count_of_positive(places, place) }
+  prove every place in places { @holds(sweep, slab, place) } by { count_of_positive(places, place) }
 
-  @members_count(slab, places, slab.along.end, @x_ranks.size)
+  @members_count(sweep, slab, places, slab.end, @x_ranks.size)
   prove every at, place in places {
     every earlier in 0..at {
-      @rank_of(slab.key, places[earlier]) < @rank_of(slab.key, place)
+      @rank_of(sweep.key, places[earlier]) < @rank_of(sweep.key, place)
     }
   } by {
     counting.repeat_counts_twice(places, earlier, at)
-    @ranks_differ(slab.key, places[earlier], place)
+    @ranks_differ(sweep.key, places[earlier], place)
   }
 
-  prove every at, place in places { @below(slab, @rank_of(slab.key, place)) == at } by {
-    limit = @rank_of(slab.key, place)
-    @members_count(slab, places, limit, @x_ranks.size)
+  prove every at, place in places {
+    @between(sweep, slab.start, @rank_of(sweep.key, place)) == at
+  } by {
+    limit = @rank_of(sweep.key, place)
+    @members_count(sweep, slab, places, limit, @x_ranks.size)
     prove places == places[..at] + places[at..]
-    prove places[..at].count(each => each < @x_ranks.size and @rank_of(slab.key, each) < limit)
+    prove places[..at].count(each => each < @x_ranks.size and @rank_of(sweep.key, each) < limit)
       == at
-    prove places[at..].count(each => each < @x_ranks.size and @rank_of(slab.key, each) < limit) == 0
+    prove places[at..].count(each => each < @x_ranks.size and @rank_of(sweep.key, each) < limit)
+      == 0
   }
 }
 
-proof fn Layers.members_count(self, slab: Slab, places: [Size], limit: Int, end: Int) {
-  require every place: Size { places.count_of(place) == Int(@holds(slab, place)) }
-  require limit <= slab.along.end, 0 <= end <= @x_ranks.size, @x_ranks.size <= 1 << 56
-  claim places.count(each => each < end and @rank_of(slab.key, each) < limit)
-    == range_list(0, end)
-      .count(place => @is_between(place, slab.key, slab.gap, slab.across, slab.along.start, limit))
+proof fn Layers.members_count(
+  self,
+  sweep: Sweep,
+  slab: Span,
+  places: [Size],
+  limit: Int,
+  end: Int,
+) {
+  require every place: Size { places.count_of(place) == Int(@holds(sweep, slab, place)) }
+  require limit <= slab.end, 0 <= end <= @x_ranks.size, @x_ranks.size <= 1 << 56
+  claim places.count(each => each < end and @rank_of(sweep.key, each) < limit)
+    == range_list(0, end).count(place => @is_between(place, sweep, slab.start, limit))
 
   if end == 0 { return }
-  @members_count(slab, places, limit, end - 1)
-  prove places.count(each => each < end and @rank_of(slab.key, each) < limit)
-    == places.count(each => each < end - 1 and @rank_of(slab.key, each) < limit)
-      + if @rank_of(slab.key, end - 1) < limit { places.count_of(end - 1) } else { 0 }
+  @members_count(sweep, slab, places, limit, end - 1)
+  prove places.count(each => each < end and @rank_of(sweep.key, each) < limit)
+    == places.count(each => each < end - 1 and @rank_of(sweep.key, each) < limit)
+      + if @rank_of(sweep.key, end - 1) < limit { places.count_of(end - 1) } else { 0 }
 }
 
-// A point's position among those of the whole rectangle, from either end.
-proof fn Layers.position_is_counted(self, whole: Slab, slab: Slab, place: Int) {
-  require @has_slab(whole),
-    slab.key == whole.key,
-    slab.gap == whole.gap,
-    slab.across == whole.across
-  require @holds(slab, place)
-  require whole.along.start <= slab.along.start, slab.along.end <= whole.along.end
+// A point's position among those of the whole region, from either end.
+proof fn Layers.position_is_counted(self, sweep: Sweep, slab: Span, place: Int) {
+  spec (key, whole) = (sweep.key, sweep.along.span)
 
-  spec region = whole.region()
-  spec lower = @below(whole, slab.along.start) + @below(slab, @rank_of(slab.key, place))
-  claim @selects_with_gaps(place, region)
-    and @position(place, region, slab.key, :ascending) == lower
-  claim @position(place, region, slab.key, :descending)
-    == @below(whole, whole.along.end) - 1 - lower
+  require @has_slab(sweep, whole), @holds(sweep, slab, place)
+  require whole.start <= slab.start, slab.end <= whole.end
 
-  (key, gap, across, rank) = (slab.key, slab.gap, slab.across, @rank_of(slab.key, place))
-  @slabs_add_up(key, gap, across, whole.along.start, slab.along.start, rank)
-  @slabs_add_up(key, gap, across, whole.along.start, rank, whole.along.end)
-  @slabs_add_up(key, gap, across, rank, rank + 1, whole.along.end)
-  @slab_is_limited(key, gap, across, rank, rank + 1)
-  prove @between(key, gap, across, rank, rank + 1) >= 1 by {
+  spec (region, rank) = (sweep.region(whole), @rank_of(key, place))
+  spec lower = @between(sweep, whole.start, slab.start) + @between(sweep, slab.start, rank)
+  claim @selects_with_gaps(place, region) and @position(place, region, key, :ascending) == lower
+  claim @position(place, region, key, :descending)
+    == @between(sweep, whole.start, whole.end) - 1 - lower
+
+  @slabs_add_up(sweep, whole.start, slab.start, rank)
+  @slabs_add_up(sweep, whole.start, rank, whole.end)
+  @slabs_add_up(sweep, rank, rank + 1, whole.end)
+  @slab_is_limited(sweep, rank, rank + 1)
+  prove @between(sweep, rank, rank + 1) >= 1 by {
     prove range_list(0, @x_ranks.size)[place] == place
   }
 
-  prove @position(place, region, key, :ascending)
-    == @between(key, gap, across, whole.along.start, rank)
-  prove @position(place, region, key, :descending)
-    == @between(key, gap, across, rank + 1, whole.along.end)
+  prove @position(place, region, key, :ascending) == @between(sweep, whole.start, rank)
+  prove @position(place, region, key, :descending) == @between(sweep, rank + 1, whole.end)
 }
