@@ -74,15 +74,15 @@ spec fn BuildError.is_true_of<Record, X: Owned, Y: Owned>(
   }
 }
 
-// The records are in the order that the layers chose for them. The ranks are in the order that the
-// records were given in.
+// The records are in the order that the layers chose for them. For proofs, the two lists have
+// each record's ranks, in the order that the records were given in.
 pub type RangeTree<Record, X: Owned, Y: Owned> {
   records: List<Record>,
   x_axis: Axis<X>,
   y_axis: Axis<Y>,
   layers: Layers,
-  x_ranks: ProofOnly<List<u32>>,
-  y_ranks: ProofOnly<List<u32>>,
+  x_by_record: ProofOnly<List<u32>>,
+  y_by_record: ProofOnly<List<u32>>,
 }
 
 // The tree has these records, and for every rectangle it selects and counts what a scan would.
@@ -186,10 +186,10 @@ pub fn RangeTree.new<Record, X: Ordered + Owned, Y: Ordered + Owned>(
   }
 
   if records.size > max_records { fail :too_many_records }
-  x_ranked = Axis.natural(records, x) catch e { fail :unordered_x(e.index) }
-  y_ranked = Axis.natural(records, y) catch e { fail :unordered_y(e.index) }
-  spec given = (records, x_ranked.1, y_ranked.1)
-  tree = RangeTree.of_axes(records, x_ranked, y_ranked)
+  (x_axis, x_ties) = Axis.natural(records, x) catch e { fail :unordered_x(e.index) }
+  (y_axis, y_ties) = Axis.natural(records, y) catch e { fail :unordered_y(e.index) }
+  spec given = (records, x_ties, y_ties)
+  tree = RangeTree.of_axes(records, x_axis, x_ties, y_axis, y_ties)
   proof if has_orders {
     tree.stages_join(given.0, given.1, given.2, x, axis.ascending, y, axis.ascending)
     tree.ranks_sort_records(given.0, given.1, given.2, x, axis.ascending, y, axis.ascending)
@@ -222,10 +222,10 @@ pub fn RangeTree.with_order(
   claim if fails problem { problem.is_true_of(records, x, x_before, y, y_before) }
 
   if records.size > max_records { fail :too_many_records }
-  x_ranked = Axis.new(records, x, x_before) catch e { fail :unordered_x(e.index) }
-  y_ranked = Axis.new(records, y, y_before) catch e { fail :unordered_y(e.index) }
-  spec given = (records, x_ranked.1, y_ranked.1)
-  tree = RangeTree.of_axes(records, x_ranked, y_ranked)
+  (x_axis, x_ties) = Axis.new(records, x, x_before) catch e { fail :unordered_x(e.index) }
+  (y_axis, y_ties) = Axis.new(records, y, y_before) catch e { fail :unordered_y(e.index) }
+  spec given = (records, x_ties, y_ties)
+  tree = RangeTree.of_axes(records, x_axis, x_ties, y_axis, y_ties)
   proof if has_orders {
     tree.stages_join(given.0, given.1, given.2, x, old x_before, y, old y_before)
     tree.ranks_sort_records(given.0, given.1, given.2, x, old x_before, y, old y_before)
@@ -234,38 +234,42 @@ pub fn RangeTree.with_order(
   tree
 }
 
-// Each axis comes with its ties.
+// Makes each record a point, builds the layers over those, and moves each record to its place.
 fn RangeTree.of_axes(
   take records: List<Record>,
-  take x: (Axis<X>, Ties),
-  take y: (Axis<Y>, Ties),
+  take x_axis: Axis<X>,
+  take x_ties: Ties,
+  take y_axis: Axis<Y>,
+  take y_ties: Ties,
 ) -> RangeTree<Record, X, Y> {
-  spec are_ties = (old x).1.is_counted()
-    and (old y).1.is_counted()
-    and (old x).1.ids.size == (old y).1.ids.size == (old records).size
+  spec are_ties = (old x_ties).is_counted()
+    and (old y_ties).is_counted()
+    and (old x_ties).ids.size == (old y_ties).ids.size == (old records).size
     and (old records).size <= max_records
-  claim identical(result.x_axis, x.0) and identical(result.y_axis, y.0)
-  claim if are_ties { result.has_points(records) and result.has_ranks(x.1, y.1) }
+  claim identical(result.x_axis, x_axis) and identical(result.y_axis, y_axis)
+  claim if are_ties {
+    result.has_points(records) and result.has_ranks(x_ties, y_ties)
+  }
 
-  (x_axis, x_ties) = take x
-  (y_axis, y_ties) = take y
-  (x_ranks, y_ranks) = break_ties(x_ties, y_ties)
-  spec given = (x_ranks, ties.by_record(y_ranks, x_ranks))
-  (layers, places) = Layers.new(y_ranks)
+  points = break_ties(x_ties, y_ties)
+  spec (x_by_record, y_by_record) = (points.x_by_record, points.y_by_record())
+
+  (layers, place_by_x) = Layers.new(take points.y_by_x)
+  proof if are_ties { layers.places_are_a_shuffle(place_by_x) }
+  place_by_record = gathered(place_by_x, take points.x_by_record)
 
   var arranged = take records
-  proof if are_ties { layers.places_are_a_shuffle(places) }
-  move_to_places(edit arranged, gathered(places, x_ranks))
+  move_to_places(edit arranged, place_by_record)
   tree = RangeTree {
     records: arranged,
     x_axis,
     y_axis,
     layers,
-    x_ranks: proof_only(given.0),
-    y_ranks: proof_only(given.1),
+    x_by_record: proof_only(x_by_record),
+    y_by_record: proof_only(y_by_record),
   }
 
-  proof if are_ties { tree.records_follow_points(old records, places) }
+  proof if are_ties { tree.records_follow_points(old records, place_by_x) }
 
   tree
 }

@@ -12,7 +12,7 @@ pub spec fn Layers.selects_with_gaps(self, place: Int, region: Region) -> Bool {
 }
 
 pub spec fn Layers.selected_count(self, region: Region) -> Int {
-  range_list(0, @x_ranks.size).count(place => @selects_with_gaps(place, region))
+  range_list(0, @x_by_y.size).count(place => @selects_with_gaps(place, region))
 }
 
 pub inline fn Layers.count_with_gaps(self, region: Region) -> Size {

@@ -8,6 +8,9 @@
 // node's positions in its layer are the same numbers as its x ranks, and no node has to be stored.
 // Only a layer's last node may be short. In the top layer, a point's position is its y rank, and
 // the bridges carry a span of those down to any node without another search.
+//
+// A list of ranks is named for what it has, and for what it's indexed by. So `x_by_y[y]` is the x
+// rank of the point whose y rank is y.
 part gaps
 part listing
 part paging
@@ -44,47 +47,46 @@ type Layer {
   places: List<u8>,
 }
 
-// The layers go from the root down to the leaves. `x_ranks` has each point's, in order of y, and
-// `y_ranks` has each point's, in order of place.
+// The layers go from the root down to the leaves.
 pub type Layers {
   layers: List<Layer>,
-  y_ranks: List<u32>,
-  pub readonly x_ranks: ProofOnly<List<u32>>,
+  y_by_place: List<u32>,
+  pub readonly x_by_y: ProofOnly<List<u32>>,
 }
 
 // Every digit, bridge and place is right for the points.
 pub spec fn Layers.is_built(self) -> Bool {
   opaque
 
-  claim if result { is_shuffle(@x_ranks) and @layers.size > 0 }
+  claim if result { is_shuffle(@x_by_y) and @layers.size > 0 }
 
-  is_shuffle(@x_ranks)
+  is_shuffle(@x_by_y)
     and @layers.size > 0
-    and @x_ranks.size <= 1 << @layers[0].node_bits
-    and @has_y_ranks()
+    and @x_by_y.size <= 1 << @layers[0].node_bits
+    and @has_y_by_place()
     and (every depth in 1..@layers.size - 1 { not @layers[depth].places.is_empty() })
     and every depth, layer in @layers {
-      layer.is_for(@x_ranks, @layers.size - 1 - depth, @leaf_bits())
+      layer.is_for(@x_by_y, @layers.size - 1 - depth, @leaf_bits())
     }
 }
 
 pub spec fn Layers.can_answer(self, x: Span, y: Span) -> Bool {
-  @is_built() and x.end <= @x_ranks.size and y.end <= @x_ranks.size
+  @is_built() and x.end <= @x_by_y.size and y.end <= @x_by_y.size
 }
 
 // The x rank of the point at each place.
-pub spec fn Layers.leaf_ranks(self) -> List<Int> { dealt(@x_ranks, @leaf_bits()) }
+pub spec fn Layers.leaf_ranks(self) -> List<Int> { dealt(@x_by_y, @leaf_bits()) }
 
 // `places` has the place of each x rank.
 pub spec fn Layers.has_places(self, places: [u32]) -> Bool {
-  places.size == @x_ranks.size and every place, rank in @leaf_ranks() { places.get(rank) == place }
+  places.size == @x_by_y.size and every place, rank in @leaf_ranks() { places.get(rank) == place }
 }
 
 // The ranks of the point at a place, or -1 if there's none.
 pub spec fn Layers.x_at(self, place: Int) -> Int { @leaf_ranks().get(place) else -1 }
 
 pub spec fn Layers.y_at(self, place: Int) -> Int {
-  if 0 <= place < @x_ranks.size { source_of(@x_ranks, @leaf_bits(), place) } else { -1 }
+  if 0 <= place < @x_by_y.size { source_of(@x_by_y, @leaf_bits(), place) } else { -1 }
 }
 
 // `entries` has the positions of the node's points that are inside the query's span of y.
@@ -94,20 +96,20 @@ inline fn Node.empty() -> Node { Node { start: 0, entries: Span.empty() } }
 
 // Takes the y rank of each point, in order of x. It must have each number below its size once. Also
 // returns the place of each x rank.
-pub fn Layers.new(take y_ranks: List<u32>, digit_bits: DigitBits = 8) -> (Layers, List<u32>) {
-  claim result.0.x_ranks.size == result.1.size == y_ranks.size
-  claim if is_shuffle(y_ranks) {
+pub fn Layers.new(take y_by_x: List<u32>, digit_bits: DigitBits = 8) -> (Layers, List<u32>) {
+  claim result.0.x_by_y.size == result.1.size == y_by_x.size
+  claim if is_shuffle(y_by_x) {
     result.0.is_built()
       and result.0.has_places(result.1)
-      and every x, y in y_ranks { result.0.x_ranks[y] == x }
+      and every x, y in y_by_x { result.0.x_by_y[y] == x }
   }
 
-  x_ranks = inverted(y_ranks)
-  spec given = x_ranks
-  size = x_ranks.size
+  x_by_y = inverted(y_by_x)
+  spec given = x_by_y
+  size = x_by_y.size
   branch_count = max(max(size - 1, 0).bit_width().ceil_div(digit_bits) - 1, 0)
 
-  var layers = List<Layer>(), ranks = take x_ranks
+  var layers = List<Layer>(), ranks = take x_by_y
   proof root_is_big_enough(given, size, digit_bits, branch_count)
   for height in reverse 1..branch_count + 1 {
     invariant ranks.size == size and layers.size == branch_count + 1 - height
@@ -145,8 +147,8 @@ pub fn Layers.new(take y_ranks: List<u32>, digit_bits: DigitBits = 8) -> (Layers
   }
 
   layers.push(leaves)
-  tree = Layers { layers, y_ranks: scattered(y_ranks, places), x_ranks: proof_only(given) }
-  proof if is_shuffle(y_ranks) { tree.y_ranks_follow_places(y_ranks, places) }
+  tree = Layers { layers, y_by_place: scattered(y_by_x, places), x_by_y: proof_only(given) }
+  proof if is_shuffle(y_by_x) { tree.y_follows_places(y_by_x, places) }
   (tree, places)
 }
 
@@ -246,9 +248,7 @@ inline fn Layer.node_start(self, rank: Size) -> Size { rank >> @node_bits << @no
 // Counts the points in a rectangle, by following one path down each of its sides.
 pub simd fn Layers.count(self, x: Span, y: Span) -> Size {
   spec is_valid = @can_answer(x, y)
-  claim if is_valid {
-    result == @x_ranks[y.start..y.end].count(rank => x.has(rank))
-  }
+  claim if is_valid { result == @x_by_y[y.start..y.end].count(rank => x.has(rank)) }
 
   claim never allocates
   claim terminates

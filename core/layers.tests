@@ -21,16 +21,16 @@ fn random_span(edit rng: random.Rng, size: Size) -> Span {
 }
 
 // The layers over some points, and what a test needs to check their answers.
-type Sample { x_ranks: List<u32>, layers: Layers, places: List<u32> }
+type Sample { x_by_y: List<u32>, layers: Layers, places: List<u32> }
 
-fn Sample.new(x_ranks: [u32], digit_bits: DigitBits = 8) -> Sample {
-  (layers, places) = Layers.new(inverted(x_ranks), digit_bits)
-  expect places.sorted() == x_ranks.sorted()
-  Sample { x_ranks: copy x_ranks, layers, places }
+fn Sample.new(x_by_y: [u32], digit_bits: DigitBits = 8) -> Sample {
+  (layers, places) = Layers.new(inverted(x_by_y), digit_bits)
+  expect places.sorted() == x_by_y.sorted()
+  Sample { x_by_y: copy x_by_y, layers, places }
 }
 
 fn Sample.expect_same_as_scan(self, x: Span, y: Span) {
-  scanned = @x_ranks[y.start..y.end].filter(rank => x.start <= rank < x.end)
+  scanned = @x_by_y[y.start..y.end].filter(rank => x.start <= rank < x.end)
   expect @layers.count(x, y) == scanned.size
 
   var listed = List<u32>()
@@ -69,7 +69,7 @@ fn random_ranks(edit rng: random.Rng, size: Size) -> Ranks {
 // Returns the x ranks of the points that are selected, in order of y.
 fn Sample.scan(self, x: Ranks, y: Ranks) -> List<u32> {
   var found = List<u32>()
-  for at, rank in @x_ranks {
+  for at, rank in @x_by_y {
     if x.span.has(rank) and not x.gap.has(rank) and y.span.has(at) and not y.gap.has(at) {
       found.push(rank)
     }
@@ -144,8 +144,8 @@ test "pages of trees with up to six layers agree with a scan" {
 test "trees whose size is near a power of two agree with a scan" {
   size = each(32, 64, 128, 192, 256, 1024) + each(-1, 0, 1)
   shuffled = shuffled_ranks(size, size)
-  x_ranks = each(shuffled, shuffled.sorted(), shuffled.sorted().reversed())
-  sample = Sample.new(x_ranks, each(3, 8))
+  x_by_y = each(shuffled, shuffled.sorted(), shuffled.sorted().reversed())
+  sample = Sample.new(x_by_y, each(3, 8))
 
   var rng = random.new(size)
   whole = Span { start: 0, end: size }
@@ -177,7 +177,7 @@ test "a tree with two layers of full-sized branches agrees with a scan" {
 test "a tree has at most one entry for each point in each of about log n layers" {
   (size, layer_count) = each((0, 1), (256, 1), (257, 2), (10_000, 2), (65_536, 2), (65_537, 3))
   (tree, _) = Layers.new(shuffled_ranks(size, 1))
-  expect tree.layers.size == layer_count and tree.y_ranks.size == size
+  expect tree.layers.size == layer_count and tree.y_by_place.size == size
   for depth, layer in tree.layers {
     has_places = depth == layer_count - 2
     expect size < layer.digits.size <= size + 128

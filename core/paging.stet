@@ -46,7 +46,7 @@ pub spec fn Layers.position(
 ) -> Int {
   opaque
 
-  range_list(0, @x_ranks.size).count(
+  range_list(0, @x_by_y.size).count(
     other => @selects_with_gaps(other, region) and @comes_first(other, place, key, direction)
   )
 }
@@ -67,7 +67,7 @@ pub fn Layers.page(
 
   claim if is_valid {
     every at, place in result {
-      place < @x_ranks.size
+      place < @x_by_y.size
         and @selects_with_gaps(place, region)
         and @position(place, region, key, direction) == skip + at
     }
@@ -88,7 +88,7 @@ pub fn Layers.page(
   var places = @sorted_places(sweep, slab, size)
   proof if is_valid {
     prove every at, place in places {
-      place < @x_ranks.size
+      place < @x_by_y.size
         and @selects_with_gaps(place, region)
         and @position(place, region, key, :ascending) == below + at
         and @position(place, region, key, :descending) == total - 1 - below - at
@@ -163,10 +163,10 @@ fn Layers.sorted_places(self, sweep: Sweep, slab: Span, size: Size) -> List<Size
 }
 
 inline fn Layers.rank_at(self, key: SortKey, place: Size) -> u32 {
-  claim if @is_built() and place < @x_ranks.size { result == @rank_of(key, place) }
+  claim if @is_built() and place < @x_by_y.size { result == @rank_of(key, place) }
 
-  proof if @is_built() and place < @x_ranks.size { @rank_is_stored(place) }
-  if key is :y { return @y_ranks[place] }
+  proof if @is_built() and place < @x_by_y.size { @rank_is_stored(place) }
+  if key is :y { return @y_by_place[place] }
 
   leaves = @layers[@layers.size - 1]
   u32(leaves.node_start(place) + leaves.digits[place])

@@ -62,32 +62,36 @@ pub spec fn Ties.is_broken_by(self, other: Ties, ranks: [u32]) -> Bool {
 }
 
 // Lists by record the numbers that are listed by the records' ranks.
-pub spec fn by_record(numbers: [u32], ranks: [u32]) -> List<u32> {
+spec fn by_record(numbers: [u32], ranks: [u32]) -> List<u32> {
   ranks.map(rank => numbers.get(rank) else 0)
 }
 
-// Returns the x rank of each record, and the y rank that goes with each x rank.
-pub fn break_ties(take x: Ties, take y: Ties) -> (List<u32>, List<u32>) {
+// Each record as a point: the x rank of each record, and the y rank that goes with each x rank.
+pub data Points { x_by_record: List<u32>, y_by_x: List<u32> }
+
+pub spec fn Points.y_by_record(self) -> List<u32> { by_record(@y_by_x, @x_by_record) }
+
+pub fn break_ties(take x: Ties, take y: Ties) -> Points {
   spec is_valid = (old x).is_counted()
     and (old y).is_counted()
     and (old x).ids.size == (old y).ids.size <= 1 << 32
   claim if is_valid {
-    is_shuffle(result.1)
-      and result.1.size == result.0.size
-      and x.is_broken_by(y, result.0)
-      and y.is_broken_by(x, by_record(result.1, result.0))
+    is_shuffle(result.y_by_x)
+      and result.y_by_x.size == result.x_by_record.size
+      and x.is_broken_by(y, result.x_by_record)
+      and y.is_broken_by(x, result.y_by_record())
   }
 
-  x_ranks = x.ranks_by(y)
+  x_by_record = x.ranks_by(y)
 
   // Among records with equal y keys, the x ranks go by x and then by index, just as y's should.
   spec unordered = y
-  reordered = y.in_order(x_ranks)
+  reordered = y.in_order(x_by_record)
   spec given = reordered
-  y_ranks = reordered.ranks()
-  proof if is_valid { unordered.ranks_follow_order(given, x_ranks, y_ranks) }
+  y_by_x = reordered.ranks()
+  proof if is_valid { unordered.ranks_follow_order(given, x_by_record, y_by_x) }
 
-  (x_ranks, y_ranks)
+  Points { x_by_record, y_by_x }
 }
 
 // Ranks the records by this key, then by the other, and then by their indexes.

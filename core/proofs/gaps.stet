@@ -2,7 +2,7 @@ part of layers
 
 // What `count` returns.
 spec fn Layers.scanned_count(self, x: Span, y: Span) -> Int {
-  if y.end <= @x_ranks.size { @x_ranks[y.start..y.end].count(rank => x.has(rank)) } else { 0 }
+  if y.end <= @x_by_y.size { @x_by_y[y.start..y.end].count(rank => x.has(rank)) } else { 0 }
 }
 
 proof fn Layers.pieces_add_up(self, region: Region) {
@@ -24,7 +24,7 @@ proof fn Layers.pieces_add_up(self, region: Region) {
   @scan_by_place(xs[0], ys[1])
   @scan_by_place(xs[1], ys[0])
   @scan_by_place(xs[1], ys[1])
-  @is_in_one_piece(region, @x_ranks.size)
+  @is_in_one_piece(region, @x_by_y.size)
 }
 
 // How many of the places before `end` are in a rectangle.

@@ -7,7 +7,7 @@ spec fn Layers.between(self, sweep: Sweep, low: Int, high: Int) -> Int {
 
   claim result >= 0
 
-  range_list(0, @x_ranks.size).count(place => @is_between(place, sweep, low, high))
+  range_list(0, @x_by_y.size).count(place => @is_between(place, sweep, low, high))
 }
 
 spec fn Layers.is_between(self, place: Int, sweep: Sweep, low: Int, high: Int) -> Bool {
@@ -21,7 +21,7 @@ spec fn Layers.has_slab(self, sweep: Sweep, slab: Span) -> Bool {
 }
 
 spec fn Layers.holds(self, sweep: Sweep, slab: Span, place: Int) -> Bool {
-  0 <= place < @x_ranks.size and @is_between(place, sweep, slab.start, slab.end)
+  0 <= place < @x_by_y.size and @is_between(place, sweep, slab.start, slab.end)
 }
 
 // The list has each of the slab's places, after as many as have a lower rank.
@@ -32,11 +32,11 @@ spec fn Layers.are_sorted_places(self, places: [Size], sweep: Sweep, slab: Span)
 }
 
 pub proof fn Layers.ranks_differ(self, key: SortKey, a: Int, b: Int) {
-  require @is_built(), 0 <= a < @x_ranks.size, 0 <= b < @x_ranks.size, a != b
+  require @is_built(), 0 <= a < @x_by_y.size, 0 <= b < @x_by_y.size, a != b
   claim @rank_of(key, a) != @rank_of(key, b)
 
-  nodes.position_is_filled(@x_ranks, @leaf_bits(), a)
-  nodes.position_is_filled(@x_ranks, @leaf_bits(), b)
+  nodes.position_is_filled(@x_by_y, @leaf_bits(), a)
+  nodes.position_is_filled(@x_by_y, @leaf_bits(), b)
 }
 
 proof fn Layers.slabs_add_up(self, sweep: Sweep, low: Int, middle: Int, high: Int) {
@@ -48,7 +48,7 @@ proof fn Layers.slab_is_limited(self, sweep: Sweep, low: Int, high: Int) {
   require @is_built(), low <= high
   claim @between(sweep, low, high) <= high - low
 
-  inside = range_list(0, @x_ranks.size).filter(place => @is_between(place, sweep, low, high))
+  inside = range_list(0, @x_by_y.size).filter(place => @is_between(place, sweep, low, high))
   prove every at, place in inside {
     every earlier in 0..at {
       @rank_of(sweep.key, inside[earlier]) != @rank_of(sweep.key, place)
@@ -74,14 +74,14 @@ proof fn Layers.slab_is_counted(self, sweep: Sweep, slab: Span) {
 }
 
 proof fn Layers.rank_is_stored(self, place: Size) {
-  require @is_built(), place < @x_ranks.size
+  require @is_built(), place < @x_by_y.size
 
   spec leaves = @layers[@layers.size - 1]
-  claim place < @y_ranks.size and @y_ranks[place] == @y_at(place)
+  claim place < @y_by_place.size and @y_by_place[place] == @y_at(place)
   claim place < leaves.digits.size
     and (place >> leaves.node_bits << leaves.node_bits) + leaves.digits[place] == @x_at(place)
 
-  leaves.leaf_has_rank(@x_ranks, place)
+  leaves.leaf_has_rank(@x_by_y, place)
 }
 
 // A list that has each of a slab's places once, in order, has each at its position in the slab.
@@ -98,7 +98,7 @@ proof fn Layers.sorting_counts(self, sweep: Sweep, slab: Span, places: [Size]) {
 
   prove every place in places { @holds(sweep, slab, place) } by { count_of_positive(places, place) }
 
-  @members_count(sweep, slab, places, slab.end, @x_ranks.size)
+  @members_count(sweep, slab, places, slab.end, @x_by_y.size)
   prove every at, place in places {
     every earlier in 0..at {
       @rank_of(sweep.key, places[earlier]) < @rank_of(sweep.key, place)
@@ -112,12 +112,11 @@ proof fn Layers.sorting_counts(self, sweep: Sweep, slab: Span, places: [Size]) {
     @between(sweep, slab.start, @rank_of(sweep.key, place)) == at
   } by {
     limit = @rank_of(sweep.key, place)
-    @members_count(sweep, slab, places, limit, @x_ranks.size)
+    @members_count(sweep, slab, places, limit, @x_by_y.size)
     prove places == places[..at] + places[at..]
-    prove places[..at].count(each => each < @x_ranks.size and @rank_of(sweep.key, each) < limit)
+    prove places[..at].count(each => each < @x_by_y.size and @rank_of(sweep.key, each) < limit)
       == at
-    prove places[at..].count(each => each < @x_ranks.size and @rank_of(sweep.key, each) < limit)
-      == 0
+    prove places[at..].count(each => each < @x_by_y.size and @rank_of(sweep.key, each) < limit) == 0
   }
 }
 
@@ -130,7 +129,7 @@ proof fn Layers.members_count(
   end: Int,
 ) {
   require every place: Size { places.count_of(place) == Int(@holds(sweep, slab, place)) }
-  require limit <= slab.end, 0 <= end <= @x_ranks.size, @x_ranks.size <= 1 << 56
+  require limit <= slab.end, 0 <= end <= @x_by_y.size, @x_by_y.size <= 1 << 56
   claim places.count(each => each < end and @rank_of(sweep.key, each) < limit)
     == range_list(0, end).count(place => @is_between(place, sweep, slab.start, limit))
 
@@ -159,7 +158,7 @@ proof fn Layers.position_is_counted(self, sweep: Sweep, slab: Span, place: Int) 
   @slabs_add_up(sweep, rank, rank + 1, whole.end)
   @slab_is_limited(sweep, rank, rank + 1)
   prove @between(sweep, rank, rank + 1) >= 1 by {
-    prove range_list(0, @x_ranks.size)[place] == place
+    prove range_list(0, @x_by_y.size)[place] == place
   }
 
   prove @position(place, region, key, :ascending) == @between(sweep, whole.start, rank)

@@ -3,7 +3,7 @@ part of layers
 
 // How many of the points in a span of y have an x rank below this one.
 spec fn Layers.left_of(self, rank: Int, y: Span) -> Int {
-  under(@x_ranks, y.end, rank) - under(@x_ranks, y.start, rank)
+  under(@x_by_y, y.end, rank) - under(@x_by_y, y.start, rank)
 }
 
 // How many of the entries from `start` up to `end` have these digits.
@@ -14,11 +14,11 @@ spec fn Layer.matching(self, start: Int, end: Int, digits: Span) -> Int {
 }
 
 // The node's entries are its points that are in this span of y.
-spec fn Node.is_cut_to(self, x_ranks: [Int], bits: Bits, y: Span) -> Bool {
-  (start, end) = (crossing(x_ranks, bits, @start, y.start), crossing(x_ranks, bits, @start, y.end))
+spec fn Node.is_cut_to(self, x_by_y: [Int], bits: Bits, y: Span) -> Bool {
+  (start, end) = (crossing(x_by_y, bits, @start, y.start), crossing(x_by_y, bits, @start, y.end))
   is_node(@start, bits)
-    and @start < x_ranks.size
-    and y.end <= x_ranks.size
+    and @start < x_by_y.size
+    and y.end <= x_by_y.size
     and if @entries.is_empty() {
       start == end
     } else {
@@ -30,17 +30,15 @@ spec fn Layers.has_node(self, depth: Int, node: Node, y: Span) -> Bool {
   opaque
 
   claim if result {
-    @is_built() and 0 <= depth < @layers.size and y.end <= @x_ranks.size
+    @is_built() and 0 <= depth < @layers.size and y.end <= @x_by_y.size
   }
 
-  @is_built()
-    and 0 <= depth < @layers.size
-    and node.is_cut_to(@x_ranks, @layers[depth].node_bits, y)
+  @is_built() and 0 <= depth < @layers.size and node.is_cut_to(@x_by_y, @layers[depth].node_bits, y)
 }
 
 spec fn Layers.is_on_path(self, depth: Int, node: Node, rank: Int, y: Span) -> Bool {
   @has_node(depth, node, y)
-    and node.start <= rank < min(node.start + (1 << @layers[depth].node_bits), @x_ranks.size)
+    and node.start <= rank < min(node.start + (1 << @layers[depth].node_bits), @x_by_y.size)
 }
 
 // What `child` works out from the bridges, in terms of the digits alone.
@@ -68,12 +66,12 @@ proof fn Layers.layer_is_built(self, depth: Int) {
 
   spec layer = @layers[depth]
   claim 1 <= @leaf_bits() <= 8 and layer.node_bits == layer.child_bits + @leaf_bits()
-  claim layer.has_digits_of(dealt(@x_ranks, layer.node_bits))
-  claim layer.has_places_of(dealt(@x_ranks, layer.node_bits), @leaf_bits())
+  claim layer.has_digits_of(dealt(@x_by_y, layer.node_bits))
+  claim layer.has_places_of(dealt(@x_by_y, layer.node_bits), @leaf_bits())
   claim if depth + 1 == @layers.size {
     layer.child_bits == 0 and layer.places.is_empty()
   } else {
-    layer.child_bits == @layers[depth + 1].node_bits and layer.has_bridges(@x_ranks.size)
+    layer.child_bits == @layers[depth + 1].node_bits and layer.has_bridges(@x_by_y.size)
   }
 }
 
@@ -84,39 +82,39 @@ proof fn child_is_before(rank: Int, node_bits: Bits, child_bits: Bits, digit: In
 }
 
 // Within a node, counting digits is counting ranks.
-proof fn Layer.digits_follow_ranks(self, x_ranks: [Int], start: Int, end: Int, digit: Int) {
-  require is_shuffle(x_ranks), @has_digits_of(dealt(x_ranks, @node_bits)), digit >= 0
-  require is_node(start, @node_bits), start <= end <= min(start + (1 << @node_bits), x_ranks.size)
+proof fn Layer.digits_follow_ranks(self, x_by_y: [Int], start: Int, end: Int, digit: Int) {
+  require is_shuffle(x_by_y), @has_digits_of(dealt(x_by_y, @node_bits)), digit >= 0
+  require is_node(start, @node_bits), start <= end <= min(start + (1 << @node_bits), x_by_y.size)
 
-  spec ranks = dealt(x_ranks, @node_bits)
+  spec ranks = dealt(x_by_y, @node_bits)
   spec limit = start + (digit << @child_bits)
   claim under(@digits, end, digit) - under(@digits, start, digit)
     == under(ranks, end, limit) - under(ranks, start, limit)
 
   if end == start { return }
-  @digits_follow_ranks(x_ranks, start, end - 1, digit)
-  nodes.position_is_filled(x_ranks, @node_bits, end - 1)
+  @digits_follow_ranks(x_by_y, start, end - 1, digit)
+  nodes.position_is_filled(x_by_y, @node_bits, end - 1)
   nodes.node_has(start, @node_bits, end - 1)
 }
 
-proof fn Layer.digits_at_crossing(self, x_ranks: [Int], start: Int, at: Int, digit: Int) {
-  require is_shuffle(x_ranks), @has_digits_of(dealt(x_ranks, @node_bits))
-  require is_node(start, @node_bits), start <= x_ranks.size, 0 <= at <= x_ranks.size
+proof fn Layer.digits_at_crossing(self, x_by_y: [Int], start: Int, at: Int, digit: Int) {
+  require is_shuffle(x_by_y), @has_digits_of(dealt(x_by_y, @node_bits))
+  require is_node(start, @node_bits), start <= x_by_y.size, 0 <= at <= x_by_y.size
   require digit >= 0, digit << @child_bits <= 1 << @node_bits
-  claim under(@digits, crossing(x_ranks, @node_bits, start, at), digit)
+  claim under(@digits, crossing(x_by_y, @node_bits, start, at), digit)
       - under(@digits, start, digit)
-    == under(x_ranks, at, start + (digit << @child_bits)) - under(x_ranks, at, start)
+    == under(x_by_y, at, start + (digit << @child_bits)) - under(x_by_y, at, start)
 
-  nodes.crossings_are_in_order(x_ranks, @node_bits, start, 0, at)
-  @digits_follow_ranks(x_ranks, start, crossing(x_ranks, @node_bits, start, at), digit)
-  nodes.node_keeps_order(x_ranks, @node_bits, start, at, start + (digit << @child_bits))
-  nodes.node_keeps_order(x_ranks, @node_bits, start, 0, start + (digit << @child_bits))
+  nodes.crossings_are_in_order(x_by_y, @node_bits, start, 0, at)
+  @digits_follow_ranks(x_by_y, start, crossing(x_by_y, @node_bits, start, at), digit)
+  nodes.node_keeps_order(x_by_y, @node_bits, start, at, start + (digit << @child_bits))
+  nodes.node_keeps_order(x_by_y, @node_bits, start, 0, start + (digit << @child_bits))
 }
 
 // Each digit has an equal share of the points of the first `count` nodes.
-proof fn Layer.full_nodes_are_even(self, x_ranks: [Int], count: Int, digit: Int) {
-  require is_shuffle(x_ranks), @has_digits_of(dealt(x_ranks, @node_bits))
-  require count >= 0, count << @node_bits <= x_ranks.size
+proof fn Layer.full_nodes_are_even(self, x_by_y: [Int], count: Int, digit: Int) {
+  require is_shuffle(x_by_y), @has_digits_of(dealt(x_by_y, @node_bits))
+  require count >= 0, count << @node_bits <= x_by_y.size
   require digit >= 0, (digit + 1) << @child_bits <= 1 << @node_bits
 
   spec end = count << @node_bits
@@ -124,19 +122,19 @@ proof fn Layer.full_nodes_are_even(self, x_ranks: [Int], count: Int, digit: Int)
 
   if count == 0 { return }
   start = (count - 1) << @node_bits
-  @full_nodes_are_even(x_ranks, count - 1, digit)
-  @full_node_has(x_ranks, start, end, digit)
+  @full_nodes_are_even(x_by_y, count - 1, digit)
+  @full_node_has(x_by_y, start, end, digit)
 }
 
-proof fn Layer.full_node_has(self, x_ranks: [Int], start: Int, end: Int, digit: Int) {
-  require is_shuffle(x_ranks), @has_digits_of(dealt(x_ranks, @node_bits))
-  require is_node(start, @node_bits), end == start + (1 << @node_bits), end <= x_ranks.size
+proof fn Layer.full_node_has(self, x_by_y: [Int], start: Int, end: Int, digit: Int) {
+  require is_shuffle(x_by_y), @has_digits_of(dealt(x_by_y, @node_bits))
+  require is_node(start, @node_bits), end == start + (1 << @node_bits), end <= x_by_y.size
   require digit >= 0, digit << @child_bits <= 1 << @node_bits
   claim under(@digits, end, digit) - under(@digits, start, digit) == digit << @child_bits
 
-  nodes.crossings_are_in_order(x_ranks, @node_bits, start, 0, 0)
-  @digits_at_crossing(x_ranks, start, x_ranks.size, digit)
-  shuffle.all_under(x_ranks, start)
+  nodes.crossings_are_in_order(x_by_y, @node_bits, start, 0, 0)
+  @digits_at_crossing(x_by_y, start, x_by_y.size, digit)
+  shuffle.all_under(x_by_y, start)
 }
 
 // A node's entries with a smaller digit are the points in y that go to its earlier children.
@@ -151,26 +149,26 @@ proof fn Layers.entries_are_points(self, depth: Int, node: Node, y: Span, digit:
       - under(layer.digits, node.entries.start, digit)
     == @left_of(node.start + (digit << layer.child_bits), y) - @left_of(node.start, y)
 
-  layer.digits_at_crossing(@x_ranks, node.start, y.start, digit)
-  layer.digits_at_crossing(@x_ranks, node.start, y.end, digit)
+  layer.digits_at_crossing(@x_by_y, node.start, y.start, digit)
+  layer.digits_at_crossing(@x_by_y, node.start, y.end, digit)
 }
 
-proof fn Layer.bridge_is_a_crossing(self, x_ranks: [Int], start: Int, at: Int, digit: Int) {
-  require is_shuffle(x_ranks), @has_digits_of(dealt(x_ranks, @node_bits))
-  require is_node(start, @node_bits), start <= x_ranks.size, 0 <= at <= x_ranks.size
+proof fn Layer.bridge_is_a_crossing(self, x_by_y: [Int], start: Int, at: Int, digit: Int) {
+  require is_shuffle(x_by_y), @has_digits_of(dealt(x_by_y, @node_bits))
+  require is_node(start, @node_bits), start <= x_by_y.size, 0 <= at <= x_by_y.size
   require digit >= 0, (digit + 1) << @child_bits <= 1 << @node_bits
 
-  spec position = crossing(x_ranks, @node_bits, start, at)
+  spec position = crossing(x_by_y, @node_bits, start, at)
   spec child = start + (digit << @child_bits)
-  claim crossing(x_ranks, @child_bits, child, at)
+  claim crossing(x_by_y, @child_bits, child, at)
     == child
       - (start >> @node_bits << @child_bits)
       + under(@digits, position, digit + 1)
       - under(@digits, position, digit)
 
-  @full_nodes_are_even(x_ranks, start >> @node_bits, digit)
-  @digits_at_crossing(x_ranks, start, at, digit)
-  @digits_at_crossing(x_ranks, start, at, digit + 1)
+  @full_nodes_are_even(x_by_y, start >> @node_bits, digit)
+  @digits_at_crossing(x_by_y, start, at, digit)
+  @digits_at_crossing(x_by_y, start, at, digit + 1)
 }
 
 proof fn children_fill_node(node_bits: Bits, child_bits: Bits, digit: Int) {
@@ -193,7 +191,7 @@ proof fn Layers.child_is_a_node(
 ) {
   require @has_node(depth, node, y), depth + 1 < @layers.size, digit >= 0
   require @layers[depth].is_crossing(node, digit, child)
-  require child.start < min(node.start + (1 << @layers[depth].node_bits), @x_ranks.size)
+  require child.start < min(node.start + (1 << @layers[depth].node_bits), @x_by_y.size)
   claim @has_node(depth + 1, child, y)
   claim if @layers[depth].counts_left(node, digit, left) {
     left == @left_of(child.start, y) - @left_of(node.start, y)
@@ -206,15 +204,15 @@ proof fn Layers.child_is_a_node(
   @entries_are_points(depth, node, y, digit)
   nodes.nodes_nest(node.start, layer.node_bits, layer.child_bits)
   nodes.multiple_is_a_node(node.start, layer.child_bits, digit)
-  layer.bridge_is_a_crossing(@x_ranks, node.start, y.start, digit)
-  layer.bridge_is_a_crossing(@x_ranks, node.start, y.end, digit)
+  layer.bridge_is_a_crossing(@x_by_y, node.start, y.start, digit)
+  layer.bridge_is_a_crossing(@x_by_y, node.start, y.end, digit)
 }
 
 proof fn Layers.query_starts(self, x: Span, y: Span) {
   require @can_answer(x, y)
-  claim @x_ranks.size <= 1 << @layers[0].node_bits
+  claim @x_by_y.size <= 1 << @layers[0].node_bits
   claim if not x.is_empty() { @has_node(0, Node { start: 0, entries: y }, y) }
-  claim @x_ranks[y.start..y.end].count(rank => x.has(rank))
+  claim @x_by_y[y.start..y.end].count(rank => x.has(rank))
     == @left_of(x.end, y) - @left_of(x.start, y)
 }
 

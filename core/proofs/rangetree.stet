@@ -4,7 +4,7 @@ part of rangetree
 spec fn RangeTree.is_built(self) -> Bool {
   size = @records.size
   @layers.is_built()
-    and @layers.x_ranks.size == size
+    and @layers.x_by_y.size == size
     and @x_axis.can_search()
     and @y_axis.can_search()
     and @x_axis.sorted.rank_count == @y_axis.sorted.rank_count == size
@@ -41,32 +41,43 @@ spec fn RangeTree.is_at(self, record: Record, position: Int, query: Query<X, Y>)
 }
 
 // Where the record at this place was in the list that the tree was given.
-spec fn RangeTree.index_at(self, place: Int) -> Int { index_of(@x_ranks, @layers.x_at(place)) }
+spec fn RangeTree.index_at(self, place: Int) -> Int { index_of(@x_by_record, @layers.x_at(place)) }
 
 spec fn RangeTree.has_ranks(self, x_ties: Ties, y_ties: Ties) -> Bool {
-  x_ties.is_broken_by(y_ties, @x_ranks) and y_ties.is_broken_by(x_ties, @y_ranks)
+  x_ties.is_broken_by(y_ties, @x_by_record) and y_ties.is_broken_by(x_ties, @y_by_record)
 }
 
 // Each record is at the place of the point that has its two ranks.
 spec fn RangeTree.has_points(self, records: [Record]) -> Bool {
   @layers.is_built()
-    and @layers.x_ranks.size == @records.size == records.size == @x_ranks.size == @y_ranks.size
+    and @layers.x_by_y.size
+      == @records.size
+      == records.size
+      == @x_by_record.size
+      == @y_by_record.size
     and is_permutation(@records, records)
     and every place, record in @records {
       index = @index_at(place)
       identical(record, records[index])
-        and @x_ranks[index] == @layers.x_at(place)
-        and @y_ranks[index] == @layers.y_at(place)
+        and @x_by_record[index] == @layers.x_at(place)
+        and @y_by_record[index] == @layers.y_at(place)
     }
 }
 
-proof fn RangeTree.records_follow_points(self, records: [Record], places: [u32]) {
-  require @layers.is_built(), @layers.has_places(places), is_shuffle(@x_ranks), is_shuffle(@y_ranks)
-  require @layers.x_ranks.size == @records.size == records.size == @x_ranks.size == @y_ranks.size
-  require every index, rank in @y_ranks { @layers.x_ranks[rank] == @x_ranks[index] }
+proof fn RangeTree.records_follow_points(self, records: [Record], place_by_x: [u32]) {
+  require @layers.is_built(),
+    @layers.has_places(place_by_x),
+    is_shuffle(@x_by_record),
+    is_shuffle(@y_by_record)
+  require @layers.x_by_y.size
+    == @records.size
+    == records.size
+    == @x_by_record.size
+    == @y_by_record.size
+  require every index, rank in @y_by_record { @layers.x_by_y[rank] == @x_by_record[index] }
   require is_permutation(@records, records)
-  require every index, rank in @x_ranks {
-    places[rank] < @records.size and identical(@records[places[rank]], records[index])
+  require every index, rank in @x_by_record {
+    place_by_x[rank] < @records.size and identical(@records[place_by_x[rank]], records[index])
   }
 
   claim @has_points(records)
@@ -74,10 +85,10 @@ proof fn RangeTree.records_follow_points(self, records: [Record], places: [u32])
   prove every place, record in @records {
     index = @index_at(place)
     identical(record, records[index])
-      and @x_ranks[index] == @layers.x_at(place)
-      and @y_ranks[index] == @layers.y_at(place)
+      and @x_by_record[index] == @layers.x_at(place)
+      and @y_by_record[index] == @layers.y_at(place)
   } by {
-    shuffle.has_number(@x_ranks, @layers.x_at(place))
+    shuffle.has_number(@x_by_record, @layers.x_at(place))
   }
 }
 
@@ -269,8 +280,8 @@ proof fn RangeTree.ranks_compare_alike(
 ) {
   require x_ties.is_for(records, x_of, x_before), y_ties.is_for(records, y_of, y_before)
   require @has_ranks(x_ties, y_ties), 0 <= a < records.size, 0 <= b < records.size
-  claim (@x_ranks[a] < @x_ranks[b])
+  claim (@x_by_record[a] < @x_by_record[b])
     == sorts_before(a, b, :x, :ascending, records, x_of, x_before, y_of, y_before)
-  claim (@y_ranks[a] < @y_ranks[b])
+  claim (@y_by_record[a] < @y_by_record[b])
     == sorts_before(a, b, :y, :ascending, records, x_of, x_before, y_of, y_before)
 }

@@ -5,13 +5,13 @@ part of layers
 spec fn Layers.entry_of(self, depth: Int, place: Int) -> Int {
   opaque
 
-  if not (0 <= depth < @layers.size and 0 <= place < @x_ranks.size) { return -1 }
-  position_of(@x_ranks, @layers[depth].node_bits, @y_at(place))
+  if not (0 <= depth < @layers.size and 0 <= place < @x_by_y.size) { return -1 }
+  position_of(@x_by_y, @layers[depth].node_bits, @y_at(place))
 }
 
 spec fn Layers.place_of(self, depth: Int, entry: Int) -> Int {
   if not (0 <= depth < @layers.size) { return -1 }
-  position_of(@x_ranks, @leaf_bits(), source_of(@x_ranks, @layers[depth].node_bits, entry))
+  position_of(@x_by_y, @leaf_bits(), source_of(@x_by_y, @layers[depth].node_bits, entry))
 }
 
 spec fn Layers.run_has_entry(self, run: Run, entry: Int) -> Bool {
@@ -30,14 +30,14 @@ spec fn Layers.can_read(self, run: Run) -> Bool {
   opaque
 
   claim if result {
-    @is_built() and run.depth < @layers.size and run.entries.end <= @x_ranks.size
+    @is_built() and run.depth < @layers.size and run.entries.end <= @x_by_y.size
   }
 
   if not @is_built() or run.depth >= @layers.size { return false }
 
   layer = @layers[run.depth]
   run.entries.end
-      <= min(node_of(run.entries.start, layer.node_bits) + (1 << layer.node_bits), @x_ranks.size)
+      <= min(node_of(run.entries.start, layer.node_bits) + (1 << layer.node_bits), @x_by_y.size)
     and (run.depth + 1 == @layers.size or not layer.places.is_empty())
 }
 
@@ -82,16 +82,16 @@ spec fn Layers.times_found(self, queue: Queue, place: Size) -> Int {
 }
 
 proof fn Layers.entry_has_one_place(self, depth: Int, entry: Int) {
-  require @is_built(), 0 <= depth < @layers.size, 0 <= entry < @x_ranks.size
+  require @is_built(), 0 <= depth < @layers.size, 0 <= entry < @x_by_y.size
   claim every place: Size {
     (@entry_of(depth, place) == entry) == (place == @place_of(depth, entry))
   } by {
     bits = @layers[depth].node_bits
-    nodes.position_is_filled(@x_ranks, bits, entry)
-    nodes.point_is_dealt(@x_ranks, @leaf_bits(), source_of(@x_ranks, bits, entry))
-    if place < @x_ranks.size {
-      nodes.position_is_filled(@x_ranks, @leaf_bits(), place)
-      nodes.point_is_dealt(@x_ranks, bits, @y_at(place))
+    nodes.position_is_filled(@x_by_y, bits, entry)
+    nodes.point_is_dealt(@x_by_y, @leaf_bits(), source_of(@x_by_y, bits, entry))
+    if place < @x_by_y.size {
+      nodes.position_is_filled(@x_by_y, @leaf_bits(), place)
+      nodes.point_is_dealt(@x_by_y, bits, @y_at(place))
     }
   }
 }
@@ -110,12 +110,12 @@ proof fn Layers.place_is_read(self, run: Run, entry: Size) {
         == (run.entries.start >> bits << bits) + (layer.places.load_le32(start) & ((1 << bits) - 1))
   }
 
-  (at, place) = (source_of(@x_ranks, bits, entry), @place_of(run.depth, entry))
-  nodes.position_is_filled(@x_ranks, bits, entry)
+  (at, place) = (source_of(@x_by_y, bits, entry), @place_of(run.depth, entry))
+  nodes.position_is_filled(@x_by_y, bits, entry)
   if layer.places.is_empty() { return }
 
-  nodes.same_position(@x_ranks, bits, @leaf_bits(), at)
-  nodes.stays_in_node(@x_ranks, bits, @leaf_bits(), at)
+  nodes.same_position(@x_by_y, bits, @leaf_bits(), at)
+  nodes.stays_in_node(@x_by_y, bits, @leaf_bits(), at)
   is_unpacked(layer.places, bits, entry, place)
   mask_is_offset(place, bits)
 }
@@ -129,7 +129,7 @@ proof fn is_unpacked(places: [u8], bits: Bits, at: Int, place: Size) {
 }
 
 proof fn Layers.digit_is_a_child(self, depth: Int, entry: Int) {
-  require @is_built(), 0 <= depth < @layers.size, 0 <= entry < @x_ranks.size
+  require @is_built(), 0 <= depth < @layers.size, 0 <= entry < @x_by_y.size
 
   spec layer = @layers[depth]
   claim entry < layer.digits.size

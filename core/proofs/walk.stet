@@ -38,7 +38,7 @@ spec fn Layers.has_children(self, depth: Int, node: Node, digits: Span) -> Bool 
 
   layer = @layers[depth]
   digits.is_empty()
-    or digits.end << layer.child_bits <= min(1 << layer.node_bits, @x_ranks.size - node.start)
+    or digits.end << layer.child_bits <= min(1 << layer.node_bits, @x_by_y.size - node.start)
 }
 
 spec fn Layers.has_real_digits(self, run: Run) -> Bool {
@@ -49,17 +49,17 @@ spec fn Layers.has_real_digits(self, run: Run) -> Bool {
 }
 
 proof fn Layers.node_has_point(self, depth: Int, node: Node, y: Span, at: Int) {
-  require @has_node(depth, node, y), 0 <= at < @x_ranks.size
+  require @has_node(depth, node, y), 0 <= at < @x_by_y.size
 
   spec bits = @layers[depth].node_bits
-  claim node.entries.has(position_of(@x_ranks, bits, at))
-    == (y.has(at) and node.start <= @x_ranks[at] < node.start + (1 << bits))
+  claim node.entries.has(position_of(@x_by_y, bits, at))
+    == (y.has(at) and node.start <= @x_by_y[at] < node.start + (1 << bits))
 
-  nodes.point_is_dealt(@x_ranks, bits, at)
-  nodes.crossings_are_in_order(@x_ranks, bits, node.start, y.start, y.end)
-  if node_of(@x_ranks[at], bits) == node.start {
-    nodes.is_before_crossing(@x_ranks, bits, at, y.start)
-    nodes.is_before_crossing(@x_ranks, bits, at, y.end)
+  nodes.point_is_dealt(@x_by_y, bits, at)
+  nodes.crossings_are_in_order(@x_by_y, bits, node.start, y.start, y.end)
+  if node_of(@x_by_y[at], bits) == node.start {
+    nodes.is_before_crossing(@x_by_y, bits, at, y.start)
+    nodes.is_before_crossing(@x_by_y, bits, at, y.end)
   }
 }
 
@@ -70,7 +70,7 @@ proof fn Layers.empty_node_has_none(self, depth: Int, node: Node, y: Span) {
       and y.has(@y_at(place))
       and node.start <= @x_at(place) < @node_end(depth, node))
   } by {
-    if place < @x_ranks.size { @node_has_point(depth, node, y, @y_at(place)) }
+    if place < @x_by_y.size { @node_has_point(depth, node, y, @y_at(place)) }
   }
 }
 
@@ -79,12 +79,12 @@ proof fn Layers.run_has_point(self, node: Node, run: Run, y: Span, place: Size) 
   claim @run_has(run, place)
     == @is_in_children(run.depth, node, run.digits.start, run.digits.end, y, place)
 
-  if place >= @x_ranks.size { return }
+  if place >= @x_by_y.size { return }
 
   (layer, rank, at) = (@layers[run.depth], @x_at(place), @y_at(place))
-  prove layer.has_digits_of(dealt(@x_ranks, layer.node_bits))
-  nodes.position_is_filled(@x_ranks, @leaf_bits(), place)
-  nodes.point_is_dealt(@x_ranks, layer.node_bits, at)
+  prove layer.has_digits_of(dealt(@x_by_y, layer.node_bits))
+  nodes.position_is_filled(@x_by_y, @leaf_bits(), place)
+  nodes.point_is_dealt(@x_by_y, layer.node_bits, at)
   nodes.node_has(node.start, layer.node_bits, rank)
   @node_has_point(run.depth, node, y, at)
   child_is_before(rank, layer.node_bits, layer.child_bits, run.digits.start)
@@ -103,7 +103,7 @@ proof fn Layers.run_of_node(self, node: Node, run: Run, y: Span) {
   }
 
   bits = @layers[run.depth].node_bits
-  nodes.crossings_are_in_order(@x_ranks, bits, node.start, y.start, y.end)
+  nodes.crossings_are_in_order(@x_by_y, bits, node.start, y.start, y.end)
 }
 
 proof fn Layers.run_of_child(
