@@ -4,9 +4,12 @@
 // For n records, building takes O(n log n) time and space, a count takes O(log n) time, listing k
 // records takes O(log n + k), and a page of k takes O(log² n + k log k). Those are worst cases,
 // whatever the keys are.
+//
+// claims.stet defines the terms that the claims below use.
 
 pub module
 
+part claims
 part core/proofs/rangetree
 
 import ./core/arrange { gathered, move_to_places }
@@ -59,21 +62,6 @@ BuildError is Shown {
   }
 }
 
-spec fn BuildError.is_true_of<Record, X: Owned, Y: Owned>(
-  self,
-  records: [Record],
-  x_of: fn(Record) -> X,
-  x_before: fn(X, X) -> Bool,
-  y_of: fn(Record) -> Y,
-  y_before: fn(Y, Y) -> Bool,
-) -> Bool {
-  match self {
-    :unordered_x(index) => Size.of(index) is some(at) and is_unordered(at, records, x_of, x_before)
-    :unordered_y(index) => Size.of(index) is some(at) and is_unordered(at, records, y_of, y_before)
-    :too_many_records => records.size > max_records
-  }
-}
-
 // The records are in the order that the layers chose for them. For proofs, the two lists have
 // each record's ranks, in the order that the records were given in.
 pub type RangeTree<Record, X: Owned, Y: Owned> {
@@ -83,85 +71,6 @@ pub type RangeTree<Record, X: Owned, Y: Owned> {
   layers: Layers,
   x_by_record: ProofOnly<List<u32>>,
   y_by_record: ProofOnly<List<u32>>,
-}
-
-// The tree has these records, and for every rectangle it selects and counts what a scan would.
-spec fn RangeTree.agrees_with_scan(
-  self,
-  records: [Record],
-  x_of: fn(Record) -> X,
-  x_before: fn(X, X) -> Bool,
-  y_of: fn(Record) -> Y,
-  y_before: fn(Y, Y) -> Bool,
-) -> Bool {
-  @is_built() and is_permutation(@records, records) and every x: Interval<X> {
-    every y: Interval<Y> {
-      @selected_count(x, y) == records.count(
-        record => x.has(x_of(record), x_before) and y.has(y_of(record), y_before)
-      )
-        and every place, record in @records {
-          @selects(place, x, y) == (x.has(x_of(record), x_before) and y.has(y_of(record), y_before))
-        }
-    }
-  }
-}
-
-// A rectangle, and how its matches are sorted.
-spec data Query<X, Y> { x: Interval<X>, y: Interval<Y>, key: SortKey, direction: Direction }
-
-// Whether sorting the records puts the one at index `a` before the one at `b`. It's written from
-// the keys and their orders alone, and shares no code with a build.
-spec fn sorts_before<Record, X: Owned, Y: Owned>(
-  a: Int,
-  b: Int,
-  key: SortKey,
-  direction: Direction,
-  records: [Record],
-  x_of: fn(Record) -> X,
-  x_before: fn(X, X) -> Bool,
-  y_of: fn(Record) -> Y,
-  y_before: fn(Y, Y) -> Bool,
-) -> Bool {
-  (i, j) = if direction is :ascending { (a, b) } else { (b, a) }
-  if not (0 <= i < records.size and 0 <= j < records.size) { return false }
-
-  (first, second) = (records[i], records[j])
-  by_x = Int(x_before(x_of(second), x_of(first))) - Int(x_before(x_of(first), x_of(second)))
-  by_y = Int(y_before(y_of(second), y_of(first))) - Int(y_before(y_of(first), y_of(second)))
-  if key is :x { (by_x, by_y, i) < (0, 0, j) } else { (by_y, by_x, i) < (0, 0, j) }
-}
-
-// In every rectangle and order, a record's position is the number of matches that sort before it.
-spec fn RangeTree.agrees_with_sort(
-  self,
-  records: [Record],
-  x_of: fn(Record) -> X,
-  x_before: fn(X, X) -> Bool,
-  y_of: fn(Record) -> Y,
-  y_before: fn(Y, Y) -> Bool,
-) -> Bool {
-  @records.size == records.size and every place, record in @records {
-    index = @index_at(place)
-    0 <= index < records.size and identical(record, records[index]) and every query: Query<X, Y> {
-      @position(place, query) == range_list(0, records.size).count(
-        other => 0 <= other < records.size
-          and query.x.has(x_of(records[other]), x_before)
-          and query.y.has(y_of(records[other]), y_before)
-          and sorts_before(
-            other, index, query.key, query.direction, records, x_of, x_before, y_of, y_before,
-          )
-      )
-    }
-  }
-}
-
-// The layers were walked once, and that visited each selected place once, and no other. It doesn't
-// say what the walk's closure did with the places.
-spec fn RangeTree.has_listed(self, x: Interval<X>, y: Interval<Y>) -> Bool {
-  Layers.each_with_gaps.calls.size == 1
-    and any Layers.each_with_gaps returned visited {
-      every place: Size { visited.count_of(place) == Int(@selects(place, x, y)) }
-    }
 }
 
 // Builds a tree whose keys are compared by `<`. It calls `x` and `y` once for each record.
@@ -230,46 +139,6 @@ pub fn RangeTree.with_order(
     tree.stages_join(given.0, given.1, given.2, x, old x_before, y, old y_before)
     tree.ranks_sort_records(given.0, given.1, given.2, x, old x_before, y, old y_before)
   }
-
-  tree
-}
-
-// Makes each record a point, builds the layers over those, and moves each record to its place.
-fn RangeTree.of_axes(
-  take records: List<Record>,
-  take x_axis: Axis<X>,
-  take x_ties: Ties,
-  take y_axis: Axis<Y>,
-  take y_ties: Ties,
-) -> RangeTree<Record, X, Y> {
-  spec are_ties = (old x_ties).is_counted()
-    and (old y_ties).is_counted()
-    and (old x_ties).ids.size == (old y_ties).ids.size == (old records).size
-    and (old records).size <= max_records
-  claim identical(result.x_axis, x_axis) and identical(result.y_axis, y_axis)
-  claim if are_ties {
-    result.has_points(records) and result.has_ranks(x_ties, y_ties)
-  }
-
-  points = break_ties(x_ties, y_ties)
-  spec (x_by_record, y_by_record) = (points.x_by_record, points.y_by_record())
-
-  (layers, place_by_x) = Layers.new(take points.y_by_x)
-  proof if are_ties { layers.places_are_a_shuffle(place_by_x) }
-  place_by_record = gathered(place_by_x, take points.x_by_record)
-
-  var arranged = take records
-  move_to_places(edit arranged, place_by_record)
-  tree = RangeTree {
-    records: arranged,
-    x_axis,
-    y_axis,
-    layers,
-    x_by_record: proof_only(x_by_record),
-    y_by_record: proof_only(y_by_record),
-  }
-
-  proof if are_ties { tree.records_follow_points(old records, place_by_x) }
 
   tree
 }
@@ -368,6 +237,46 @@ pub fn RangeTree.record_at(
 
   [place] = @page_places(x, y, key, direction, position, 1) else return none
   @records[place]
+}
+
+// Makes each record a point, builds the layers over those, and moves each record to its place.
+fn RangeTree.of_axes(
+  take records: List<Record>,
+  take x_axis: Axis<X>,
+  take x_ties: Ties,
+  take y_axis: Axis<Y>,
+  take y_ties: Ties,
+) -> RangeTree<Record, X, Y> {
+  spec are_ties = (old x_ties).is_counted()
+    and (old y_ties).is_counted()
+    and (old x_ties).ids.size == (old y_ties).ids.size == (old records).size
+    and (old records).size <= max_records
+  claim identical(result.x_axis, x_axis) and identical(result.y_axis, y_axis)
+  claim if are_ties {
+    result.has_points(records) and result.has_ranks(x_ties, y_ties)
+  }
+
+  points = break_ties(x_ties, y_ties)
+  spec (x_by_record, y_by_record) = (points.x_by_record, points.y_by_record())
+
+  (layers, place_by_x) = Layers.new(take points.y_by_x)
+  proof if are_ties { layers.places_are_a_shuffle(place_by_x) }
+  place_by_record = gathered(place_by_x, take points.x_by_record)
+
+  var arranged = take records
+  move_to_places(edit arranged, place_by_record)
+  tree = RangeTree {
+    records: arranged,
+    x_axis,
+    y_axis,
+    layers,
+    x_by_record: proof_only(x_by_record),
+    y_by_record: proof_only(y_by_record),
+  }
+
+  proof if are_ties { tree.records_follow_points(old records, place_by_x) }
+
+  tree
 }
 
 fn RangeTree.page_places(

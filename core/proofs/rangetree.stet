@@ -1,48 +1,5 @@
 part of rangetree
 
-// Each stage is built right, and they all have the same size.
-spec fn RangeTree.is_built(self) -> Bool {
-  size = @records.size
-  @layers.is_built()
-    and @layers.x_by_y.size == size
-    and @x_axis.can_search()
-    and @y_axis.can_search()
-    and @x_axis.sorted.rank_count == @y_axis.sorted.rank_count == size
-}
-
-// Whether the keys that are stored for this place are inside both intervals.
-spec fn RangeTree.selects(self, place: Int, x: Interval<X>, y: Interval<Y>) -> Bool {
-  0 <= place < @records.size
-    and @x_axis.selects(x, @layers.x_at(place))
-    and @y_axis.selects(y, @layers.y_at(place))
-}
-
-spec fn RangeTree.selected_count(self, x: Interval<X>, y: Interval<Y>) -> Int {
-  range_list(0, @records.size).count(place => @selects(place, x, y))
-}
-
-// How many of the selected places come before this one.
-spec fn RangeTree.position(self, place: Int, query: Query<X, Y>) -> Int {
-  opaque
-
-  range_list(0, @records.size).count(
-    other => @selects(other, query.x, query.y)
-      and @layers.comes_first(other, place, query.key, query.direction)
-  )
-}
-
-// The record is kept at a selected place that has this position.
-spec fn RangeTree.is_at(self, record: Record, position: Int, query: Query<X, Y>) -> Bool {
-  any place, kept in @records {
-    identical(record, kept)
-      and @selects(place, query.x, query.y)
-      and @position(place, query) == position
-  }
-}
-
-// Where the record at this place was in the list that the tree was given.
-spec fn RangeTree.index_at(self, place: Int) -> Int { index_of(@x_by_record, @layers.x_at(place)) }
-
 spec fn RangeTree.has_ranks(self, x_ties: Ties, y_ties: Ties) -> Bool {
   x_ties.is_broken_by(y_ties, @x_by_record) and y_ties.is_broken_by(x_ties, @y_by_record)
 }
