@@ -7,8 +7,12 @@ part of rangetree
 
 // What a build claims.
 
-// The tree has these records, and for every rectangle it selects and counts what a scan would.
-spec fn RangeTree.agrees_with_scan(
+// The tree answers as a scan and a sort of these records would, and keeps repeated keys once.
+//
+// A closure can't be kept in a record, so the extractors and orders are passed one by one. A record
+// of the extracted keys wouldn't do either: callers could then no longer prove what they claim of
+// their own records, as test/caller_claims.stet does.
+spec fn RangeTree.is_tree_of(
   self,
   records: [Record],
   x_of: fn(Record) -> X,
@@ -16,14 +20,60 @@ spec fn RangeTree.agrees_with_scan(
   y_of: fn(Record) -> Y,
   y_before: fn(Y, Y) -> Bool,
 ) -> Bool {
+  @agrees_with(
+    records,
+    is_match: (record, x, y) => x.has(x_of(record), x_before) and y.has(y_of(record), y_before),
+    compare: (a, b) => (sign(x_of(a), x_of(b), x_before), sign(y_of(a), y_of(b), y_before)),
+  )
+    and keeps_repeats_once(@x_axis.sorted.size(), records, x_of, x_before)
+    and keeps_repeats_once(@y_axis.sorted.size(), records, y_of, y_before)
+}
+
+// It's negative if `a` comes before `b`, positive if it comes after, and otherwise 0.
+spec fn sign<K>(a: K, b: K, before: fn(K, K) -> Bool) -> Int {
+  Int(before(b, a)) - Int(before(a, b))
+}
+
+// `is_match` says whether a scan selects a record. `compare` gives the signs of two records' x keys
+// and of their y keys.
+spec fn RangeTree.agrees_with(
+  self,
+  records: [Record],
+  is_match: fn(Record, Interval<X>, Interval<Y>) -> Bool,
+  compare: fn(Record, Record) -> (Int, Int),
+) -> Bool {
+  @agrees_with_scan(records, is_match) and @agrees_with_sort(records, is_match, compare)
+}
+
+// The tree has these records, and for every rectangle it selects and counts what a scan would.
+spec fn RangeTree.agrees_with_scan(
+  self,
+  records: [Record],
+  is_match: fn(Record, Interval<X>, Interval<Y>) -> Bool,
+) -> Bool {
   @is_built() and is_permutation(@records, records) and every x: Interval<X> {
     every y: Interval<Y> {
-      @selected_count(x, y) == records.count(
-        record => x.has(x_of(record), x_before) and y.has(y_of(record), y_before)
+      @selected_count(x, y) == records.count(record => is_match(record, x, y))
+        and every place, record in @records { @selects(place, x, y) == is_match(record, x, y) }
+    }
+  }
+}
+
+// In every rectangle and order, a record's position is the number of matches that sort before it.
+spec fn RangeTree.agrees_with_sort(
+  self,
+  records: [Record],
+  is_match: fn(Record, Interval<X>, Interval<Y>) -> Bool,
+  compare: fn(Record, Record) -> (Int, Int),
+) -> Bool {
+  @records.size == records.size and every place, record in @records {
+    index = @index_at(place)
+    0 <= index < records.size and identical(record, records[index]) and every query: Query<X, Y> {
+      @position(place, query) == range_list(0, records.size).count(
+        other => 0 <= other < records.size
+          and is_match(records[other], query.x, query.y)
+          and sorts_before(other, index, query.key, query.direction, records, compare)
       )
-        and every place, record in @records {
-          @selects(place, x, y) == (x.has(x_of(record), x_before) and y.has(y_of(record), y_before))
-        }
     }
   }
 }
@@ -33,48 +83,19 @@ spec data Query<X, Y> { x: Interval<X>, y: Interval<Y>, key: SortKey, direction:
 
 // Whether sorting the records puts the one at index `a` before the one at `b`. It's written from
 // the keys and their orders alone, and shares no code with a build.
-spec fn sorts_before<Record, X: Owned, Y: Owned>(
+spec fn sorts_before<Record>(
   a: Int,
   b: Int,
   key: SortKey,
   direction: Direction,
   records: [Record],
-  x_of: fn(Record) -> X,
-  x_before: fn(X, X) -> Bool,
-  y_of: fn(Record) -> Y,
-  y_before: fn(Y, Y) -> Bool,
+  compare: fn(Record, Record) -> (Int, Int),
 ) -> Bool {
   (i, j) = if direction is :ascending { (a, b) } else { (b, a) }
   if not (0 <= i < records.size and 0 <= j < records.size) { return false }
 
-  (first, second) = (records[i], records[j])
-  by_x = Int(x_before(x_of(second), x_of(first))) - Int(x_before(x_of(first), x_of(second)))
-  by_y = Int(y_before(y_of(second), y_of(first))) - Int(y_before(y_of(first), y_of(second)))
+  (by_x, by_y) = compare(records[i], records[j])
   if key is :x { (by_x, by_y, i) < (0, 0, j) } else { (by_y, by_x, i) < (0, 0, j) }
-}
-
-// In every rectangle and order, a record's position is the number of matches that sort before it.
-spec fn RangeTree.agrees_with_sort(
-  self,
-  records: [Record],
-  x_of: fn(Record) -> X,
-  x_before: fn(X, X) -> Bool,
-  y_of: fn(Record) -> Y,
-  y_before: fn(Y, Y) -> Bool,
-) -> Bool {
-  @records.size == records.size and every place, record in @records {
-    index = @index_at(place)
-    0 <= index < records.size and identical(record, records[index]) and every query: Query<X, Y> {
-      @position(place, query) == range_list(0, records.size).count(
-        other => 0 <= other < records.size
-          and query.x.has(x_of(records[other]), x_before)
-          and query.y.has(y_of(records[other]), y_before)
-          and sorts_before(
-            other, index, query.key, query.direction, records, x_of, x_before, y_of, y_before,
-          )
-      )
-    }
-  }
 }
 
 // The build failed for the reason that the error gives.

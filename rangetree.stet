@@ -81,13 +81,7 @@ pub fn RangeTree.new<Record, X: Ordered + Owned, Y: Ordered + Owned>(
 ) -> RangeTree<Record, X, Y> fails BuildError {
   spec has_orders = is_order<X>(axis.ascending) and is_order<Y>(axis.ascending)
   claim if succeeds and has_orders {
-    result.agrees_with_scan(records, x, axis.ascending, y, axis.ascending)
-      and result.agrees_with_sort(records, x, axis.ascending, y, axis.ascending)
-  }
-
-  claim if succeeds and has_orders {
-    keeps_repeats_once(result.x_axis.sorted.size(), records, x, axis.ascending)
-      and keeps_repeats_once(result.y_axis.sorted.size(), records, y, axis.ascending)
+    result.is_tree_of(records, x, axis.ascending, y, axis.ascending)
   }
 
   claim if fails problem {
@@ -101,7 +95,6 @@ pub fn RangeTree.new<Record, X: Ordered + Owned, Y: Ordered + Owned>(
   tree = RangeTree.of_axes(records, x_axis, x_ties, y_axis, y_ties)
   proof if has_orders {
     tree.stages_join(given.0, given.1, given.2, x, axis.ascending, y, axis.ascending)
-    tree.ranks_sort_records(given.0, given.1, given.2, x, axis.ascending, y, axis.ascending)
   }
 
   tree
@@ -118,15 +111,7 @@ pub fn RangeTree.with_order(
   take y_before: fn(Y, Y) -> Bool,
 ) -> RangeTree<Record, X, Y> fails BuildError {
   spec has_orders = is_order(old x_before) and is_order(old y_before)
-  claim if succeeds and has_orders {
-    result.agrees_with_scan(records, x, x_before, y, y_before)
-      and result.agrees_with_sort(records, x, x_before, y, y_before)
-  }
-
-  claim if succeeds and has_orders {
-    keeps_repeats_once(result.x_axis.sorted.size(), records, x, x_before)
-      and keeps_repeats_once(result.y_axis.sorted.size(), records, y, y_before)
-  }
+  claim if succeeds and has_orders { result.is_tree_of(records, x, x_before, y, y_before) }
 
   claim if fails problem { problem.is_true_of(records, x, x_before, y, y_before) }
 
@@ -137,7 +122,6 @@ pub fn RangeTree.with_order(
   tree = RangeTree.of_axes(records, x_axis, x_ties, y_axis, y_ties)
   proof if has_orders {
     tree.stages_join(given.0, given.1, given.2, x, old x_before, y, old y_before)
-    tree.ranks_sort_records(given.0, given.1, given.2, x, old x_before, y, old y_before)
   }
 
   tree

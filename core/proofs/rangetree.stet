@@ -49,6 +49,8 @@ proof fn RangeTree.records_follow_points(self, records: [Record], place_by_x: [u
   }
 }
 
+// This is the one lemma that needs the keys. The others need only what they select, and their
+// order.
 proof fn RangeTree.stages_join(
   self,
   records: [Record],
@@ -62,30 +64,116 @@ proof fn RangeTree.stages_join(
   require @x_axis.is_for(x_ties, records, x_of, x_before)
   require @y_axis.is_for(y_ties, records, y_of, y_before)
   require @has_points(records), @has_ranks(x_ties, y_ties)
-  claim @agrees_with_scan(records, x_of, x_before, y_of, y_before)
+  claim @agrees_with(
+    records,
+    is_match: (record, x, y) => x.has(x_of(record), x_before) and y.has(y_of(record), y_before),
+    compare: (a, b) => (sign(x_of(a), x_of(b), x_before), sign(y_of(a), y_of(b), y_before)),
+  )
 
   prove every x: Interval<X> {
     every y: Interval<Y> {
-      @selected_count(x, y) == records.count(
-        record => x.has(x_of(record), x_before) and y.has(y_of(record), y_before)
-      )
-        and every place, record in @records {
-          @selects(place, x, y) == (x.has(x_of(record), x_before) and y.has(y_of(record), y_before))
-        }
+      every place, record in @records {
+        @selects(place, x, y) == (x.has(x_of(record), x_before) and y.has(y_of(record), y_before))
+      }
     }
   } by {
-    prove every place, record in @records {
-      @selects(place, x, y) == (x.has(x_of(record), x_before) and y.has(y_of(record), y_before))
-    } by {
-      @x_axis.selects_as_scan(x, @layers.x_at(place), x_of(record), x_before)
-      @y_axis.selects_as_scan(y, @layers.y_at(place), y_of(record), y_before)
-    }
+    @x_axis.selects_as_scan(x, @layers.x_at(place), x_of(record), x_before)
+    @y_axis.selects_as_scan(y, @layers.y_at(place), y_of(record), y_before)
+  }
 
+  @places_stand_for_records(
+    records,
+    is_match: (record, x, y) => x.has(x_of(record), x_before) and y.has(y_of(record), y_before),
+    compare: (a, b) => (sign(x_of(a), x_of(b), x_before), sign(y_of(a), y_of(b), y_before)),
+  )
+}
+
+spec fn RangeTree.selects_matches(
+  self,
+  is_match: fn(Record, Interval<X>, Interval<Y>) -> Bool,
+) -> Bool {
+  every x: Interval<X> {
+    every y: Interval<Y> {
+      every place, record in @records { @selects(place, x, y) == is_match(record, x, y) }
+    }
+  }
+}
+
+// Comparing two records' ranks is the same as sorting the records.
+spec fn RangeTree.ranks_follow(
+  self,
+  records: [Record],
+  compare: fn(Record, Record) -> (Int, Int),
+) -> Bool {
+  @x_by_record.size == @y_by_record.size == records.size and every a in 0..records.size {
+    every b in 0..records.size {
+      (@x_by_record[a] < @x_by_record[b]) == sorts_before(a, b, :x, :ascending, records, compare)
+        and (@y_by_record[a] < @y_by_record[b])
+          == sorts_before(a, b, :y, :ascending, records, compare)
+    }
+  }
+}
+
+proof fn RangeTree.places_stand_for_records(
+  self,
+  records: [Record],
+  is_match: fn(Record, Interval<X>, Interval<Y>) -> Bool,
+  compare: fn(Record, Record) -> (Int, Int),
+) {
+  require @is_built(), @has_points(records)
+  require @selects_matches(is_match), @ranks_follow(records, compare)
+  claim @agrees_with(records, is_match, compare)
+
+  prove every x: Interval<X> {
+    every y: Interval<Y> {
+      @selected_count(x, y) == records.count(record => is_match(record, x, y))
+    }
+  } by {
     counting.same_answers(
       @records,
-      record => x.has(x_of(record), x_before) and y.has(y_of(record), y_before),
+      record => is_match(record, x, y),
       range_list(0, @records.size),
       place => @selects(place, x, y),
+    )
+  }
+
+  @ranks_sort_records(records, is_match, compare)
+}
+
+// The places are the records' indexes in another order. A place is selected and comes first just
+// when its record matches and sorts first, so there are as many of the one as of the other.
+proof fn RangeTree.ranks_sort_records(
+  self,
+  records: [Record],
+  is_match: fn(Record, Interval<X>, Interval<Y>) -> Bool,
+  compare: fn(Record, Record) -> (Int, Int),
+) {
+  require @has_points(records), @selects_matches(is_match), @ranks_follow(records, compare)
+  claim @agrees_with_sort(records, is_match, compare)
+
+  indexes = range_list(0, records.size).map(place => @index_at(place))
+  prove every place, index in indexes {
+    every earlier in 0..place { indexes[earlier] != index }
+  } by {
+    @layers.ranks_differ(:x, earlier, place)
+  }
+
+  prove every place in 0..records.size {
+    every query: Query<X, Y> {
+      @position(place, query) == range_list(0, records.size).count(
+        other => 0 <= other < records.size
+          and is_match(records[other], query.x, query.y)
+          and sorts_before(other, @index_at(place), query.key, query.direction, records, compare)
+      )
+    }
+  } by {
+    shuffle.counts_alike(
+      indexes,
+      at => @selects(at, query.x, query.y)
+        and @layers.comes_first(at, place, query.key, query.direction),
+      other => 0 <= other < records.size
+        and is_match(records[other], query.x, query.y)
+        and sorts_before(other, @index_at(place), query.key, query.direction, records, compare),
     )
   }
 }
@@ -111,134 +199,4 @@ proof fn RangeTree.region_sorts_alike(
     @layers.position(place, region, key, direction)
       == @position(place, Query { x, y, key, direction })
   }
-}
-
-proof fn RangeTree.ranks_sort_records(
-  self,
-  records: [Record],
-  x_ties: Ties,
-  y_ties: Ties,
-  x_of: fn(Record) -> X,
-  x_before: fn(X, X) -> Bool,
-  y_of: fn(Record) -> Y,
-  y_before: fn(Y, Y) -> Bool,
-) {
-  require @x_axis.is_for(x_ties, records, x_of, x_before)
-  require @y_axis.is_for(y_ties, records, y_of, y_before)
-  require @has_points(records), @has_ranks(x_ties, y_ties)
-  claim @agrees_with_sort(records, x_of, x_before, y_of, y_before)
-
-  indexes = range_list(0, records.size).map(place => @index_at(place))
-  prove every place, index in indexes {
-    every earlier in 0..place { indexes[earlier] != index }
-  } by {
-    @layers.ranks_differ(:x, earlier, place)
-  }
-
-  prove every place in 0..records.size {
-    every query: Query<X, Y> {
-      @position(place, query) == range_list(0, records.size).count(
-        other => 0 <= other < records.size
-          and query.x.has(x_of(records[other]), x_before)
-          and query.y.has(y_of(records[other]), y_before)
-          and sorts_before(
-            other,
-            @index_at(place),
-            query.key,
-            query.direction,
-            records,
-            x_of,
-            x_before,
-            y_of,
-            y_before,
-          )
-      )
-    }
-  } by {
-    prove every at, other in indexes {
-      @selects(at, query.x, query.y)
-        == (query.x.has(x_of(records[other]), x_before)
-          and query.y.has(y_of(records[other]), y_before))
-    } by {
-      @x_axis.selects_as_scan(query.x, @layers.x_at(at), x_of(records[other]), x_before)
-      @y_axis.selects_as_scan(query.y, @layers.y_at(at), y_of(records[other]), y_before)
-    }
-
-    prove every at, other in indexes {
-      @layers.comes_first(at, place, query.key, query.direction) == sorts_before(
-        other,
-        @index_at(place),
-        query.key,
-        query.direction,
-        records,
-        x_of,
-        x_before,
-        y_of,
-        y_before,
-      )
-    } by {
-      @ranks_compare_alike(
-        other,
-        @index_at(place),
-        records,
-        x_ties,
-        y_ties,
-        x_of,
-        x_before,
-        y_of,
-        y_before,
-      )
-      @ranks_compare_alike(
-        @index_at(place),
-        other,
-        records,
-        x_ties,
-        y_ties,
-        x_of,
-        x_before,
-        y_of,
-        y_before,
-      )
-    }
-
-    shuffle.counts_alike(
-      indexes,
-      at => @selects(at, query.x, query.y)
-        and @layers.comes_first(at, place, query.key, query.direction),
-      other => 0 <= other < records.size
-        and query.x.has(x_of(records[other]), x_before)
-        and query.y.has(y_of(records[other]), y_before)
-        and sorts_before(
-          other,
-          @index_at(place),
-          query.key,
-          query.direction,
-          records,
-          x_of,
-          x_before,
-          y_of,
-          y_before,
-        ),
-    )
-  }
-}
-
-proof fn RangeTree.ranks_compare_alike(
-  self,
-  a: Int,
-  b: Int,
-  records: [Record],
-  x_ties: Ties,
-  y_ties: Ties,
-  x_of: fn(Record) -> X,
-  x_before: fn(X, X) -> Bool,
-  y_of: fn(Record) -> Y,
-  y_before: fn(Y, Y) -> Bool,
-) {
-  require x_ties.is_for(records, x_of, x_before), y_ties.is_for(records, y_of, y_before)
-  require @has_ranks(x_ties, y_ties), 0 <= a < records.size, 0 <= b < records.size
-  claim (@x_by_record[a] < @x_by_record[b])
-    == sorts_before(a, b, :x, :ascending, records, x_of, x_before, y_of, y_before)
-  claim (@y_by_record[a] < @y_by_record[b])
-    == sorts_before(a, b, :y, :ascending, records, x_of, x_before, y_of, y_before)
 }
