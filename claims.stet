@@ -157,7 +157,9 @@ spec fn RangeTree.is_at(self, record: Record, position: Int, query: Query<X, Y>)
 }
 
 // Where the record at this place was in the list that the tree was given.
-spec fn RangeTree.index_at(self, place: Int) -> Int { index_of(@x_by_record, @layers.x_at(place)) }
+spec fn RangeTree.index_at(self, place: Int) -> Int {
+  index_of(@history.x_by_record, @layers.x_at(place))
+}
 
 // The layers were walked once, and that visited each selected place once, and no other. It doesn't
 // say what the walk's closure did with the places.

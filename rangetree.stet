@@ -19,6 +19,7 @@ import ./core/extraction { is_unordered }
 import ./core/interval
 import ./core/layers { Layers }
 import ./core/order { is_order, keeps_repeats_once }
+import ./core/ranking { Ranking }
 import ./core/shuffle { index_of, is_shuffle }
 import ./core/span { Region }
 import ./core/ties { Ties, break_ties }
@@ -62,15 +63,13 @@ BuildError is Shown {
   }
 }
 
-// The records are in the order that the layers chose for them. For proofs, the two lists have
-// each record's ranks, in the order that the records were given in.
+// The records are in the order that the layers chose for them.
 pub type RangeTree<Record, X: Owned, Y: Owned> {
   records: List<Record>,
   x_axis: Axis<X>,
   y_axis: Axis<Y>,
   layers: Layers,
-  x_by_record: ProofOnly<List<u32>>,
-  y_by_record: ProofOnly<List<u32>>,
+  history: ProofOnly<History>,
 }
 
 // Builds a tree whose keys are compared by `<`. It calls `x` and `y` once for each record.
@@ -88,13 +87,12 @@ pub fn RangeTree.new<Record, X: Ordered + Owned, Y: Ordered + Owned>(
     problem.is_true_of(records, x, axis.ascending, y, axis.ascending)
   }
 
-  if records.size > max_records { fail :too_many_records }
-  (x_axis, x_ties) = Axis.natural(records, x) catch e { fail :unordered_x(e.index) }
-  (y_axis, y_ties) = Axis.natural(records, y) catch e { fail :unordered_y(e.index) }
-  spec given = (records, x_ties, y_ties)
-  tree = RangeTree.of_axes(records, x_axis, x_ties, y_axis, y_ties)
+  // This doesn't call `with_order`, since a build is quicker if it can inline the order.
+  (by_x, by_y) = rank_keys(records, x, axis.ascending, y, axis.ascending)
+  tree =
+    RangeTree.of_rankings(records, by_x, axis.ascending, by_y, axis.ascending, is_natural: true)
   proof if has_orders {
-    tree.stages_join(given.0, given.1, given.2, x, axis.ascending, y, axis.ascending)
+    tree.stages_join(old records, x, axis.ascending, y, axis.ascending)
   }
 
   tree
@@ -115,13 +113,10 @@ pub fn RangeTree.with_order(
 
   claim if fails problem { problem.is_true_of(records, x, x_before, y, y_before) }
 
-  if records.size > max_records { fail :too_many_records }
-  (x_axis, x_ties) = Axis.new(records, x, x_before) catch e { fail :unordered_x(e.index) }
-  (y_axis, y_ties) = Axis.new(records, y, y_before) catch e { fail :unordered_y(e.index) }
-  spec given = (records, x_ties, y_ties)
-  tree = RangeTree.of_axes(records, x_axis, x_ties, y_axis, y_ties)
+  (by_x, by_y) = rank_keys(records, x, x_before, y, y_before)
+  tree = RangeTree.of_rankings(records, by_x, x_before, by_y, y_before, is_natural: false)
   proof if has_orders {
-    tree.stages_join(given.0, given.1, given.2, x, old x_before, y, old y_before)
+    tree.stages_join(old records, x, old x_before, y, old y_before)
   }
 
   tree
@@ -223,25 +218,50 @@ pub fn RangeTree.record_at(
   @records[place]
 }
 
-// Makes each record a point, builds the layers over those, and moves each record to its place.
-fn RangeTree.of_axes(
-  take records: List<Record>,
-  take x_axis: Axis<X>,
-  take x_ties: Ties,
-  take y_axis: Axis<Y>,
-  take y_ties: Ties,
-) -> RangeTree<Record, X, Y> {
-  spec are_ties = (old x_ties).is_counted()
-    and (old y_ties).is_counted()
-    and (old x_ties).ids.size == (old y_ties).ids.size == (old records).size
-    and (old records).size <= max_records
-  claim identical(result.x_axis, x_axis) and identical(result.y_axis, y_axis)
-  claim if are_ties {
-    result.has_points(records) and result.has_ranks(x_ties, y_ties)
-  }
+// Sorts each key, x first. This is the part of a build that can fail.
+//
+// The prover can't follow a stored order into a ranking, unless it's passed as a `pure fn` and then
+// wrapped in a closure.
+fn rank_keys<Record, X: Owned, Y: Owned>(
+  records: [Record],
+  x_of: fn(Record) -> X,
+  x_before: pure fn(X, X) -> Bool,
+  y_of: fn(Record) -> Y,
+  y_before: pure fn(Y, Y) -> Bool,
+) -> (Ranking<X>, Ranking<Y>) fails BuildError {
+  if records.size > max_records { fail :too_many_records }
+  by_x = Ranking.new(records, x_of, (a, b) => x_before(a, b)) catch e { fail :unordered_x(e.index) }
+  by_y = Ranking.new(records, y_of, (a, b) => y_before(a, b)) catch e { fail :unordered_y(e.index) }
+  (by_x, by_y)
+}
 
-  points = break_ties(x_ties, y_ties)
-  spec (x_by_record, y_by_record) = (points.x_by_record, points.y_by_record())
+// Makes each record a point, builds the layers over those, and moves each record to its place.
+fn RangeTree.of_rankings(
+  take records: List<Record>,
+  take by_x: Ranking<X>,
+  take x_before: fn(X, X) -> Bool,
+  take by_y: Ranking<Y>,
+  take y_before: fn(Y, Y) -> Bool,
+  is_natural: Bool,
+) -> RangeTree<Record, X, Y> {
+  spec x_ties = (old by_x).ties
+  spec y_ties = (old by_y).ties
+  spec are_ties = x_ties.is_counted()
+    and y_ties.is_counted()
+    and x_ties.ids.size == y_ties.ids.size == (old records).size
+    and (old records).size <= max_records
+  claim identical(result.x_axis.sorted, by_x.sorted) and result.x_axis.has_order(x_before)
+  claim identical(result.y_axis.sorted, by_y.sorted) and result.y_axis.has_order(y_before)
+  claim result.history.x_ties == x_ties and result.history.y_ties == y_ties
+  claim if are_ties { result.has_points(records) and result.history.breaks_ties() }
+
+  points = break_ties(take by_x.ties, take by_y.ties)
+  spec history = History {
+    x_ties,
+    y_ties,
+    x_by_record: points.x_by_record,
+    y_by_record: points.y_by_record(),
+  }
 
   (layers, place_by_x) = Layers.new(take points.y_by_x)
   proof if are_ties { layers.places_are_a_shuffle(place_by_x) }
@@ -251,11 +271,10 @@ fn RangeTree.of_axes(
   move_to_places(edit arranged, place_by_record)
   tree = RangeTree {
     records: arranged,
-    x_axis,
-    y_axis,
+    x_axis: Axis.new(take by_x.sorted, x_before, is_natural),
+    y_axis: Axis.new(take by_y.sorted, y_before, is_natural),
     layers,
-    x_by_record: proof_only(x_by_record),
-    y_by_record: proof_only(y_by_record),
+    history: proof_only(history),
   }
 
   proof if are_ties { tree.records_follow_points(old records, place_by_x) }

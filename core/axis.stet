@@ -3,11 +3,9 @@
 // but a span if it wraps round, and the tree never sees a key, a tie or a cluster.
 part proofs/axis
 
-import ./extraction { UnorderedKey, is_unordered }
 import ./interval { Edge, Interval }
 import ./levels { Search, lifted }
-import ./order { is_order, keeps_repeats_once, splits_at }
-import ./ranking { Ranking }
+import ./order { is_order, splits_at }
 import ./sorted_keys { SortedKeys }
 import ./span { Ranks, Region, Span }
 import ./ties { Ties }
@@ -52,59 +50,18 @@ pub spec fn Axis.are_ranks_of(self, interval: Interval<K>, found: Ranks) -> Bool
   found.span.end <= size and every rank in 0..size { found.has(rank) == @selects(interval, rank) }
 }
 
-// Also returns which records have equal keys. It extracts each key once, in order.
-pub fn Axis.new<K: Owned, Record>(
-  records: [Record],
-  key_of: fn(Record) -> K,
+// `sorted` has to be in the order `before`. It `is_natural` if that's `ascending`, which is cheap.
+pub fn Axis.new(
+  take sorted: SortedKeys<K>,
   take before: fn(K, K) -> Bool,
-) -> (Axis<K>, Ties) {
-  claim if succeeds and is_order(before) {
-    result.0.is_for(result.1, records, key_of, before)
-      and keeps_repeats_once(result.0.sorted.size(), records, key_of, before)
-  }
-
-  claim if fails UnorderedKey { index } { is_unordered(index, records, key_of, before) }
-
-  Axis.of(ranking_of(records, key_of, before), before, is_natural: false)
-}
-
-// The same, in the keys' natural order, which is cheap to compare and can be inlined as it builds.
-pub fn Axis.natural<K: Ordered + Owned, Record>(
-  records: [Record],
-  key_of: fn(Record) -> K,
-) -> (Axis<K>, Ties) {
-  claim if succeeds and is_order<K>(ascending) {
-    result.0.is_for(result.1, records, key_of, ascending)
-      and keeps_repeats_once(result.0.sorted.size(), records, key_of, ascending)
-  }
-
-  claim if fails UnorderedKey { index } { is_unordered(index, records, key_of, ascending) }
-
-  Axis.of(ranking_of(records, key_of, (a, b) => ascending(a, b)), ascending, is_natural: true)
+  is_natural: Bool,
+) -> Axis<K> {
+  Axis { sorted, before, is_natural }
 }
 
 pub fn ascending<K: Ordered>(a: K, b: K) -> Bool {
   // This is `a < b`, except that a NaN comes before itself, which is how an axis notices one.
   not (b <= a)
-}
-
-// This is here for the prover. It can't follow a stored order into a ranking, even in a closure,
-// unless the order has first been passed as a `pure fn`.
-fn ranking_of<K: Owned, Record>(
-  records: [Record],
-  key_of: fn(Record) -> K,
-  before: pure fn(K, K) -> Bool,
-) -> Ranking<K> {
-  Ranking.new(records, key_of, (a, b) => before(a, b))
-}
-
-fn Axis.of(
-  take ranking: Ranking<K>,
-  take before: fn(K, K) -> Bool,
-  is_natural: Bool,
-) -> (Axis<K>, Ties) {
-  Ranking { sorted, ties } = take ranking
-  (Axis { sorted, before, is_natural }, ties)
 }
 
 // Returns the ranks of the keys that are inside each of two intervals. `prefetch` is told roughly

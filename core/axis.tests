@@ -1,9 +1,15 @@
 import ./interval { Interval }
+import ./ranking { Ranking }
 
 // With so few keys, ties are common and so are edges that fall on a key.
 type SmallKey = Int where 0 <= it < 6
 
 fn rising(a: Int, b: Int) -> Bool { a < b }
+
+fn axis_of(keys: [Int]) -> (Axis<Int>, Ties) {
+  Ranking { sorted, ties } = Ranking.new(keys, key => key, rising)
+  (Axis.new(sorted, rising, is_natural: false), ties)
+}
 
 fn Axis.ranks(self, interval: Interval<K>) -> Ranks {
   region(self, interval, self, interval, (_, _) => {}).x
@@ -11,7 +17,7 @@ fn Axis.ranks(self, interval: Interval<K>) -> Ranks {
 
 fn keys_in(interval: Interval<Int>) -> List<Int> {
   keys: List<Int> = [30, 20, 10, 20, 40]
-  (axis, _) = Axis.new(keys, key => key, rising)
+  (axis, _) = axis_of(keys)
   axis.ranks(interval).pieces().flat_map(span => copy keys.sorted()[span.start..span.end])
 }
 
@@ -37,7 +43,7 @@ test keys_in {
 }
 
 test "equal keys get neighboring ranks" {
-  (_, ties) = Axis.new([30, 20, 10, 20, 40], key => key, rising)
+  (_, ties) = axis_of([30, 20, 10, 20, 40])
   expect ties.ranks() == [3, 1, 0, 2, 4]
 }
 
@@ -46,7 +52,7 @@ test "a span has the ranks of just the keys inside its interval" (
   low: SmallKey,
   high: SmallKey,
 ) {
-  (axis, ties) = Axis.new(keys, key => Int(key), rising)
+  (axis, ties) = axis_of(keys.map(key => Int(key)))
   closed = axis.ranks(Interval.between(Int(low), Int(high))).span
   open = axis.ranks(Interval { low: :exclusive(Int(low)), high: :exclusive(Int(high)) }).span
   for index, rank in ties.ranks() {

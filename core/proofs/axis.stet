@@ -82,8 +82,8 @@ pub proof fn Axis.selects_as_scan(
 
 // A function that a program doesn't call is proved for Int keys, which fails unless some code
 // stores an order of them. Nothing calls this.
-fn axis_of_ints(keys: [Int]) -> Axis<Int> {
-  claim if succeeds { is_order(result.before) }
+fn axis_of_ints(take sorted: SortedKeys<Int>) -> Axis<Int> {
+  claim is_order(result.before)
 
-  Axis.natural(keys, key => key).0
+  Axis.new(sorted, ascending, is_natural: true)
 }

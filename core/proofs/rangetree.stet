@@ -1,7 +1,11 @@
 part of rangetree
 
-spec fn RangeTree.has_ranks(self, x_ties: Ties, y_ties: Ties) -> Bool {
-  x_ties.is_broken_by(y_ties, @x_by_record) and y_ties.is_broken_by(x_ties, @y_by_record)
+// What a build knew of each record, in the order that they were given: which had equal keys, and
+// the ranks that they got.
+spec data History { x_ties: Ties, y_ties: Ties, x_by_record: List<u32>, y_by_record: List<u32> }
+
+spec fn History.breaks_ties(self) -> Bool {
+  @x_ties.is_broken_by(@y_ties, @x_by_record) and @y_ties.is_broken_by(@x_ties, @y_by_record)
 }
 
 // Each record is at the place of the point that has its two ranks.
@@ -10,30 +14,33 @@ spec fn RangeTree.has_points(self, records: [Record]) -> Bool {
     and @layers.x_by_y.size
       == @records.size
       == records.size
-      == @x_by_record.size
-      == @y_by_record.size
+      == @history.x_by_record.size
+      == @history.y_by_record.size
     and is_permutation(@records, records)
     and every place, record in @records {
       index = @index_at(place)
       identical(record, records[index])
-        and @x_by_record[index] == @layers.x_at(place)
-        and @y_by_record[index] == @layers.y_at(place)
+        and @history.x_by_record[index] == @layers.x_at(place)
+        and @history.y_by_record[index] == @layers.y_at(place)
     }
 }
 
 proof fn RangeTree.records_follow_points(self, records: [Record], place_by_x: [u32]) {
   require @layers.is_built(),
     @layers.has_places(place_by_x),
-    is_shuffle(@x_by_record),
-    is_shuffle(@y_by_record)
+    is_shuffle(@history.x_by_record),
+    is_shuffle(@history.y_by_record)
   require @layers.x_by_y.size
     == @records.size
     == records.size
-    == @x_by_record.size
-    == @y_by_record.size
-  require every index, rank in @y_by_record { @layers.x_by_y[rank] == @x_by_record[index] }
+    == @history.x_by_record.size
+    == @history.y_by_record.size
+  require every index, rank in @history.y_by_record {
+    @layers.x_by_y[rank] == @history.x_by_record[index]
+  }
+
   require is_permutation(@records, records)
-  require every index, rank in @x_by_record {
+  require every index, rank in @history.x_by_record {
     place_by_x[rank] < @records.size and identical(@records[place_by_x[rank]], records[index])
   }
 
@@ -42,10 +49,10 @@ proof fn RangeTree.records_follow_points(self, records: [Record], place_by_x: [u
   prove every place, record in @records {
     index = @index_at(place)
     identical(record, records[index])
-      and @x_by_record[index] == @layers.x_at(place)
-      and @y_by_record[index] == @layers.y_at(place)
+      and @history.x_by_record[index] == @layers.x_at(place)
+      and @history.y_by_record[index] == @layers.y_at(place)
   } by {
-    shuffle.has_number(@x_by_record, @layers.x_at(place))
+    shuffle.has_number(@history.x_by_record, @layers.x_at(place))
   }
 }
 
@@ -54,16 +61,14 @@ proof fn RangeTree.records_follow_points(self, records: [Record], place_by_x: [u
 proof fn RangeTree.stages_join(
   self,
   records: [Record],
-  x_ties: Ties,
-  y_ties: Ties,
   x_of: fn(Record) -> X,
   x_before: fn(X, X) -> Bool,
   y_of: fn(Record) -> Y,
   y_before: fn(Y, Y) -> Bool,
 ) {
-  require @x_axis.is_for(x_ties, records, x_of, x_before)
-  require @y_axis.is_for(y_ties, records, y_of, y_before)
-  require @has_points(records), @has_ranks(x_ties, y_ties)
+  require @x_axis.is_for(@history.x_ties, records, x_of, x_before)
+  require @y_axis.is_for(@history.y_ties, records, y_of, y_before)
+  require @has_points(records), @history.breaks_ties()
   claim @agrees_with(
     records,
     is_match: (record, x, y) => x.has(x_of(record), x_before) and y.has(y_of(record), y_before),
@@ -105,13 +110,15 @@ spec fn RangeTree.ranks_follow(
   records: [Record],
   compare: fn(Record, Record) -> (Int, Int),
 ) -> Bool {
-  @x_by_record.size == @y_by_record.size == records.size and every a in 0..records.size {
-    every b in 0..records.size {
-      (@x_by_record[a] < @x_by_record[b]) == sorts_before(a, b, :x, :ascending, records, compare)
-        and (@y_by_record[a] < @y_by_record[b])
-          == sorts_before(a, b, :y, :ascending, records, compare)
+  @history.x_by_record.size == @history.y_by_record.size == records.size
+    and every a in 0..records.size {
+      every b in 0..records.size {
+        (@history.x_by_record[a] < @history.x_by_record[b])
+            == sorts_before(a, b, :x, :ascending, records, compare)
+          and (@history.y_by_record[a] < @history.y_by_record[b])
+            == sorts_before(a, b, :y, :ascending, records, compare)
+      }
     }
-  }
 }
 
 proof fn RangeTree.places_stand_for_records(
