@@ -1,6 +1,7 @@
 // What a built tree keeps, which a caller can't see. The tests of its answers are in tests/.
 import random
 import sim
+import ./tests/orders { before_in_any_case }
 
 fn RangeTree.kept_keys(self) -> (Size, Size) { (@x_axis.sorted.size(), @y_axis.sorted.size()) }
 
@@ -67,8 +68,6 @@ test "names that are kept once are counted and paged as any others are" {
     == [909_999, 559_999, 209_999]
   expect tree.kept_keys() == (7, 50_000)
 }
-
-fn before_in_any_case(a: Text, b: Text) -> Bool { a.lower_ascii() < b.lower_ascii() }
 
 test "names that the caller's order doesn't tell apart are kept once, and records keep their own" {
   names: List<Text> = ["Smith", "jones", "SMITH", "Jones", "smith", "JONES", "sMith", "joNes"]

@@ -1,5 +1,6 @@
 // Checks answers and speed on a million records, which is far more than the other tests can afford.
 import rangetree { Interval, RangeTree, SortKey }
+import ./checks { Mismatch, expect_equal, expect_records, values }
 
 const side = 1000
 const size = side * side
@@ -12,12 +13,7 @@ const page_count = 10_000
 const time_limit = 5s
 
 data Point { x: Int, y: Int }
-data Mismatch { what: Text, found: Int, expected: Int }
 data TooSlow { what: Text }
-
-fn expect_equal(what: Str, found: Int, expected: Int) {
-  if found != expected { fail Mismatch { what, found, expected } }
-}
 
 fn run_batch(what: Str, query: fn(Int) fails Mismatch, count: Int = query_count) {
   start = Clock.monotonic()
@@ -68,8 +64,7 @@ fn check_one_spot() {
 }
 
 fn expect_page(found: [read Int], expected: [Int]) {
-  expect_equal("length", found.size, expected.size)
-  for at, record in found { expect_equal("record", record, expected[at]) }
+  expect_records("page", values(found), expected)
 }
 
 fn check_pages_of_repeating_keys() {

@@ -2,20 +2,11 @@
 // keep to the claims of the functions that it hands its closures to.
 import random { Rng }
 import rangetree { Interval, RangeTree }
+import ./checks { expect_equal, expect_records, values }
 
 type Tree = RangeTree<Int, Int, Int>
 
-data Mismatch { what: Text, found: Int, expected: Int }
 data Enough {}
-
-fn expect_equal(what: Str, found: Int, expected: Int) {
-  if found != expected { fail Mismatch { what, found, expected } }
-}
-
-fn expect_records(what: Str, found: [Int], expected: [Int]) {
-  expect_equal(what, found.size, expected.size)
-  for at, record in found { expect_equal(what, record, expected[at]) }
-}
 
 fn numbers(size: Size) -> List<Int> { List.filled_by(size, n => Int(n)) }
 
@@ -63,8 +54,8 @@ fn check_queries(tree: Tree, edit rng: Rng) {
   var visited = List<Int>()
   tree.each(x, y, n => visited.push(n))
   expect_records("visit", visited.sorted(), scanned)
-  expect_records("listing", tree.list(x, y).map(n => Int(n)), visited)
-  expect_records("page", tree.page(x, y, :x, :ascending, 0, tree.size()).map(n => Int(n)), scanned)
+  expect_records("listing", values(tree.list(x, y)), visited)
+  expect_records("page", values(tree.page(x, y, :x, :ascending, 0, tree.size())), scanned)
   expect_equal("count", tree.count(x, y), scanned.size)
   expect_equal("last", tree.record_at(x, y, :y, :descending, 0) else -1, scanned.last() else -1)
 }
@@ -81,7 +72,7 @@ fn check_every_query(edit rng: Rng) {
     check_queries(other, edit rng)
   })
 
-  expect_records("outer visit", visited, tree.list(x, y).map(n => Int(n)))
+  expect_records("outer visit", visited, values(tree.list(x, y)))
 }
 
 fn main() {

@@ -3,6 +3,7 @@
 import random { Rng }
 import rangetree { Interval, RangeTree, ascending }
 import time { Date }
+import ./orders { before_in_any_case }
 
 data Landmark { id: Int, longitude: F64, latitude: F64 }
 
@@ -41,8 +42,6 @@ fn any_surname(edit rng: Rng) -> Text {
   for _ in 0..=rng.below(rng.between(1, 5)) { surname.add(["a", "A", "b", "B"][rng.below(4)]) }
   surname
 }
-
-fn before_in_any_case(a: Text, b: Text) -> Bool { a.lower_ascii() < b.lower_ascii() }
 
 test "an archive agrees with a scan, whether or not it ignores case" (
   seed: u32,

@@ -2,6 +2,7 @@
 import rangetree { Direction, Interval, RangeTree, SortKey, ascending }
 import sim
 import tasks
+import ./orders { before_in_any_case, later }
 
 const largest = Int.max_value()
 
@@ -88,10 +89,6 @@ test "a negative skip, limit or position is refused" {
   expect tasks.isolated(() => page_names(:x, :ascending, skip, limit)) fails tasks.StopReport { .. }
   expect tasks.isolated(() => name_at(:ascending, min(skip, limit))) fails tasks.StopReport { .. }
 }
-
-fn later(a: Int, b: Int) -> Bool { a > b }
-
-fn before_in_any_case(a: Text, b: Text) -> Bool { a.lower_ascii() < b.lower_ascii() }
 
 test "a page is sorted, and its ties are found, by the caller's own orders" {
   letters: List<Letter> = [

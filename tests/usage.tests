@@ -1,5 +1,6 @@
 // Uses the package as a caller would.
 import rangetree { BuildError, Interval, RangeTree, ascending, max_records }
+import ./orders { before_in_any_case, later }
 
 data Letter { year: Int, surname: Text }
 
@@ -111,8 +112,6 @@ test "wherever a visit fails in a large tree, it has seen just the start of the 
   expect stopped and visited == listed[..wanted]
 }
 
-fn before_in_any_case(a: Text, b: Text) -> Bool { a.lower_ascii() < b.lower_ascii() }
-
 test "keys that the caller's order doesn't tell apart are equal" {
   names: List<Text> = ["de Morgan", "Darwin", "DE MORGAN", "Eliot", "bronte"]
   tree = RangeTree.with_order(names, name => name, before_in_any_case, name => name.size, ascending)
@@ -131,15 +130,13 @@ fn placed_before(a: Medal, b: Medal, ranking: [Medal]) -> Bool {
   (ranking.find(a) else panic("unranked")) < (ranking.find(b) else panic("unranked"))
 }
 
-fn descending(a: Int, b: Int) -> Bool { a > b }
-
 test "an interval runs from low to high in the caller's order" {
   wins: List<(Int, Medal)> = [(2012, :gold), (2016, :bronze), (2020, :silver), (2024, :gold)]
   worst_first: List<Medal> = [:bronze, :silver, :gold]
   tree = RangeTree.with_order(
     wins,
     x: win => win.0,
-    x_before: descending,
+    x_before: later,
     y: win => win.1,
     y_before: placed_before(_, _, worst_first),
   )

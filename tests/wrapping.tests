@@ -1,5 +1,6 @@
 // Examples of intervals that wrap round. tests/scan.tests compares many more with a scan.
 import rangetree { Direction, Edge, Interval, RangeTree, SortKey }
+import ./orders { before_in_any_case, later }
 
 data Named<X, Y> { name: Text, x: X, y: Y }
 type Tree<X: Owned, Y: Owned> = RangeTree<Named<X, Y>, X, Y>
@@ -119,10 +120,6 @@ test "both keys may wrap round at once" {
     == "B G E A"
   expect selected(log, Interval.all(), night) == "A B D E G H"
 }
-
-fn later(a: Int, b: Int) -> Bool { a > b }
-
-fn before_in_any_case(a: Text, b: Text) -> Bool { a.lower_ascii() < b.lower_ascii() }
 
 test "an interval wraps round in the caller's own order" {
   letters: List<Named<Int, Text>> = [
