@@ -1,7 +1,7 @@
 // What a built tree keeps, which a caller can't see. The tests of its answers are in tests/.
 import random
 import sim
-import ./tests/orders { before_in_any_case }
+import ./tests/repeats { Arrival, names_as_x, names_as_y, numbers }
 
 fn RangeTree.kept_keys(self) -> (Size, Size) { (@x_axis.sorted.size(), @y_axis.sorted.size()) }
 
@@ -12,70 +12,37 @@ fn index_size<X: Owned + Copy, Y: Owned + Copy>(tree: RangeTree<Int, X, Y>) -> I
   sim.bytes_allocated(() => copies.push(copy tree)) - 8 * tree.size()
 }
 
-fn numbers(size: Size) -> List<Int> { List.filled_by(size, n => Int(n)) }
-
-fn name_of(record: Int, name_count: Int) -> Text { "name{record % name_count}" }
-
-type Arrival = in_turn | sorted | shuffled
-
 test "a million records keep each of 50,000 names once, whatever order they come in" {
   set_time_limit(120s)
-  var records = numbers(1_000_000), rng = random.new(1)
-  match each(Arrival.all) {
-    :in_turn => {}
-    :sorted => records = records.sorted_by(n => name_of(n, 50_000))
-    :shuffled => rng.shuffle(edit records)
-  }
-
-  tree = RangeTree.new(records, x: _ => 0, y: n => name_of(n, 50_000))
+  tree = repeats.million_arriving(each(Arrival.all))
   expect tree.kept_keys() == (1, 50_000)
   expect index_size(tree) < 20 * tree.size()
-  expect tree.count(Interval.all(), Interval.exactly("name7")) == 20
 }
 
 test "names that come in turn are kept once as either key, in a small tree or a large one" {
   set_time_limit(300s)
-  (size, name_count, repeats) = each((60_000, 1000, 60), (5_000_000, 100_000, 50))
+  (size, name_count) = each((60_000, 1000), (5_000_000, 100_000))
   if each(SortKey.all) is :x {
-    tree = RangeTree.new(numbers(size), x: n => name_of(n, name_count), y: _ => 0)
+    tree = names_as_x(numbers(size), name_count)
     expect tree.kept_keys() == (name_count, 1) and index_size(tree) < 20 * size
-    expect tree.count(Interval.exactly("name7"), Interval.all()) == repeats
   } else {
-    tree = RangeTree.new(numbers(size), x: _ => 0, y: n => name_of(n, name_count))
+    tree = names_as_y(numbers(size), name_count)
     expect tree.kept_keys() == (1, name_count) and index_size(tree) < 20 * size
-    expect tree.count(Interval.all(), Interval.exactly("name7")) == repeats
   }
 }
 
 test "exactly four records for each name are enough" {
   set_time_limit(120s)
-  tree = RangeTree.new(numbers(1_000_000), x: _ => 0, y: n => name_of(n, 250_000))
-  expect tree.kept_keys() == (1, 250_000)
-  expect tree.count(Interval.all(), Interval.exactly("name7")) == 4
+  expect names_as_y(numbers(1_000_000), 250_000).kept_keys() == (1, 250_000)
 }
 
-test "names that are kept once are counted and paged as any others are" {
+test "both keys of a tree may be kept once" {
   set_time_limit(120s)
-  tree = RangeTree.new(numbers(1_000_000), x: n => n % 7, y: n => name_of(n, 50_000))
-  (x, y) = (Interval.between(2, 5), Interval<Text>.half_open("name100", "name101"))
-  expect tree.count(x, y) == 1269
-  expect tree.page(x, y, :y, :ascending, skip: 10, limit: 3).map(n => Int(n))
-    == [900_100, 201_000, 551_000]
-
-  ends = Interval<Text>.wrapping("name9999", "name0")
-  expect tree.count(Interval.all(), ends) == 40
-  expect tree.page(Interval.all(), ends, :y, :descending, skip: 0, limit: 3).map(n => Int(n))
-    == [909_999, 559_999, 209_999]
-  expect tree.kept_keys() == (7, 50_000)
+  expect repeats.weekdays_and_names().kept_keys() == (7, 50_000)
 }
 
-test "names that the caller's order doesn't tell apart are kept once, and records keep their own" {
-  names: List<Text> = ["Smith", "jones", "SMITH", "Jones", "smith", "JONES", "sMith", "joNes"]
-  tree = RangeTree.with_order(copy names, _ => 0, ascending, name => name, before_in_any_case)
-  expect tree.kept_keys() == (1, 2)
-  expect tree.count(Interval.all(), Interval.exactly("smITH")) == 4
-  expect tree.page(Interval.all(), Interval.all(), :y, :ascending, 0, 8).map(name => copy name)
-    == [1, 3, 5, 7, 0, 2, 4, 6].map(index => names[index])
+test "names that the caller's order doesn't tell apart are kept once" {
+  expect repeats.two_names_in_any_case().kept_keys() == (1, 2)
 }
 
 type Spread = even | skewed | one_common
