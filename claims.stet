@@ -108,8 +108,10 @@ spec fn BuildError.is_true_of<Record, X: Owned, Y: Owned>(
   y_before: fn(Y, Y) -> Bool,
 ) -> Bool {
   match self {
-    :unordered_x(index) => Size.of(index) is some(at) and is_unordered(at, records, x_of, x_before)
-    :unordered_y(index) => Size.of(index) is some(at) and is_unordered(at, records, y_of, y_before)
+    :unordered_x(index) =>
+      Size.of(index) is some(at) and has_unordered_key(at, records, x_of, x_before)
+    :unordered_y(index) =>
+      Size.of(index) is some(at) and has_unordered_key(at, records, y_of, y_before)
     :too_many_records => records.size > max_records
   }
 }

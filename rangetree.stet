@@ -15,7 +15,7 @@ part core/proofs/rangetree
 import ./core/arrange { gathered, move_to_places }
 import ./core/axis { Axis }
 import ./core/counting
-import ./core/extraction { is_unordered }
+import ./core/extraction { has_unordered_key }
 import ./core/interval
 import ./core/layers { Layers }
 import ./core/order { is_order, keeps_repeats_once }

@@ -2,10 +2,8 @@
 part proofs/arrange
 
 import ./counting { under }
+import ./prefetching { lookahead }
 import ./shuffle { come_from, index_of, is_shuffle }
-
-// A loop that jumps around a list asks for what it'll need this many steps early.
-pub const lookahead = 32
 
 // A list of this many records is still in the cache by the time that all of them have been moved.
 const nearby_bits = 12

@@ -86,10 +86,10 @@ pub inline fn region<X: Owned, Y: Owned>(
     spans(x_axis, x, y_axis, y, may_wrap: false, prefetch)
   }
 
-  has_nan = x_axis.is_unordered(x.low)
-    or x_axis.is_unordered(x.high)
-    or y_axis.is_unordered(y.low)
-    or y_axis.is_unordered(y.high)
+  has_nan = x_axis.is_unordered_edge(x.low)
+    or x_axis.is_unordered_edge(x.high)
+    or y_axis.is_unordered_edge(y.low)
+    or y_axis.is_unordered_edge(y.high)
   if has_nan {
     return Region { x: Ranks { span: Span.empty() }, y: Ranks { span: Span.empty() } }
   }
@@ -166,7 +166,7 @@ inline fn Axis.ranks_of(self, interval: Interval<K>, found: Span) -> Ranks {
 }
 
 // A scan would find no key on either side of a NaN.
-fn Axis.is_unordered(self, edge: Edge<K>) -> Bool {
+fn Axis.is_unordered_edge(self, edge: Edge<K>) -> Bool {
   match edge {
     :inclusive(key) | :exclusive(key) => @before(key, key)
     :unbounded => false

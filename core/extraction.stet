@@ -1,10 +1,11 @@
 // Extracts the records' keys, and refuses any that has no place in the order.
-import ./arrange { lookahead }
+import ./prefetching { lookahead }
 
 // The key of the record at this index comes before itself.
 pub data UnorderedKey { index: Size }
 
-pub spec fn is_unordered<K: Owned, Record>(
+// The record at this index has a key that comes before itself.
+pub spec fn has_unordered_key<K: Owned, Record>(
   index: Size,
   records: [Record],
   key_of: fn(Record) -> K,
@@ -25,7 +26,7 @@ pub inline fn checked_key<K: Owned, Record>(
       and not before(result, result)
   }
 
-  claim if fails UnorderedKey { index: at } { is_unordered(at, records, key_of, before) }
+  claim if fails UnorderedKey { index: at } { has_unordered_key(at, records, key_of, before) }
 
   records.prefetch(index + lookahead)
   key = key_of(records[index])
@@ -48,7 +49,7 @@ pub inline fn checked_keys<K: Owned, Record>(
     }
   }
 
-  claim if fails UnorderedKey { index } { is_unordered(index, records, key_of, before) }
+  claim if fails UnorderedKey { index } { has_unordered_key(index, records, key_of, before) }
 
   var keys = List<K>()
   keys.reserve_exact(count)

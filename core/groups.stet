@@ -5,8 +5,8 @@
 part proofs/groups
 
 import ./counting { under }
-import ./extraction { UnorderedKey, checked_key, is_unordered }
-import ./order { is_order, is_tie }
+import ./extraction { UnorderedKey, checked_key, has_unordered_key }
+import ./order { is_tie }
 import ./samplesort { Entry, can_sort, is_sorted, sort }
 import ./ties { Ties }
 
@@ -72,7 +72,7 @@ pub fn group<K: Owned, Record>(
 
   spec is_valid = are_entries_of(old sample, records, key_of, before)
   claim if succeeds and is_valid { result.is_for(records, key_of, before) }
-  claim if fails UnorderedKey { index } { is_unordered(index, records, key_of, before) }
+  claim if fails UnorderedKey { index } { has_unordered_key(index, records, key_of, before) }
 
   size = records.size
   var of_record = List.filled_by(sample.size, index => u32(index))
@@ -223,7 +223,7 @@ fn Groups.add_by_search<K: Owned, Record>(
   spec is_valid = (old self).tracks(records, key_of, before)
   claim if succeeds { @of_record.size == old @of_record.size + count }
   claim if succeeds and is_valid { @tracks(records, key_of, before) }
-  claim if fails UnorderedKey { index } { is_unordered(index, records, key_of, before) }
+  claim if fails UnorderedKey { index } { has_unordered_key(index, records, key_of, before) }
 
   finder = Finder.new(@starts)
   end = @of_record.size + count

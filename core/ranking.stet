@@ -1,11 +1,11 @@
 // Ranks the records by one key, in whichever of two ways suits the keys.
 part proofs/ranking
 
-import ./arrange { lookahead }
-import ./extraction { UnorderedKey, checked_key, is_unordered }
+import ./extraction { UnorderedKey, checked_key, has_unordered_key }
 import ./groups { Grouped, are_entries_of, group, has_each_id, sample_shift }
 import ./levels { Levels }
 import ./order { Held, is_order, keeps_repeats_once }
+import ./prefetching { lookahead }
 import ./samplesort { Entry, can_sort, is_sorted, sort }
 import ./sorted_keys { Layout, SortedKeys }
 import ./ties { Ties }
@@ -27,7 +27,7 @@ pub fn Ranking.new<K: Owned, Record>(
       and keeps_repeats_once(result.sorted.size(), records, key_of, before)
   }
 
-  claim if fails UnorderedKey { index } { is_unordered(index, records, key_of, before) }
+  claim if fails UnorderedKey { index } { has_unordered_key(index, records, key_of, before) }
 
   var entries = List<Entry<K>>()
   sort_up_to(edit entries, records.size >> sample_shift, records, key_of, before)
@@ -69,7 +69,7 @@ fn sort_up_to<K: Owned, Record>(
     are_entries_of(entries, records, key_of, before) and is_sorted(entries, before)
   }
 
-  claim if fails UnorderedKey { index } { is_unordered(index, records, key_of, before) }
+  claim if fails UnorderedKey { index } { has_unordered_key(index, records, key_of, before) }
 
   entries.reserve_exact(size - entries.size)
   for index in entries.size..size {

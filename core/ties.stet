@@ -2,9 +2,10 @@
 // by counting, so it takes linear time and compares no keys.
 part proofs/ties
 
-import ./arrange { gathered, lookahead, scattered }
+import ./arrange { gathered, scattered }
 import ./counting { under }
 import ./order { covers_ranks, has_new_value, last_start, value_count }
+import ./prefetching { lookahead }
 import ./shuffle { is_shuffle }
 
 // Says which records have equal keys. The distinct keys are numbered in order. `ids` has each

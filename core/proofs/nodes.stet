@@ -6,11 +6,6 @@ pub proof fn node_has(start: Int, bits: Bits, rank: Int) {
   claim if rank < start { node_of(rank, bits) + (1 << bits) <= start }
 }
 
-pub proof fn starts_a_node(rank: Int, bits: Bits) {
-  require rank >= 0
-  claim is_node(node_of(rank, bits), bits) and node_of(rank, bits) == rank >> bits << bits
-}
-
 pub proof fn multiple_is_a_node(start: Int, bits: Bits, count: Int) {
   require is_node(start, bits), count >= 0
   claim is_node(start + (count << bits), bits)
@@ -212,9 +207,4 @@ pub proof fn fills_one_position(ranks: [Int], bits: Bits, at: Int) {
     point_is_dealt(ranks, bits, at)
     position_is_filled(ranks, bits, position)
   }
-}
-
-pub proof fn fills_every_position(ranks: [Int], bits: Bits) {
-  require is_shuffle(ranks)
-  claim every position in 0..ranks.size { 0 <= source_of(ranks, bits, position) < ranks.size }
 }
