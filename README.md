@@ -1,10 +1,21 @@
 # rangetree
-A frozen index over records with two ordered keys. It counts the records inside a rectangle in
-O(log n) time, lists k of them in O(log n + k), and gives a sorted page of k in O(log² n + k log k),
-however the keys cluster. Building takes O(n log n) time and space. To change the records, build
-another tree.
+This package finds the records that fall between two values of one key, and between two values of
+another. A map can use it to count the landmarks in a viewport, and an archive can use it to find
+letters by date and surname. You build a tree once, from records of your own type. It then counts
+the matches of any query, lists them, or gives you a sorted page of them, without scanning the rest.
+A tree never changes, so to change the records, you build another.
 
-Add it to your program with `stet add PATH/TO/THIS/FOLDER geo/rangetree`.
+It stays quick however the keys cluster. For n records, a count takes O(log n) time, a listing of k
+records takes O(log n + k), and a sorted page of k takes O(log² n + k log k). Building takes
+O(n log n) time and space.
+
+## Building a tree and querying it
+Add the package to your program with `stet add PATH/TO/THIS/FOLDER geo/rangetree`.
+
+To build a tree, give `RangeTree.new` your records, and a function for each of the two keys, which
+are called x and y. To query it, give an `Interval` for each key. Those two intervals make a
+rectangle, and a record matches if both of its keys are inside. This is a whole program, and its
+comments show what it prints.
 
 ```stet
 import geo/rangetree { Interval, RangeTree }
@@ -38,14 +49,11 @@ fn main() {
 }
 ```
 
-demo/main.stet also counts landmarks in two viewports, one of them over the 180th meridian, and
-compares surnames in any case.
-
-## Calls
+### Calls
 | Call | What it does |
 |-|-|
 | `RangeTree.new(records, x, y)` | Builds a tree. `x` and `y` extract the keys, which are compared by `<`. |
-| `RangeTree.with_order(records, x, x_before, y, y_before)` | The same, with your own named functions to say whether one key comes strictly before another. Pass `ascending` for a key that needs only `<`. |
+| `RangeTree.with_order(records, x, x_before, y, y_before)` | Builds a tree with your own named functions to say whether one key comes strictly before another. Pass `ascending` for a key that needs only `<`. |
 | `count(x, y)` | Counts the records whose keys are inside both intervals. |
 | `list(x, y)` | Returns those records, borrowed from the tree. They aren't sorted. |
 | `each(x, y, visit)` | Visits them without making a list, and stops if `visit` fails. The visitor may make any query, of this tree or another. |
@@ -65,6 +73,7 @@ exact reverse, ties included. A page that runs past the last match is short, and
 past it is empty. A skip, a limit or a position may be any Int that isn't negative, and a huge limit
 costs nothing by itself.
 
+### Intervals
 | Interval | Its keys |
 |-|-|
 | `Interval.all()` | Any |
@@ -103,17 +112,17 @@ longitudes = if west <= east { Interval.between(west, east) } else { Interval.wr
 
 Code that takes an interval apart has to allow for `wraps`, as in `Interval { low, high, wraps }`.
 
+### Errors, and orders of your own
 Building fails with a `BuildError` if a key has a NaN, if your order says that a key comes before
 itself (as `<=` would), or if there are more than 2^32 records. Beyond that, an order of your own is
-trusted to be consistent. NaN is noticed only by `new` and `ascending`, so compare floats with those,
-as in `ascending(b, a)` for a descending order. With a plain `a > b`, one NaN key can make queries
-miss other records, and a NaN edge can select them all.
+trusted to be consistent. NaN is noticed only by `new` and `ascending`, so compare floats with
+those, as in `ascending(b, a)` for a descending order. With a plain `a > b`, one NaN key can make
+queries miss other records, and a NaN edge can select them all.
 
 ## Speed
 Each key is replaced by its rank, so ties and clusters don't affect the tree's shape. A query
 searches each key's B-tree once, and fractional cascading then takes it down each layer in constant
-time. A node has 256 children, so up to 16 million records take three layers. core/layers.stet
-describes the layout.
+time. A node has 256 children, so up to 16 million records take three layers.
 
 If a key has, on average, at least four records for each of its distinct values, the tree keeps each
 value once. That holds for each key by itself, for any number of records, and whatever order they
@@ -145,68 +154,119 @@ and 30 for each query. It's quicker to have `y` return the lowercase surname, an
 With 2.5 million matches, a page of 50 takes about 9 µs wherever it starts, and a page of all of
 them about 110 ms.
 
-Breaking ties adds up to about a tenth to the builds above. It adds 20 to 45% where the keys are
-plain Ints that have ties, since the rest of that build is so quick. The most that it can add to the
-calls of your order is half, for records that come already sorted.
-
 The index takes about 14 bytes for each record, or 21 beyond 16 million, and 4 of those are for
 pages. That's on top of the records, which are rearranged in place, and the keys. A value that's
 kept once takes 4 bytes more than its key. So a million records with 50,000 short names take about
-16 bytes each, for the index and its keys. bench/main.stet times other shapes and sizes.
+16 bytes each, for the index and its keys. For a key of one byte or none, keeping each value once
+can take up to 256 bytes more than a key for each record would.
 
 ## What's proved and what's tested
-The proofs say that an answer is right. They don't rule out a panic in its place. They cover the key
-types and orders that this project's code uses, and assume that:
-- Each order is consistent. A plain `<` or `>` on floats isn't, because of NaN, so use `ascending`.
-- The orders and the extractors have no effects, and can't panic.
+Counts and pages are proved to be right, and a listing is proved to find the right records. Handing
+you those records is only tested. So are speed, memory, and that no call panics.
 
-**Proved:**
+### What's proved
+Each of these holds for any records and any rectangle. Intervals may wrap round, and one with a NaN
+in an edge selects nothing.
 - A tree holds the records that it was given, each once.
-- A count is what a full scan of those records gives, for any rectangle. Here and below, intervals
-  may wrap round, and one with a NaN in an edge selects nothing.
-- `list` and `each` find every record that a scan would select, once, and no others. **Handing you
-  the records that they found is only tested.** What's proved of a visit is about the records
-  that it finds itself, and leaves out any queries that its visitor makes.
-- A page is what you'd get by sorting the records that a scan selects, and cutting out that stretch.
-  That holds for both keys and both directions, with ties, and for any skip and limit.
+- A count is what a full scan of those records would give.
+- `list` and `each` find every record that a scan would select, once, and no others. For `each`,
+  that's about the visit itself, and leaves out any queries that its visitor makes.
+- A page is what you'd get by sorting the matches and cutting out that stretch. That holds for both
+  keys and both directions, with ties, and for any skip and limit.
 - `record_at` returns the match at that position in the sorted order, or none if there are too few.
 - If a key has at least four records for each distinct value, the tree keeps just as many keys as
-  there are values. The bytes that they take are only tested.
+  there are values.
 - A build fails only for the reason that its error gives.
 
-**Proved of some sample callers,** in test/caller_claims.stet:
-- An archive by year and surname, and a map by longitude and latitude, count what a scan with plain
-  comparisons does. They're refused just when there are too many records, or a key is NaN.
-- A viewport over the 180th meridian counts what a scan does too, or nothing if its east or west
-  is NaN. The archive's counts for a range of years, and for the wrapping interval that has all the
-  other years, add up to its number of records.
-- A page of that archive is what sorting with plain comparisons gives.
+The proofs have three limits.
+- They say that an answer is right, and don't rule out a panic in its place.
+- They cover the key types and orders that this project's code uses.
+- They assume that each order is consistent, and that the orders and the functions that extract
+  keys have no effects and can't panic. A plain `<` or `>` on floats isn't consistent, because of
+  NaN, so use `ascending`.
+
+Some promises depend on the keys, orders and visitors that a program passes. Those are proved just
+for the sample map and archive in test/caller_claims.stet.
+- Both count what a scan with plain comparisons would, and a page of the archive is what sorting
+  with plain comparisons would give.
+- They're refused just when there are too many records, or a key is NaN.
+- A viewport over the 180th meridian counts what a scan would, or nothing if its east or west is
+  NaN.
+- The counts for a range of years, and for the wrapping interval that has all the other years, add
+  up to the number of records.
 - Each named interval has the keys that the table above says, and `size` counts every record.
-- Building ends, even in an order that goes round in circles. Every query ends. A panic counts as
-  an end.
+- Every query ends, and so does a build, even in an order that goes round in circles. A panic counts
+  as an end.
 - Counting and visiting allocate nothing, where the order and the visitor don't.
 
-**Only tested:**
-- That `list` and `each` hand over the records that were found, in the same order. So the tests
-  compare whole listings and counts with a scan. They try every rectangle of small trees, sizes
+### What's only tested
+- **`list` and `each` hand you the records that they found, and in the same order.** The tests
+  compare listings, counts and pages with a scan. They try every rectangle of small trees, sizes
   around powers of two, every kind of edge, intervals that wrap round, tied and skewed keys, small
   maps and archives, and trees of one million and 17 million records.
-- The bounds on time and space. The tests count the comparisons of a search and of a build, the
-  entries that a listing reads and those that a tree stores, and put a time limit on queries of a
-  million records, including pages that start far in, share one key or cross a long gap, and queries
-  that wrap round. Up to 200,000 keys are also ranked by an order that answers so as to do the most
-  harm. Where its own sort makes little progress, a build relies on the standard library's for its
-  n log n, and so does a page for its k log k. What breaking ties adds to a build's time was
-  measured by hand, and so was that wrapping hasn't slowed ordinary intervals.
-- That no build or query panics. The tests that compare listings with a scan compare pages too.
-- That a visitor can make any query, and that this doesn't disturb the visit.
-- That an error names the first bad key, and that a NaN inside a longer key is noticed.
+- **No build or query panics.** The same tests would notice if one did.
+- **Time stays within its bounds.** The tests count the comparisons of a search and of a build, and
+  the entries that a listing reads. They rank up to 200,000 keys by an order that answers so as to
+  do the most harm. They also put a time limit on queries of a million records, including those that
+  wrap round, and pages that start far in, share one key or cross a long gap. A page relies on the
+  standard library's sort for its k log k, and so does a build for its n log n, where its own sort
+  makes little progress.
+- **Memory stays within its bounds.** The tests count the entries that a tree stores, and the bytes
+  that it takes when its keys are kept once.
+- **A visitor can make any query,** and that doesn't disturb the visit.
+- **An error names the first bad key,** and a NaN inside a longer key is noticed.
 
-**Checked at run time:** the indexes and arithmetic that the compiler couldn't prove safe. That
-includes each rank, place and link that's stored in 32 bits, so one that didn't fit would panic, and
-not give a wrong answer. That they all fit for 2^32 records is neither proved nor tested. A rank or
-a place is less than the number of records. A link is at most twice the number of keys that are
-searched, and those come from the first quarter of the records. The counters that break ties may
-wrap, but are proved never to be read once they have.
+### What's checked as the program runs
+Any index or arithmetic that the compiler couldn't prove safe is checked each time, so a mistake
+would panic, and not give a wrong answer. The only counters that may wrap are those that break ties,
+and they're proved never to be read once they have.
+
+Ranks, places and links are stored in 32 bits, and are checked in that way. That they all fit for
+2^32 records is neither proved nor tested. They should, since a rank or a place is less than the
+number of records. A link is at most twice the number of keys that are searched, and those come from
+the first quarter of the records.
 
 A tree can't change after it's built, since its fields are private and no method edits it.
+
+## Working on the package
+Run these from the package's folder.
+
+| Command | What it does |
+|-|-|
+| `stet run demo/main.stet` | Runs the demo. It counts landmarks in two viewports, one of them over the 180th meridian, and shows a page of letters whose surnames are compared in any case. |
+| `stet test` | Runs every .tests file. |
+| `stet test --scripts` | Runs the programs in test/ too. |
+| `stet prove --thorough` | Proves the claims. The first run takes about ten minutes. |
+| `stet build bench/load.stet -o tmp/load`, and then `tmp/load map 5000000` | Times the first row of the table under Speed. For the other two, pass `archive` or `any_case` in place of `map`. |
+| `stet build bench/main.stet -o tmp/bench`, and then `tmp/bench 1000000` | Times that many records with Int keys, both evenly spread and skewed. |
+
+A change has to pass .ci/run, and keep the rules in NOTES.md.
+
+### Where the tests are
+- tests/ has ordinary tests, which use the package as a caller would and check its answers.
+- test/ has whole programs, for what an ordinary test can't do. They check very large trees, real
+  time limits, visitors that make queries, and what a caller can prove.
+- A .tests file beside a module checks what's private to it. So rangetree.tests checks what a built
+  tree keeps.
+
+### Where to start reading
+rangetree.stet is the interface, and claims.stet says what its claims mean. The work is done in
+core/, where the comment at the top of layers.stet is the best place to start. It describes the tree
+itself, which knows only ranks. A record's rank is where it comes when they're sorted by one key.
+
+To follow a build, begin at `RangeTree.new`.
+1. ranking.stet sorts each key, by samplesort.stet or groups.stet. The result is kept as
+   sorted_keys.stet describes.
+2. ties.stet gives each record an x rank and a y rank of its own.
+3. layers.stet builds the tree over those ranks, and arrange.stet moves each record to its place,
+   which is its position in the tree's leaves.
+
+To follow a query, begin at `RangeTree.count`.
+1. axis.stet turns the two intervals into a region of ranks, by searching the B-trees of
+   levels.stet. An interval that wraps round leaves a gap in its ranks.
+2. gaps.stet takes that region one rectangle at a time.
+3. layers.stet counts the points in a rectangle, and listing.stet lists them. paging.stet uses both
+   to find a page.
+
+The lemmas are in core/proofs/, and you can skip them until a proof fails. The proofs/ folder at the
+top holds searches that `stet prove` has saved.
