@@ -89,6 +89,4 @@ pub proof fn last_start_is_between(starts: [u32], size: Int, rank: Int) {
   require covers_ranks(starts, size), 0 <= rank < size
   claim 0 <= last_start(starts, rank) < starts.size
   claim every at, start in starts { (start <= rank) == (at <= last_start(starts, rank)) }
-
-  partition_splits(starts, start => start <= rank)
 }

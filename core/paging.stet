@@ -120,7 +120,6 @@ fn Layers.cut(self, sweep: Sweep, slab: Span, wanted: Size, total: Size) -> Size
   var low = slab.start + wanted, high = slab.end - (total - wanted)
   proof if is_valid {
     @slab_is_limited(sweep, slab.start, slab.end)
-    @side_moves(sweep, slab.start, slab.start, low)
     @side_moves(sweep, slab.start, high, slab.end)
   }
 

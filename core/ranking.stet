@@ -96,14 +96,10 @@ fn Ranking.of_sorted(take entries: List<Entry<K>>, before: fn(K, K) -> Bool) -> 
 }
 
 fn all_keys<K: Owned>(take entries: List<Entry<K>>) -> Levels<K> {
-  claim are_first_keys(result.keys, entries, entries.size)
+  claim are_keys_of(result.keys, entries)
 
   var levels = Levels<K>.new(entries.size)
-  for rank, entry in take entries {
-    invariant are_first_keys(levels.keys, old entries, rank)
-
-    levels.push(entry.key)
-  }
+  for entry in take entries { levels.push(entry.key) }
 
   levels
 }
@@ -116,6 +112,7 @@ fn keys_at<K: Owned>(take entries: List<Entry<K>>, ranks: [u32]) -> Levels<K> {
 
   var levels = Levels<K>.new(ranks.size)
   for rank, entry in take entries {
+    // The keys so far are those for the ranks before this one, so `levels.size` finds the next.
     invariant are_keys_at(levels.keys, old entries, rank, ranks)
 
     if ranks.get(levels.size) == rank { levels.push(entry.key) }

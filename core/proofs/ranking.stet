@@ -43,10 +43,8 @@ spec fn are_rising_ranks(ranks: [u32], end: Int) -> Bool {
   }
 }
 
-// These are the keys of the first `count` entries.
-spec fn are_first_keys<K>(keys: [Held<K>], entries: [Entry<K>], count: Int) -> Bool {
-  keys.size == count <= entries.size
-    and every at, held in keys { identical(held.key, entries[at].key) }
+spec fn are_keys_of<K>(keys: [Held<K>], entries: [Entry<K>]) -> Bool {
+  keys.size == entries.size and every at, held in keys { identical(held.key, entries[at].key) }
 }
 
 // Of the first `count` entries, these are the keys at `ranks`.
@@ -60,7 +58,7 @@ spec fn are_keys_at<K>(keys: [Held<K>], entries: [Entry<K>], count: Int, ranks: 
 spec fn Ranking.has_entries(self, entries: [Entry<K>], before: fn(K, K) -> Bool) -> Bool {
   (keys, size) = (@sorted.levels.keys, entries.size)
   has_keys = match @sorted.layout {
-    :each_rank => size < 4 * @ties.starts.size and are_first_keys(keys, entries, size)
+    :each_rank => size < 4 * @ties.starts.size and are_keys_of(keys, entries)
     :each_value(starts) => starts == @ties.starts and are_keys_at(keys, entries, size, starts)
   }
 

@@ -136,6 +136,7 @@ pub proof fn Ties.starts_cover_ranks(self) {
     order.last_start_is_between(@starts, @ids.size, rank)
   }
 
+  // No id is below 0, so the first key starts at rank 0.
   counting.none_under(@ids, @ids.size, 0)
 }
 
@@ -177,14 +178,10 @@ proof fn Ties.meets_new_values<K: Owned, Record>(
   claim @met_count(@starts.size, end)
     == range_list(0, end).count(index => has_new_value(index, records, key_of, before))
 
-  if end == 0 {
-    @meets_none_then_all(@starts.size)
-    return
-  }
+  if end == 0 { return }
 
   @meets_new_values(end - 1, records, key_of, before)
   @meets_one_more(@starts.size, end - 1)
-  prove has_new_value(end - 1, records, key_of, before) != @has_met(@ids[end - 1], end - 1)
 }
 
 pub proof fn Ties.has_a_start_for_each_value<K: Owned, Record>(
